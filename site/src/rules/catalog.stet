@@ -1,0 +1,110 @@
+// The names along the cube's three sides, and the groups that they fall into.
+import ./scope { Cell, Dimension, Scope, Span }
+
+pub const month_count: u16 = 12
+
+pub const month_names: List<Text> = [
+  "Jan", "Feb", "Mar", "Apr", "May", "Jun", "Jul", "Aug", "Sep", "Oct", "Nov", "Dec",
+]
+
+pub data Region { name: Text, destinations: List<Text> } where not destinations.is_empty()
+
+// Destinations are numbered region by region, so a region is a span of them.
+pub data Catalog { regions: List<Region>, branches: List<Text> }
+  where not regions.is_empty() and not branches.is_empty()
+
+// The name of a row or a column. The whole dimension has depth 0, and its parts have depth 1.
+pub data Heading { label: Text, span: Span, depth: Int }
+
+pub fn Catalog.destinations(self) -> List<Text> { @regions.flat_map(region => region.destinations) }
+
+pub fn Catalog.everything(self) -> Scope {
+  Scope {
+    destinations: Span { from: 0, to: u16(@regions.sum(region => region.destinations.size)) },
+    branches: Span { from: 0, to: u16(@branches.size) },
+    months: Span { from: 0, to: month_count },
+  }
+}
+
+// Every cell, by destination, then by branch, then by month.
+pub fn Catalog.cells(self) -> List<Cell> {
+  all = @everything()
+  var cells = List<Cell>()
+  for destination in 0..all.destinations.to {
+    for branch in 0..all.branches.to {
+      for month in 0..month_count { cells.push(Cell { destination, branch, month }) }
+    }
+  }
+
+  cells
+}
+
+// The cells that draw on the same places as this one: its destination and month, for all branches.
+pub fn Catalog.pool_of(self, cell: Cell) -> Scope {
+  Scope { ..Scope.only(cell), branches: @everything().branches }
+}
+
+// A dimension's headings from the top down, with each total just before its parts.
+pub fn Catalog.headings(self, dimension: Dimension) -> List<Heading> {
+  all = @everything().along(dimension)
+  var headings = List<Heading>()
+  match dimension {
+    :destination => {
+      add_heading(edit headings, "All destinations", all)
+      for region in @regions { add_group(edit headings, region.name, region.destinations) }
+    }
+    :branch => add_group(edit headings, "All branches", @branches)
+    :month => {
+      add_heading(edit headings, "Year", all)
+      for quarter in 0..4 {
+        add_group(edit headings, "Q{quarter + 1}", month_names[quarter * 3..quarter * 3 + 3])
+      }
+    }
+  }
+
+  headings
+}
+
+// Adds a group and its members, which take the positions after the last member so far.
+fn add_group(edit headings: List<Heading>, name: Str, members: [Text]) {
+  from: u16 = if headings.size > 1 { headings[headings.size - 1].span.to } else { 0 }
+  add_heading(edit headings, name, Span { from, to: from + u16(members.size) })
+  for at, member in members {
+    add_heading(edit headings, member, Span.only(from + u16(at)))
+  }
+}
+
+// A group of one is the same figure as its member, so it gets one heading, with the member's name.
+fn add_heading(edit headings: List<Heading>, label: Str, span: Span) {
+  headings.retain(heading => heading.span != span)
+  depth = headings.count(heading => heading.span.contains(span))
+  headings.push(Heading { label, span, depth })
+}
+
+pub fn Catalog.label(self, dimension: Dimension, span: Span) -> Text {
+  @headings(dimension).first_where(heading => heading.span == span)?.label else "?"
+}
+
+// A figure's name, such as "Japan · Shanghai · Q2". It leaves out a dimension that's taken whole.
+pub fn Catalog.name(self, scope: Scope) -> Text {
+  all = @everything()
+  if scope == all { return "Grand total" }
+  Dimension.all
+    .filter(dimension => scope.along(dimension) != all.along(dimension))
+    .map(dimension => @label(dimension, scope.along(dimension)))
+    .join(" · ")
+}
+
+// Returns the figure that has these headings, and takes the other dimensions whole.
+pub fn Catalog.find(self, destination: Str = "", branch: Str = "", month: Str = "") -> Scope? {
+  Scope {
+    destinations: try @span_named(:destination, destination),
+    branches: try @span_named(:branch, branch),
+    months: try @span_named(:month, month),
+  }
+}
+
+fn Catalog.span_named(self, dimension: Dimension, label: Str) -> Span? {
+  if label.is_empty() { return @everything().along(dimension) }
+  @headings(dimension).last_where(heading => heading.label == label)?.span
+}
