@@ -44,6 +44,16 @@ pub fn Catalog.pool_of(self, cell: Cell) -> Scope {
   Scope { ..Scope.only(cell), branches: @everything().branches }
 }
 
+// Every pool of places, by destination and then by month.
+pub fn Catalog.pools(self) -> List<Scope> {
+  @cells().filter(cell => cell.branch == 0).map(cell => @pool_of(cell))
+}
+
+// Whether the grid has this figure.
+pub fn Catalog.has(self, scope: Scope) -> Bool {
+  Dimension.all.all(dimension => @headings(dimension).any(it => it.span == scope.along(dimension)))
+}
+
 // A dimension's headings from the top down, with each total just before its parts.
 pub fn Catalog.headings(self, dimension: Dimension) -> List<Heading> {
   all = @everything().along(dimension)

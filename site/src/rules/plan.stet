@@ -1,0 +1,147 @@
+// The plan, and the rules that every plan keeps.
+import ./catalog { Catalog }
+import ./scope { Cell, Count, Scope, sum_beneath, total }
+
+// The branches share a destination's places for a month.
+pub data Ceiling { scope: Scope, places: Count }
+
+// A figure that holds at its value. The cells beneath a locked total may still trade travelers.
+pub data Lock { scope: Scope, travelers: Int }
+
+// A plan's numbers as they're saved or imported, before they've been checked. `places` follows the
+// catalog's pools, and the other counts follow its cells.
+pub data Draft {
+  catalog: Catalog,
+  targets: List<Count>,
+  booked: List<Count>,
+  last_year: List<Count>,
+  places: List<Count>,
+  locks: List<Scope> = [],
+}
+
+// Other files can't write these fields, so no handler can make a plan that breaks a rule.
+pub type Plan {
+  pub readonly catalog: Catalog,
+  pub readonly cells: List<Cell>,
+  pub readonly targets: List<Count>,
+  pub readonly booked: List<Count>,
+  pub readonly last_year: List<Count>,
+  pub readonly ceilings: List<Ceiling>,
+  pub readonly locks: List<Lock>,
+}
+  claim @targets.size == @cells.size and @booked.size == @cells.size
+  claim @last_year.size == @cells.size
+  // No cell is below its confirmed bookings.
+  claim every at in 0..@cells.size { @targets[at] >= @booked[at] }
+  // No destination has more travelers in a month than it has places.
+  claim every ceiling in @ceilings {
+    sum_beneath(@cells, @targets, ceiling.scope) <= ceiling.places
+  }
+  // Every locked figure has the value that it was locked at.
+  claim every lock in @locks { sum_beneath(@cells, @targets, lock.scope) == lock.travelers }
+
+// Returns none if the draft's numbers don't fit its catalog, or cross a floor or a ceiling.
+pub fn Plan.of(draft: Draft) -> Plan? {
+  Draft { catalog, targets, booked, last_year, places, .. } = draft
+  (cells, pools) = (catalog.cells(), catalog.pools())
+  if targets.size != cells.size or booked.size != cells.size { return none }
+  if last_year.size != cells.size or places.size != pools.size { return none }
+  if not draft.locks.all(scope => catalog.has(scope)) { return none }
+
+  ceilings = List.filled_by(pools.size, at => Ceiling { scope: pools[at], places: places[at] })
+  if not is_above_floors(targets, booked) { return none }
+  if not is_below_ceilings(cells, targets, ceilings) { return none }
+
+  var plan = Plan { catalog, cells, targets, booked, last_year, ceilings, locks: [] }
+  for scope in draft.locks { plan.lock(scope) }
+  plan
+}
+
+pub fn Plan.draft(self) -> Draft {
+  Draft {
+    catalog: @catalog,
+    targets: @targets,
+    booked: @booked,
+    last_year: @last_year,
+    places: @ceilings.map(ceiling => ceiling.places),
+    locks: @locks.map(lock => lock.scope),
+  }
+}
+
+fn is_above_floors(targets: [Count], booked: [Count]) -> Bool {
+  require targets.size == booked.size
+  claim result == every at in 0..targets.size { targets[at] >= booked[at] }
+
+  for at, target in targets {
+    if target < booked[at] { return false }
+  }
+
+  true
+}
+
+fn is_below_ceilings(cells: [Cell], targets: [Count], ceilings: [Ceiling]) -> Bool {
+  ceilings.all(ceiling => total(cells, targets, ceiling.scope) <= ceiling.places)
+}
+
+pub fn Plan.total(self, scope: Scope) -> Int { total(@cells, @targets, scope) }
+
+// Whether the plan could have these targets, and keep its floors, its ceilings and its locks.
+pub spec fn Plan.allows(self, targets: [Count]) -> Bool {
+  targets.size == @cells.size
+    and (every at in 0..@cells.size { targets[at] >= @booked[at] })
+    and (every it in @ceilings { sum_beneath(@cells, targets, it.scope) <= it.places })
+    and (every it in @locks { sum_beneath(@cells, targets, it.scope) == it.travelers })
+}
+
+// This is the only way to change a target. It takes all of the new ones, or none of them.
+pub fn Plan.set_targets(edit self, targets: [Count]) -> Bool {
+  claim result == (old self).allows(targets)
+  claim if result { @targets == targets } else { @targets == old @targets }
+  claim @locks == old @locks and @ceilings == old @ceilings and @booked == old @booked
+  claim @cells == old @cells
+
+  if targets.size != @cells.size or not is_above_floors(targets, @booked) { return false }
+  if not is_below_ceilings(@cells, targets, @ceilings) { return false }
+  if not @locks.all(lock => total(@cells, targets, lock.scope) == lock.travelers) { return false }
+  @targets = targets
+  true
+}
+
+pub fn Plan.is_locked(self, scope: Scope) -> Bool { @locks.any(lock => lock.scope == scope) }
+
+pub fn Plan.lock(edit self, scope: Scope) {
+  claim @is_locked(scope) and @targets == old @targets
+  claim every lock in old @locks { @locks.has(lock) }
+
+  if not @is_locked(scope) { @locks.push(Lock { scope, travelers: @total(scope) }) }
+}
+
+pub fn Plan.unlock(edit self, scope: Scope) {
+  claim not @is_locked(scope) and @targets == old @targets
+  claim every lock in old @locks { lock.scope == scope or @locks.has(lock) }
+
+  @locks.retain(lock => lock.scope != scope)
+}
+
+// Returns false, and changes nothing, if that would put the cell's floor above its target.
+pub fn Plan.set_booked(edit self, at: Size, booked: Count) -> Bool {
+  require at < @cells.size
+  claim result == (booked <= @targets[at]) and @targets == old @targets
+  claim if result { @booked[at] == booked } else { @booked == old @booked }
+
+  if booked > @targets[at] { return false }
+  @booked[at] = booked
+  true
+}
+
+// Returns false, and changes nothing, if that would put the ceiling below the targets beneath it.
+pub fn Plan.set_places(edit self, at: Size, places: Count) -> Bool {
+  require at < @ceilings.size
+  claim result == (places >= sum_beneath(@cells, @targets, @ceilings[at].scope))
+  claim if result { @ceilings[at].places == places } else { @ceilings == old @ceilings }
+  claim @targets == old @targets
+
+  if places < @total(@ceilings[at].scope) { return false }
+  @ceilings[at].places = places
+  true
+}
