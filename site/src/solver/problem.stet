@@ -1,0 +1,88 @@
+// A spread as a puzzle in whole numbers, and the check on a claim that it has no answer.
+import ../rules/scope { Cell, Count, Scope, share_of, sum_beneath }
+
+part weighing
+
+pub data Range { least: Int, most: Int }
+
+pub fn Range.only(value: Int) -> Range { Range { least: value, most: value } }
+
+pub fn Range.has(self, value: Int) -> Bool { @least <= value <= @most }
+
+pub fn Range.is_fixed(self) -> Bool { @least == @most }
+
+// The total of a scope has to be in this range.
+pub data Limit { scope: Scope, range: Range }
+
+pub spec fn Limit.is_met(self, cells: [Cell], counts: [Count]) -> Bool {
+  @range.least <= sum_beneath(cells, counts, @scope) <= @range.most
+}
+
+// Each cell needs a count that's in its own range, such that every limit is met.
+pub data Problem { cells: List<Cell>, ranges: List<Range>, limits: List<Limit> }
+  where ranges.size == cells.size
+
+pub spec fn Problem.is_solved_by(self, counts: [Count]) -> Bool {
+  counts.size == @cells.size
+    and (every at in 0..@cells.size { @ranges[at].has(counts[at]) })
+    and (every limit in @limits { limit.is_met(@cells, counts) })
+}
+
+// An argument that a problem has no answer is a weight for each limit. Weighing the limits' totals
+// and adding them up has to give the same as weighing the cells, each by the limits that it's
+// beneath. So if the cells must come to more than the limits can, there's no answer.
+//
+// This returns by how much they must. The solver isn't trusted, and only this decides a refusal.
+pub fn Problem.shortfall(self, weights: [Int]) -> Int {
+  require weights.size == @limits.size
+  claim every counts: List<Count> {
+    if result > 0 { not @is_solved_by(counts) }
+  } by {
+    if @is_solved_by(counts) { weighing_is_sound(self, weights, counts) }
+  }
+
+  var least = 0, most = 0
+  for at, range in @ranges {
+    invariant least == range_list(0, at).sum(i => least_of_cell(self, weights, i))
+
+    weight = @cell_weight(weights, at)
+    least += weight * if weight > 0 { range.least } else { range.most }
+  }
+
+  for at, limit in @limits {
+    invariant most == range_list(0, at).sum(j => most_of_limit(self, weights, j))
+
+    most += weights[at] * if weights[at] > 0 { limit.range.most } else { limit.range.least }
+  }
+
+  least - most
+}
+
+// The sum of the weights of the limits that a cell is beneath.
+pub fn Problem.cell_weight(self, weights: [Int], cell: Size) -> Int {
+  require weights.size == @limits.size and cell < @cells.size
+  claim result == weight_of_cell(self, weights, cell)
+
+  var sum = 0
+  for at, limit in @limits {
+    invariant sum == range_list(0, at).sum(j => weight_on_cell(self, weights, j, cell))
+
+    if limit.scope.has(@cells[cell]) { sum += weights[at] }
+  }
+
+  sum
+}
+
+pub spec fn weight_on_cell(problem: Problem, weights: [Int], limit: Int, cell: Int) -> Int {
+  if problem.limits.get(limit) is some(it)
+      and problem.cells.get(cell) is some(place)
+      and it.scope.has(place) {
+    weights.get(limit) else 0
+  } else {
+    0
+  }
+}
+
+pub spec fn weight_of_cell(problem: Problem, weights: [Int], cell: Int) -> Int {
+  range_list(0, problem.limits.size).sum(limit => weight_on_cell(problem, weights, limit, cell))
+}
