@@ -11,8 +11,8 @@ pub fn Range.has(self, value: Int) -> Bool { @least <= value <= @most }
 
 pub fn Range.is_fixed(self) -> Bool { @least == @most }
 
-// The total of a scope has to be in this range.
-pub data Limit { scope: Scope, range: Range }
+// The total of a scope has to be in this range. A ceiling only has a top, and no two overlap.
+pub data Limit { scope: Scope, range: Range, is_ceiling: Bool = false }
 
 pub spec fn Limit.is_met(self, cells: [Cell], counts: [Count]) -> Bool {
   @range.least <= sum_beneath(cells, counts, @scope) <= @range.most

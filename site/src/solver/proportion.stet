@@ -1,0 +1,129 @@
+// Works out what each cell would get if travelers could be cut into fractions.
+//
+// This is iterative proportional fitting. Each cell has a weight. The weights beneath one total are
+// scaled together until it's met, then those beneath the next, and so on round until all agree. A
+// cell that would fall below its floor stays there, and a pool that would overflow is scaled back.
+import ./problem { Limit, Problem }
+
+const max_rounds = 60
+
+// A total counts as met when it's within this many travelers.
+const tolerance = 0.00001
+
+// These keep the weights clear of overflow. A stretch is the logarithm of a scale.
+const max_stretch = 400.0
+const least_weight = 1e-130
+const most_weight = 1e100
+
+// Some cells that are free to move, and what they have to add up to, or may at most.
+data Group { members: List<Size>, amount: F64 }
+
+// A typed or locked total. `pools` are the positions of those that its cells draw on.
+data Goal { group: Group, pools: List<Size> }
+
+type Fitting { weights: List<F64>, floors: List<F64>, pools: List<Group>, amounts: List<F64> }
+
+// Every weight has to be positive, and every cell that can move has to be beneath a ceiling.
+pub fn fit(problem: Problem, weights: [F64]) -> List<F64> {
+  floors = problem.ranges.map(range => F64(range.least))
+  pools = problem.limits.filter(it => it.is_ceiling).map(it => group_of(problem, it))
+  goals = goals_of(problem, pools)
+  var fitting = Fitting { weights, floors, pools, amounts: floors }
+  for pool in 0..pools.size { fitting.fill(pool) }
+
+  for _ in 0..max_rounds {
+    if goals.all(goal => fitting.excess(goal).abs() <= tolerance) { break }
+    for goal in goals { fitting.meet(goal) }
+  }
+
+  fitting.amounts
+}
+
+fn group_of(problem: Problem, limit: Limit) -> Group {
+  var members = List<Size>(), amount = limit.range.most
+  for at, cell in problem.cells {
+    if not limit.scope.has(cell) { continue }
+    range = problem.ranges[at]
+    if range.is_fixed() { amount -= range.least } else { members.push(at) }
+  }
+
+  Group { members, amount: F64(amount) }
+}
+
+// Where one total lies inside another, the outer one keeps only the cells that are left over. That
+// asks for the same thing, but the two no longer undo each other's work round after round.
+fn goals_of(problem: Problem, pools: [Group]) -> List<Goal> {
+  groups = problem.limits.filter(it => not it.is_ceiling).map(it => group_of(problem, it))
+  var goals = List<Goal>()
+  for group in groups.sorted_by(it => it.members.size) {
+    var members = Set.of(group.members), amount = group.amount
+    for inner in goals {
+      if not inner.group.members.all(at => members.has(at)) { continue }
+      for at in inner.group.members { _ = members.swap_remove(at) }
+      amount -= inner.group.amount
+    }
+
+    var drawn_on = List<Size>()
+    for at, pool in pools {
+      if pool.members.any(cell => members.has(cell)) { drawn_on.push(at) }
+    }
+
+    left_over = Group { members: group.members.filter(at => members.has(at)), amount }
+    if not members.is_empty() { goals.push(Goal { group: left_over, pools: drawn_on }) }
+  }
+
+  goals
+}
+
+// Gives a pool's cells their weights, scaled back as far as its places need, but not past a floor.
+fn Fitting.fill(edit self, pool: Size) {
+  var scale = 1.0
+
+  // Each pass but the last brings at least one more cell down to its floor.
+  for _ in 0..=@pools[pool].members.size {
+    var on_floors = 0.0, above_floors = 0.0
+    for at in @pools[pool].members {
+      amount = @weights[at] * scale
+      if amount > @floors[at] { above_floors += amount } else { on_floors += @floors[at] }
+      @amounts[at] = max(amount, @floors[at])
+    }
+
+    room = @pools[pool].amount - on_floors
+    if above_floors <= room + tolerance / 1000.0 { return }
+    scale *= room / above_floors
+  }
+}
+
+fn Fitting.excess(self, goal: Goal) -> F64 {
+  var sum = 0.0
+  for at in goal.group.members { sum += @amounts[at] }
+  sum - goal.group.amount
+}
+
+// Scales a goal's weights until it's met. The plain ratio is right unless a floor or a ceiling is
+// in the way. Otherwise it goes further until it has overshot, and then halves the difference.
+fn Fitting.meet(edit self, goal: Goal) {
+  excess = @excess(goal)
+  if excess.abs() <= tolerance { return }
+
+  before = goal.group.members.map(at => @weights[at])
+  ratio = max(goal.group.amount, least_weight) / max(goal.group.amount + excess, least_weight)
+  var stretch = ratio.ln().clamp(-max_stretch, max_stretch), too_little = 0.0, too_much: F64? = none
+  for _ in 0..120 {
+    @stretch(goal, before, stretch)
+    left = @excess(goal)
+    if left.abs() <= tolerance / 10.0 { return }
+    if left.sign() == excess.sign() { too_little = stretch } else { too_much = stretch }
+    stretch = if too_much is some(far) { (too_little + far) / 2.0 } else { stretch * 2.0 }
+    stretch = stretch.clamp(-max_stretch, max_stretch)
+  }
+}
+
+fn Fitting.stretch(edit self, goal: Goal, before: [F64], stretch: F64) {
+  scale = stretch.exp()
+  for index, at in goal.group.members {
+    @weights[at] = (before[index] * scale).clamp(least_weight, most_weight)
+  }
+
+  for pool in goal.pools { @fill(pool) }
+}
