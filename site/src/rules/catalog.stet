@@ -26,6 +26,16 @@ pub fn Catalog.everything(self) -> Scope {
   }
 }
 
+pub fn Catalog.region_of(self, destination: u16) -> Span {
+  var span = Span { from: 0, to: 0 }
+  for region in @regions {
+    span = Span { from: span.to, to: span.to + u16(region.destinations.size) }
+    if span.has(destination) { break }
+  }
+
+  span
+}
+
 // Every cell, by destination, then by branch, then by month.
 pub fn Catalog.cells(self) -> List<Cell> {
   all = @everything()
