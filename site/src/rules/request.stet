@@ -1,0 +1,65 @@
+// What it means to type a number over a figure, and which cells that may move.
+import ../solver/problem { Limit, Problem, Range }
+import ./plan { Plan }
+import ./scope { Cell, Count, Scope, max_count, sum_beneath }
+
+pub const max_total = 9_999_999_999
+
+pub type Total = Int where 0 <= it <= max_total
+
+// The planner wants this figure to be this many travelers.
+pub data Request { scope: Scope, travelers: Total }
+
+// The figures whose cells a change may move. They're the typed one, each locked total that overlaps
+// it and so has to make up the difference, each that overlaps one of those, and so on.
+pub fn reach_of(plan: Plan, typed: Scope) -> List<Scope> {
+  claim result.has(typed)
+  claim every scope in result { scope == typed or plan.is_locked(scope) }
+
+  var reach: List<Scope> = [typed]
+  while plan.locks.first_where(lock => is_tied(lock.scope, reach)) is some(lock) {
+    invariant reach.has(typed)
+    invariant every scope in reach { scope == typed or plan.is_locked(scope) }
+
+    reach.push(lock.scope)
+  }
+
+  reach
+}
+
+fn is_tied(scope: Scope, reach: [Scope]) -> Bool {
+  not reach.has(scope) and reach.any(other => other.overlaps(scope))
+}
+
+pub fn is_within(reach: [Scope], cell: Cell) -> Bool { reach.any(scope => scope.has(cell)) }
+
+// Whether these targets keep the plan's rules, give the figure what was asked, and leave alone
+// every cell that's out of reach.
+pub spec fn grants(plan: Plan, request: Request, reach: [Scope], targets: [Count]) -> Bool {
+  plan.allows(targets)
+    and sum_beneath(plan.cells, targets, request.scope) == request.travelers
+    and every at in 0..plan.cells.size {
+      is_within(reach, plan.cells[at]) or targets[at] == plan.targets[at]
+    }
+}
+
+// States a request for the solver. The first limit is the typed figure.
+pub fn problem_for(plan: Plan, request: Request, reach: [Scope]) -> Problem {
+  claim every targets: List<Count> {
+    if grants(plan, request, reach, targets) { result.is_solved_by(targets) }
+  }
+
+  // A cell's top is past any ceiling, so that it's the ceiling that gets blamed for a refusal.
+  ranges = List.filled_by(plan.cells.size, at =>
+    if is_within(reach, plan.cells[at]) {
+      Range { least: plan.booked[at], most: max_count + 1 }
+    } else {
+      Range.only(plan.targets[at])
+    })
+  typed = Limit { scope: request.scope, range: Range.only(request.travelers) }
+  locks = plan.locks.map(lock => Limit { scope: lock.scope, range: Range.only(lock.travelers) })
+  ceilings = plan.ceilings.map(it =>
+    Limit { scope: it.scope, range: Range { least: 0, most: it.places }, is_ceiling: true })
+  limits = (locks + ceilings).filter(limit => reach.any(scope => scope.overlaps(limit.scope)))
+  Problem { cells: plan.cells, ranges, limits: [typed] + limits }
+}

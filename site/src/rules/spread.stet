@@ -1,0 +1,89 @@
+// Spreads a typed figure over the cells beneath it. The solver proposes, and proved checks decide.
+import ../solver/problem { Problem }
+import ../solver/proportion
+import ../solver/rounding
+import ../solver/simplex
+import ./plan { Plan }
+import ./request { Request, grants, is_within, problem_for, reach_of }
+import ./scope { Count, Dimension, Scope }
+import ./shape { shape_of }
+
+pub type Outcome =
+  | placed(after: Plan)
+  | impossible
+  // No way was found, but none was ruled out. It takes locked totals that cross in all three
+  // directions, and leave only answers with fractions of a traveler.
+  | unsolved
+
+pub fn spread(plan: Plan, request: Request) -> Outcome {
+  spec reach = reach_of(plan, request.scope)
+
+  // The figure gets what was typed, no rule is broken, and no cell that's out of reach moves.
+  claim if result is :placed(after) { grants(plan, request, reach, after.targets) }
+
+  // No lock, floor or ceiling is dropped or altered to make it fit.
+  claim if result is :placed(after) {
+    after.locks == plan.locks and after.booked == plan.booked and after.ceilings == plan.ceilings
+  }
+
+  // A change is only called impossible if there's no way at all to place it.
+  claim if result is :impossible {
+    every targets: List<Count> { not grants(plan, request, reach, targets) }
+  }
+
+  movable = reach_of(plan, request.scope)
+  problem = problem_for(plan, request, movable)
+  match any_answer(plan, problem) {
+    :impossible(weights) if problem.shortfall(weights) > 0 => :impossible
+    :solved(counts) => {
+      fair = fair_answer(plan, problem, movable) else counts
+      if accepted(plan, request, movable, fair) is some(after) { :placed(after) } else { :unsolved }
+    }
+    else => :unsolved
+  }
+}
+
+// Finds out whether the problem can be solved at all, with no care for proportion.
+pub fn any_answer(plan: Plan, problem: Problem) -> simplex.Answer {
+  order = List.filled_by(plan.cells.size, at => Size(at))
+  simplex.solve(problem, plan.targets.map(target => Int(target)), order)
+}
+
+fn fair_answer(plan: Plan, problem: Problem, reach: [Scope]) -> List<Int>? {
+  weights = List.filled_by(plan.cells.size, at => if problem.ranges[at].is_fixed() {
+    1.0
+  } else {
+    shape_of(plan, at).weight()
+  })
+
+  rounding.round(problem, proportion.fit(problem, weights), subtotals(plan, reach))
+}
+
+// Rounding keeps these close to their shares too, so that small errors don't pile up in one place.
+fn subtotals(plan: Plan, reach: [Scope]) -> List<Scope> {
+  all = plan.catalog.everything()
+  edges = Dimension.all.flat_map(
+    dimension => plan.catalog.headings(dimension)
+      .map(heading => all.with_span(dimension, heading.span))
+  )
+  (edges + plan.ceilings.map(it => it.scope)).filter(it => reach.any(scope => scope.overlaps(it)))
+}
+
+// Returns the plan with the solver's counts, if they really do grant the request.
+fn accepted(plan: Plan, request: Request, reach: [Scope], counts: [Int]) -> Plan? {
+  claim if result is some(after) {
+    grants(plan, request, reach, after.targets)
+      and after.locks == plan.locks
+      and after.booked == plan.booked
+      and after.ceilings == plan.ceilings
+  }
+
+  var after = copy plan
+  if not after.set_targets(counts.filter_map(count => Count.of(count))) { return none }
+  if after.total(request.scope) != request.travelers { return none }
+  for at, cell in plan.cells {
+    if after.targets[at] != plan.targets[at] and not is_within(reach, cell) { return none }
+  }
+
+  after
+}

@@ -1,0 +1,212 @@
+import random
+import ./helpers { checked, figure, small_draft, totals }
+import ./plan { Draft }
+import ./request { Total }
+
+fn try_typing(draft: Draft, name: Str, travelers: Total) -> Outcome {
+  spread(checked(draft), Request { scope: figure(name), travelers })
+}
+
+fn after_typing(draft: Draft, name: Str, travelers: Total) -> Plan {
+  :placed(after) = try_typing(draft, name, travelers) else panic("{name} wasn't placed")
+  after
+}
+
+const first_quarter: List<Text> = ["Japan//Jan", "Japan//Feb", "Japan//Mar"]
+const rising: [(Str, Count)] = [("", 5), ("Japan//Jan", 10), ("Japan//Feb", 20), ("Japan//Mar", 30)]
+
+test "a quarter spreads over its months in proportion, and nothing else moves" {
+  after = after_typing(small_draft(rising), "Japan//Q1", 180)
+  expect totals(after, first_quarter) == [30, 60, 90]
+  expect totals(after, ["Japan/Beijing/Jan", "Japan//Q2", "Thailand"]) == [15, 30, 120]
+}
+
+test "a locked cell holds, and the others take all of the change" {
+  after = after_typing(small_draft(rising, locks: ["Japan//Feb"]), "Japan//Q1", 200)
+  expect totals(after, first_quarter) == [40, 40, 120]
+}
+
+test "a cut stops at confirmed bookings" {
+  after = after_typing(small_draft(rising, booked: [("Japan//Mar", 24)]), "Japan//Q1", 60)
+  expect totals(after, first_quarter) == [4, 8, 48]
+}
+
+test "a rise stops at the places, which the branches share" {
+  draft = small_draft(rising, places: [("Japan//Mar", 66)])
+  expect totals(after_typing(draft, "Japan//Q1", 186), first_quarter) == [40, 80, 66]
+  expect totals(after_typing(draft, "Japan/Beijing/Q1", 96), first_quarter) == [30, 60, 66]
+  expect try_typing(draft, "Japan/Beijing/Mar", 37) is :impossible
+}
+
+test "a change beneath a locked total is made up by the rest of it" {
+  after = after_typing(small_draft(rising, locks: ["Japan//Q1"]), "Japan//Jan", 70)
+  expect totals(after, first_quarter) == [70, 20, 30]
+}
+
+test "a locked total that crosses the typed one holds too" {
+  after = after_typing(small_draft([("", 10)], locks: ["//Jan"]), "Asia//Q1", 160)
+  expect totals(after, ["//Jan", "Asia//Q1", "Europe//Feb", "//Q2"]) == [80, 160, 40, 240]
+  expect totals(after, ["Asia//Jan", "Europe//Jan"]) == [47, 33]
+}
+
+test "a lock that has nothing to do with the change isn't raided for places" {
+  draft = small_draft([("", 10)], places: [("Japan//Jan", 20)], locks: ["/Shanghai"])
+  expect try_typing(draft, "Japan/Beijing/Jan", 11) is :impossible
+}
+
+test "a locked figure can't be typed over" {
+  expect try_typing(small_draft(rising, locks: ["Asia"]), "Asia", 500) is :impossible
+}
+
+const summer: [(Str, Count)] = [("Iceland//Jun", 10), ("Iceland//Jul", 30), ("Italy//May", 8)]
+
+test "an empty row borrows last year's shape" {
+  after = after_typing(small_draft([("Italy", 9)], last_year: summer), "Iceland", 200)
+  expect totals(after, ["Iceland//Jun", "Iceland//Jul", "Iceland/Beijing"]) == [50, 150, 100]
+}
+
+test "an empty row with no history borrows its region's, or failing that is spread evenly" {
+  draft = small_draft([], last_year: [("Italy//May", 1), ("Italy//Oct", 3)])
+  expect totals(after_typing(draft, "Iceland", 80), ["Iceland//May", "Iceland//Oct"]) == [20, 60]
+  expect totals(after_typing(draft, "Japan//Q1", 60), first_quarter) == [20, 20, 20]
+}
+
+test "an empty row stays empty until its neighbors are full" {
+  draft = small_draft([("Italy", 10)], last_year: summer, places: [("Italy", 30)])
+  expect totals(after_typing(draft, "Europe", 360), ["Italy", "Iceland"]) == [360, 0]
+  expect totals(after_typing(draft, "Europe", 440), ["Iceland//Jun", "Iceland//Jul"]) == [20, 60]
+}
+
+test "locks that leave only halves of travelers place nothing" {
+  // Three cells can move, and the typed figure and two locks each cover two of them.
+  frozen: List<Str> = [
+    "Japan/Beijing/Jan", "Japan/Beijing/Mar", "Japan/Shanghai/Mar", "Thailand/Beijing/Feb",
+    "Thailand/Beijing/Mar", "Thailand/Shanghai/Jan", "Japan/Shanghai/Feb",
+  ]
+  draft = small_draft([("", 10)], locks: frozen + ["Japan//Q1", "Asia/Beijing/Q1"])
+  expect try_typing(draft, "Asia//Jan", 41) is :unsolved
+  expect totals(after_typing(draft, "Asia//Jan", 42), ["Japan/Shanghai/Jan"]) == [11]
+}
+
+// Generated plans. Few figures are on offer, so that they often overlap.
+
+table Where | label: Str {
+  anywhere  | ""
+  asia      | "Asia"
+  japan     | "Japan"
+  italy     | "Italy"
+}
+
+table Who  | label: Str {
+  anyone   | ""
+  beijing  | "Beijing"
+  shanghai | "Shanghai"
+}
+
+table When | label: Str {
+  year     | ""
+  first    | "Q1"
+  second   | "Q2"
+  january  | "Jan"
+}
+
+data Pick { destination: Where, branch: Who, month: When }
+
+fn Pick.scope(self) -> Scope {
+  figure("{@destination.label}/{@branch.label}/{@month.label}")
+}
+
+type Percent = Int where 0 <= it <= 200
+
+// About one cell in six is empty. `spare` bounds a pool's free places.
+fn random_draft(seed: u32, spare: Int, has_bookings: Bool) -> Draft {
+  var rng = random.new(seed), draft = small_draft([])
+  for at in 0..draft.targets.size {
+    target = if rng.below(6) == 0 { 0 } else { rng.below(90) }
+    draft.targets[at] = target
+    draft.booked[at] = if has_bookings { rng.below(target + 1) } else { 0 }
+    draft.last_year[at] = rng.below(30)
+  }
+
+  plan = checked(draft)
+  draft.places = plan.ceilings.map(it => Count(plan.total(it.scope) + spare / 2 + rng.below(spare)))
+  draft
+}
+
+fn added_up(plan: Plan, scope: Scope) -> Int {
+  var sum = 0
+  for at, cell in plan.cells {
+    if scope.has(cell) { sum += plan.targets[at] }
+  }
+
+  sum
+}
+
+test "with nothing in the way, each cell is its exact share, rounded up or down" (
+  seed: u32,
+  pick: Pick,
+  percent: Percent,
+) {
+  plan = checked(random_draft(seed, 5000, false))
+  before = added_up(plan, pick.scope())
+  if before == 0 { return }
+  travelers = before * percent / 100
+  :placed(after) = spread(plan, Request { scope: pick.scope(), travelers }) else panic("it fits")
+  for at, cell in plan.cells {
+    share = plan.targets[at] * if pick.scope().has(cell) { travelers } else { before }
+    expect (after.targets[at] * before - share).abs() < before
+  }
+}
+
+test "with no locks, a figure can be anything between its bookings and its places" (
+  seed: u32,
+  pick: Pick,
+  percent: Percent,
+) {
+  (plan, scope) = (checked(random_draft(seed, 20, true)), pick.scope())
+  before = added_up(plan, scope)
+  var least = 0, most = before
+  for at, cell in plan.cells {
+    if scope.has(cell) { least += plan.booked[at] }
+  }
+
+  for pool in plan.ceilings {
+    if pool.scope.overlaps(scope) { most += pool.places - added_up(plan, pool.scope) }
+  }
+
+  for travelers in [max(least - 1, 0), least, before * percent / 100, most, most + 1] {
+    outcome = spread(plan, Request { scope, travelers })
+    expect (outcome is :impossible) == not (least <= travelers <= most)
+    if outcome is :impossible { continue }
+    :placed(after) = outcome else panic("only crossing locks can leave a change unsolved")
+
+    // A rise never lowers a cell, and a cut never raises one.
+    for at, target in after.targets {
+      expect if travelers >= before {
+        target >= plan.targets[at]
+      } else {
+        target <= plan.targets[at]
+      }
+    }
+  }
+}
+
+test "under any locks, a total that some plan has is placed, and the locks hold" (
+  seed: u32,
+  pick: Pick,
+  locks: [Pick; 4],
+  percent: Percent,
+) {
+  plan = checked(Draft { ..random_draft(seed, 20, true), locks: locks.map(it => it.scope()) })
+  (scope, before) = (pick.scope(), added_up(plan, pick.scope()))
+  expect spread(plan, Request { scope, travelers: before }) == :placed(plan)
+
+  outcome = spread(plan, Request { scope, travelers: before * (300 + percent) / 400 })
+  expect outcome is not :unsolved
+  :placed(after) = outcome else return
+  for lock in locks {
+    expect added_up(after, lock.scope()) == added_up(plan, lock.scope())
+  }
+
+  expect spread(after, Request { scope, travelers: before }) is :placed(_)
+}
