@@ -1,4 +1,5 @@
 // A plan that's small enough to work out by hand.
+import random
 import ./catalog { Catalog, Region }
 import ./plan { Draft, Plan }
 import ./scope { Count, Scope }
@@ -41,6 +42,61 @@ pub fn small_draft(
   }
 }
 
+// Three cells can move, and "Asia//Jan" and two locks each cover two of them. So that figure can
+// only change by an even number.
+pub fn tangled_draft() -> Draft {
+  frozen: List<Str> = [
+    "Japan/Beijing/Jan", "Japan/Beijing/Mar", "Japan/Shanghai/Mar", "Thailand/Beijing/Feb",
+    "Thailand/Beijing/Mar", "Thailand/Shanghai/Jan", "Japan/Shanghai/Feb",
+  ]
+  small_draft([("", 10)], locks: frozen + ["Japan//Q1", "Asia/Beijing/Q1"])
+}
+
 pub fn checked(draft: Draft) -> Plan { Plan.of(draft) else panic("the draft breaks a rule") }
 
 pub fn totals(plan: Plan, names: [Str]) -> List<Int> { names.map(name => plan.total(figure(name))) }
+
+// Generated plans. Few figures are on offer, so that they often overlap.
+
+pub table Where | label: Str {
+  anywhere      | ""
+  asia          | "Asia"
+  japan         | "Japan"
+  italy         | "Italy"
+}
+
+pub table Who | label: Str {
+  anyone      | ""
+  beijing     | "Beijing"
+  shanghai    | "Shanghai"
+}
+
+pub table When | label: Str {
+  year         | ""
+  first        | "Q1"
+  second       | "Q2"
+  january      | "Jan"
+}
+
+pub data Pick { destination: Where, branch: Who, month: When }
+
+pub fn Pick.scope(self) -> Scope {
+  figure("{@destination.label}/{@branch.label}/{@month.label}")
+}
+
+pub type Percent = Int where 0 <= it <= 200
+
+// About one cell in six is empty. `spare` bounds a pool's free places.
+pub fn random_draft(seed: u32, spare: Int, has_bookings: Bool) -> Draft {
+  var rng = random.new(seed), draft = small_draft([])
+  for at in 0..draft.targets.size {
+    target = if rng.below(6) == 0 { 0 } else { rng.below(90) }
+    draft.targets[at] = target
+    draft.booked[at] = if has_bookings { rng.below(target + 1) } else { 0 }
+    draft.last_year[at] = rng.below(30)
+  }
+
+  plan = checked(draft)
+  draft.places = plan.ceilings.map(it => Count(plan.total(it.scope) + spare / 2 + rng.below(spare)))
+  draft
+}

@@ -50,16 +50,20 @@ pub fn problem_for(plan: Plan, request: Request, reach: [Scope]) -> Problem {
   }
 
   // A cell's top is past any ceiling, so that it's the ceiling that gets blamed for a refusal.
-  ranges = List.filled_by(plan.cells.size, at =>
-    if is_within(reach, plan.cells[at]) {
-      Range { least: plan.booked[at], most: max_count + 1 }
-    } else {
-      Range.only(plan.targets[at])
-    })
+  ranges = List.filled_by(plan.cells.size, at => if is_within(reach, plan.cells[at]) {
+    Range { least: plan.booked[at], most: max_count + 1 }
+  } else {
+    Range.only(plan.targets[at])
+  })
+
   typed = Limit { scope: request.scope, range: Range.only(request.travelers) }
   locks = plan.locks.map(lock => Limit { scope: lock.scope, range: Range.only(lock.travelers) })
-  ceilings = plan.ceilings.map(it =>
-    Limit { scope: it.scope, range: Range { least: 0, most: it.places }, is_ceiling: true })
+  ceilings = plan.ceilings.map(it => Limit {
+    scope: it.scope,
+    range: Range { least: 0, most: it.places },
+    is_ceiling: true,
+  })
+
   limits = (locks + ceilings).filter(limit => reach.any(scope => scope.overlaps(limit.scope)))
   Problem { cells: plan.cells, ranges, limits: [typed] + limits }
 }

@@ -1,5 +1,6 @@
-import random
-import ./helpers { checked, figure, small_draft, totals }
+import ./helpers {
+  Percent, Pick, checked, figure, random_draft, small_draft, tangled_draft, totals,
+}
 import ./plan { Draft }
 import ./request { Total }
 
@@ -78,59 +79,9 @@ test "an empty row stays empty until its neighbors are full" {
 }
 
 test "locks that leave only halves of travelers place nothing" {
-  // Three cells can move, and the typed figure and two locks each cover two of them.
-  frozen: List<Str> = [
-    "Japan/Beijing/Jan", "Japan/Beijing/Mar", "Japan/Shanghai/Mar", "Thailand/Beijing/Feb",
-    "Thailand/Beijing/Mar", "Thailand/Shanghai/Jan", "Japan/Shanghai/Feb",
-  ]
-  draft = small_draft([("", 10)], locks: frozen + ["Japan//Q1", "Asia/Beijing/Q1"])
+  draft = tangled_draft()
   expect try_typing(draft, "Asia//Jan", 41) is :unsolved
   expect totals(after_typing(draft, "Asia//Jan", 42), ["Japan/Shanghai/Jan"]) == [11]
-}
-
-// Generated plans. Few figures are on offer, so that they often overlap.
-
-table Where | label: Str {
-  anywhere  | ""
-  asia      | "Asia"
-  japan     | "Japan"
-  italy     | "Italy"
-}
-
-table Who  | label: Str {
-  anyone   | ""
-  beijing  | "Beijing"
-  shanghai | "Shanghai"
-}
-
-table When | label: Str {
-  year     | ""
-  first    | "Q1"
-  second   | "Q2"
-  january  | "Jan"
-}
-
-data Pick { destination: Where, branch: Who, month: When }
-
-fn Pick.scope(self) -> Scope {
-  figure("{@destination.label}/{@branch.label}/{@month.label}")
-}
-
-type Percent = Int where 0 <= it <= 200
-
-// About one cell in six is empty. `spare` bounds a pool's free places.
-fn random_draft(seed: u32, spare: Int, has_bookings: Bool) -> Draft {
-  var rng = random.new(seed), draft = small_draft([])
-  for at in 0..draft.targets.size {
-    target = if rng.below(6) == 0 { 0 } else { rng.below(90) }
-    draft.targets[at] = target
-    draft.booked[at] = if has_bookings { rng.below(target + 1) } else { 0 }
-    draft.last_year[at] = rng.below(30)
-  }
-
-  plan = checked(draft)
-  draft.places = plan.ceilings.map(it => Count(plan.total(it.scope) + spare / 2 + rng.below(spare)))
-  draft
 }
 
 fn added_up(plan: Plan, scope: Scope) -> Int {

@@ -1,0 +1,72 @@
+import ./helpers { Pick, checked, figure, random_draft, small_catalog, small_draft, tangled_draft }
+import ./plan { Draft }
+import ./spread { spread }
+
+fn explained(draft: Draft, name: Str, travelers: Total) -> Text {
+  refusal = explain(checked(draft), Request { scope: figure(name), travelers })
+  blockers =
+    refusal.blockers.map(it => "{small_catalog.name(it.scope)} {it.reason.name} {it.travelers}")
+  "{refusal.nearest else -1}: {blockers.join(", ")}"
+}
+
+test "too many are blocked by the full months and the locked one" {
+  draft = small_draft([("", 10)], places: [("Japan", 30)], locks: ["Japan//Feb", "Italy"])
+  expect explained(draft, "Japan//Q1", 500)
+    == "80: Japan · Feb locked 20, Japan · Jan full 30, Japan · Mar full 30"
+}
+
+test "too few are blocked by the cells that have bookings" {
+  draft = small_draft([("", 10)], booked: [
+    ("Japan/Beijing/Jan", 7), ("Japan/Shanghai/Mar", 4), ("Italy", 1),
+  ])
+  expect explained(draft, "Japan", 3)
+    == "11: Japan · Beijing · Jan booked 7, Japan · Shanghai · Mar booked 4"
+}
+
+test "a blocker can be outside the typed figure, if a locked total ties them together" {
+  draft = small_draft([("", 10)], booked: [("Thailand/Beijing/Jan", 9)], locks: ["Asia//Jan"])
+  expect explained(draft, "Japan//Jan", 5000)
+    == "31: Asia · Jan locked 40, Thailand · Beijing · Jan booked 9"
+}
+
+test "a locked figure is its own blocker" {
+  expect explained(small_draft([("", 10)], locks: ["Asia"]), "Asia", 1) == "480: Asia locked 480"
+}
+
+test "where only halves would fit, the locks are named, with the next value that's whole" {
+  expect explained(tangled_draft(), "Asia//Jan", 43).starts_with("42: Japan · Beijing · Jan locked")
+}
+
+test "the nearest value can be placed, one more can't, and the blockers alone are why" (
+  seed: u32,
+  pick: Pick,
+  locks: [Pick; 3],
+  is_rise: Bool,
+) {
+  draft = Draft { ..random_draft(seed, 20, true), locks: locks.map(it => it.scope()) }
+  (plan, scope) = (checked(draft), pick.scope())
+  request = Request { scope, travelers: if is_rise { 1_000_000 } else { 0 } }
+  if spread(plan, request) is :placed(_) { return }
+
+  refusal = explain(plan, request)
+  nearest = refusal.nearest else panic("there's always the value that it has now")
+  too_far = Request { scope, travelers: if is_rise { nearest + 1 } else { nearest - 1 } }
+  expect spread(plan, Request { scope, travelers: nearest }) is :placed(_)
+  expect spread(plan, too_far) is :impossible
+
+  // With every other floor and ceiling taken away, it still can't go further.
+  var loosened = copy draft
+  for at, cell in plan.cells {
+    if not is_named(refusal, Scope.only(cell), :booked) { loosened.booked[at] = 0 }
+  }
+
+  for at, pool in plan.ceilings {
+    if not is_named(refusal, pool.scope, :full) { loosened.places[at] = 1_000_000 }
+  }
+
+  expect spread(checked(loosened), too_far) is :impossible
+}
+
+fn is_named(refusal: Refusal, scope: Scope, reason: Reason) -> Bool {
+  refusal.blockers.any(blocker => blocker.scope == scope and blocker.reason == reason)
+}
