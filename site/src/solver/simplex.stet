@@ -117,14 +117,16 @@ fn Tableau.first_helper(self, equation: Equation, needs_more: Bool) -> Size? {
 }
 
 fn Tableau.pivot(edit self, at: Size, variable: Size) {
-  @equations[at].solve_for(variable)
-  @equations[at].evaluate(@values)
-  solved = copy @equations[at]
-  for other, edit equation in @equations {
-    if other == at or not equation.terms.has(variable) { continue }
+  var solved = @equations.swap_remove(at)
+  solved.solve_for(variable)
+  solved.evaluate(@values)
+  for edit equation in @equations {
+    if not equation.terms.has(variable) { continue }
     equation.substitute(solved)
     equation.evaluate(@values)
   }
+
+  @equations.push(solved)
 }
 
 // Where a mended tableau has a fraction of a traveler, tries the whole numbers on either side.
