@@ -1,0 +1,27 @@
+// How numbers are put into words.
+
+// A change, with a real minus sign, as in "+1,200" or "−35".
+pub fn signed(change: Int) -> Text { "{sign_of(change)}{change.abs().with_commas()}" }
+
+// A change as a percentage of where it started, to the nearest tenth.
+pub fn percent_change(from: Int, to: Int) -> Text {
+  if from == 0 {
+    return if to == 0 { "–" } else { "new" }
+  }
+
+  tenths = ((to - from).abs() * 2000 + from) / (from * 2)
+  size = if tenths < 1000 { "{tenths / 10}.{tenths % 10}" } else { (tenths / 10).with_commas() }
+  "{sign_of(if tenths == 0 { 0 } else { to - from })}{size}%"
+}
+
+fn sign_of(change: Int) -> Str {
+  if change > 0 { "+" } else if change < 0 { "−" } else { "" }
+}
+
+expect [signed(1200), signed(-35), signed(0)] == ["+1,200", "−35", "0"]
+
+expect [percent_change(300, 302), percent_change(8, 7), percent_change(4, 0)]
+  == ["+0.7%", "−12.5%", "−100%"]
+
+expect [percent_change(0, 5), percent_change(0, 0), percent_change(9000, 8999)]
+  == ["new", "–", "0.0%"]
