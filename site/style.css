@@ -43,6 +43,7 @@ body { background: var(--paper) }
 
   h1 { margin: 0; font-size: 1.35rem; white-space: nowrap }
   > p { margin: 0 0 0 6px; color: #b5cbc4 }
+  .row { flex-wrap: nowrap; gap: 2px; margin-left: auto }
 }
 
 .app > main {
@@ -69,5 +70,6 @@ body { background: var(--paper) }
 
   label + label { margin-left: 12px }
   select { width: auto; font-weight: 550; color: var(--foreground); background-color: var(--surface) }
+  .lock-button { min-width: 6.6em; margin-left: 12px; color: var(--lock); background: var(--surface) }
   .end { margin-left: auto }
 }

@@ -1,20 +1,26 @@
+import widgets/toasts
 import widgets/tooltips
+import ./state/commands
+import ./state/planner
 import ./views/grid { Grid }
 import ./views/toolbar { Detail, Toolbar }
+import ./views/top_bar { TopBar }
 
 view Page() {
   var detail = Detail.last_year
 
-  <div class="app">
-    <header>
-      <img src="/icon.svg" alt="" width="30" height="30"/>
-      <h1>"Target Grid"</h1>
-      <p class="wide-only">"Type over any figure, even a total. The rest falls into place."</p>
-    </header>
+  <div class="app" on.keydown={commands.press(event)}>
+    <TopBar/>
     <main>
+      if planner.is_unreadable {
+        <p class="alert warning" role="alert">
+          "The plan that was saved here can't be read, so this is the sample."
+        </p>
+      }
       <Toolbar detail={edit @detail}/>
       <Grid detail={@detail}/>
     </main>
+    <toasts.ToastList/>
     <tooltips.Tooltips/>
   </div>
 }

@@ -1,5 +1,7 @@
 import test_tabs { BrowserTab, css, open_tab }
-import ./page_helpers { column_names, figure_at, figures, row_names, select, selection }
+import ./page_helpers {
+  column_names, figure_at, figures, open_plan, row_names, select, selection, small_print_at,
+}
 
 with test_tabs
 
@@ -73,4 +75,16 @@ test "folding hides a group's parts, and the arrows step over them" {
   expect selection(tab) == ["Q2", "East Asia"]
   tab.click("Q1")
   expect column_names(tab)[..4] == ["Year", "Q1", "Jan", "Feb"]
+}
+
+test "the small print gives growth, bookings or places left" {
+  tab = open_plan()
+  expect [small_print_at(tab, "Thailand", "Q1"), small_print_at(tab, "Italy", "Jan")]
+    == ["+25.0%", "new"]
+  tab.click("Booked")
+  expect small_print_at(tab, "Asia", "Q1") == "24"
+  tab.click("Places left")
+  expect small_print_at(tab, "Japan", "Q1") == "{80 + 30 + 40}"
+  tab.type("Showing", "Beijing")
+  expect (figure_at(tab, "Japan", "Feb"), small_print_at(tab, "Japan", "Feb")) == (20, "30")
 }

@@ -1,5 +1,28 @@
 // Ways to read the page back, for its tests.
-import test_tabs { BrowserTab, css }
+import json
+import test_tabs { BrowserTab, css, open_tab }
+import ./rules/helpers { small_draft }
+import ./rules/plan { Draft }
+
+// Japan's first quarter is 20, 40 and 60, with 24 booked in March and 70 places in February.
+// Iceland is empty, and had 20 in June and 60 in July last year. The other months have 10, with 100
+// places.
+pub fn usual_draft() -> Draft {
+  small_draft(
+    [("", 5), ("Japan//Jan", 10), ("Japan//Feb", 20), ("Japan//Mar", 30), ("Iceland", 0)],
+    booked: [("Japan/Beijing/Mar", 15), ("Japan/Shanghai/Mar", 9)],
+    last_year: [("Asia", 4), ("Iceland//Jun", 10), ("Iceland//Jul", 30)],
+    places: [("", 100), ("Japan//Feb", 70)],
+  )
+}
+
+pub fn open_plan(draft: Draft = usual_draft()) -> BrowserTab {
+  tab = open_tab("/")
+  tab.resize(1440, 900)
+  tab.store(:local, "plan", json.encode(draft))
+  tab.reload()
+  tab
+}
 
 pub fn number(text: Str) -> Int {
   text.replace(",", "").to_int() else panic("{text} isn't a number")
@@ -34,3 +57,7 @@ pub fn select(tab: BrowserTab, row: Str, column: Str) { tab.click(css(cell_at(ta
 
 // The headings of the selected figure's column and row.
 pub fn selection(tab: BrowserTab) -> List<Text> { tab.texts(css("#grid th.current")) }
+
+pub fn is_marked(tab: BrowserTab, row: Str, column: Str, mark: Str) -> Bool {
+  tab.count(css("{cell_at(tab, row, column)}.{mark}")) == 1
+}

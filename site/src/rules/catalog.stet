@@ -1,4 +1,5 @@
 // The names along the cube's three sides, and the groups that they fall into.
+import json { Json }
 import ./scope { Cell, Dimension, Scope, Span }
 
 pub const month_count: u16 = 12
@@ -7,11 +8,17 @@ pub const month_names: List<Text> = [
   "Jan", "Feb", "Mar", "Apr", "May", "Jun", "Jul", "Aug", "Sep", "Oct", "Nov", "Dec",
 ]
 
-pub data Region { name: Text, destinations: List<Text> } where not destinations.is_empty()
+// A spread is worked out while the planner waits, which limits how large a plan can be.
+pub const max_destinations = 40
+pub const max_branches = 10
+
+pub data Region is Json { name: Text, destinations: List<Text> }
+  where 1 <= destinations.size <= max_destinations
 
 // Destinations are numbered region by region, so a region is a span of them.
-pub data Catalog { regions: List<Region>, branches: List<Text> }
-  where not regions.is_empty() and not branches.is_empty()
+pub data Catalog is Json { regions: List<Region>, branches: List<Text> }
+  where 1 <= regions.sum(region => region.destinations.size) <= max_destinations
+    and 1 <= branches.size <= max_branches
 
 // The name of a row or a column. The whole dimension has depth 0, and its parts have depth 1.
 pub data Heading { label: Text, span: Span, depth: Int }

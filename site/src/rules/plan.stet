@@ -1,4 +1,5 @@
 // The plan, and the rules that every plan keeps.
+import json { Json }
 import ./catalog { Catalog }
 import ./scope { Cell, Count, Scope, sum_beneath, total }
 
@@ -10,7 +11,7 @@ pub data Lock { scope: Scope, travelers: Int }
 
 // A plan's numbers as they're saved or imported, before they've been checked. `places` follows the
 // catalog's pools, and the other counts follow its cells.
-pub data Draft {
+pub data Draft is Json {
   catalog: Catalog,
   targets: List<Count>,
   booked: List<Count>,

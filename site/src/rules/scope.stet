@@ -1,4 +1,5 @@
 // The plan is a cube of cells, and every figure on the page is the total of a box in that cube.
+import json { Json }
 
 // The most travelers that one cell, or one month of one destination, can have.
 pub const max_count = 9_999_999
@@ -12,7 +13,7 @@ pub table Dimension | label: Str {
 }
 
 // Positions along one dimension, from `from` up to but not including `to`.
-pub data Span { from: u16, to: u16 }
+pub data Span is Json { from: u16, to: u16 }
 
 pub fn Span.only(at: u16) -> Span { Span { from: at, to: at + 1 } }
 
@@ -28,7 +29,7 @@ pub fn Span.overlaps(self, other: Span) -> Bool { @from < other.to and other.fro
 pub data Cell { destination: u16, branch: u16, month: u16 }
 
 // The cells beneath one figure, such as East Asia, for all branches, in the second quarter.
-pub data Scope { destinations: Span, branches: Span, months: Span }
+pub data Scope is Json { destinations: Span, branches: Span, months: Span }
 
 pub fn Scope.only(cell: Cell) -> Scope {
   Scope {

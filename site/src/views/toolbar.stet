@@ -2,6 +2,7 @@
 import icons { Icon }
 import ../rules/scope { Dimension }
 import ../state/cursor
+import ../state/planner
 
 // What's written in small under each figure.
 pub table Detail | label: Str {
@@ -27,6 +28,7 @@ pub view Toolbar(edit detail: Detail) {
       on.choose={cursor.set_columns(value)}
     />
     <SliceChoice/>
+    <LockButton/>
     <div class="segmented end" role="group" aria-label="Shown under each figure">
       for choice in Detail.all {
         <button class="small" aria-pressed={choice == @detail} on.click={@detail = choice}>
@@ -62,4 +64,21 @@ view SliceChoice() {
       for at, heading in @headings key at { <option value="{at}">{heading.label}</option> }
     </select>
   </label>
+}
+
+view LockButton() {
+  live is_locked = planner.plan.is_locked(cursor.selected)
+
+  <button
+    class="lock-button"
+    data-tip="{if @is_locked { "Let go of" } else { "Hold" }} {planner.name(cursor.selected)}"
+    data-tip-keys="L"
+    on.click={
+      planner.toggle_lock(cursor.selected)
+      Window.focus("grid")
+    }
+  >
+    <Icon name={if @is_locked { icons.lock_open } else { icons.lock }}/>
+    if @is_locked { "Unlock" } else { "Lock" }
+  </button>
 }

@@ -1,0 +1,55 @@
+import test_tabs { css, open_tab }
+import ../page_helpers { figure_at, is_marked, open_plan, select, usual_draft }
+
+with test_tabs
+
+test "a lock shows whichever way the grid is turned, and outlasts a reload" {
+  tab = open_plan()
+  select(tab, "Japan", "Q1")
+  tab.press("l")
+  tab.reload()
+  tab.click("Swap rows and columns")
+  expect is_marked(tab, "Q1", "Japan", "locked") and tab.count(css("td.locked")) == 1
+  select(tab, "Q1", "Japan")
+  tab.click("Unlock")
+  expect tab.count(css("td.locked")) == 0
+}
+
+test "undo and redo go a step at a time, and say what they did" {
+  tab = open_plan()
+  expect tab.is_disabled("Undo") and tab.is_disabled("Redo")
+  tab.click("Lock")
+  select(tab, "Italy", "May")
+  tab.click("Lock")
+  tab.press("ctrl+z")
+  expect tab.is_visible("Undid locking Italy · May.") and tab.count(css("td.locked")) == 1
+  tab.click("Undo")
+  expect tab.is_visible("Undid locking Grand total.") and tab.is_disabled("Undo")
+  tab.click("Redo")
+  expect tab.is_visible("Redid locking Grand total.")
+  expect is_marked(tab, "All destinations", "Year", "locked")
+}
+
+test "another tab's change shows here, and can't be erased by undo" {
+  tab = open_plan()
+  tab.click("Lock")
+  other = open_tab("/")
+  select(other, "Italy", "May")
+  other.click("Lock")
+  expect tab.count(css("td.locked")) == 2 and tab.is_disabled("Undo")
+}
+
+test "a saved plan that breaks a rule isn't used" {
+  var draft = usual_draft()
+  draft.booked[0] = 11
+  tab = open_plan(draft)
+  expect tab.is_visible("The plan that was saved here can't be read, so this is the sample.")
+  expect figure_at(tab, "Yunnan", "Year") > 0
+}
+
+test "when the browser won't save, the work goes on and the planner is told" {
+  tab = open_plan()
+  tab.set_storage_full(true)
+  tab.click("Lock")
+  expect tab.count(css("td.locked")) == 1 and tab.screen().contains("saved")
+}
