@@ -66,7 +66,7 @@ fn subtotals(plan: Plan, reach: [Scope]) -> List<Scope> {
     dimension => plan.catalog.headings(dimension)
       .map(heading => all.with_span(dimension, heading.span))
   )
-  (edges + plan.ceilings.map(it => it.scope)).filter(it => reach.any(scope => scope.overlaps(it)))
+  edges.filter(it => reach.any(scope => scope.overlaps(it)))
 }
 
 // Returns the plan with the solver's counts, if they really do grant the request.

@@ -22,6 +22,11 @@ test "a quarter spreads over its months in proportion, and nothing else moves" {
   expect totals(after, ["Japan/Beijing/Jan", "Japan//Q2", "Thailand"]) == [15, 30, 120]
 }
 
+test "a destination's months are rounded to the nearest, before their branches are" {
+  // The months' shares are 26.67, 53.33 and 80. By the branch, they'd round to 13 + 13 and 27 + 27.
+  expect totals(after_typing(small_draft(rising), "Japan//Q1", 160), first_quarter) == [27, 53, 80]
+}
+
 test "a locked cell holds, and the others take all of the change" {
   after = after_typing(small_draft(rising, locks: ["Japan//Feb"]), "Japan//Q1", 200)
   expect totals(after, first_quarter) == [40, 40, 120]

@@ -1,22 +1,19 @@
 // Turns fractional shares into whole travelers that still meet every limit.
-import ../rules/scope { Scope, max_count }
+import ../rules/scope { Cell, Scope, max_count }
 import ./problem { Limit, Problem, Range }
 import ./simplex
 
 // A share that's this close to a whole number is taken to be that number.
 const snap = 0.0001
 
-// It first tries to round each cell and each of the `subtotals` to a whole number next to its
-// share. Crossing locks can rule that out, and then the cells may stray further and further.
+// It tries to round each cell, each pool and each of the `subtotals` to a whole number next to its
+// share. Crossing locks can rule that out, and then it asks for less and less.
 pub fn round(problem: Problem, shares: [F64], subtotals: [Scope]) -> List<Int>? {
-  var strict = narrowed(problem, shares, 0)
-  for scope in subtotals {
-    var share = 0.0
-    for at, cell in problem.cells {
-      if scope.has(cell) { share += shares[at] }
-    }
-
-    strict.limits.push(Limit { scope, range: around(share, 0) })
+  pools = problem.limits.filter(limit => limit.is_ceiling).map(limit => limit.scope)
+  strict = strictly(problem, shares, subtotals + pools)
+  if rounded_pools(problem, shares, subtotals, pools) is some(totals) {
+    pinned = Problem { ..strict, limits: strict.limits + totals }
+    if nearest_answer(pinned, shares) is some(counts) { return counts }
   }
 
   if nearest_answer(strict, shares) is some(counts) { return counts }
@@ -28,6 +25,46 @@ pub fn round(problem: Problem, shares: [F64], subtotals: [Scope]) -> List<Int>? 
   }
 
   none
+}
+
+// A destination's months are what the planner would check by hand, so they're rounded before their
+// branches are. That's the same puzzle again, with one cell standing for each pool.
+fn rounded_pools(
+  problem: Problem,
+  shares: [F64],
+  subtotals: [Scope],
+  pools: [Scope],
+) -> List<Limit>? {
+  cells = pools.map(pool => Cell {
+    destination: pool.destinations.from,
+    branch: 0,
+    month: pool.months.from,
+  })
+
+  ranges = List.filled(pools.size, Range { least: 0, most: max_count })
+  pool_shares = pools.map(pool => share_beneath(problem, shares, pool))
+  goals = problem.limits.filter(limit => not limit.is_ceiling).map(limit => limit.scope)
+  coarse = strictly(Problem { cells, ranges, limits: [] }, pool_shares, subtotals + goals)
+  totals = try nearest_answer(coarse, pool_shares)
+  List.filled_by(pools.size, at => Limit { scope: pools[at], range: Range.only(totals[at]) })
+}
+
+fn strictly(problem: Problem, shares: [F64], subtotals: [Scope]) -> Problem {
+  var strict = narrowed(problem, shares, 0)
+  for scope in subtotals {
+    strict.limits.push(Limit { scope, range: around(share_beneath(problem, shares, scope), 0) })
+  }
+
+  strict
+}
+
+fn share_beneath(problem: Problem, shares: [F64], scope: Scope) -> F64 {
+  var sum = 0.0
+  for at, cell in problem.cells {
+    if scope.has(cell) { sum += shares[at] }
+  }
+
+  sum
 }
 
 fn around(share: F64, slack: Int) -> Range {
