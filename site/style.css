@@ -1,5 +1,6 @@
 @import "stet/look";
 @import "./styles/grid.css";
+@import "./styles/panel.css";
 
 @palette { color: #0d6b5c; gray: warm }
 

@@ -3,6 +3,7 @@ import widgets/tooltips
 import ./state/commands
 import ./state/planner
 import ./views/grid { Grid }
+import ./views/side_panel { SidePanel }
 import ./views/toolbar { Detail, Toolbar }
 import ./views/top_bar { TopBar }
 
@@ -20,6 +21,7 @@ view Page() {
       <Toolbar detail={edit @detail}/>
       <Grid detail={@detail}/>
     </main>
+    <SidePanel/>
     <toasts.ToastList/>
     <tooltips.Tooltips/>
   </div>

@@ -61,3 +61,21 @@ pub fn selection(tab: BrowserTab) -> List<Text> { tab.texts(css("#grid th.curren
 pub fn is_marked(tab: BrowserTab, row: Str, column: Str, mark: Str) -> Bool {
   tab.count(css("{cell_at(tab, row, column)}.{mark}")) == 1
 }
+
+// Selects a figure, types over it a key at a time, and presses Enter.
+pub fn type_over(tab: BrowserTab, row: Str, column: Str, text: Str) {
+  if selection(tab) != [column, row] { select(tab, row, column) }
+  tab.focus(css("#grid"))
+  for key in text.chars { tab.press("{key}") }
+  tab.press("enter")
+}
+
+// Japan's January, February and March, as they're shown.
+pub fn japan(tab: BrowserTab) -> List<Int> {
+  ["Jan", "Feb", "Mar"].map(month => figure_at(tab, "Japan", month))
+}
+
+// The stage, the figure's name and the numbers at the top of the side panel.
+pub fn summary(tab: BrowserTab) -> Text {
+  tab.texts(css(".stage, .summary h2, .amount > *")).join(" | ")
+}

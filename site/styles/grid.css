@@ -51,11 +51,15 @@
 
   tbody td { position: relative; height: 41px; min-width: 50px; line-height: 1.25; cursor: cell }
   td b { display: block; font-weight: 450 }
-  td small { display: block; font-size: 0.73rem; color: var(--muted-foreground) }
+  td small { display: block; min-height: 1.25em; font-size: 0.73rem; color: var(--muted-foreground) }
   tr:not(.member) b, td:not(.member) b { font-weight: 650 }
   td.zero b { color: var(--muted-foreground) }
 
-  tr.member td.member { --wash: var(--jade); --depth: calc(var(--heat) * 0.17) }
+  &:not(.has-proposal) tr.member td.member { --wash: var(--jade); --depth: calc(var(--heat) * 0.17) }
+  td.rises { --wash: var(--rise) }
+  td.falls { --wash: var(--fall) }
+  td.rises, td.falls { --depth: var(--strength); small { color: var(--wash); font-weight: 650 } }
+  td.typed.rises, td.typed.falls { background: var(--wash); b, small { color: var(--surface) } }
 
   td.locked b, td.locked svg { color: var(--lock) }
   td.locked svg { position: absolute; left: 3px; bottom: 5px; width: 11px; height: 11px; stroke-width: 2.8 }
@@ -66,3 +70,24 @@
   td[aria-selected="true"] { outline: 2px solid var(--muted-foreground); outline-offset: -2px }
   &:focus-within td[aria-selected="true"] { outline-color: var(--jade) }
 }
+
+#entry {
+  position: absolute;
+  inset: 0 0 0 auto;
+  z-index: 1;
+  width: max(100%, 78px);
+  height: 100%;
+  min-height: 0;
+  padding: 0 6px;
+  border: 2px solid var(--jade);
+  border-radius: 2px;
+  outline: none;
+  background: var(--surface);
+  font-weight: 650;
+  text-align: right;
+  user-select: text;
+
+  &[aria-invalid="true"] { border-color: var(--block) }
+}
+
+.entry-hint { width: auto; min-width: 0; padding: 5px 10px; font-size: 0.88rem; text-align: left }

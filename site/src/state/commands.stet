@@ -2,11 +2,13 @@
 import widgets/shortcuts { Command }
 import ./cursor
 import ./planner
+import ./proposal
 
-pub type Action = lock | undo | redo
+pub type Action = lock | discard | undo | redo
 
 pub const commands: List<Command<Action>> = [
   Command { id: :lock, label: "Lock or unlock the selected figure", keys: "l" },
+  Command { id: :discard, label: "Discard the preview", keys: "escape" },
   Command { id: :undo, label: "Undo", keys: "mod+z" },
   Command { id: :redo, label: "Redo", keys: "mod+shift+z" },
 ]
@@ -20,7 +22,9 @@ pub fn press(event: KeyEvent) {
 pub fn run(action: Action) {
   match action {
     :lock => planner.toggle_lock(cursor.selected)
-    :undo => planner.undo()
+    :discard => proposal.discard()
+    // A preview is the latest thing that she did, so it's the first to be undone.
+    :undo => if proposal.request is none { planner.undo() } else { proposal.discard() }
     :redo => planner.redo()
   }
 }

@@ -7,6 +7,8 @@ import ../rules/figure { Figure }
 import ../rules/scope { Dimension, Scope }
 import ../state/cursor
 import ../state/planner
+import ../state/proposal
+import ../state/typing
 import ./grid_cell { GridCell }
 import ./toolbar { Detail }
 
@@ -21,6 +23,7 @@ pub view Grid(detail: Detail) {
     <table
       id="grid"
       role="grid"
+      class.has-proposal={proposal.request is not none}
       tabindex="0"
       autofocus
       aria-label="Travelers by {@down.name} and {@across.name}"
@@ -54,8 +57,24 @@ pub view Grid(detail: Detail) {
 
 // Returns whether the key meant something to the grid.
 fn press(event: KeyEvent) -> Bool {
-  step = cells.move_for(event.key, event.ctrl or event.meta, false) else return false
-  cursor.move(step)
+  is_jump = event.ctrl or event.meta
+  if cells.move_for(event.key, is_jump, false) is some(step) {
+    cursor.move(step)
+    return true
+  }
+
+  match event.key {
+    // Holding Enter down mustn't accept a preview before it has been seen.
+    "Enter" if event.repeat => {}
+    "Enter" if proposal.preview is not none => proposal.accept()
+    "Enter" | "F2" => typing.begin()
+    "Delete" | "Backspace" => typing.begin("0")
+    else => {
+      if is_jump or event.key.size != 1 or not "0123456789+-=.".contains(event.key) { return false }
+      typing.begin(event.key)
+    }
+  }
+
   true
 }
 
@@ -98,7 +117,7 @@ view Figures(whole: Scope, across: Dimension, columns: [Heading], detail: Detail
     figure = @figures.get(at) else continue
     <GridCell
       scope={whole.with_span(across, column.span)}
-      figure={figure}
+      now={figure}
       detail={detail}
       class={kind_of(column)}
       style.--heat="{figure.travelers * 100 / max(@peak, 1)}%"

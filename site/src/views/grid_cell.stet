@@ -1,32 +1,58 @@
-// One figure in the grid.
+// One figure in the grid. In a preview, it shows what it would become.
 import icons { Icon }
 import ../rules/figure { Figure }
 import ../rules/scope { Scope }
 import ../state/cursor
+import ../state/proposal
+import ../state/typing
+import ./editor { Editor }
 import ./toolbar { Detail }
-import ./words { percent_change }
+import ./words { percent_change, signed }
 
-pub view GridCell(scope: Scope, figure: Figure, detail: Detail, ...td) {
+pub view GridCell(scope: Scope, now: Figure, detail: Detail, ...td) {
   live is_selected = cursor.selected == scope
+  live shown = if proposal.preview is some(after) { Figure.of(after, scope) } else { now }
+  live change = @shown.travelers - now.travelers
+
+  // The first click selects the figure, and the next types over it.
+  fn click() {
+    if not @is_selected { return cursor.select(scope) }
+    if typing.text is none and not proposal.holds_up(scope) { typing.begin() }
+  }
 
   <td
     id={cursor.figure_id(scope)}
     role="gridcell"
     aria-selected={@is_selected}
-    class.locked={figure.is_locked}
-    class.full={figure.is_full()}
-    class.floored={figure.is_at_floor()}
-    class.zero={figure.travelers == 0}
-    on.click={cursor.select(scope)}
+    class.locked={@shown.is_locked}
+    class.full={@shown.is_full()}
+    class.floored={@shown.is_at_floor()}
+    class.zero={@shown.travelers == 0}
+    class.rises={@change > 0}
+    class.falls={@change < 0}
+    class.typed={proposal.request?.scope == scope}
+    style.--strength="{strength(now.travelers, @change)}%"
+    on.click={click()}
     ...
   >
-    if figure.is_locked {
-      <Icon name={icons.lock}/> <span class="sr-only">"Locked at "</span>
+    if @shown.is_locked {
+      <Icon name={icons.lock}/>
+      <span class="sr-only">"Locked at "</span>
     }
-    <b>{figure.travelers.with_commas()}</b>
-    <small>{detail_text(figure, detail)}</small>
+    <b>{@shown.travelers.with_commas()}</b>
+    <small>
+      if proposal.preview is none {
+        {detail_text(now, detail)}
+      } else if @change != 0 {
+        {signed(@change)}
+      }
+    </small>
+    if @is_selected and typing.text is some(text) { <Editor text={text} current={now.travelers}/> }
   </td>
 }
+
+// How strongly to color a change. Even the smallest shows, and a fifth is as strong as it gets.
+fn strength(from: Int, change: Int) -> Int { 8 + min(change.abs() * 90 / max(from, 1), 18) }
 
 fn detail_text(figure: Figure, detail: Detail) -> Text {
   match detail {

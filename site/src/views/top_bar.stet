@@ -2,6 +2,7 @@
 import icons { Icon }
 import ../state/commands
 import ../state/planner
+import ../state/proposal
 
 pub view TopBar() {
   <header>
@@ -13,7 +14,7 @@ pub view TopBar() {
         class="ghost icon"
         aria-label="Undo"
         data-tip="Undo"
-        disabled={not planner.can_undo}
+        disabled={not planner.can_undo and proposal.request is none}
         on.click={commands.run(:undo)}
       >
         <Icon name={icons.undo_2}/>

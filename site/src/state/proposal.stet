@@ -1,0 +1,40 @@
+// The change that's being considered. Nothing moves in the plan until it's accepted.
+import widgets/toasts
+import ../rules/plan { Plan }
+import ../rules/request { Request }
+import ../rules/scope { Scope }
+import ../rules/spread { Outcome, spread }
+import ./planner
+
+var asked: Request? = none
+
+// Another tab may have opened a plan that doesn't have this figure.
+pub live request: Request? = if @asked is some(it) and planner.plan.catalog.has(it.scope) {
+  it
+} else {
+  none
+}
+
+// This follows the plan, so a preview is never out of date. Locking a figure spreads it again.
+pub live outcome: Outcome? = @request.map(it => spread(planner.plan, it))
+pub live preview: Plan? = if @outcome is some(:placed(after)) { after } else { none }
+
+pub fn propose(request: Request) {
+  @asked = if request.travelers == planner.plan.total(request.scope) { none } else { request }
+}
+
+pub fn discard() { @asked = none }
+
+// Typing over another figure would throw the preview away, so that has to wait for an answer.
+pub fn holds_up(scope: Scope) -> Bool { @preview is not none and @request?.scope != scope }
+
+pub fn accept(and_lock: Bool = false) {
+  Request { scope, travelers } = @request else return
+  var after = copy @preview else return
+  if and_lock { after.lock(scope) }
+
+  name = planner.name(scope)
+  discard()
+  planner.save(after, "setting {name} to {travelers.with_commas()}")
+  toasts.show("{name} is now {travelers.with_commas()}.", kind: :success, duration: 3s)
+}

@@ -1,0 +1,116 @@
+// The panel beside the grid. It's about the change that's being considered, or else the selection.
+import icons { Icon }
+import ../rules/figure { Figure }
+import ../rules/request { Request }
+import ../rules/scope { Scope }
+import ../state/cursor
+import ../state/planner
+import ../state/proposal
+import ../state/typing
+import ./words { percent_change, signed }
+
+table Stage | title: Str {
+  selected  | "Selected figure"
+  preview   | "Preview"
+  blocked   | "Can't be placed"
+}
+
+pub view SidePanel() {
+  live scope = proposal.request?.scope else cursor.selected
+  live figure = Figure.of(planner.plan, @scope)
+  live stage: Stage = match proposal.outcome {
+    none => :selected
+    some(:placed(_)) => :preview
+    some(_) => :blocked
+  }
+
+  <aside class="panel stage-{@stage.name}" aria-label="Details">
+    <div class="summary">
+      <div role="status">
+        <p class="stage">{@stage.title}</p>
+        <h2>{planner.name(@scope)}</h2>
+        <Amount figure={@figure}/>
+      </div>
+      <Slider scope={@scope} figure={@figure}/>
+      // The buttons are away during typing, so that one click can't both end an entry and accept
+      // it.
+      <div class="row actions">
+        if typing.text is none { <Actions stage={@stage} figure={@figure}/> }
+      </div>
+    </div>
+  </aside>
+}
+
+view Amount(figure: Figure) {
+  <p class="amount">
+    if proposal.request is some(request) {
+      <b>{request.travelers.with_commas()}</b>
+      change = request.travelers - figure.travelers
+      <span>
+        "{signed(change)} ({percent_change(figure.travelers, request.travelers)}) from {figure.travelers.with_commas()}"
+      </span>
+    } else {
+      <b>{figure.travelers.with_commas()}</b>
+      <span>
+        if figure.last_year == 0 {
+          "None last year"
+        } else {
+          "{percent_change(figure.last_year, figure.travelers)} on last year's {figure.last_year.with_commas()}"
+        }
+      </span>
+    }
+  </p>
+}
+
+// Dragging previews each value between the figure's bookings and its places.
+view Slider(scope: Scope, figure: Figure) {
+  live travelers: Int = proposal.request?.travelers else figure.travelers
+
+  <div class="slider">
+    <input
+      type="range"
+      aria-label="Target"
+      key={(scope, figure.booked, figure.ceiling())}
+      min={figure.booked}
+      max={figure.ceiling()}
+      value={@travelers.clamp(figure.booked, figure.ceiling())}
+      disabled={figure.is_locked}
+      on.input={proposal.propose(Request { scope, travelers: value })}
+    />
+    <span class="floor">"Floor " <b>{figure.booked.with_commas()}</b></span>
+    <span class="ceiling">"Ceiling " <b>{figure.ceiling().with_commas()}</b></span>
+  </div>
+}
+
+view Actions(stage: Stage, figure: Figure) {
+  // These buttons go away once they're pressed, so the focus goes back to the grid.
+  fn accept(and_lock: Bool) {
+    proposal.accept(and_lock: and_lock)
+    Window.focus("grid")
+  }
+
+  match stage {
+    :selected => <button disabled={figure.is_locked} on.click={typing.begin()}>
+      <Icon name={icons.pencil}/>
+      "Type a new target"
+    </button>
+    :preview => {
+      <button class="primary" data-tip="Accept" data-tip-keys="Enter" on.click={accept(false)}>
+        "Accept"
+      </button>
+      <button on.click={accept(true)}>"Accept and lock"</button>
+    }
+    :blocked => {}
+  }
+  if stage != :selected {
+    <button
+      class="ghost"
+      on.click={
+        proposal.discard()
+        Window.focus("grid")
+      }
+    >
+      "Discard"
+    </button>
+  }
+}

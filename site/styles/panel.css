@@ -1,0 +1,51 @@
+.panel {
+  --accent: var(--muted-foreground);
+  display: flex;
+  flex-direction: column;
+  width: 340px;
+  overflow-y: auto;
+  border-left: 1px solid var(--line);
+  background: var(--surface);
+  font-variant-numeric: tabular-nums;
+
+  &.stage-preview { --accent: var(--jade) }
+  &.stage-blocked { --accent: var(--block) }
+  p { margin: 0 }
+}
+
+.summary {
+  display: grid;
+  gap: 10px;
+  padding: 14px 18px 16px;
+  background: color-mix(in oklab, var(--surface), var(--accent) 7%);
+
+  .stage-selected & { background: var(--surface) }
+  h2 { margin: 2px 0 0; font-size: 1.3rem; overflow-wrap: anywhere }
+  .actions { --gap: 6px; min-height: 36px }
+}
+
+.stage {
+  color: var(--accent);
+  font-size: 0.78rem;
+  font-weight: 700;
+  letter-spacing: 0.07em;
+  text-transform: uppercase;
+}
+
+.amount {
+  b { display: block; font-size: 2.3rem; font-weight: 650; letter-spacing: -0.02em; line-height: 1.2 }
+  span { color: var(--muted-foreground) }
+  .stage-blocked & b { color: var(--block) }
+}
+
+.slider {
+  display: grid;
+  grid-template-columns: 1fr auto;
+  color: var(--muted-foreground);
+  font-size: 0.88rem;
+
+  input { grid-column: 1 / -1; width: 100%; margin: 0 }
+  b { color: var(--foreground) }
+  .floor { padding-left: 6px; border-left: 3px solid var(--floor); line-height: 1.15 }
+  .ceiling { padding-right: 6px; border-right: 3px solid var(--ceiling); line-height: 1.15 }
+}
