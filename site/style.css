@@ -71,6 +71,6 @@ body { background: var(--paper) }
 
   label + label { margin-left: 12px }
   select { width: auto; font-weight: 550; color: var(--foreground); background-color: var(--surface) }
-  .lock-button { min-width: 6.6em; margin-left: 12px; color: var(--lock); background: var(--surface) }
+  .lock-button { min-width: 6.6em; margin-left: 12px; border: 1px solid var(--lock); color: var(--lock); background: var(--surface) }
   .end { margin-left: auto }
 }

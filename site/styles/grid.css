@@ -56,10 +56,10 @@
   td.zero b { color: var(--muted-foreground) }
 
   &:not(.has-proposal) tr.member td.member { --wash: var(--jade); --depth: calc(var(--heat) * 0.17) }
-  td.rises { --wash: var(--rise) }
-  td.falls { --wash: var(--fall) }
-  td.rises, td.falls { --depth: var(--strength); small { color: var(--wash); font-weight: 650 } }
-  td.typed.rises, td.typed.falls { background: var(--wash); b, small { color: var(--surface) } }
+  td.rises { --wash: #14c08c; --ink: var(--rise) }
+  td.falls { --wash: #ff8a2b; --ink: var(--fall) }
+  td.rises, td.falls { --depth: var(--strength); small { color: var(--ink); font-weight: 650 } }
+  td.typed.rises, td.typed.falls { background: var(--ink); b, small { color: var(--surface) } }
 
   td.locked b, td.locked svg { color: var(--lock) }
   td.locked svg { position: absolute; left: 3px; bottom: 5px; width: 11px; height: 11px; stroke-width: 2.8 }

@@ -49,3 +49,39 @@
   .floor { padding-left: 6px; border-left: 3px solid var(--floor); line-height: 1.15 }
   .ceiling { padding-right: 6px; border-right: 3px solid var(--ceiling); line-height: 1.15 }
 }
+
+.panel > section, .remarks { margin: 0; padding: 12px 18px; border-top: 1px solid var(--line) }
+.panel h3 { margin: 0 0 8px; font: 650 1rem var(--font-sans) }
+
+.remarks {
+  display: grid;
+  gap: 6px;
+  list-style: none;
+
+  li { display: flex; gap: 8px; margin: 0; padding: 0 }
+  svg { flex: none; width: 15px; height: 15px; margin-top: 3px }
+  .ceiling { color: var(--ceiling) }
+  .floor { color: var(--floor) }
+  .lock { color: var(--lock) }
+}
+
+/* A long table takes what's left of the panel, and scrolls by itself. */
+.panel > .listing {
+  display: flex;
+  flex: 1;
+  flex-direction: column;
+  min-height: 220px;
+  padding-inline: 0;
+  padding-bottom: 0;
+
+  h3 { padding-inline: 18px }
+  > div { flex: 1 1 0; min-height: 0; border: 0; border-radius: 0 }
+  table { font-size: 0.86rem }
+  th, td { height: auto; padding: 5px 4px }
+  th:first-child, td:first-child { padding-left: 18px }
+  th:last-child, td:last-child { padding-right: 12px }
+  .link { color: inherit; font: inherit; text-align: left; text-decoration: none; white-space: normal }
+  .link:hover { text-decoration: underline }
+  .rises { color: var(--rise) }
+  .falls { color: var(--fall) }
+}

@@ -28,6 +28,13 @@ fn adjust(change: fn(edit Pivot)) {
 
 pub fn select(scope: Scope) { adjust((edit it) => it.select(scope)) }
 
+// Brings a figure that's named elsewhere on the page into view, and hands it the keys.
+pub fn show(scope: Scope) {
+  select(scope)
+  Window.focus("grid")
+  Window.scroll_into_view(figure_id(scope))
+}
+
 pub fn move(step: Move) {
   adjust((edit it) => it.move(step))
   Window.scroll_into_view(figure_id(@selected))

@@ -1,5 +1,6 @@
 // The change that's being considered. Nothing moves in the plan until it's accepted.
 import widgets/toasts
+import ../rules/changes { Change, changes_between }
 import ../rules/plan { Plan }
 import ../rules/request { Request }
 import ../rules/scope { Scope }
@@ -18,6 +19,7 @@ pub live request: Request? = if @asked is some(it) and planner.plan.catalog.has(
 // This follows the plan, so a preview is never out of date. Locking a figure spreads it again.
 pub live outcome: Outcome? = @request.map(it => spread(planner.plan, it))
 pub live preview: Plan? = if @outcome is some(:placed(after)) { after } else { none }
+pub live changes: List<Change> = @preview.map(after => changes_between(planner.plan, after)) else []
 
 pub fn propose(request: Request) {
   @asked = if request.travelers == planner.plan.total(request.scope) { none } else { request }

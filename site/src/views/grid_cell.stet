@@ -45,6 +45,9 @@ pub view GridCell(scope: Scope, now: Figure, detail: Detail, ...td) {
         {detail_text(now, detail)}
       } else if @change != 0 {
         {signed(@change)}
+      } else if proposal.changes.any(it => scope.has(it.cell)) {
+        // The cells beneath it move, and cancel out.
+        "±0"
       }
     </small>
     if @is_selected and typing.text is some(text) { <Editor text={text} current={now.travelers}/> }

@@ -7,6 +7,7 @@ import ../state/cursor
 import ../state/planner
 import ../state/proposal
 import ../state/typing
+import ./preview_details { PreviewDetails }
 import ./words { percent_change, signed }
 
 table Stage | title: Str {
@@ -38,6 +39,7 @@ pub view SidePanel() {
         if typing.text is none { <Actions stage={@stage} figure={@figure}/> }
       </div>
     </div>
+    if proposal.preview is some(after) { <PreviewDetails after={after} typed={@scope}/> }
   </aside>
 }
 

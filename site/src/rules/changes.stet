@@ -1,0 +1,63 @@
+// What a spread would change, for the preview.
+import ./plan { Plan }
+import ./scope { Cell, Count, Scope }
+import ./shape { Basis, shape_of }
+
+pub data Change { cell: Cell, from: Count, to: Count }
+
+pub spec fn change_at(before: Plan, after: Plan, at: Int) -> Change {
+  require 0 <= at < before.cells.size == after.cells.size
+
+  Change { cell: before.cells[at], from: before.targets[at], to: after.targets[at] }
+}
+
+// Every cell that moves, and no other.
+pub fn changes_between(before: Plan, after: Plan) -> List<Change> {
+  require before.cells.size == after.cells.size
+  claim every at in 0..before.cells.size {
+    before.targets[at] == after.targets[at] or result.has(change_at(before, after, at))
+  }
+
+  claim every change in result {
+    change.from != change.to
+      and any at in 0..before.cells.size { change == change_at(before, after, at) }
+  }
+
+  all = List.filled_by(before.cells.size, at => Change {
+    cell: before.cells[at],
+    from: before.targets[at],
+    to: after.targets[at],
+  })
+
+  all.filter(change => change.from != change.to)
+}
+
+// The things about a spread that plain proportion wouldn't explain.
+pub type Remark =
+  | fills(pools: Int)
+  | stops_at_bookings(cells: Int)
+  | makes_up_for_lock(cells: Int)
+  | borrows(basis: Basis, cells: Int)
+
+pub fn remarks_on(before: Plan, after: Plan, typed: Scope) -> List<Remark> {
+  moved = List
+    .filled_by(before.cells.size, at => Size(at))
+    .filter(at => before.targets[at] != after.targets[at])
+  filled = after.ceilings.count(
+    it => after.total(it.scope) == it.places and before.total(it.scope) < it.places
+  )
+  floored = moved.count(at => after.booked[at] > 0 and after.targets[at] == after.booked[at])
+  outside = moved.count(at => not typed.has(before.cells[at]))
+
+  var remarks = List<Remark>()
+  if filled > 0 { remarks.push(:fills(filled)) }
+  if floored > 0 { remarks.push(:stops_at_bookings(floored)) }
+  if outside > 0 { remarks.push(:makes_up_for_lock(outside)) }
+  bases = moved.map(at => shape_of(before, at).basis)
+  for basis in Basis.all {
+    count = bases.count(it => it == basis)
+    if basis != :target and count > 0 { remarks.push(:borrows(basis, count)) }
+  }
+
+  remarks
+}

@@ -1,0 +1,98 @@
+// What the side panel says about a preview: why it isn't plain proportion, and every cell that
+// moves.
+import fields
+import icons { Icon }
+import extra/data_table
+import ../rules/catalog { month_names }
+import ../rules/changes { Change, Remark, remarks_on }
+import ../rules/plan { Plan }
+import ../rules/scope { Scope }
+import ../state/cursor
+import ../state/planner
+import ../state/proposal
+import ./words { signed }
+
+pub view PreviewDetails(after: Plan, typed: Scope) {
+  live remarks = remarks_on(planner.plan, after, typed)
+
+  if not @remarks.is_empty() {
+    <ul class="remarks">
+      for at, remark in @remarks key at {
+        <li>
+          match remark {
+            :fills(_) => <Icon class="ceiling" name={icons.arrow_up_to_line}/>
+            :stops_at_bookings(_) => <Icon class="floor" name={icons.arrow_down_to_line}/>
+            :makes_up_for_lock(_) => <Icon class="lock" name={icons.lock}/>
+            :borrows(_, _) => <Icon name={icons.history}/>
+          }
+          {sentence(remark)}
+        </li>
+      }
+    </ul>
+  }
+  <ChangeList changes={proposal.changes}/>
+}
+
+fn sentence(remark: Remark) -> Text {
+  match remark {
+    :fills(pools) =>
+      "{pools.with_noun("destination's month fills", "destinations' months fill")} up."
+    :stops_at_bookings(cells) =>
+      "{cells.with_noun("cell stops", "cells stop")} at confirmed bookings."
+    :makes_up_for_lock(cells) =>
+      "{cells.with_noun("other cell moves", "other cells move")} to keep a locked total."
+    :borrows(:even, cells) =>
+      "{cells.with_noun("empty cell has", "empty cells have")} no history, so the spread is even."
+    :borrows(basis, cells) => {
+      whose = if basis == :last_year {
+        "last year's shape"
+      } else {
+        "the region's shape from last year"
+      }
+
+      "{cells.with_noun("empty cell borrows", "empty cells borrow")} {whose}."
+    }
+  }
+}
+
+data Row { name: Text, from: Int, to: Int, change: Int, at: Int }
+Row is fields.Fields
+
+const columns = [
+  data_table.column("name", "Cell"),
+  data_table.column("from", "Now"),
+  data_table.column("to", "New"),
+  data_table.column("change", "By"),
+]
+
+view ChangeList(changes: [Change]) {
+  live rows = rows_for(planner.plan, changes)
+  live table = data_table.table(@rows, row => "{row.at}", columns, is_paged: false)
+
+  <section class="listing changes">
+    <h3>"{changes.size.with_noun("cell moves", "cells move")}"</h3>
+    <data_table.Table table={@table} label="Cells that move" cards={false}>
+      view cell(row, field) {
+        match field {
+          "name" => <button class="link" on.click={cursor.show(Scope.only(changes[row.at].cell))}>
+            {row.name}
+          </button>
+          "from" => "{row.from.with_commas()}"
+          "to" => "{row.to.with_commas()}"
+          else => <b class={if row.change > 0 { "rises" } else { "falls" }}>
+            {signed(row.change)}
+          </b>
+        }
+      }
+    </data_table.Table>
+  </section>
+}
+
+fn rows_for(plan: Plan, changes: [Change]) -> List<Row> {
+  (destinations, branches) = (plan.catalog.destinations(), plan.catalog.branches)
+  List.filled_by(changes.size, at => {
+    Change { cell, from, to } = changes[at]
+    name = "{destinations[cell.destination]} · {branches[cell.branch]} · {month_names[cell.month]}"
+    Row { name, from, to, change: to - from, at }
+  })
+}

@@ -1,0 +1,49 @@
+import test_tabs { BrowserTab, css }
+import ../page_helpers { figure_at, open_plan, select, selection, small_print_at, type_over }
+
+with test_tabs
+
+fn listed(tab: BrowserTab) -> List<Text> {
+  tab.texts(css(".changes tbody td")).chunks(4).map(row => row.join(" "))
+}
+
+fn remarks(tab: BrowserTab) -> List<Text> { tab.texts(css(".remarks li")) }
+
+test "every cell that would move is listed, and no other" {
+  tab = open_plan()
+  tab.type("Showing", "Beijing")
+  select(tab, "Japan", "Feb")
+  tab.click("Lock")
+  type_over(tab, "Japan", "Q1", "-22")
+  expect listed(tab) == ["Japan · Beijing · Jan 10 3 −7", "Japan · Beijing · Mar 30 15 −15"]
+  expect tab.is_visible("2 cells move") and remarks(tab) == ["1 cell stops at confirmed bookings."]
+}
+
+test "cells that move out of sight are listed too, and a click goes to one" {
+  tab = open_plan()
+  select(tab, "Japan", "Jan")
+  tab.click("Lock")
+  tab.type("Showing", "Beijing")
+  type_over(tab, "Japan", "Jan", "14")
+  expect listed(tab) == ["Japan · Beijing · Jan 10 14 +4", "Japan · Shanghai · Jan 10 6 −4"]
+  expect remarks(tab) == ["1 other cell moves to keep a locked total."]
+  tab.type("Showing", "All branches")
+  expect [small_print_at(tab, "Japan", "Jan"), small_print_at(tab, "Japan", "Feb")] == ["±0", ""]
+
+  tab.click("Q1")
+  tab.click("Japan · Shanghai · Jan")
+  expect selection(tab) == ["Jan", "Japan"] and figure_at(tab, "Japan", "Jan") == 6
+}
+
+test "the preview says where an empty row's shape came from" {
+  tab = open_plan()
+  type_over(tab, "Iceland", "Year", "120")
+  expect [figure_at(tab, "Iceland", "Jun"), figure_at(tab, "Iceland", "Jul")] == [30, 90]
+  expect remarks(tab) == ["4 empty cells borrow last year's shape."]
+  type_over(tab, "Iceland", "Year", "160")
+  expect remarks(tab)
+    == ["1 destination's month fills up.", "4 empty cells borrow last year's shape."]
+  tab.press("escape")
+  type_over(tab, "Iceland", "Q1", "30")
+  expect remarks(tab) == ["6 empty cells have no history, so the spread is even."]
+}
