@@ -60,15 +60,17 @@
   td.falls { --wash: #ff8a2b; --ink: var(--fall) }
   td.rises, td.falls { --depth: var(--strength); small { color: var(--ink); font-weight: 650 } }
   td.typed.rises, td.typed.falls { background: var(--ink); b, small { color: var(--surface) } }
+  td.blocking { --wash: #ff4433; --depth: 24%; small { color: var(--block); font-weight: 650 } }
 
-  td.locked b, td.locked svg { color: var(--lock) }
-  td.locked svg { position: absolute; left: 3px; bottom: 5px; width: 11px; height: 11px; stroke-width: 2.8 }
+  td.locked { box-shadow: inset 0 0 0 1px var(--lock); b, small { color: var(--lock); font-weight: 650 } }
+  td svg { width: 10px; height: 10px; margin-right: 2px; vertical-align: -1px; stroke-width: 3 }
   td.full { box-shadow: inset 0 3px var(--ceiling) }
   td.floored { box-shadow: inset 0 -3px var(--floor) }
   td.full.floored { box-shadow: inset 0 3px var(--ceiling), inset 0 -3px var(--floor) }
 
   td[aria-selected="true"] { outline: 2px solid var(--muted-foreground); outline-offset: -2px }
   &:focus-within td[aria-selected="true"] { outline-color: var(--jade) }
+  &.has-proposal td.typed:not(.rises, .falls) { outline: 2px dashed var(--block); outline-offset: -2px }
 }
 
 #entry {

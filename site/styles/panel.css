@@ -85,3 +85,12 @@
   .rises { color: var(--rise) }
   .falls { color: var(--fall) }
 }
+
+.reason {
+  font-weight: 600;
+
+  &.is-locked { color: var(--lock) }
+  &.is-places { color: color-mix(in oklab, var(--ceiling), var(--foreground) 30%) }
+  &.is-booked { color: var(--floor) }
+  + button { min-height: 22px; margin-left: 6px; padding: 0 7px }
+}

@@ -40,6 +40,19 @@ pub fn Pivot.headings(self, dimension: Dimension) -> List<Heading> {
   )
 }
 
+// Returns the smallest figure in the grid that stands for this one, which may be folded away or be
+// just one branch of it. It's none if the figure is in another slice.
+pub fn Pivot.stand_in(self, scope: Scope) -> Scope? {
+  var shown = @corner()
+  if not shown.overlaps(scope) { return none }
+  for dimension in [@rows, @columns] {
+    heading = try @headings(dimension).last_where(it => it.span.contains(scope.along(dimension)))
+    shown = shown.with_span(dimension, heading.span)
+  }
+
+  shown
+}
+
 fn hides(group: Span, span: Span) -> Bool { group != span and group.contains(span) }
 
 // Puts these dimensions down the side and along the top. If that brings a new one to the slice, it

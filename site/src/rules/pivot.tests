@@ -27,6 +27,15 @@ test "swapping rows and columns keeps the slice, and slicing a new dimension sta
   expect (pivot.selected, pivot.corner()) == (figure("/Beijing/Feb"), figure(""))
 }
 
+test "a figure that isn't shown has the smallest one around it for a stand-in" {
+  var pivot = Pivot(small_catalog)
+  pivot.toggle_fold(:month, figure("//Q1").months)
+  expect pivot.stand_in(figure("Japan/Beijing/Feb")) == figure("Japan//Q1")
+  pivot.select(figure("/Shanghai"))
+  expect pivot.stand_in(figure("Asia//May")) == figure("Asia/Shanghai/May")
+  expect pivot.stand_in(figure("Asia/Beijing/May")) is none
+}
+
 type Step = turn(Dimension, Dimension) | select(Pick) | fold(Dimension, u8) | move(Move)
 
 test "the selected figure is always in the grid" (steps: List<Step>) {

@@ -9,7 +9,7 @@ const max_attempts = 40
 
 pub table Reason | label: Str {
   locked         | "Locked"
-  full           | "Full"
+  places         | "Places"
   booked         | "Booked"
 }
 
@@ -70,6 +70,6 @@ fn locks_in(problem: Problem) -> List<Blocker> {
 }
 
 fn blocker_for(limit: Limit) -> Blocker {
-  reason = if limit.is_ceiling { Reason.full } else { Reason.locked }
+  reason = if limit.is_ceiling { Reason.places } else { Reason.locked }
   Blocker { scope: limit.scope, reason, travelers: limit.range.most }
 }

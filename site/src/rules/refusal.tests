@@ -12,7 +12,7 @@ fn explained(draft: Draft, name: Str, travelers: Total) -> Text {
 test "too many are blocked by the full months and the locked one" {
   draft = small_draft([("", 10)], places: [("Japan", 30)], locks: ["Japan//Feb", "Italy"])
   expect explained(draft, "Japan//Q1", 500)
-    == "80: Japan · Feb locked 20, Japan · Jan full 30, Japan · Mar full 30"
+    == "80: Japan · Feb locked 20, Japan · Jan places 30, Japan · Mar places 30"
 }
 
 test "too few are blocked by the cells that have bookings" {
@@ -61,7 +61,7 @@ test "the nearest value can be placed, one more can't, and the blockers alone ar
   }
 
   for at, pool in plan.ceilings {
-    if not is_named(refusal, pool.scope, :full) { loosened.places[at] = 1_000_000 }
+    if not is_named(refusal, pool.scope, :places) { loosened.places[at] = 1_000_000 }
   }
 
   expect spread(checked(loosened), too_far) is :impossible

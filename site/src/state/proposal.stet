@@ -2,6 +2,7 @@
 import widgets/toasts
 import ../rules/changes { Change, changes_between }
 import ../rules/plan { Plan }
+import ../rules/refusal { Refusal, explain }
 import ../rules/request { Request }
 import ../rules/scope { Scope }
 import ../rules/spread { Outcome, spread }
@@ -20,6 +21,12 @@ pub live request: Request? = if @asked is some(it) and planner.plan.catalog.has(
 pub live outcome: Outcome? = @request.map(it => spread(planner.plan, it))
 pub live preview: Plan? = if @outcome is some(:placed(after)) { after } else { none }
 pub live changes: List<Change> = @preview.map(after => changes_between(planner.plan, after)) else []
+
+pub live refusal: Refusal? = if @request is some(it) and @preview is none {
+  explain(planner.plan, it)
+} else {
+  none
+}
 
 pub fn propose(request: Request) {
   @asked = if request.travelers == planner.plan.total(request.scope) { none } else { request }

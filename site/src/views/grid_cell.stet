@@ -9,10 +9,18 @@ import ./editor { Editor }
 import ./toolbar { Detail }
 import ./words { percent_change, signed }
 
+// The figures in the grid that are, or hide, the ones that block a change.
+live blocking = Set.of(
+  (proposal.refusal?.blockers else []).filter_map(blocker => cursor.pivot.stand_in(blocker.scope))
+)
+
 pub view GridCell(scope: Scope, now: Figure, detail: Detail, ...td) {
   live is_selected = cursor.selected == scope
   live shown = if proposal.preview is some(after) { Figure.of(after, scope) } else { now }
+  live is_blocking = @blocking.has(scope)
   live change = @shown.travelers - now.travelers
+  // Whether cells beneath it move, and cancel out.
+  live trades = @change == 0 and proposal.changes.any(it => scope.has(it.cell))
 
   // The first click selects the figure, and the next types over it.
   fn click() {
@@ -30,23 +38,24 @@ pub view GridCell(scope: Scope, now: Figure, detail: Detail, ...td) {
     class.zero={@shown.travelers == 0}
     class.rises={@change > 0}
     class.falls={@change < 0}
+    class.blocking={@is_blocking}
     class.typed={proposal.request?.scope == scope}
     style.--strength="{strength(now.travelers, @change)}%"
     on.click={click()}
     ...
   >
-    if @shown.is_locked {
-      <Icon name={icons.lock}/>
-      <span class="sr-only">"Locked at "</span>
-    }
     <b>{@shown.travelers.with_commas()}</b>
     <small>
-      if proposal.preview is none {
+      if @shown.is_locked { <Icon name={icons.lock}/> }
+      if @shown.is_locked and not @trades {
+        "held"
+      } else if @is_blocking {
+        "blocks"
+      } else if proposal.preview is none {
         {detail_text(now, detail)}
       } else if @change != 0 {
         {signed(@change)}
-      } else if proposal.changes.any(it => scope.has(it.cell)) {
-        // The cells beneath it move, and cancel out.
+      } else if @trades {
         "±0"
       }
     </small>

@@ -59,10 +59,10 @@ data Row { name: Text, from: Int, to: Int, change: Int, at: Int }
 Row is fields.Fields
 
 const columns = [
-  data_table.column("name", "Cell"),
-  data_table.column("from", "Now"),
-  data_table.column("to", "New"),
-  data_table.column("change", "By"),
+  data_table.column("name", "Cell", width: 176),
+  data_table.column("from", "Now", width: 50),
+  data_table.column("to", "New", width: 50),
+  data_table.column("change", "By", width: 52),
 ]
 
 view ChangeList(changes: [Change]) {

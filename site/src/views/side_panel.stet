@@ -8,6 +8,7 @@ import ../state/planner
 import ../state/proposal
 import ../state/typing
 import ./preview_details { PreviewDetails }
+import ./refusal_details { RefusalDetails }
 import ./words { percent_change, signed }
 
 table Stage | title: Str {
@@ -36,10 +37,15 @@ pub view SidePanel() {
       // The buttons are away during typing, so that one click can't both end an entry and accept
       // it.
       <div class="row actions">
-        if typing.text is none { <Actions stage={@stage} figure={@figure}/> }
+        if typing.text is none {
+          <Actions stage={@stage} scope={@scope} figure={@figure}/>
+        }
       </div>
     </div>
     if proposal.preview is some(after) { <PreviewDetails after={after} typed={@scope}/> }
+    if proposal.refusal is some(refusal) and proposal.request is some(request) {
+      <RefusalDetails refusal={refusal} request={request}/>
+    }
   </aside>
 }
 
@@ -84,7 +90,7 @@ view Slider(scope: Scope, figure: Figure) {
   </div>
 }
 
-view Actions(stage: Stage, figure: Figure) {
+view Actions(stage: Stage, scope: Scope, figure: Figure) {
   // These buttons go away once they're pressed, so the focus goes back to the grid.
   fn accept(and_lock: Bool) {
     proposal.accept(and_lock: and_lock)
@@ -102,7 +108,17 @@ view Actions(stage: Stage, figure: Figure) {
       </button>
       <button on.click={accept(true)}>"Accept and lock"</button>
     }
-    :blocked => {}
+    :blocked => if proposal.refusal?.nearest is some(nearest) and nearest != figure.travelers {
+      <button
+        class="primary"
+        on.click={
+          proposal.propose(Request { scope, travelers: nearest })
+          Window.focus("grid")
+        }
+      >
+        "Preview {nearest.with_commas()} instead"
+      </button>
+    }
   }
   if stage != :selected {
     <button

@@ -1,0 +1,74 @@
+// What the side panel says about a change that can't be placed.
+import fields
+import extra/data_table
+import ../rules/refusal { Blocker, Refusal }
+import ../rules/request { Request }
+import ../state/cursor
+import ../state/planner
+import ../state/proposal
+
+pub view RefusalDetails(refusal: Refusal, request: Request) {
+  live is_too_many = request.travelers > planner.plan.total(request.scope)
+
+  <section class="verdict" role="alert">
+    <p>
+      <strong>"Nothing has moved. "</strong>
+      if proposal.outcome is some(:unsolved) {
+        "No way was found to fit this between the locked totals in whole travelers."
+      } else if refusal.nearest is some(nearest) {
+        "The {if @is_too_many { "most" } else { "least" }} it can be is {nearest.with_commas()}, "
+        "which is {(request.travelers - nearest).abs().with_commas()} "
+        if @is_too_many { "short." } else { "over." }
+      }
+    </p>
+  </section>
+  <BlockerList blockers={refusal.blockers}/>
+}
+
+data Row { name: Text, reason: Text, travelers: Int, at: Int }
+Row is fields.Fields
+
+const columns = [
+  data_table.column("name", "Figure", width: 150),
+  data_table.column("reason", "Why", width: 114),
+  data_table.column("travelers", "At", width: 64),
+]
+
+view BlockerList(blockers: [Blocker]) {
+  live rows = List.filled_by(blockers.size, at => {
+    Blocker { scope, reason, travelers } = blockers[at]
+    Row { name: planner.name(scope), reason: reason.label, travelers, at }
+  })
+
+  live table = data_table.table(@rows, row => "{row.at}", columns, is_paged: false)
+
+  <section class="listing blockers">
+    <h3>"{blockers.size.with_noun("figure is", "figures are")} in the way"</h3>
+    <data_table.Table table={@table} label="Figures in the way" cards={false}>
+      view cell(row, field) {
+        blocker = blockers.get(row.at) else return
+        match field {
+          "name" => <button class="link" on.click={cursor.show(blocker.scope)}>{row.name}</button>
+          "reason" => <Why blocker={blocker} name={row.name}/>
+          else => "{row.travelers.with_commas()}"
+        }
+      }
+    </data_table.Table>
+  </section>
+}
+
+view Why(blocker: Blocker, name: Str) {
+  <span class="reason is-{blocker.reason.name}">{blocker.reason.label}</span>
+  if blocker.reason == :locked {
+    <button
+      class="small"
+      aria-label="Unlock {name}"
+      on.click={
+        planner.toggle_lock(blocker.scope)
+        Window.focus("grid")
+      }
+    >
+      "Unlock"
+    </button>
+  }
+}

@@ -1,0 +1,65 @@
+import test_tabs { BrowserTab, css }
+import ../page_helpers { is_marked, japan, open_plan, select, selection, summary, type_over }
+import ../rules/helpers { tangled_draft }
+
+with test_tabs
+
+fn blockers(tab: BrowserTab) -> List<Text> {
+  tab.texts(css(".blockers tbody :is(.link, .reason, td:last-child)"))
+    .chunks(3)
+    .map(it => it.join(" "))
+}
+
+fn verdict(tab: BrowserTab) -> Text { tab.texts(css(".verdict")).join("") }
+
+test "too many moves nothing, shows what blocks it, and offers the most that fits" {
+  tab = open_plan()
+  select(tab, "Japan", "Jan")
+  tab.click("Lock")
+  type_over(tab, "Japan", "Q1", "250")
+  expect summary(tab).starts_with("Can't be placed | Japan · Q1 | 250")
+  expect verdict(tab) == "Nothing has moved. The most it can be is 190, which is 60 short."
+  expect blockers(tab)
+    == ["Japan · Jan Locked 20", "Japan · Feb Places 70", "Japan · Mar Places 100"]
+  expect tab.count(css("td.blocking")) == 3 and is_marked(tab, "Japan", "Feb", "blocking")
+  expect japan(tab) == [20, 40, 60] and not tab.is_visible("Accept")
+
+  tab.click("Preview 190 instead")
+  expect japan(tab) == [20, 70, 100] and tab.count(css("td.blocking")) == 0
+  expect tab.is_visible("Accept")
+}
+
+test "unlocking a blocker tries the same change again" {
+  tab = open_plan()
+  select(tab, "Japan", "Jan")
+  tab.click("Lock")
+  type_over(tab, "Japan", "Q1", "250")
+  tab.click("Unlock Japan · Jan")
+  expect japan(tab) == [80, 70, 100]
+}
+
+test "too few shows the bookings, even where the grid doesn't show their branch or month" {
+  tab = open_plan()
+  tab.click("Q1")
+  type_over(tab, "Asia", "Year", "20")
+  expect verdict(tab) == "Nothing has moved. The least it can be is 24, which is 4 over."
+  expect blockers(tab) == ["Japan · Beijing · Mar Booked 15", "Japan · Shanghai · Mar Booked 9"]
+  expect tab.count(css("td.blocking")) == 1 and is_marked(tab, "Japan", "Q1", "blocking")
+  tab.click("Japan · Shanghai · Mar")
+  expect selection(tab) == ["Mar", "Japan"] and japan(tab) == [10, 20, 30]
+}
+
+test "Enter on a refusal types again, and never accepts" {
+  tab = open_plan()
+  type_over(tab, "Japan", "Feb", "71")
+  tab.press("enter")
+  expect tab.is_visible("New target") and japan(tab) == [20, 40, 60]
+}
+
+test "a change that only halves of travelers would fit says so" {
+  tab = open_plan(tangled_draft())
+  type_over(tab, "Asia", "Jan", "43")
+  expect verdict(tab)
+    == "Nothing has moved. No way was found to fit this between the locked totals in whole travelers."
+  expect blockers(tab).has("Japan · Q1 Locked 60") and tab.is_visible("Preview 42 instead")
+}
