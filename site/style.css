@@ -1,6 +1,7 @@
 @import "stet/look";
 @import "./styles/grid.css";
 @import "./styles/panel.css";
+@import "./styles/chart.css";
 
 @palette { color: #0d6b5c; gray: warm }
 

@@ -9,6 +9,7 @@ import ../state/proposal
 import ../state/typing
 import ./preview_details { PreviewDetails }
 import ./refusal_details { RefusalDetails }
+import ./season_chart { SeasonChart }
 import ./words { percent_change, signed }
 
 table Stage | title: Str {
@@ -42,6 +43,7 @@ pub view SidePanel() {
         }
       </div>
     </div>
+    if @stage != :blocked { <SeasonChart scope={@scope}/> }
     if proposal.preview is some(after) { <PreviewDetails after={after} typed={@scope}/> }
     if proposal.refusal is some(refusal) and proposal.request is some(request) {
       <RefusalDetails refusal={refusal} request={request}/>
