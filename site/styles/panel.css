@@ -11,6 +11,8 @@
   &.stage-preview { --accent: var(--jade) }
   &.stage-blocked { --accent: var(--block) }
   p { margin: 0 }
+  .link { color: inherit; font: inherit; text-align: left; text-decoration: none; white-space: normal }
+  .link:hover { text-decoration: underline }
 }
 
 .summary {
@@ -80,8 +82,6 @@
   th, td { height: auto; padding: 5px 4px }
   th:first-child, td:first-child { padding-left: 18px }
   th:last-child, td:last-child { padding-right: 12px }
-  .link { color: inherit; font: inherit; text-align: left; text-decoration: none; white-space: normal }
-  .link:hover { text-decoration: underline }
   .rises { color: var(--rise) }
   .falls { color: var(--fall) }
 }
@@ -93,4 +93,15 @@
   &.is-places { color: color-mix(in oklab, var(--ceiling), var(--foreground) 30%) }
   &.is-booked { color: var(--floor) }
   + button { min-height: 22px; margin-left: 6px; padding: 0 7px }
+}
+
+.limits {
+  label { display: flex; align-items: center; justify-content: space-between; gap: 8px; margin: 4px 0 0; font-weight: 400 }
+  input { flex: none; width: 92px; min-height: 28px; padding-block: 0; text-align: right }
+}
+
+.locks {
+  ul { margin: 0; padding: 0; outline: none; list-style: none }
+  li { display: flex; align-items: center; gap: 6px; margin: 0; padding: 0 }
+  b { margin-left: auto; color: var(--lock) }
 }

@@ -7,6 +7,8 @@ import ../state/cursor
 import ../state/planner
 import ../state/proposal
 import ../state/typing
+import ./limits_form { LimitsForm }
+import ./lock_list { LockList }
 import ./preview_details { PreviewDetails }
 import ./refusal_details { RefusalDetails }
 import ./season_chart { SeasonChart }
@@ -48,6 +50,8 @@ pub view SidePanel() {
     if proposal.refusal is some(refusal) and proposal.request is some(request) {
       <RefusalDetails refusal={refusal} request={request}/>
     }
+    if @stage != :preview { <LimitsForm scope={cursor.selected}/> }
+    if @stage == :selected { <LockList/> }
   </aside>
 }
 

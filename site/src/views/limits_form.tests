@@ -1,0 +1,70 @@
+import test_tabs { BrowserTab, css }
+import ../page_helpers { japan, open_plan, select, selection, type_over }
+
+with test_tabs
+
+fn enter(tab: BrowserTab, field: Str, text: Str) {
+  tab.type(field, text)
+  tab.press_in(field, "enter")
+}
+
+test "new bookings and places are the next spread's floor and ceiling" {
+  tab = open_plan()
+  select(tab, "Japan", "Q1")
+  expect tab.count(css(".limits")) == 0
+  select(tab, "Japan", "Mar")
+  expect [tab.value("Booked by Beijing"), tab.value("Booked by Shanghai")] == ["15", "9"]
+  enter(tab, "Booked by Shanghai", "+11")
+  enter(tab, "Places, for all branches", "1,200")
+  expect tab.texts(css(".slider span")) == ["Floor 35", "Ceiling 1,200"]
+    and japan(tab) == [20, 40, 60]
+  type_over(tab, "Japan", "Q1", "35")
+  expect japan(tab) == [0, 0, 35]
+}
+
+test "a limit that would cut through the target is refused, and its field goes back" {
+  tab = open_plan()
+  select(tab, "Japan", "Mar")
+  enter(tab, "Booked by Beijing", "31")
+  expect tab.is_visible(
+    "Nothing changed. Japan · Beijing · Mar has a target of 30, so raise that first."
+  )
+  enter(tab, "Places, for all branches", "59")
+  expect tab.is_visible("Nothing changed. Japan · Mar has a target of 60, so lower that first.")
+  enter(tab, "Places, for all branches", "10000000")
+  expect tab.is_visible("Nothing changed. The most is 9,999,999.")
+  expect [tab.value("Booked by Beijing"), tab.value("Places, for all branches")] == ["15", "100"]
+  expect tab.is_disabled("Undo")
+}
+
+test "a half-finished limit goes to the figure that it was typed for" {
+  tab = open_plan()
+  select(tab, "Japan", "Mar")
+  tab.type("Places, for all branches", "80")
+  select(tab, "Japan", "Feb")
+  expect tab.value("Places, for all branches") == "70"
+  select(tab, "Japan", "Mar")
+  expect tab.value("Places, for all branches") == "80"
+}
+
+test "finding more places lets a blocked change through" {
+  tab = open_plan()
+  type_over(tab, "Japan", "Q1", "280")
+  tab.click("Japan · Feb")
+  enter(tab, "Places, for all branches", "80")
+  expect japan(tab) == [100, 80, 100]
+}
+
+test "a lock in another slice is listed, and can be visited or undone from there" {
+  tab = open_plan()
+  tab.type("Showing", "Shanghai")
+  select(tab, "Japan", "Q1")
+  tab.click("Lock")
+  tab.type("Showing", "All branches")
+  select(tab, "Italy", "Year")
+  expect tab.texts(css(".locks :is(.link, b)")) == ["Japan · Shanghai · Q1", "60"]
+  tab.click("Japan · Shanghai · Q1")
+  expect selection(tab) == ["Q1", "Japan"] and tab.count(css("td.locked")) == 1
+  tab.click("Unlock Japan · Shanghai · Q1")
+  expect tab.count(css("td.locked, .locks li")) == 0
+}
