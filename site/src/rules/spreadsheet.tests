@@ -1,0 +1,63 @@
+import ./figure { Figure }
+import ./helpers { checked, random_draft }
+
+const header = "Region,Destination,Branch,Month,Target,Booked,Last year,Places\n"
+
+fn complaint(text: Str) -> Text {
+  _ = read_csv(text) catch unusable { return unusable.reason }
+  "none"
+}
+
+test "a plan reads back from its own file" (seed: u32) {
+  plan = checked(random_draft(seed, 20, true))
+  expect read_csv(write_csv(plan)) == plan
+}
+
+test "a file from a person can be sparse, out of order and in Chinese" {
+  plan = read_csv(
+    header.lower_ascii() + """
+      国内,云南,北京,2,"1,200",300,1100,2000
+      Asia,=Japan,上海,APR,50,,,60
+      ,,,,,,,
+      国内, 海南 ,北京,Jan,,,7,
+      国内,云南,上海,Feb,500,0,0,
+      """
+  )
+  expect plan.catalog.destinations() == ["云南", "海南", "=Japan"]
+  expect plan.catalog.branches == ["北京", "上海"]
+  february = plan.catalog.find("云南", month: "Feb") else panic("it's in the file")
+  expect Figure.of(plan, february)
+    == Figure { travelers: 1700, booked: 300, last_year: 1100, room: 300, is_locked: false }
+  expect write_csv(plan).contains(`"Asia","'=Japan","上海","Apr","50","0","0","60"`)
+  expect read_csv(write_csv(plan)) == plan
+}
+
+test "a file that can't be used says why" {
+  good = "Asia,Japan,Beijing,Jan,5,1,4,9\n"
+  for (line, reason) in [
+    (good[..], "Line 3 repeats a destination, branch and month."),
+    ("Europe,Japan,Beijing,Feb,5,1,4,9", "Line 3 puts Japan in a second region."),
+    ("Asia,Japan,,Feb,5,1,4,9", "Line 3 has no branch."),
+    ("Asia,Japan,Beijing,13,5,1,4,9", "Line 3 needs a month from Jan to Dec, or from 1 to 12."),
+    (
+      "Asia,Japan,Beijing,Feb,-5,0,4,9",
+      "Line 3 needs a whole number from 0 to 9,999,999 for target.",
+    ),
+    ("Asia,Japan,Beijing,Feb,5,6,4,9", "Line 3 has more booked than its target."),
+    (
+      "Asia,Japan,Xi'an,Jan,1,1,4,8",
+      "Line 3 disagrees with another branch about the places that they share.",
+    ),
+    ("Asia,Japan,Xi'an,Jan,5,1,4,9", "Jan has a target of 10, but only 9 places."),
+    ("Asia,Japan", "Line 3 isn't valid CSV, or has the wrong number of columns."),
+  ] {
+    expect complaint(header + good + line) == reason
+  }
+
+  expect complaint("") == "The first line has no column called Region."
+  expect complaint(header) == "There's nothing under the first line."
+  many = List.filled_by(41, at => "Asia,Place {at},Beijing,Jan,0,0,0,0\n").join("")
+  expect complaint(header + many) == "A plan can have up to 40 destinations and 10 branches."
+}
+
+test "no text makes it panic" (cells: List<Text>) { _ = complaint(header + cells.join(",")) }
