@@ -1,6 +1,8 @@
 // The page's title, and the buttons that act on the whole plan.
 import icons { Icon }
+import uploads
 import ../state/commands
+import ../state/files
 import ../state/planner
 import ../state/proposal
 
@@ -27,6 +29,24 @@ pub view TopBar() {
         on.click={commands.run(:redo)}
       >
         <Icon name={icons.redo_2}/>
+      </button>
+      <uploads.FileButton
+        class="ghost"
+        aria-label="Import"
+        data-tip="Open a CSV file with the columns that Export writes"
+        accept=".csv,.tsv,text/csv"
+        multiple={false}
+        on.files={for file in value { files.import_plan(file) }}
+      >
+        <Icon name={icons.upload}/>
+        <span class="wide-only">"Import"</span>
+      </uploads.FileButton>
+      <button class="ghost" aria-label="Export" data-tip="Save the accepted plan as a CSV file, without its locks" on.click={files.export_plan()}>
+        <Icon name={icons.download}/>
+        <span class="wide-only">"Export"</span>
+      </button>
+      <button class="ghost icon" aria-label="Start over" data-tip="Start over with the sample" on.click={files.restore_sample()}>
+        <Icon name={icons.rotate_ccw}/>
       </button>
     </div>
   </header>

@@ -1,0 +1,58 @@
+import test_tabs { BrowserTab, css }
+import ../page_helpers { figure_at, japan, open_plan, row_names, summary, type_over }
+
+with test_tabs
+
+const own_plan = """
+  Region,Destination,Branch,Month,Target,Booked,Last year,Places
+  Islands,Fiji,Xiamen,Jan,30,5,20,90
+  Islands,Palau,Xiamen,Feb,10,0,0,90
+  """
+
+fn choose(tab: BrowserTab, bytes: [u8]) {
+  tab.add_file("mine.csv", "text/csv", bytes)
+  tab.type(css("input[type=file]"), "mine.csv")
+}
+
+test "an imported plan brings its own rows, and drops the selection and preview of the last" {
+  tab = open_plan()
+  type_over(tab, "Iceland", "Jul", "50")
+  choose(tab, own_plan.bytes)
+  tab.click("Replace")
+  expect row_names(tab) == ["Islands", "Fiji", "Palau"]
+  expect summary(tab) == "Selected figure | Grand total | 40 | +100% on last year's 20"
+  type_over(tab, "Islands", "Year", "80")
+  tab.click("Accept")
+  expect figure_at(tab, "Fiji", "Jan") == 60
+
+  tab.click("Undo")
+  tab.click("Undo")
+  expect japan(tab) == [20, 40, 60]
+}
+
+test "a file that can't be used says why, and changes nothing" {
+  tab = open_plan()
+  choose(tab, own_plan.replace("30,5", "3,5").bytes)
+  expect tab.is_visible("mine.csv wasn't imported. Line 2 has more booked than its target.")
+  choose(tab, [0xc8, 0xd5, 0xb1, 0xbe])
+  expect tab.is_visible("mine.csv wasn't imported. Save it as \"CSV UTF-8\", and try again.")
+  expect japan(tab) == [20, 40, 60]
+}
+
+test "the export has the accepted plan, and not a preview" {
+  tab = open_plan()
+  type_over(tab, "Japan", "Q1", "180")
+  tab.click("Export")
+  lines = tab.downloads()[0].text().lines()
+  expect lines.size == 1 + 96 and lines[3] == "Asia,Japan,Beijing,Mar,30,15,4,100"
+}
+
+test "starting over asks first" {
+  tab = open_plan()
+  tab.click("Start over")
+  tab.click("Cancel")
+  expect japan(tab) == [20, 40, 60]
+  tab.click("Start over")
+  tab.click("Replace")
+  expect row_names(tab).has("Yunnan")
+}
