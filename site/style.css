@@ -23,6 +23,9 @@
   --ceiling: light-dark(#c28a00, #e9bd4c);
   --floor: light-dark(#27609e, #7fb2ec);
   --block: light-dark(#bd2418, #ff8a7d);
+  --rise-wash: #14c08c;
+  --fall-wash: #ff8a2b;
+  --block-wash: #ff4433;
 }
 
 body { background: var(--paper) }
@@ -74,4 +77,14 @@ body { background: var(--paper) }
   select { width: auto; font-weight: 550; color: var(--foreground); background-color: var(--surface) }
   .lock-button { min-width: 6.6em; margin-left: 12px; border: 1px solid var(--lock); color: var(--lock); background: var(--surface) }
   .end { margin-left: auto }
+}
+
+.legend { column-gap: 18px }
+
+.help {
+  width: 600px;
+  max-width: calc(100vw - 24px);
+
+  li + li { margin-top: 6px }
+  footer { display: flex; align-items: center; justify-content: space-between; margin-top: 16px }
 }

@@ -4,6 +4,7 @@ import widgets/tooltips
 import ./state/commands
 import ./state/planner
 import ./views/grid { Grid }
+import ./views/help { Help, Legend }
 import ./views/side_panel { SidePanel }
 import ./views/toolbar { Detail, Toolbar }
 import ./views/top_bar { TopBar }
@@ -21,8 +22,10 @@ view Page() {
       }
       <Toolbar detail={edit @detail}/>
       <Grid detail={@detail}/>
+      <Legend/>
     </main>
     <SidePanel/>
+    if commands.shows_help { <Help on.close={commands.close_help()}/> }
     <dialog.ConfirmDialog/>
     <toasts.ToastList/>
     <tooltips.Tooltips/>

@@ -1,6 +1,7 @@
 import test_tabs { BrowserTab, css, open_tab }
 import ./page_helpers {
   column_names, figure_at, figures, open_plan, row_names, select, selection, small_print_at,
+  type_over,
 }
 
 with test_tabs
@@ -87,4 +88,13 @@ test "the small print gives growth, bookings or places left" {
   expect small_print_at(tab, "Japan", "Q1") == "{80 + 30 + 40}"
   tab.type("Showing", "Beijing")
   expect (figure_at(tab, "Japan", "Feb"), small_print_at(tab, "Japan", "Feb")) == (20, "30")
+}
+
+test "closing the help with Escape leaves a preview alone" {
+  tab = open_plan()
+  type_over(tab, "Japan", "Q1", "180")
+  tab.press("?")
+  expect tab.is_visible("How it works")
+  tab.press("escape")
+  expect not tab.is_visible("How it works") and figure_at(tab, "Japan", "Q1") == 180
 }

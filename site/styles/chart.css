@@ -4,8 +4,8 @@
   svg { display: block; width: 100%; max-height: 170px }
   .target { fill: var(--target) }
   .booked { fill: var(--floor) }
-  .rise { fill: #14c08c }
-  .fall { fill: #ff8a2b; fill-opacity: 0.55 }
+  .rise { fill: var(--rise-wash) }
+  .fall { fill: var(--fall-wash); fill-opacity: 0.55 }
   .ceiling { stroke: var(--ceiling); stroke-width: 2 }
   .last-year { fill: none; stroke: var(--foreground); stroke-width: 1.2; stroke-dasharray: 3 2; pointer-events: none }
   .aside { opacity: 0.45 }
@@ -29,5 +29,11 @@
   .key-booked::before { background: var(--floor) }
   .key-target::before { background: var(--target) }
   .key-ceiling::before { height: 3px; background: var(--ceiling) }
+  .key-floor::before { height: 3px; background: var(--floor) }
+  .key-peak::before { background: color-mix(in oklab, var(--surface), var(--jade) 20%) }
+  .key-rise::before { background: var(--rise-wash) }
+  .key-fall::before { background: var(--fall-wash) }
+  .key-lock::before { content: none }
+  .key-lock svg { width: 11px; height: 11px; color: var(--lock); stroke-width: 3 }
   .key-last-year::before { height: 0; border-top: 1.5px dashed var(--foreground) }
 }

@@ -56,11 +56,11 @@
   td.zero b { color: var(--muted-foreground) }
 
   &:not(.has-proposal) tr.member td.member { --wash: var(--jade); --depth: calc(var(--heat) * 0.17) }
-  td.rises { --wash: #14c08c; --ink: var(--rise) }
-  td.falls { --wash: #ff8a2b; --ink: var(--fall) }
+  td.rises { --wash: var(--rise-wash); --ink: var(--rise) }
+  td.falls { --wash: var(--fall-wash); --ink: var(--fall) }
   td.rises, td.falls { --depth: var(--strength); small { color: var(--ink); font-weight: 650 } }
   td.typed.rises, td.typed.falls { background: var(--ink); b, small { color: var(--surface) } }
-  td.blocking { --wash: #ff4433; --depth: 24%; small { color: var(--block); font-weight: 650 } }
+  td.blocking { --wash: var(--block-wash); --depth: 24%; small { color: var(--block); font-weight: 650 } }
 
   td.locked { box-shadow: inset 0 0 0 1px var(--lock); b, small { color: var(--lock); font-weight: 650 } }
   td svg { width: 10px; height: 10px; margin-right: 2px; vertical-align: -1px; stroke-width: 3 }

@@ -105,3 +105,19 @@
   li { display: flex; align-items: center; gap: 6px; margin: 0; padding: 0 }
   b { margin-left: auto; color: var(--lock) }
 }
+
+.suggestions {
+  button {
+    display: block;
+    width: 100%;
+    margin-top: 5px;
+    padding: 6px 10px;
+    border: 1px solid var(--line);
+    border-radius: var(--radius);
+    font-weight: 550;
+    text-align: left;
+  }
+
+  button:hover { border-color: var(--jade); background: color-mix(in oklab, var(--surface), var(--jade) 7%) }
+  small { display: block; color: var(--muted-foreground); font-weight: 400 }
+}

@@ -4,14 +4,17 @@ import ./cursor
 import ./planner
 import ./proposal
 
-pub type Action = lock | discard | undo | redo
+pub type Action = lock | discard | undo | redo | help
 
 pub const commands: List<Command<Action>> = [
   Command { id: :lock, label: "Lock or unlock the selected figure", keys: "l" },
   Command { id: :discard, label: "Discard the preview", keys: "escape" },
   Command { id: :undo, label: "Undo", keys: "mod+z" },
   Command { id: :redo, label: "Redo", keys: "mod+shift+z" },
+  Command { id: :help, label: "Show this help", keys: "?" },
 ]
+
+pub var shows_help = false
 
 var listener = shortcuts.Listener()
 
@@ -26,5 +29,8 @@ pub fn run(action: Action) {
     // A preview is the latest thing that she did, so it's the first to be undone.
     :undo => if proposal.request is none { planner.undo() } else { proposal.discard() }
     :redo => planner.redo()
+    :help => @shows_help = true
   }
 }
+
+pub fn close_help() { @shows_help = false }

@@ -15,7 +15,12 @@ pub view LockList() {
         <li>
           <button class="link" on.click={cursor.show(lock.scope)}>{name}</button>
           <b>{lock.travelers.with_commas()}</b>
-          <button class="ghost icon small" aria-label="Unlock {name}" data-tip="Unlock" on.click={planner.toggle_lock(lock.scope)}>
+          <button
+            class="ghost icon small"
+            aria-label="Unlock {name}"
+            data-tip="Unlock"
+            on.click={planner.toggle_lock(lock.scope)}
+          >
             <Icon name={icons.lock_open}/>
           </button>
         </li>

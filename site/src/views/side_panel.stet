@@ -12,6 +12,7 @@ import ./lock_list { LockList }
 import ./preview_details { PreviewDetails }
 import ./refusal_details { RefusalDetails }
 import ./season_chart { SeasonChart }
+import ./suggestions { Suggestions }
 import ./words { percent_change, signed }
 
 table Stage | title: Str {
@@ -51,7 +52,10 @@ pub view SidePanel() {
       <RefusalDetails refusal={refusal} request={request}/>
     }
     if @stage != :preview { <LimitsForm scope={cursor.selected}/> }
-    if @stage == :selected { <LockList/> }
+    if @stage == :selected {
+      <Suggestions/>
+      <LockList/>
+    }
   </aside>
 }
 

@@ -10,26 +10,20 @@ pub view TopBar() {
   <header>
     <img src="/icon.svg" alt="" width="30" height="30"/>
     <h1>"Target Grid"</h1>
-    <p class="wide-only">"Type over any figure, even a total. The rest falls into place."</p>
+    <p class="tagline">"Type over any figure, even a total. The rest falls into place."</p>
     <div class="row">
-      <button
-        class="ghost icon"
-        aria-label="Undo"
-        data-tip="Undo"
+      <Tool
+        label="Undo"
+        icon={icons.undo_2}
         disabled={not planner.can_undo and proposal.request is none}
         on.click={commands.run(:undo)}
-      >
-        <Icon name={icons.undo_2}/>
-      </button>
-      <button
-        class="ghost icon"
-        aria-label="Redo"
-        data-tip="Redo"
+      />
+      <Tool
+        label="Redo"
+        icon={icons.redo_2}
         disabled={not planner.can_redo}
         on.click={commands.run(:redo)}
-      >
-        <Icon name={icons.redo_2}/>
-      </button>
+      />
       <uploads.FileButton
         class="ghost"
         aria-label="Import"
@@ -39,15 +33,28 @@ pub view TopBar() {
         on.files={for file in value { files.import_plan(file) }}
       >
         <Icon name={icons.upload}/>
-        <span class="wide-only">"Import"</span>
+        <span>"Import"</span>
       </uploads.FileButton>
-      <button class="ghost" aria-label="Export" data-tip="Save the accepted plan as a CSV file, without its locks" on.click={files.export_plan()}>
-        <Icon name={icons.download}/>
-        <span class="wide-only">"Export"</span>
-      </button>
-      <button class="ghost icon" aria-label="Start over" data-tip="Start over with the sample" on.click={files.restore_sample()}>
-        <Icon name={icons.rotate_ccw}/>
-      </button>
+      <Tool
+        label="Export"
+        icon={icons.download}
+        data-tip="Save the accepted plan as a CSV file, without its locks"
+        on.click={files.export_plan()}
+      />
+      <Tool
+        label="Start over"
+        icon={icons.eraser}
+        data-tip="Go back to the sample"
+        on.click={files.restore_sample()}
+      />
+      <Tool label="Help" icon={icons.circle_question_mark} on.click={commands.run(:help)}/>
     </div>
   </header>
+}
+
+view Tool(label: Str, icon: icons.Drawing, ...button) {
+  <button class="ghost" aria-label={label} ...>
+    <Icon name={icon}/>
+    <span>{label}</span>
+  </button>
 }
