@@ -73,9 +73,9 @@ body { background: var(--paper) }
     color: var(--muted-foreground);
   }
 
-  label + label { margin-left: 12px }
+  label + label { margin-left: 6px }
   select { width: auto; font-weight: 550; color: var(--foreground); background-color: var(--surface) }
-  .lock-button { min-width: 6.6em; margin-left: 12px; border: 1px solid var(--lock); color: var(--lock); background: var(--surface) }
+  .lock-button { min-width: 6.6em; margin-left: 6px; border: 1px solid var(--lock); color: var(--lock); background: var(--surface) }
   .end { margin-left: auto }
 }
 
@@ -87,4 +87,32 @@ body { background: var(--paper) }
 
   li + li { margin-top: 6px }
   footer { display: flex; align-items: center; justify-content: space-between; margin-top: 16px }
+}
+
+@media (max-width: 1180px) {
+  .tagline { display: none }
+}
+
+/* On a narrow screen the panel goes under the grid, which leaves room for its buttons to show. */
+@media (max-width: 860px) {
+  .app { display: block; height: auto }
+  .app > header { gap: 8px; padding: 6px 10px }
+  .app > header h1 { font-size: 1.1rem }
+  .app > header .row { gap: 0 }
+  .app > header button { min-width: 0; padding-inline: 8px }
+  .app > header button span { display: none }
+  .app > main { gap: 8px; padding: 8px 10px }
+  .app .toolbar { flex-wrap: nowrap; overflow-x: auto }
+  .app .toolbar > * { flex: none }
+  .app .toolbar .lock-button { order: -1; margin: 0 6px 0 0 }
+  .app .sheet { max-height: max(260px, 100dvh - 430px) }
+  .app .legend { column-gap: 10px }
+  .app .panel { width: auto; border-top: 1px solid var(--line); border-left: 0 }
+  .app .panel > .listing { min-height: 380px }
+}
+
+@media print {
+  .app { display: block; height: auto }
+  .app > header, .toolbar, .app .panel { display: none }
+  .app .sheet { max-height: none; overflow: visible; zoom: 0.65 }
 }

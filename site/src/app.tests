@@ -1,7 +1,7 @@
-import test_tabs { BrowserTab, css, open_tab }
+import test_tabs { BrowserTab, css, open_blank_tab, open_tab }
 import ./page_helpers {
-  column_names, figure_at, figures, open_plan, row_names, select, selection, small_print_at,
-  type_over,
+  cell_at, column_names, figure_at, figures, open_plan, row_names, select, selection,
+  small_print_at, type_over,
 }
 
 with test_tabs
@@ -97,4 +97,24 @@ test "closing the help with Escape leaves a preview alone" {
   expect tab.is_visible("How it works")
   tab.press("escape")
   expect not tab.is_visible("How it works") and figure_at(tab, "Japan", "Q1") == 180
+}
+
+test "on a phone, two taps type over a figure, and its preview can be accepted without scrolling" {
+  tab = open_blank_tab()
+  tab.add_touch_screen()
+  tab.resize(390, 800)
+  tab.visit("/")
+  for _ in 0..2 { tab.tap(css(cell_at(tab, "Yunnan", "Q1"))) }
+  tab.type("New target", "4200")
+  tab.press("enter")
+  expect not tab.overflows_horizontally(css("html"))
+  button = tab.bounding_box("Accept")
+  expect button.y + button.height <= 800.0
+  tab.tap("Accept")
+  expect figure_at(tab, "Yunnan", "Q1") == 4200
+}
+
+test "no clicking, typing or reloading at random makes it panic" {
+  set_time_limit(120s)
+  open_plan().run_random_steps(120)
 }

@@ -92,4 +92,14 @@
   &[aria-invalid="true"] { border-color: var(--block) }
 }
 
-.entry-hint { width: auto; min-width: 0; padding: 5px 10px; font-size: 0.88rem; text-align: left }
+.entry-hint {
+  max-width: calc(100vw - 20px);
+  padding: 5px 10px;
+  border: 1px solid var(--line);
+  border-radius: var(--radius);
+  background: var(--surface);
+  box-shadow: 0 4px 14px #0003;
+  font-size: 0.88rem;
+  text-align: left;
+  white-space: normal;
+}

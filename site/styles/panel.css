@@ -69,6 +69,7 @@
 
 /* A long table takes what's left of the panel, and scrolls by itself. */
 .panel > .listing {
+  --background: var(--surface);
   display: flex;
   flex: 1;
   flex-direction: column;
@@ -78,8 +79,9 @@
 
   h3 { padding-inline: 18px }
   > div { flex: 1 1 0; min-height: 0; border: 0; border-radius: 0 }
-  table { font-size: 0.86rem }
+  table { font-size: 0.83rem }
   th, td { height: auto; padding: 5px 4px }
+  td { white-space: normal; overflow-wrap: anywhere }
   th:first-child, td:first-child { padding-left: 18px }
   th:last-child, td:last-child { padding-right: 12px }
   .rises { color: var(--rise) }
@@ -92,7 +94,7 @@
   &.is-locked { color: var(--lock) }
   &.is-places { color: color-mix(in oklab, var(--ceiling), var(--foreground) 30%) }
   &.is-booked { color: var(--floor) }
-  + button { min-height: 22px; margin-left: 6px; padding: 0 7px }
+  + button { width: 24px; min-width: 0; min-height: 22px; margin-left: 2px; vertical-align: middle }
 }
 
 .limits {

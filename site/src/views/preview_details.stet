@@ -59,10 +59,10 @@ data Row { name: Text, from: Int, to: Int, change: Int, at: Int }
 Row is fields.Fields
 
 const columns = [
-  data_table.column("name", "Cell", width: 176),
-  data_table.column("from", "Now", width: 50),
-  data_table.column("to", "New", width: 50),
-  data_table.column("change", "By", width: 52),
+  data_table.column("name", "Cell", width: 174, cell_class: "wrap"),
+  data_table.column("from", "From", sortable: false, width: 48),
+  data_table.column("to", "To", sortable: false, width: 48),
+  data_table.column("change", "By", width: 54),
 ]
 
 view ChangeList(changes: [Change]) {

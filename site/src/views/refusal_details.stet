@@ -1,5 +1,6 @@
 // What the side panel says about a change that can't be placed.
 import fields
+import icons { Icon }
 import extra/data_table
 import ../rules/refusal { Blocker, Refusal }
 import ../rules/request { Request }
@@ -18,7 +19,8 @@ pub view RefusalDetails(refusal: Refusal, request: Request) {
       } else if refusal.nearest is some(nearest) {
         "The {if @is_too_many { "most" } else { "least" }} it can be is {nearest.with_commas()}, "
         "which is {(request.travelers - nearest).abs().with_commas()} "
-        if @is_too_many { "short." } else { "over." }
+        if @is_too_many { "fewer" } else { "more" }
+        " than you asked for."
       }
     </p>
   </section>
@@ -29,9 +31,9 @@ data Row { name: Text, reason: Text, travelers: Int, at: Int }
 Row is fields.Fields
 
 const columns = [
-  data_table.column("name", "Figure", width: 150),
-  data_table.column("reason", "Why", width: 114),
-  data_table.column("travelers", "At", width: 64),
+  data_table.column("name", "Figure", width: 182, cell_class: "wrap"),
+  data_table.column("reason", "Why", width: 80),
+  data_table.column("travelers", "At", width: 62),
 ]
 
 view BlockerList(blockers: [Blocker]) {
@@ -61,14 +63,15 @@ view Why(blocker: Blocker, name: Str) {
   <span class="reason is-{blocker.reason.name}">{blocker.reason.label}</span>
   if blocker.reason == :locked {
     <button
-      class="small"
+      class="ghost icon small"
+      data-tip="Unlock it, and try again"
       aria-label="Unlock {name}"
       on.click={
         planner.toggle_lock(blocker.scope)
         Window.focus("grid")
       }
     >
-      "Unlock"
+      <Icon name={icons.lock_open}/>
     </button>
   }
 }

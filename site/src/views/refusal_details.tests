@@ -18,7 +18,8 @@ test "too many moves nothing, shows what blocks it, and offers the most that fit
   tab.click("Lock")
   type_over(tab, "Japan", "Q1", "250")
   expect summary(tab).starts_with("Can't be placed | Japan · Q1 | 250")
-  expect verdict(tab) == "Nothing has moved. The most it can be is 190, which is 60 short."
+  expect verdict(tab)
+    == "Nothing has moved. The most it can be is 190, which is 60 fewer than you asked for."
   expect blockers(tab)
     == ["Japan · Jan Locked 20", "Japan · Feb Places 70", "Japan · Mar Places 100"]
   expect tab.count(css("td.blocking")) == 3 and is_marked(tab, "Japan", "Feb", "blocking")
@@ -42,7 +43,8 @@ test "too few shows the bookings, even where the grid doesn't show their branch 
   tab = open_plan()
   tab.click("Q1")
   type_over(tab, "Asia", "Year", "20")
-  expect verdict(tab) == "Nothing has moved. The least it can be is 24, which is 4 over."
+  expect verdict(tab)
+    == "Nothing has moved. The least it can be is 24, which is 4 more than you asked for."
   expect blockers(tab) == ["Japan · Beijing · Mar Booked 15", "Japan · Shanghai · Mar Booked 9"]
   expect tab.count(css("td.blocking")) == 1 and is_marked(tab, "Japan", "Q1", "blocking")
   tab.click("Japan · Shanghai · Mar")

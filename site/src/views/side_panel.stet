@@ -65,7 +65,9 @@ view Amount(figure: Figure) {
       <b>{request.travelers.with_commas()}</b>
       change = request.travelers - figure.travelers
       <span>
-        "{signed(change)} ({percent_change(figure.travelers, request.travelers)}) from {figure.travelers.with_commas()}"
+        {signed(change)}
+        if figure.travelers > 0 { " ({percent_change(figure.travelers, request.travelers)})" }
+        " from {figure.travelers.with_commas()}"
       </span>
     } else {
       <b>{figure.travelers.with_commas()}</b>

@@ -6,7 +6,7 @@ import ../state/planner
 
 // What's written in small under each figure.
 pub table Detail | label: Str {
-  last_year      | "Against last year"
+  last_year      | "Growth"
   booked         | "Booked"
   room           | "Places left"
 }
