@@ -7,16 +7,22 @@ import ./simplex
 const snap = 0.0001
 
 // It tries to round each cell, each pool and each of the `subtotals` to a whole number next to its
-// share. Crossing locks can rule that out, and then it asks for less and less.
+// share. Crossing locks can rule that out, and then it asks for less and less. Every cell that can
+// move has to be beneath a ceiling.
 pub fn round(problem: Problem, shares: [F64], subtotals: [Scope]) -> List<Int>? {
   pools = problem.limits.filter(limit => limit.is_ceiling).map(limit => limit.scope)
-  strict = strictly(problem, shares, subtotals + pools)
   if rounded_pools(problem, shares, subtotals, pools) is some(totals) {
-    pinned = Problem { ..strict, limits: strict.limits + totals }
+    // A subtotal that's made of whole pools has been settled along with them.
+    unsettled =
+      subtotals.filter(it => pools.any(pool => it.overlaps(pool) and not it.contains(pool)))
+    strict = strictly(problem, shares, unsettled)
+    pinned = Problem { ..strict, limits: totals + strict.limits.filter(it => not it.is_ceiling) }
     if nearest_answer(pinned, shares) is some(counts) { return counts }
   }
 
-  if nearest_answer(strict, shares) is some(counts) { return counts }
+  if nearest_answer(strictly(problem, shares, pools + subtotals), shares) is some(counts) {
+    return counts
+  }
 
   var slack = 0
   while slack <= max_count {

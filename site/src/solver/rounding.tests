@@ -7,10 +7,16 @@ fn months(from: u16, to: u16) -> Scope {
 }
 
 fn adding_up_to(total: Int) -> Problem {
+  ceilings = cells.map(cell => Limit {
+    scope: Scope.only(cell),
+    range: Range { least: 0, most: 99 },
+    is_ceiling: true,
+  })
+
   Problem {
     cells,
     ranges: List.filled(6, Range { least: 0, most: 99 }),
-    limits: [Limit { scope: months(0, 6), range: Range.only(total) }],
+    limits: [Limit { scope: months(0, 6), range: Range.only(total) }] + ceilings,
   }
 }
 

@@ -1,13 +1,13 @@
 // Finds whole numbers that solve a problem, or the weights that show that none do.
 //
 // Locked totals can cross in three directions, so handing travelers down a tree isn't enough. This
-// is the simplex method as Dutertre and de Moura give it. It starts from a guess, and mends one
-// broken limit at a time. Nothing here is proved, since the caller checks either kind of answer.
+// is the first phase of the simplex method. It starts from a guess, and mends one broken limit at a
+// time without breaking another. Nothing here is proved, since the caller checks either answer.
 import ./equation { Equation }
 import ./problem { Problem, Range }
 
-// The search gives up after this many pivots, or this many splits of a fraction.
-const max_pivots = 20_000
+// The search gives up after this many steps, or this many splits of a fraction.
+const max_steps = 50_000
 const max_splits = 60
 
 // Coefficients are nearly always 1 or -1. Giving up at this size keeps the sums from overflowing.
@@ -19,7 +19,7 @@ pub type Answer = solved(counts: List<Int>) | impossible(weights: List<Int>) | u
 // the limits. `values` is only kept for those that aren't the subject of an equation.
 type Tableau { ranges: List<Range>, values: List<Int>, equations: List<Equation> }
 
-type Budget { pivots: Int = max_pivots, splits: Int = max_splits }
+type Budget { steps: Int = max_steps, splits: Int = max_splits }
 
 // An equation is `stuck` if its subject is out of range, and none of its variables can help.
 type Ending = met | stuck(Equation, needs_more: Bool) | gave_up
@@ -55,12 +55,11 @@ fn Tableau.start(problem: Problem, guess: [Int], order: [Size]) -> Tableau {
       if ranges[variable].is_fixed() { fixed += values[variable] } else { free.push(variable) }
     }
 
-    equations.push(Equation.sum(ranges.size, free))
+    equations.push(Equation.sum(ranges.size, free, values))
     ranges.push(Range { least: limit.range.least - fixed, most: limit.range.most - fixed })
     values.push(0)
   }
 
-  for edit equation in equations { equation.evaluate(values) }
   Tableau { ranges, values, equations }
 }
 
@@ -69,28 +68,26 @@ fn nearest_in(range: Range, value: Int) -> Int { max(range.least, min(value, ran
 // Brings every variable into its range, though perhaps to a fraction. It always picks the first
 // variable that will do, which is Bland's rule, and keeps it from going round in circles.
 fn Tableau.mend(edit self, edit budget: Budget) -> Ending {
-  while budget.pivots > 0 {
-    budget.pivots -= 1
+  while budget.steps > 0 {
+    budget.steps -= 1
     at = @first_broken() else return :met
     needs_more = @is_too_low(@equations[at])
-    helper =
+    (helper, direction) =
       @first_helper(@equations[at], needs_more) else return :stuck(@equations[at], needs_more)
-    if @equations[at].terms.any((_, it) => it.abs() > max_coefficient) { break }
-
-    subject = @equations[at].subject
-    @values[subject] = if needs_more { @ranges[subject].least } else { @ranges[subject].most }
-    @pivot(at, helper)
+    stop = @first_stop(helper, direction, at)
+    if max(stop.per, @equations[at].denominator) > max_coefficient { break }
+    @advance(helper, stop)
   }
 
   :gave_up
 }
 
 fn Tableau.is_too_low(self, equation: Equation) -> Bool {
-  equation.numerator < @ranges[equation.subject].least * equation.denominator()
+  equation.numerator < @ranges[equation.subject].least * equation.denominator
 }
 
 fn Tableau.is_too_high(self, equation: Equation) -> Bool {
-  equation.numerator > @ranges[equation.subject].most * equation.denominator()
+  equation.numerator > @ranges[equation.subject].most * equation.denominator
 }
 
 fn Tableau.first_broken(self) -> Size? {
@@ -103,29 +100,58 @@ fn Tableau.first_broken(self) -> Size? {
   found
 }
 
-// Returns the first variable that has room to move the equation's subject the right way.
-fn Tableau.first_helper(self, equation: Equation, needs_more: Bool) -> Size? {
-  var found: Size? = none
+// Returns the first variable that has room to move the equation's subject the right way, and which
+// way that is, as 1 or -1.
+fn Tableau.first_helper(self, equation: Equation, needs_more: Bool) -> (Size, Int)? {
+  var first = @values.size, direction = 0
   for variable, coefficient in equation.terms {
-    if variable == equation.subject or (found is some(best) and best < variable) { continue }
-    has_to_rise = (coefficient < 0) == needs_more
-    end = if has_to_rise { @ranges[variable].most } else { @ranges[variable].least }
-    if @values[variable] != end { found = variable }
+    if variable > first or variable == equation.subject { continue }
+    way = if (coefficient < 0) == needs_more { 1 } else { -1 }
+    if @values[variable] != end_of(@ranges[variable], way) { (first, direction) = (variable, way) }
   }
 
-  found
+  if direction == 0 { none } else { (first, direction) }
 }
 
-fn Tableau.pivot(edit self, at: Size, variable: Size) {
-  var solved = @equations.swap_remove(at)
-  solved.solve_for(variable)
-  solved.evaluate(@values)
-  for edit equation in @equations {
-    if not equation.terms.has(variable) { continue }
-    equation.substitute(solved)
-    equation.evaluate(@values)
+fn end_of(range: Range, direction: Int) -> Int {
+  if direction > 0 { range.most } else { range.least }
+}
+
+// As the helper moves, `variable` gets to `value` once it has gone `distance / per`. That's the
+// subject of the equation at `row`, or else the helper itself.
+data Stop { variable: Size, value: Int, distance: Int, per: Int = 1, row: Size? = none }
+
+fn Stop.is_before(self, other: Stop) -> Bool {
+  (@distance * other.per, @variable) < (other.distance * @per, other.variable)
+}
+
+// The helper moves until the broken equation is mended, or until anything else would break.
+fn Tableau.first_stop(self, helper: Size, direction: Int, broken: Size) -> Stop {
+  end = end_of(@ranges[helper], direction)
+  var first = Stop { variable: helper, value: end, distance: (end - @values[helper]).abs() }
+  for row, equation in @equations {
+    coefficient = equation.terms.get(helper) else continue
+    way = if coefficient < 0 { direction } else { -direction }
+    value = end_of(@ranges[equation.subject], if row == broken { -way } else { way })
+    distance = (value * equation.denominator - equation.numerator) * way
+    stop = Stop { variable: equation.subject, value, distance, per: coefficient.abs(), row }
+    if distance >= 0 and stop.is_before(first) { first = stop }
   }
 
+  first
+}
+
+fn Tableau.advance(edit self, helper: Size, stop: Stop) {
+  was = @values[helper]
+  @values[stop.variable] = stop.value
+  row = stop.row else {
+    for edit equation in @equations { equation.shift(helper, stop.value - was) }
+    return
+  }
+
+  var solved = @equations.swap_remove(row)
+  solved.solve_for(helper, @values)
+  for edit equation in @equations { equation.substitute(solved, was) }
   @equations.push(solved)
 }
 
