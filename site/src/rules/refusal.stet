@@ -1,9 +1,10 @@
 // Explains a change that can't be placed: how far it could have gone, and what stops it there.
 import ../solver/problem { Limit, Problem }
+import ../solver/rounding
 import ./plan { Plan }
 import ./request { Request, Total, problem_for, reach_of }
 import ./scope { Scope }
-import ./spread { any_answer }
+import ./spread { shares_for }
 
 const max_attempts = 40
 
@@ -28,7 +29,7 @@ pub fn explain(plan: Plan, request: Request) -> Refusal {
   var asked = request.travelers, blockers = List<Blocker>()
   for _ in 0..max_attempts {
     problem = problem_for(plan, Request { ..request, travelers: asked }, reach)
-    step = match any_answer(plan, problem) {
+    step = match rounding.nearest(problem, shares_for(plan, problem)) {
       :solved(_) => return Refusal { nearest: asked, blockers }
       :impossible(weights) => {
         blockers = blockers_named_by(problem, weights)

@@ -2,7 +2,6 @@
 import ../solver/problem { Problem }
 import ../solver/proportion
 import ../solver/rounding
-import ../solver/simplex
 import ./plan { Plan }
 import ./request { Request, grants, is_within, problem_for, reach_of }
 import ./scope { Count, Dimension, Scope }
@@ -33,30 +32,26 @@ pub fn spread(plan: Plan, request: Request) -> Outcome {
 
   movable = reach_of(plan, request.scope)
   problem = problem_for(plan, request, movable)
-  match any_answer(plan, problem) {
+  shares = shares_for(plan, problem)
+  match rounding.nearest(problem, shares) {
     :impossible(weights) if problem.shortfall(weights) > 0 => :impossible
     :solved(counts) => {
-      fair = fair_answer(plan, problem, movable) else counts
+      fair = rounding.round(problem, shares, subtotals(plan, movable)) else counts
       if accepted(plan, request, movable, fair) is some(after) { :placed(after) } else { :unsolved }
     }
     else => :unsolved
   }
 }
 
-// Finds out whether the problem can be solved at all, with no care for proportion.
-pub fn any_answer(plan: Plan, problem: Problem) -> simplex.Answer {
-  order = List.filled_by(plan.cells.size, at => Size(at))
-  simplex.solve(problem, plan.targets.map(target => Int(target)), order)
-}
-
-fn fair_answer(plan: Plan, problem: Problem, reach: [Scope]) -> List<Int>? {
+// What each cell would get if travelers could be cut into fractions.
+pub fn shares_for(plan: Plan, problem: Problem) -> List<F64> {
   weights = List.filled_by(plan.cells.size, at => if problem.ranges[at].is_fixed() {
     1.0
   } else {
     shape_of(plan, at).weight()
   })
 
-  rounding.round(problem, proportion.fit(problem, weights), subtotals(plan, reach))
+  proportion.fit(problem, weights)
 }
 
 // Rounding keeps these close to their shares too, so that small errors don't pile up in one place.

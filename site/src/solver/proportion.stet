@@ -23,7 +23,8 @@ data Goal { group: Group, pools: List<Size> }
 
 type Fitting { weights: List<F64>, floors: List<F64>, pools: List<Group>, amounts: List<F64> }
 
-// Every weight has to be positive, and every cell that can move has to be beneath a ceiling.
+// Every weight has to be positive, and every cell that can move has to be beneath a ceiling. If the
+// limits can't all be met, the answer is wherever the fitting had got to.
 pub fn fit(problem: Problem, weights: [F64]) -> List<F64> {
   floors = problem.ranges.map(range => F64(range.least))
   pools = problem.limits.filter(it => it.is_ceiling).map(it => group_of(problem, it))
@@ -33,7 +34,9 @@ pub fn fit(problem: Problem, weights: [F64]) -> List<F64> {
 
   for _ in 0..max_rounds {
     if goals.all(goal => fitting.excess(goal).abs() <= tolerance) { break }
-    for goal in goals { fitting.meet(goal) }
+    for goal in goals {
+      if not fitting.meet(goal) { return fitting.amounts }
+    }
   }
 
   fitting.amounts
@@ -102,9 +105,10 @@ fn Fitting.excess(self, goal: Goal) -> F64 {
 
 // Scales a goal's weights until it's met. The plain ratio is right unless a floor or a ceiling is
 // in the way. Otherwise it goes further until it has overshot, and then halves the difference.
-fn Fitting.meet(edit self, goal: Goal) {
+// Returns false if no scale would meet it.
+fn Fitting.meet(edit self, goal: Goal) -> Bool {
   excess = @excess(goal)
-  if excess.abs() <= tolerance { return }
+  if excess.abs() <= tolerance { return true }
 
   before = goal.group.members.map(at => @weights[at])
   ratio = max(goal.group.amount, least_weight) / max(goal.group.amount + excess, least_weight)
@@ -112,11 +116,14 @@ fn Fitting.meet(edit self, goal: Goal) {
   for _ in 0..120 {
     @stretch(goal, before, stretch)
     left = @excess(goal)
-    if left.abs() <= tolerance / 10.0 { return }
+    if left.abs() <= tolerance / 10.0 { return true }
     if left.sign() == excess.sign() { too_little = stretch } else { too_much = stretch }
+    if too_little.abs() == max_stretch { return false }
     stretch = if too_much is some(far) { (too_little + far) / 2.0 } else { stretch * 2.0 }
     stretch = stretch.clamp(-max_stretch, max_stretch)
   }
+
+  true
 }
 
 fn Fitting.stretch(edit self, goal: Goal, before: [F64], stretch: F64) {

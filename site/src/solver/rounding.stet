@@ -17,16 +17,16 @@ pub fn round(problem: Problem, shares: [F64], subtotals: [Scope]) -> List<Int>? 
       subtotals.filter(it => pools.any(pool => it.overlaps(pool) and not it.contains(pool)))
     strict = strictly(problem, shares, unsettled)
     pinned = Problem { ..strict, limits: totals + strict.limits.filter(it => not it.is_ceiling) }
-    if nearest_answer(pinned, shares) is some(counts) { return counts }
+    if nearest_counts(pinned, shares) is some(counts) { return counts }
   }
 
-  if nearest_answer(strictly(problem, shares, pools + subtotals), shares) is some(counts) {
+  if nearest_counts(strictly(problem, shares, pools + subtotals), shares) is some(counts) {
     return counts
   }
 
   var slack = 0
   while slack <= max_count {
-    if nearest_answer(narrowed(problem, shares, slack), shares) is some(counts) { return counts }
+    if nearest_counts(narrowed(problem, shares, slack), shares) is some(counts) { return counts }
     slack = slack * 3 + 1
   }
 
@@ -51,7 +51,7 @@ fn rounded_pools(
   pool_shares = pools.map(pool => share_beneath(problem, shares, pool))
   goals = problem.limits.filter(limit => not limit.is_ceiling).map(limit => limit.scope)
   coarse = strictly(Problem { cells, ranges, limits: [] }, pool_shares, subtotals + goals)
-  totals = try nearest_answer(coarse, pool_shares)
+  totals = try nearest_counts(coarse, pool_shares)
   List.filled_by(pools.size, at => Limit { scope: pools[at], range: Range.only(totals[at]) })
 }
 
@@ -92,11 +92,15 @@ fn narrowed(problem: Problem, shares: [F64], slack: Int) -> Problem {
 
 // Each cell starts at its nearest whole number, and those that were nearest to a half move first.
 // For a single total, that's the method of largest remainders.
-fn nearest_answer(problem: Problem, shares: [F64]) -> List<Int>? {
+pub fn nearest(problem: Problem, shares: [F64]) -> simplex.Answer {
   guess = shares.map(share => whole(share.round()))
   order = List
     .filled_by(shares.size, at => Size(at))
     .sorted_by(at => -whole((shares[at] - shares[at].round()).abs() / snap))
-  :solved(counts) = simplex.solve(problem, guess, order) else return none
+  simplex.solve(problem, guess, order)
+}
+
+fn nearest_counts(problem: Problem, shares: [F64]) -> List<Int>? {
+  :solved(counts) = nearest(problem, shares) else return none
   counts
 }
