@@ -83,6 +83,20 @@ test "an empty row stays empty until its neighbors are full" {
   expect totals(after_typing(draft, "Europe", 440), ["Iceland//Jun", "Iceland//Jul"]) == [20, 60]
 }
 
+test "an empty row that has to make up for crossing locks still goes by last year's shape" {
+  quarters: List<Str> = ["Europe//Q1", "Europe//Q2", "Europe//Q3", "Europe//Q4"]
+  after =
+    after_typing(small_draft([("Italy", 100)], last_year: summer, locks: quarters), "Italy", 2392)
+  expect totals(after, ["Iceland//Jun", "Iceland//Jul"]) == [2, 6]
+}
+
+test "a plan of the largest counts is spread exactly" {
+  draft = small_draft([("", 3_000_000), ("Japan", 1)], places: [("", 9_999_999)], locks: ["//Q1"])
+  after = after_typing(draft, "Europe", 200_000_001)
+  expect totals(after, ["Europe", "//Q1", "Japan//Q2"]) == [200_000_001, 54_000_006, 6]
+  expect try_typing(draft, "", 9_999_999_999) is :impossible
+}
+
 test "locks that leave only halves of travelers place nothing" {
   draft = tangled_draft()
   expect try_typing(draft, "Asia//Jan", 41) is :unsolved

@@ -32,11 +32,14 @@ pub fn fit(problem: Problem, weights: [F64]) -> List<F64> {
   var fitting = Fitting { weights, floors, pools, amounts: floors }
   for pool in 0..pools.size { fitting.fill(pool) }
 
-  for _ in 0..max_rounds {
+  for round in 1..=max_rounds {
     if goals.all(goal => fitting.excess(goal).abs() <= tolerance) { break }
+    before = copy fitting.weights
     for goal in goals {
       if not fitting.meet(goal) { return fitting.amounts }
     }
+
+    if round % 10 == 0 and round < max_rounds { fitting.skip_ahead(before) }
   }
 
   fitting.amounts
@@ -133,4 +136,25 @@ fn Fitting.stretch(edit self, goal: Goal, before: [F64], stretch: F64) {
   }
 
   for pool in goal.pools { @fill(pool) }
+}
+
+// Crossing totals can undo each other for thousands of rounds, while the weight of an empty cell
+// creeps up to where it can settle the matter. This repeats the last round's change to the weights,
+// in growing strides, for as long as that makes no difference to speak of.
+fn Fitting.skip_ahead(edit self, before: [F64]) {
+  drift = List.filled_by(before.size, at => (@weights[at] / before[at]).ln())
+  start = copy @amounts
+  var stride = 1.0
+  for _ in 0..40 {
+    var ahead = copy self
+    for at, edit weight in ahead.weights {
+      weight = (weight * (drift[at] * stride).exp()).clamp(least_weight, most_weight)
+    }
+
+    for pool in 0..@pools.size { ahead.fill(pool) }
+    var furthest = 0.0
+    for at, amount in ahead.amounts { furthest = max(furthest, (amount - start[at]).abs()) }
+    if furthest < 0.5 { (self, stride) = (ahead, stride * 2.0) } else { stride /= 2.0 }
+    if stride < 1.0 { return }
+  }
 }
