@@ -68,9 +68,9 @@ test "a slice shows the same figure that turning the grid does" {
 test "folding hides a group's parts, and the arrows step over them" {
   tab = open_tab("/")
   tab.click("Q1")
+  select(tab, "Hainan", "Q1")
   tab.click("Within China")
   expect column_names(tab)[..4] == ["Year", "Q1", "Q2", "Apr"]
-  select(tab, "Within China", "Q1")
   tab.press("right")
   tab.press("down")
   expect selection(tab) == ["Q2", "East Asia"]

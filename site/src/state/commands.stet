@@ -1,5 +1,6 @@
 // The shortcuts that work anywhere on the page.
 import widgets/shortcuts { Command }
+import widgets/toasts
 import ./cursor
 import ./planner
 import ./proposal
@@ -24,13 +25,22 @@ pub fn press(event: KeyEvent) {
 
 pub fn run(action: Action) {
   match action {
-    :lock => planner.toggle_lock(cursor.selected)
+    :lock => toggle_lock()
     :discard => proposal.discard()
     // A preview is the latest thing that she did, so it's the first to be undone.
     :undo => if proposal.request is none { planner.undo() } else { proposal.discard() }
     :redo => planner.redo()
     :help => @shows_help = true
   }
+}
+
+// A lock holds the plan's value. On the figure that was just typed, that's never what was meant.
+fn toggle_lock() {
+  if proposal.preview is not none and proposal.request?.scope == cursor.selected {
+    return toasts.show("To hold the new value, choose “Accept and lock”.")
+  }
+
+  planner.toggle_lock(cursor.selected)
 }
 
 pub fn close_help() { @shows_help = false }

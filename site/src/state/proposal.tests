@@ -102,3 +102,21 @@ test "a preview follows a change from another tab, so accepting it loses nothing
   tab.click("Accept")
   expect japan(other) == [25, 60, 75]
 }
+
+test "locking the figure that was just typed doesn't throw its preview away" {
+  tab = open_plan()
+  type_over(tab, "Japan", "Q1", "180")
+  tab.click("Lock")
+  expect tab.is_visible("To hold the new value, choose “Accept and lock”.")
+  expect japan(tab) == [30, 60, 90] and tab.count(css("td.locked")) == 0
+}
+
+test "the slider stays on its figure when the selection has wandered, and Enter accepts it" {
+  tab = open_plan()
+  type_over(tab, "Japan", "Q1", "180")
+  select(tab, "Italy", "Dec")
+  tab.type("Target", "120")
+  tab.type("Target", "60")
+  tab.press_in("Target", "enter")
+  expect summary(tab).starts_with("Selected figure | Japan · Q1 | 60")
+}

@@ -90,7 +90,11 @@ view HeadingCell(dimension: Dimension, heading: Heading, ...th) {
       <button
         class="plain"
         aria-expanded={not @is_folded}
-        on.click={cursor.toggle_fold(dimension, heading.span)}
+        on.click={
+          cursor.toggle_fold(dimension, heading.span)
+          // After a real click, the keys go on working in the grid.
+          if event.click_count > 0 { Window.focus("grid") }
+        }
       >
         <Icon name={if @is_folded { icons.chevron_right } else { icons.chevron_down }}/>
         {heading.label}

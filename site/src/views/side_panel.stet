@@ -95,7 +95,12 @@ view Slider(scope: Scope, figure: Figure) {
       max={figure.ceiling()}
       value={@travelers.clamp(figure.booked, figure.ceiling())}
       disabled={figure.is_locked}
-      on.input={proposal.propose(Request { scope, travelers: value })}
+      on.input={
+        // The panel goes back to the selection when the thumb passes the plan's own value.
+        cursor.select(scope)
+        proposal.propose(Request { scope, travelers: value })
+      }
+      on.keydown.enter={proposal.accept()}
     />
     <span class="floor">"Floor " <b>{figure.booked.with_commas()}</b></span>
     <span class="ceiling">"Ceiling " <b>{figure.ceiling().with_commas()}</b></span>

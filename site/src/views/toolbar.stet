@@ -1,6 +1,7 @@
 // The controls that turn and slice the grid.
 import icons { Icon }
 import ../rules/scope { Dimension }
+import ../state/commands
 import ../state/cursor
 import ../state/planner
 
@@ -74,7 +75,7 @@ view LockButton() {
     data-tip="{if @is_locked { "Let go of" } else { "Hold" }} {planner.name(cursor.selected)}"
     data-tip-keys="L"
     on.click={
-      planner.toggle_lock(cursor.selected)
+      commands.run(:lock)
       Window.focus("grid")
     }
   >
