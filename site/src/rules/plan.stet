@@ -43,6 +43,10 @@ pub type Plan {
 
 // Returns none if the draft's numbers don't fit its catalog, or cross a floor or a ceiling.
 pub fn Plan.of(draft: Draft) -> Plan? {
+  claim if result is some(plan) {
+    plan.targets == draft.targets and plan.booked == draft.booked
+  }
+
   Draft { catalog, targets, booked, last_year, places, .. } = draft
   (cells, pools) = (catalog.cells(), catalog.pools())
   if targets.size != cells.size or booked.size != cells.size { return none }

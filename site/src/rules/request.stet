@@ -16,6 +16,13 @@ pub fn reach_of(plan: Plan, typed: Scope) -> List<Scope> {
   claim result.has(typed)
   claim every scope in result { scope == typed or plan.is_locked(scope) }
 
+  // No lock that could give way is left out, since that would refuse a change that can be placed.
+  claim every lock in plan.locks {
+    every scope in result {
+      if scope.overlaps(lock.scope) { result.has(lock.scope) }
+    }
+  }
+
   var reach: List<Scope> = [typed]
   while plan.locks.first_where(lock => is_tied(lock.scope, reach)) is some(lock) {
     invariant reach.has(typed)
