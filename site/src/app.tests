@@ -1,4 +1,4 @@
-import test_tabs { BrowserTab, css, open_blank_tab, open_tab }
+import test_tabs { BrowserTab, becomes_true, css, open_blank_tab, open_tab }
 import ./page_helpers {
   cell_at, column_names, figure_at, figures, open_plan, row_names, select, selection,
   small_print_at, type_over,
@@ -117,4 +117,16 @@ test "on a phone, two taps type over a figure, and its preview can be accepted w
 test "no clicking, typing or reloading at random makes it panic" {
   set_time_limit(120s)
   open_plan().run_random_steps(120)
+}
+
+test "a preview of the whole sample adds up too, and its list scrolls to the last cell" {
+  tab = open_tab("/")
+  tab.resize(1440, 900)
+  type_over(tab, "All destinations", "Year", "88888")
+  expect figures(tab)[0][0] == 88_888 and every_total_adds_up(tab)
+
+  // The cut is deep enough to move any cell but Iceland's 48, and the 16 beneath the two locks.
+  expect tab.is_visible("{576 - 48 - 16} cells move")
+  tab.scroll_by(css(".changes > div"), 0.0, 100_000.0)
+  expect becomes_true(5s, () => tab.is_visible("New Zealand · Chengdu · Dec"))
 }
