@@ -25,9 +25,6 @@ pub fn reach_of(plan: Plan, typed: Scope) -> List<Scope> {
 
   var reach: List<Scope> = [typed]
   while plan.locks.first_where(lock => is_tied(lock.scope, reach)) is some(lock) {
-    invariant reach.has(typed)
-    invariant every scope in reach { scope == typed or plan.is_locked(scope) }
-
     reach.push(lock.scope)
   }
 

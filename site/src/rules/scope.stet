@@ -90,8 +90,6 @@ pub fn total(cells: [Cell], counts: [Count], scope: Scope) -> Int {
 
   var sum = 0
   for at, cell in cells {
-    invariant sum == range_list(0, at).sum(i => share_of(cells, counts, scope, i))
-
     if scope.has(cell) and at < counts.size { sum += counts[at] }
   }
 

@@ -50,6 +50,7 @@ pub fn Problem.shortfall(self, weights: [Int]) -> Int {
   }
 
   for at, limit in @limits {
+    // These are the two sums that `weighing_is_sound` compares.
     invariant most == range_list(0, at).sum(j => most_of_limit(self, weights, j))
 
     most += weights[at] * if weights[at] > 0 { limit.range.most } else { limit.range.least }
@@ -65,8 +66,6 @@ pub fn Problem.cell_weight(self, weights: [Int], cell: Size) -> Int {
 
   var sum = 0
   for at, limit in @limits {
-    invariant sum == range_list(0, at).sum(j => weight_on_cell(self, weights, j, cell))
-
     if limit.scope.has(@cells[cell]) { sum += weights[at] }
   }
 

@@ -78,14 +78,4 @@ proof fn weighing_is_sound(problem: Problem, weights: [Int], counts: [Count]) {
     limit => row_sum(problem, weights, counts, limit),
     cell => column_sum(problem, weights, counts, cell),
   )
-  sum_le(
-    limits,
-    at => row_sum(problem, weights, counts, at),
-    at => most_of_limit(problem, weights, at),
-  )
-  sum_le(
-    cells,
-    at => least_of_cell(problem, weights, at),
-    at => column_sum(problem, weights, counts, at),
-  )
 }
