@@ -65,6 +65,21 @@ test "a slice shows the same figure that turning the grid does" {
   expect figure_at(tab, "Shanghai", "Japan") == sliced
 }
 
+test "choosing the other side's dimension swaps the two" {
+  tab = open_plan()
+  tab.type("Columns", "Destination")
+  expect (row_names(tab)[0], column_names(tab)[0]) == ("Year", "All destinations")
+}
+
+test "a month is shaded by its share of its row's busiest month" {
+  tab = open_plan()
+  for (month, heat) in [("Jan", 33), ("Mar", 100), ("Apr", 16)] {
+    expect (tab.attribute(css(cell_at(tab, "Japan", month)), "style") else "").contains(
+      "--heat: {heat}%"
+    )
+  }
+}
+
 test "folding hides a group's parts, and the arrows step over them" {
   tab = open_tab("/")
   tab.click("Q1")

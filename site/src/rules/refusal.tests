@@ -37,6 +37,13 @@ test "where only halves would fit, the locks are named, with the next value that
   expect explained(tangled_draft(), "Asia//Jan", 43).starts_with("42: Japan · Beijing · Jan locked")
 }
 
+test "the nearest value is exact where each extra traveler costs another cell two" {
+  var draft = tangled_draft()
+  draft.locks.retain(scope => scope != figure("Thailand/Shanghai/Jan"))
+  draft.locks.push(figure("Asia//Jan"))
+  expect explained(draft, "Japan/Shanghai/Jan", 18).starts_with("15: ")
+}
+
 test "the nearest value can be placed, one more can't, and the blockers alone are why" (
   seed: u32,
   pick: Pick,

@@ -86,6 +86,8 @@ test "the slider runs from the floor to the ceiling, and previews as it goes" {
   select(tab, "Japan", "Q1")
   expect tab.texts(css(".slider span")) == ["Floor 24", "Ceiling 270"]
   expect tab.value("Target") == "120"
+  expect (tab.attribute("Target", "min"), tab.attribute("Target", "max"))
+    == (some("24"), some("270"))
   tab.type("Target", "270")
   expect japan(tab) == [100, 70, 100]
   tab.type("Target", "120")

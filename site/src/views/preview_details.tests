@@ -1,5 +1,6 @@
 import test_tabs { BrowserTab, css }
 import ../page_helpers { figure_at, open_plan, select, selection, small_print_at, type_over }
+import ../rules/helpers { small_draft }
 
 with test_tabs
 
@@ -46,4 +47,15 @@ test "the preview says where an empty row's shape came from" {
   tab.press("escape")
   type_over(tab, "Iceland", "Q1", "30")
   expect remarks(tab) == ["6 empty cells have no history, so the spread is even."]
+}
+
+test "a month that was already full isn't said to fill, and a borrowed region is named" {
+  tab = open_plan(small_draft([("Japan", 10)], last_year: [("Italy", 1)], places: [
+    ("Japan//Jan", 20),
+  ]))
+  type_over(tab, "Japan", "Q1", "80")
+  expect tab.is_visible("4 cells move") and remarks(tab).is_empty()
+  tab.press("escape")
+  type_over(tab, "Iceland", "Jan", "2")
+  expect remarks(tab) == ["2 empty cells borrow the region's shape from last year."]
 }
