@@ -31,8 +31,8 @@ data Row { name: Text, reason: Text, travelers: Int, at: Int }
 Row is fields.Fields
 
 const columns = [
-  data_table.column("name", "Figure", width: 182, cell_class: "wrap"),
-  data_table.column("reason", "Why", width: 80),
+  data_table.column("name", "Figure", width: 174, cell_class: "wrap"),
+  data_table.column("reason", "Why", width: 88),
   data_table.column("travelers", "At", width: 62),
 ]
 
