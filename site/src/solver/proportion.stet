@@ -32,14 +32,19 @@ pub fn fit(problem: Problem, weights: [F64]) -> List<F64> {
   var fitting = Fitting { weights, floors, pools, amounts: floors }
   for pool in 0..pools.size { fitting.fill(pool) }
 
+  var last_error = F64.infinity()
   for round in 1..=max_rounds {
-    if goals.all(goal => fitting.excess(goal).abs() <= tolerance) { break }
+    error = goals.sum(goal => fitting.excess(goal).abs())
+    if error <= tolerance { break }
+    is_stalled = error > 0.1 and error > last_error * 0.99
+    last_error = error
+
     before = copy fitting.weights
     for goal in goals {
       if not fitting.meet(goal) { return fitting.amounts }
     }
 
-    if round % 10 == 0 and round < max_rounds { fitting.skip_ahead(before) }
+    if is_stalled and round % 10 == 5 { fitting.skip_ahead(before) }
   }
 
   fitting.amounts
@@ -111,7 +116,7 @@ fn Fitting.excess(self, goal: Goal) -> F64 {
 // Returns false if no scale would meet it.
 fn Fitting.meet(edit self, goal: Goal) -> Bool {
   excess = @excess(goal)
-  if excess.abs() <= tolerance { return true }
+  if excess.abs() <= tolerance / 10.0 { return true }
 
   before = goal.group.members.map(at => @weights[at])
   ratio = max(goal.group.amount, least_weight) / max(goal.group.amount + excess, least_weight)
