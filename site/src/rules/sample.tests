@@ -1,5 +1,5 @@
 import ./refusal { explain }
-import ./request { Request }
+import ./request { Request, Total }
 import ./spread { spread }
 
 fn figure(destination: Str = "", branch: Str = "", month: Str = "") -> Scope {
@@ -37,4 +37,46 @@ test "at full size, a figure goes as far as it can with every edge of the cube l
   expect nearest > plan.total(scope)
   expect spread(plan, Request { scope, travelers: nearest }) is :placed(_)
   expect spread(plan, Request { scope, travelers: nearest + 1 }) is :impossible
+}
+
+fn after_typing(plan: Plan, scope: Scope, travelers: Total) -> Plan {
+  :placed(after) = spread(plan, Request { scope, travelers }) else panic("it fits")
+  after
+}
+
+fn iceland_by_branch(plan: Plan, month: Str) -> List<Int> {
+  branches.map(branch => plan.total(figure("Iceland", branch, month)))
+}
+
+fn rounds(counts: [Int], shares: [F64]) -> Bool {
+  List.filled_by(shares.size, at => F64(counts[at]) - shares[at]).all(gap => gap.abs() < 1.0)
+}
+
+test "an empty month goes by last year's branches, up to and including its last place" {
+  july = figure("Iceland", month: "Jul")
+  expect iceland_by_branch(after_typing(sample_plan(), july, 259), "Jul") == [97, 106, 37, 19]
+  full = after_typing(sample_plan(), july, 260)
+  expect rounds(iceland_by_branch(full, "Jul"), [97.01, 106.07, 37.51, 19.40])
+}
+
+test "an empty quarter that's filled to its places goes by last year's branches" {
+  after = after_typing(sample_plan(), figure("Iceland", month: "Q3"), 620)
+  expect ["Jul", "Aug", "Sep"].map(month => after.total(figure("Iceland", month: month)))
+    == [260, 220, 140]
+  expect rounds(iceland_by_branch(after, "Aug"), [80.93, 90.05, 31.92, 17.10])
+}
+
+test "a branch that's locked at nothing leaves a full month to the others, by their last year" {
+  var plan = sample_plan()
+  plan.lock(figure("Iceland", "Beijing", "Jul"))
+  after = after_typing(plan, figure("Iceland", month: "Jul"), 260)
+  expect rounds(iceland_by_branch(after, "Jul"), [0.0, 169.21, 59.84, 30.95])
+}
+
+test "an empty row is filled the same way through its region, with the other destinations locked" {
+  var plan = sample_plan()
+  for name in ["Italy", "Egypt", "New Zealand"] { plan.lock(figure(name)) }
+  after = after_typing(plan, figure("Long haul"), 14_767)
+  expect rounds(iceland_by_branch(after, ""), [661.004, 765.98, 255.18, 137.84])
+  expect after.targets == after_typing(plan, figure("Iceland"), 1820).targets
 }

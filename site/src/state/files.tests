@@ -30,6 +30,20 @@ test "an imported plan brings its own rows, and drops the selection and preview 
   expect japan(tab) == [20, 40, 60]
 }
 
+test "an imported row that's empty goes by its last year when it's filled to its places" {
+  norway = """
+    Region,Destination,Branch,Month,Target,Booked,Last year,Places
+    Europe,Norway,Beijing,Jan,0,0,30,100
+    Europe,Norway,Shanghai,Jan,0,0,10,100
+    """
+  tab = open_plan()
+  choose(tab, norway.bytes)
+  tab.click("Replace")
+  type_over(tab, "Norway", "Jan", "100")
+  tab.type("Columns", "Branch")
+  expect ["Beijing", "Shanghai"].map(branch => figure_at(tab, "Norway", branch)) == [75, 25]
+}
+
 test "a file that can't be used says why, and changes nothing" {
   tab = open_plan()
   choose(tab, own_plan.replace("30,5", "3,5").bytes)

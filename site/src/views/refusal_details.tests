@@ -1,5 +1,7 @@
-import test_tabs { BrowserTab, css }
-import ../page_helpers { is_marked, japan, open_plan, select, selection, summary, type_over }
+import test_tabs { BrowserTab, css, open_tab }
+import ../page_helpers {
+  figure_at, is_marked, japan, open_plan, select, selection, summary, type_over,
+}
 import ../rules/helpers { tangled_draft }
 
 with test_tabs
@@ -28,6 +30,20 @@ test "too many moves nothing, shows what blocks it, and offers the most that fit
   tab.click("Preview 190 instead")
   expect japan(tab) == [20, 70, 100] and tab.count(css("td.blocking")) == 0
   expect tab.is_visible("Accept")
+}
+
+test "the most that fits in an empty row keeps last year's shape across the branches" {
+  tab = open_tab("/")
+  tab.resize(1440, 900)
+  type_over(tab, "Iceland", "Year", "2000")
+  tab.click("Preview 1,820 instead")
+  expect tab.is_visible("12 destinations' months fill up.")
+  expect tab.is_visible("48 empty cells borrow last year's shape.")
+
+  // The shares are 661.004, 765.98, 255.18 and 137.84.
+  tab.type("Columns", "Branch")
+  branches = ["Beijing", "Shanghai", "Guangzhou", "Chengdu"]
+  expect branches.map(branch => figure_at(tab, "Iceland", branch)) == [661, 766, 255, 138]
 }
 
 test "unlocking a blocker tries the same change again" {
