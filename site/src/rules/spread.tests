@@ -1,5 +1,5 @@
 import ./helpers {
-  Percent, Pick, checked, figure, random_draft, small_draft, tangled_draft, totals,
+  Percent, Pick, checked, figure, random_draft, small_catalog, small_draft, tangled_draft, totals,
 }
 import ./plan { Draft }
 import ./request { Total }
@@ -125,6 +125,89 @@ test "with nothing in the way, each cell is its exact share, rounded up or down"
   for at, cell in plan.cells {
     share = plan.targets[at] * if pick.scope().has(cell) { travelers } else { before }
     expect (after.targets[at] * before - share).abs() < before
+  }
+}
+
+// Some figures are emptied, and some lose their last year, so that cells go by every basis.
+fn thinned_draft(seed: u32, empty: [Pick], no_history: [Pick]) -> Draft {
+  var draft = random_draft(seed, 300, false)
+  for at, cell in small_catalog.cells() {
+    if empty.any(it => it.scope().has(cell)) { draft.targets[at] = 0 }
+    if no_history.any(it => it.scope().has(cell)) { draft.last_year[at] = 0 }
+  }
+
+  draft
+}
+
+// What a cell could go by, best first: its target, its last year, its region's, or evenly.
+fn sizes_of(plan: Plan, at: Size) -> [Int; 4] {
+  cell = plan.cells[at]
+  var in_region = 0
+  for index, other in plan.cells {
+    if (other.branch, other.month) != (cell.branch, cell.month) { continue }
+    if other.destination / 2 == cell.destination / 2 { in_region += plan.last_year[index] }
+  }
+
+  [plan.targets[at], plan.last_year[at], in_region, 1]
+}
+
+// The cells of one destination's month that a rise may go to, and the places that they can have.
+data OpenMonth { cells: List<Size>, places: Int }
+
+fn open_months(plan: Plan, scope: Scope) -> List<OpenMonth> {
+  all = List.filled_by(plan.cells.size, at => Size(at))
+  free = all.filter(
+    at => scope.has(plan.cells[at]) and not plan.locks.any(it => it.scope.has(plan.cells[at]))
+  )
+  months = plan.ceilings.map(pool => {
+    cells = free.filter(at => pool.scope.has(plan.cells[at]))
+    others = added_up(plan, pool.scope) - cells.sum(at => Int(plan.targets[at]))
+    OpenMonth { cells, places: pool.places - others }
+  })
+
+  months.filter(month => not month.cells.is_empty())
+}
+
+// A plain model of a rise, where only figures that are empty are locked. The months that have the
+// best basis go first. Each takes its share or fills up, and only then does the next basis get any.
+fn shares_of_rise(plan: Plan, scope: Scope, travelers: Int) -> List<F64> {
+  var shares = plan.targets.map(target => F64(target))
+  var waiting = open_months(plan, scope), left = F64(travelers)
+  for basis in 0..4 {
+    sizes = List.filled_by(shares.size, at => F64(sizes_of(plan, at)[basis]))
+    months = waiting
+      .map(month => (month.cells.sum(at => sizes[at]), month))
+      .filter(((size, _)) => size > 0.0)
+    waiting.retain(month => month.cells.all(at => sizes[at] == 0.0))
+
+    var size_left = months.sum(((size, _)) => size)
+    for (size, month) in months.sorted_by(((size, month)) => F64(month.places) / size) {
+      taken = min(left * size / size_left, F64(month.places))
+      for at in month.cells { shares[at] = taken * sizes[at] / size }
+      (left, size_left) = (left - taken, size_left - size)
+    }
+  }
+
+  shares
+}
+
+test "up to and including the last place, each cell of a rise is its share, rounded up or down" (
+  seed: u32,
+  pick: Pick,
+  empty: [Pick; 2],
+  no_history: [Pick; 2],
+  is_locked: Bool,
+  percent: Percent,
+) {
+  var plan = checked(thinned_draft(seed, empty, no_history))
+  if is_locked { plan.lock(empty[0].scope()) }
+  (scope, before) = (pick.scope(), added_up(plan, pick.scope()))
+  most = open_months(plan, scope).sum(month => month.places)
+  for travelers in [before + (most - before) * percent / 200, max(most - 1, before), most] {
+    :placed(after) = spread(plan, Request { scope, travelers }) else panic("it fits")
+    for at, share in shares_of_rise(plan, scope, travelers) {
+      expect (F64(after.targets[at]) - share).abs() < 1.0
+    }
   }
 }
 
