@@ -29,6 +29,13 @@ test "a blocker can be outside the typed figure, if a locked total ties them tog
     == "31: Asia · Jan locked 40, Thailand · Beijing · Jan booked 9"
 }
 
+test "where a lock and a month's places stop a change at the same value, one of them is named" {
+  draft = small_draft([("", 10), ("Japan/Shanghai/Jan", 21)], places: [("Japan//Jan", 51)], locks: [
+    "Asia//Jan",
+  ])
+  expect explained(draft, "Japan//Jan", 500) == "51: Asia · Jan locked 51"
+}
+
 test "a locked figure is its own blocker" {
   expect explained(small_draft([("", 10)], locks: ["Asia"]), "Asia", 1) == "480: Asia locked 480"
 }

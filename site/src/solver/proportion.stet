@@ -10,7 +10,8 @@ const max_rounds = 60
 // A total counts as met when it's within this many travelers.
 const tolerance = 0.00001
 
-// These keep the weights clear of overflow. A stretch is the logarithm of a scale.
+// These keep the weights clear of overflow. A stretch is the logarithm of a scale, and the heaviest
+// weight has room for the longest.
 const max_stretch = 400.0
 const least_weight = 1e-130
 const most_weight = 1e100
@@ -41,7 +42,12 @@ pub fn fit(problem: Problem, weights: [F64]) -> List<F64> {
 
     before = copy fitting.weights
     for goal in goals {
-      if not fitting.meet(goal) { return fitting.amounts }
+      if not fitting.meet(goal) {
+        fitting.give_up(goal)
+        return fitting.amounts
+      }
+
+      fitting.rein_in()
     }
 
     if is_stalled and round % 10 == 5 { fitting.skip_ahead(before) }
@@ -136,10 +142,28 @@ fn Fitting.meet(edit self, goal: Goal) -> Bool {
 
 fn Fitting.stretch(edit self, goal: Goal, before: [F64], stretch: F64) {
   scale = stretch.exp()
-  for index, at in goal.group.members {
-    @weights[at] = (before[index] * scale).clamp(least_weight, most_weight)
-  }
+  for index, at in goal.group.members { @weights[at] = max(before[index] * scale, least_weight) }
+  for pool in goal.pools { @fill(pool) }
+}
 
+// A total that takes every last place is met by any scale that's large enough, so weights can get
+// huge. Their pool is full by then, and is shared by their ratios, so they come back together.
+fn Fitting.rein_in(edit self) {
+  for pool in @pools {
+    var heaviest = 0.0
+    for at in pool.members { heaviest = max(heaviest, @weights[at]) }
+    if heaviest <= most_weight { continue }
+    for at in pool.members {
+      @weights[at] = max(@weights[at] / heaviest * most_weight, least_weight)
+    }
+  }
+}
+
+// A total that's too large for its places has no shares, and its amounts only start the search for
+// what blocks it. That start decides between blockers that tie, and it's an even split of each
+// pool.
+fn Fitting.give_up(edit self, goal: Goal) {
+  for edit weight in @weights { weight = min(weight, most_weight) }
   for pool in goal.pools { @fill(pool) }
 }
 
@@ -153,9 +177,10 @@ fn Fitting.skip_ahead(edit self, before: [F64]) {
   for _ in 0..40 {
     var ahead = copy self
     for at, edit weight in ahead.weights {
-      weight = (weight * (drift[at] * stride).exp()).clamp(least_weight, most_weight)
+      weight = max(weight * min(drift[at] * stride, max_stretch).exp(), least_weight)
     }
 
+    ahead.rein_in()
     for pool in 0..@pools.size { ahead.fill(pool) }
     var furthest = 0.0
     for at, amount in ahead.amounts { furthest = max(furthest, (amount - start[at]).abs()) }

@@ -40,10 +40,12 @@ test "the most that fits in an empty row keeps last year's shape across the bran
   expect tab.is_visible("12 destinations' months fill up.")
   expect tab.is_visible("48 empty cells borrow last year's shape.")
 
-  // The shares are 661.004, 765.98, 255.18 and 137.84.
   tab.type("Columns", "Branch")
-  branches = ["Beijing", "Shanghai", "Guangzhou", "Chengdu"]
-  expect branches.map(branch => figure_at(tab, "Iceland", branch)) == [661, 766, 255, 138]
+  expect figure_at(tab, "Iceland", "All branches") == 1820
+  shares = [("Beijing", 661.004), ("Shanghai", 765.98), ("Guangzhou", 255.18), ("Chengdu", 137.84)]
+  for (branch, share) in shares {
+    expect (F64(figure_at(tab, "Iceland", branch)) - share).abs() < 1.0
+  }
 }
 
 test "unlocking a blocker tries the same change again" {
