@@ -80,3 +80,12 @@ test "an empty row is filled the same way through its region, with the other des
   expect rounds(iceland_by_branch(after, ""), [661.004, 765.98, 255.18, 137.84])
   expect after.targets == after_typing(plan, figure("Iceland"), 1820).targets
 }
+
+test "an empty row is filled the same way when it makes up for a cut under locked quarters" {
+  var plan = sample_plan()
+  for name in ["Egypt", "New Zealand"] { plan.lock(figure(name)) }
+  for quarter in 1..=4 { plan.lock(figure("Long haul", month: "Q{quarter}")) }
+  after = after_typing(plan, figure("Italy"), plan.total(figure("Italy")) - 1820)
+  expect rounds(iceland_by_branch(after, ""), [661.004, 765.98, 255.18, 137.84])
+  expect rounds(iceland_by_branch(after, "Jul"), [97.01, 106.07, 37.51, 19.40])
+}
