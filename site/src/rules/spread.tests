@@ -2,6 +2,7 @@ import ./helpers {
   Percent, Pick, checked, figure, random_draft, small_catalog, small_draft, tangled_draft, totals,
 }
 import ./plan { Draft }
+import ./refusal { explain }
 import ./request { Total }
 
 fn try_typing(draft: Draft, name: Str, travelers: Total) -> Outcome {
@@ -207,6 +208,46 @@ test "up to and including the last place, each cell of a rise is its share, roun
     :placed(after) = spread(plan, Request { scope, travelers }) else panic("it fits")
     for at, share in shares_of_rise(plan, scope, travelers) {
       expect (F64(after.targets[at]) - share).abs() < 1.0
+    }
+  }
+}
+
+test "an empty row that makes up for a cut under locked quarters has the shape of a plain rise" (
+  seed: u32,
+  no_history: [Pick; 2],
+  is_locked: [Bool; 4],
+  percent: Percent,
+) {
+  // Italy is so much larger than Iceland that it's Iceland's places that stop the cut.
+  var draft = thinned_draft(seed, [], no_history)
+  for at, cell in small_catalog.cells() {
+    if figure("Italy").has(cell) { draft.targets[at] *= 20 }
+    if figure("Iceland").has(cell) { draft.targets[at] = 0 }
+  }
+
+  for at, pool in small_catalog.pools() {
+    if figure("Italy").contains(pool) { draft.places[at] = 5000 }
+  }
+
+  unlocked = checked(draft)
+  draft.locks.push(figure("Europe"))
+  for at, is_held in is_locked {
+    if is_held { draft.locks.push(figure("Europe//Q{at + 1}")) }
+  }
+
+  (plan, italy) = (checked(draft), figure("Italy"))
+  before = added_up(plan, italy)
+  least = explain(plan, Request { scope: italy, travelers: 0 }).nearest else panic("it has one")
+  for travelers in [before - (before - least) * percent / 200, least + 1, least] {
+    :placed(after) = spread(plan, Request { scope: italy, travelers }) else panic("it fits")
+    for period in small_catalog.headings(:month).filter(it => it.depth > 0) {
+      scope = figure("Iceland//{period.label}")
+      for at, share in shares_of_rise(unlocked, scope, added_up(after, scope)) {
+        // The cell has been rounded, and so has each month of the total that's given to the model.
+        rounding_error = F64(1 + period.span.size())
+        expect not scope.has(plan.cells[at])
+          or (F64(after.targets[at]) - share).abs() < rounding_error
+      }
     }
   }
 }
