@@ -4,7 +4,7 @@ import ../solver/rounding
 import ./plan { Plan }
 import ./request { Request, Total, problem_for, reach_of }
 import ./scope { Scope }
-import ./spread { shares_for }
+import ./spread { fitting_for }
 
 const max_attempts = 40
 
@@ -29,7 +29,7 @@ pub fn explain(plan: Plan, request: Request) -> Refusal {
   var asked = request.travelers, blockers = List<Blocker>()
   for _ in 0..max_attempts {
     problem = problem_for(plan, Request { ..request, travelers: asked }, reach)
-    step = match rounding.nearest(problem, shares_for(plan, problem)) {
+    step = match rounding.nearest(problem, fitting_for(plan, problem).amounts) {
       :solved(_) => return Refusal { nearest: asked, blockers }
       :impossible(weights) => {
         blockers = blockers_named_by(problem, weights)

@@ -1,6 +1,6 @@
 // Spreads a typed figure over the cells beneath it. The solver proposes, and proved checks decide.
 import ../solver/problem { Problem }
-import ../solver/proportion
+import ../solver/proportion { Fitting }
 import ../solver/rounding
 import ./plan { Plan }
 import ./request { Request, grants, is_within, problem_for, reach_of }
@@ -32,19 +32,19 @@ pub fn spread(plan: Plan, request: Request) -> Outcome {
 
   movable = reach_of(plan, request.scope)
   problem = problem_for(plan, request, movable)
-  shares = shares_for(plan, problem)
-  match rounding.nearest(problem, shares) {
+  fitting = fitting_for(plan, problem)
+  match rounding.nearest(problem, fitting.amounts) {
     :impossible(weights) if problem.shortfall(weights) > 0 => :impossible
     :solved(counts) => {
-      fair = rounding.round(problem, shares, subtotals(plan, movable)) else counts
+      fair = fair_counts(problem, fitting, subtotals(plan, movable)) else counts
       if accepted(plan, request, movable, fair) is some(after) { :placed(after) } else { :unsolved }
     }
     else => :unsolved
   }
 }
 
-// What each cell would get if travelers could be cut into fractions.
-pub fn shares_for(plan: Plan, problem: Problem) -> List<F64> {
+// Its amounts are what each cell would get if travelers could be cut into fractions.
+pub fn fitting_for(plan: Plan, problem: Problem) -> Fitting {
   weights = List.filled_by(plan.cells.size, at => if problem.ranges[at].is_fixed() {
     1.0
   } else {
@@ -52,6 +52,17 @@ pub fn shares_for(plan: Plan, problem: Problem) -> List<F64> {
   })
 
   proportion.fit(problem, weights)
+}
+
+// Rounds the shares of a problem that has an answer. If the fitting stopped short, it's finished,
+// and the counts are only rounded again if that shows them to be wrong.
+fn fair_counts(problem: Problem, fitting: Fitting, edges: [Scope]) -> List<Int>? {
+  counts = try rounding.round(problem, fitting.amounts, edges)
+  if not fitting.has_stopped_short() { return counts }
+
+  shares = fitting.settled_amounts()
+  if rounding.is_near(problem, counts, shares, edges) { return counts }
+  rounding.round(problem, shares, edges) else counts
 }
 
 // Rounding keeps these close to their shares too, so that small errors don't pile up in one place.

@@ -212,13 +212,8 @@ test "up to and including the last place, each cell of a rise is its share, roun
   }
 }
 
-test "an empty row that makes up for a cut under locked quarters has the shape of a plain rise" (
-  seed: u32,
-  no_history: [Pick; 2],
-  is_locked: [Bool; 4],
-  percent: Percent,
-) {
-  // Italy is so much larger than Iceland that it's Iceland's places that stop the cut.
+fn expect_shape_after_cut(seed: u32, no_history: [Pick], is_locked: [Bool], percent: Percent) {
+  // Italy is so much larger than Iceland that it's mostly Iceland's places that stop the cut.
   var draft = thinned_draft(seed, [], no_history)
   for at, cell in small_catalog.cells() {
     if figure("Italy").has(cell) { draft.targets[at] *= 20 }
@@ -250,6 +245,19 @@ test "an empty row that makes up for a cut under locked quarters has the shape o
       }
     }
   }
+}
+
+test "an empty row that makes up for a cut under locked quarters has the shape of a plain rise" (
+  seed: u32,
+  no_history: [Pick; 2],
+  is_locked: [Bool; 4],
+  percent: Percent,
+) {
+  expect_shape_after_cut(seed, no_history, is_locked, percent)
+}
+
+test "an empty row keeps its shape when the cut empties one locked quarter beside it altogether" {
+  expect_shape_after_cut(8, [], [true, true, true, false], 0)
 }
 
 test "with no locks, a figure can be anything between its bookings and its places" (

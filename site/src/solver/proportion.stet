@@ -3,6 +3,7 @@
 // This is iterative proportional fitting. Each cell has a weight. The weights beneath one total are
 // scaled together until it's met, then those beneath the next, and so on round until all agree. A
 // cell that would fall below its floor stays there, and a pool that would overflow is scaled back.
+import ./linear
 import ./problem { Limit, Problem }
 
 const max_rounds = 60
@@ -22,20 +23,26 @@ data Group { members: List<Size>, amount: F64 }
 // A typed or locked total. `pools` are the positions of those that its cells draw on.
 data Goal { group: Group, pools: List<Size> }
 
-type Fitting { weights: List<F64>, floors: List<F64>, pools: List<Group>, amounts: List<F64> }
+pub type Fitting {
+  weights: List<F64>,
+  floors: List<F64>,
+  pools: List<Group>,
+  goals: List<Goal>,
+  pub readonly amounts: List<F64>,
+}
 
 // Every weight has to be positive, and every cell that can move has to be beneath a ceiling. If the
 // limits can't all be met, the answer is wherever the fitting had got to.
-pub fn fit(problem: Problem, weights: [F64]) -> List<F64> {
+pub fn fit(problem: Problem, weights: [F64]) -> Fitting {
   floors = problem.ranges.map(range => F64(range.least))
   pools = problem.limits.filter(it => it.is_ceiling).map(it => group_of(problem, it))
   goals = goals_of(problem, pools)
-  var fitting = Fitting { weights, floors, pools, amounts: floors }
+  var fitting = Fitting { weights, floors, pools, goals, amounts: floors }
   for pool in 0..pools.size { fitting.fill(pool) }
 
   var last_error = F64.infinity()
   for round in 1..=max_rounds {
-    error = goals.sum(goal => fitting.excess(goal).abs())
+    error = fitting.error()
     if error <= tolerance { break }
     is_stalled = error > 0.1 and error > last_error * 0.99
     last_error = error
@@ -44,7 +51,7 @@ pub fn fit(problem: Problem, weights: [F64]) -> List<F64> {
     for goal in goals {
       if not fitting.meet(goal) {
         fitting.give_up(goal)
-        return fitting.amounts
+        return fitting
       }
 
       fitting.rein_in()
@@ -53,7 +60,30 @@ pub fn fit(problem: Problem, weights: [F64]) -> List<F64> {
     if is_stalled and round % 10 == 5 { fitting.skip_ahead(before) }
   }
 
-  fitting.amounts
+  fitting
+}
+
+// Whether the totals are still too far out for the amounts to be taken as the shares.
+pub fn Fitting.has_stopped_short(self) -> Bool { @error() > 0.01 }
+
+// Crossing totals can need far more rounds than `fit` has, as when they fill an empty row's last
+// places. This carries on, with a step of Newton's method after each round, and returns the amounts
+// that came closest. It's only worth its time for limits that can all be met.
+pub fn Fitting.settled_amounts(self) -> List<F64> {
+  var fitting = copy self, closest = copy @amounts, least_error = @error()
+  for _ in 0..max_rounds {
+    for goal in @goals {
+      if not fitting.meet(goal) { return closest }
+      fitting.rein_in()
+    }
+
+    error = fitting.error()
+    if error < least_error { (closest, least_error) = (fitting.amounts, error) }
+    if error <= tolerance { break }
+    fitting.follow(fitting.newton_step())
+  }
+
+  closest
 }
 
 fn group_of(problem: Problem, limit: Limit) -> Group {
@@ -117,6 +147,8 @@ fn Fitting.excess(self, goal: Goal) -> F64 {
   sum - goal.group.amount
 }
 
+fn Fitting.error(self) -> F64 { @goals.sum(goal => @excess(goal).abs()) }
+
 // Scales a goal's weights until it's met. The plain ratio is right unless a floor or a ceiling is
 // in the way. Otherwise it goes further until it has overshot, and then halves the difference.
 // Returns false if no scale would meet it.
@@ -175,16 +207,67 @@ fn Fitting.skip_ahead(edit self, before: [F64]) {
   start = copy @amounts
   var stride = 1.0
   for _ in 0..40 {
-    var ahead = copy self
-    for at, edit weight in ahead.weights {
-      weight = max(weight * min(drift[at] * stride, max_stretch).exp(), least_weight)
-    }
-
-    ahead.rein_in()
-    for pool in 0..@pools.size { ahead.fill(pool) }
+    ahead = @drifted(drift, stride)
     var furthest = 0.0
     for at, amount in ahead.amounts { furthest = max(furthest, (amount - start[at]).abs()) }
     if furthest < 0.5 { (self, stride) = (ahead, stride * 2.0) } else { stride /= 2.0 }
     if stride < 1.0 { return }
   }
+}
+
+// A stretch for each goal that would meet them all, if they kept responding as they do now. Some
+// stretches get no response at all, so each is damped, to keep the step short.
+fn Fitting.newton_step(self) -> List<F64> {
+  damping = @error().sqrt()
+  var responses = List.filled_by(@goals.size, at => @responses_to(@goals[at]))
+  for at, edit row in responses { row[at] += damping }
+  linear.solve(responses, @goals.map(goal => -@excess(goal)))
+}
+
+// How fast each goal's total grows as this one is stretched. A cell that's on its floor doesn't
+// move, and in a full pool the cells can only take from each other.
+fn Fitting.responses_to(self, stretched: Goal) -> List<F64> {
+  var growth = List.filled(@amounts.size, 0.0)
+  for at in stretched.group.members {
+    if @amounts[at] > @floors[at] { growth[at] = @amounts[at] }
+  }
+
+  for pool in stretched.pools {
+    free = @pools[pool].members.filter(at => @amounts[at] > @floors[at])
+    if free.all(at => @amounts[at] == @weights[at]) { continue }
+    taken = free.sum(at => growth[at]) / free.sum(at => @amounts[at])
+    for at in free { growth[at] -= @amounts[at] * taken }
+  }
+
+  @goals.map(goal => goal.group.members.sum(at => growth[at]))
+}
+
+// Goes the way of a step for as long as the goals, each counted by its stretch, want more of it.
+// The strides double until one goes too far, and then they're halved.
+fn Fitting.follow(edit self, step: [F64]) {
+  var drift = List.filled(@weights.size, 0.0)
+  for index, goal in @goals {
+    for at in goal.group.members { drift[at] += step[index] }
+  }
+
+  var stride = 1.0, has_overshot = false
+  for _ in 0..10 {
+    ahead = @drifted(drift, stride)
+    var wanted = 0.0
+    for index, goal in @goals { wanted -= step[index] * ahead.excess(goal) }
+    if wanted > 0.0 { self = ahead } else { has_overshot = true }
+    stride *= if has_overshot { 0.5 } else { 2.0 }
+  }
+}
+
+// The fitting with each weight stretched by its own drift, `stride` times over.
+fn Fitting.drifted(self, drift: [F64], stride: F64) -> Fitting {
+  var ahead = copy self
+  for at, edit weight in ahead.weights {
+    weight = max(weight * min(drift[at] * stride, max_stretch).exp(), least_weight)
+  }
+
+  ahead.rein_in()
+  for pool in 0..@pools.size { ahead.fill(pool) }
+  ahead
 }

@@ -28,7 +28,7 @@ fn fitted(goals: [(Scope, Int)], floors: [Int] = [0, 0, 0, 0], places: Int = 100
     limits: goals.map(((scope, total)) => Limit { scope, range: Range.only(total) }) + ceilings,
   }
 
-  fit(problem, [10.0, 30.0, 20.0, 40.0]).map(amount => amount.to_fixed(2)).join(" ")
+  fit(problem, [10.0, 30.0, 20.0, 40.0]).amounts.map(amount => amount.to_fixed(2)).join(" ")
 }
 
 test "with nothing in the way, every cell is scaled alike" {
