@@ -1,6 +1,6 @@
 #!/usr/bin/env node
-// Rests the pointer on buttons of the built site, in light and dark mode, and checks that they can
-// be read. It drives Chromium itself, since a page test can't ask what color something is.
+// Rests the pointer on every button of the built site, in light and dark mode, and checks that it
+// can be read. It drives Chromium itself, since a page test can't ask what color something is.
 import { spawn } from "node:child_process";
 import { once } from "node:events";
 import { mkdtempSync, rmSync } from "node:fs";
@@ -14,6 +14,12 @@ import { setTimeout as sleep } from "node:timers/promises";
 const screens = [
   { shows: "Type a new target" },
   { press: "“Iceland should bring 1,500.”", shows: "Accept and lock" },
+  { press: "Accept and lock", shows: "Unlock" },
+  { press: "Undo", shows: "Redo" },
+  { press: "“Get Hainan to 25,000.”", shows: "Discard" },
+  { press: "Start over", shows: "Replace" },
+  { press: "Cancel", shows: "Help" },
+  { press: "Help", shows: "Close" },
 ];
 
 // These are WCAG's least contrasts.
@@ -48,6 +54,10 @@ function addProbes() {
 
   const hasWords = (element) =>
     [...element.childNodes].some((node) => node instanceof Text && node.data.trim());
+
+  // A toast would leave after three seconds, perhaps from under the pointer.
+  const startTimer = setTimeout;
+  window.setTimeout = (work, wait, ...rest) => (wait > 1000 ? 0 : startTimer(work, wait, ...rest));
 
   window.probes = {
     names: () => buttons().map(nameOf),
@@ -111,7 +121,10 @@ async function checkMode(send, url, mode) {
     width: 1440, height: 1200, deviceScaleFactor: 1, mobile: false,
   });
   await tab("Emulation.setEmulatedMedia", {
-    features: [{ name: "prefers-color-scheme", value: mode }],
+    features: [
+      { name: "prefers-color-scheme", value: mode },
+      { name: "prefers-reduced-motion", value: "reduce" },
+    ],
   });
   await tab("Page.navigate", { url });
   await run(`(${addProbes})()`);
@@ -124,7 +137,6 @@ async function checkMode(send, url, mode) {
     }
 
     for (const [index, name] of (await run("probes.names()")).entries()) {
-      if (name !== shows) continue;
       const point = await run(`probes.aim(${index})`);
       await tab("Input.dispatchMouseEvent", { type: "mouseMoved", ...point });
       for (const [kind, contrast] of await run("probes.contrasts()")) {
