@@ -1,5 +1,5 @@
 .panel {
-  --accent: var(--muted-foreground);
+  --stage: var(--muted-foreground);
   display: flex;
   flex-direction: column;
   width: 340px;
@@ -8,8 +8,8 @@
   background: var(--surface);
   font-variant-numeric: tabular-nums;
 
-  &.stage-preview { --accent: var(--jade) }
-  &.stage-blocked { --accent: var(--block) }
+  &.stage-preview { --stage: var(--jade) }
+  &.stage-blocked { --stage: var(--block) }
   p { margin: 0 }
   .link { color: inherit; font: inherit; text-align: left; text-decoration: none; white-space: normal }
   .link:hover { text-decoration: underline }
@@ -19,7 +19,7 @@
   display: grid;
   gap: 10px;
   padding: 14px 18px 16px;
-  background: color-mix(in oklab, var(--surface), var(--accent) 7%);
+  background: color-mix(in oklab, var(--surface), var(--stage) 7%);
 
   .stage-selected & { background: var(--surface) }
   h2 { margin: 2px 0 0; font-size: 1.3rem; overflow-wrap: anywhere }
@@ -27,7 +27,7 @@
 }
 
 .stage {
-  color: var(--accent);
+  color: var(--stage);
   font-size: 0.78rem;
   font-weight: 700;
   letter-spacing: 0.07em;
