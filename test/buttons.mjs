@@ -159,9 +159,13 @@ flags.push("--blink-settings=primaryHoverType=2,availableHoverTypes=2");
 if (process.env.STET_NO_BROWSER_SANDBOX === "1") flags.push("--no-sandbox");
 
 const browser = spawn(process.env.CHROME_PATH ?? process.env.CHROME ?? "chromium", flags, {
-  stdio: ["ignore", "ignore", "ignore", "pipe", "pipe"],
+  stdio: ["ignore", "ignore", "pipe", "pipe", "pipe"],
   timeout: 240_000,
 });
+
+// Chromium's helpers outlive it for a moment, and write to its profile. They share its standard
+// error, so with a pipe there, "close" waits for the last of them.
+browser.stderr.resume();
 const send = connect(browser);
 try {
   for (const mode of ["light", "dark"]) await checkMode(send, url, mode);
