@@ -98,12 +98,15 @@ pub spec fn Plan.allows(self, targets: [Count]) -> Bool {
     and (every it in @locks { sum_beneath(@cells, targets, it.scope) == it.travelers })
 }
 
+pub spec fn Plan.differs_only_in_targets(self, other: Plan) -> Bool {
+  self == Plan { ..other, targets: @targets }
+}
+
 // This is the only way to change a target. It takes all of the new ones, or none of them.
 pub fn Plan.set_targets(edit self, targets: [Count]) -> Bool {
   claim result == (old self).allows(targets)
-  claim if result { @targets == targets } else { @targets == old @targets }
-  claim @locks == old @locks and @ceilings == old @ceilings and @booked == old @booked
-  claim @cells == old @cells
+  claim if result { @targets == targets } else { self == old self }
+  claim @differs_only_in_targets(old self)
 
   if targets.size != @cells.size or not is_above_floors(targets, @booked) { return false }
   if not is_below_ceilings(@cells, targets, @ceilings) { return false }
@@ -115,15 +118,16 @@ pub fn Plan.set_targets(edit self, targets: [Count]) -> Bool {
 pub fn Plan.is_locked(self, scope: Scope) -> Bool { @locks.any(lock => lock.scope == scope) }
 
 pub fn Plan.lock(edit self, scope: Scope) {
-  claim @is_locked(scope) and @targets == old @targets
-  claim every lock in old @locks { @locks.has(lock) }
+  spec added = Lock { scope, travelers: old @total(scope) }
+  claim @locks == if (old self).is_locked(scope) { old @locks } else { old @locks + [added] }
+  claim @is_locked(scope) and self == Plan { ..old self, locks: @locks }
 
   if not @is_locked(scope) { @locks.push(Lock { scope, travelers: @total(scope) }) }
 }
 
 pub fn Plan.unlock(edit self, scope: Scope) {
-  claim not @is_locked(scope) and @targets == old @targets
-  claim every lock in old @locks { lock.scope == scope or @locks.has(lock) }
+  claim @locks == (old @locks).filter(lock => lock.scope != scope)
+  claim not @is_locked(scope) and self == Plan { ..old self, locks: @locks }
 
   @locks.retain(lock => lock.scope != scope)
 }
@@ -131,8 +135,9 @@ pub fn Plan.unlock(edit self, scope: Scope) {
 // Returns false, and changes nothing, if that would put the cell's floor above its target.
 pub fn Plan.set_booked(edit self, at: Size, booked: Count) -> Bool {
   require at < @cells.size
-  claim result == (booked <= @targets[at]) and @targets == old @targets
-  claim if result { @booked[at] == booked } else { @booked == old @booked }
+  claim result == (booked <= @targets[at])
+  claim if result { @booked == (old @booked).with_item_at(at, booked) } else { self == old self }
+  claim self == Plan { ..old self, booked: @booked }
 
   if booked > @targets[at] { return false }
   @booked[at] = booked
@@ -143,8 +148,13 @@ pub fn Plan.set_booked(edit self, at: Size, booked: Count) -> Bool {
 pub fn Plan.set_places(edit self, at: Size, places: Count) -> Bool {
   require at < @ceilings.size
   claim result == (places >= sum_beneath(@cells, @targets, @ceilings[at].scope))
-  claim if result { @ceilings[at].places == places } else { @ceilings == old @ceilings }
-  claim @targets == old @targets
+  claim if result {
+    @ceilings == (old @ceilings).with_item_at(at, Ceiling { ..old @ceilings[at], places })
+  } else {
+    self == old self
+  }
+
+  claim self == Plan { ..old self, ceilings: @ceilings }
 
   if places < @total(@ceilings[at].scope) { return false }
   @ceilings[at].places = places

@@ -20,10 +20,8 @@ pub fn spread(plan: Plan, request: Request) -> Outcome {
   // The figure gets what was typed, no rule is broken, and no cell that's out of reach moves.
   claim if result is :placed(after) { grants(plan, request, reach, after.targets) }
 
-  // No lock, floor or ceiling is dropped or altered to make it fit.
-  claim if result is :placed(after) {
-    after.locks == plan.locks and after.booked == plan.booked and after.ceilings == plan.ceilings
-  }
+  // No lock, floor or ceiling is dropped or altered to make it fit, and nor is anything else.
+  claim if result is :placed(after) { after.differs_only_in_targets(plan) }
 
   // A change is only called impossible if there's no way at all to place it.
   claim if result is :impossible {
@@ -78,10 +76,7 @@ fn subtotals(plan: Plan, reach: [Scope]) -> List<Scope> {
 // Returns the plan with the solver's counts, if they really do grant the request.
 fn accepted(plan: Plan, request: Request, reach: [Scope], counts: [Int]) -> Plan? {
   claim if result is some(after) {
-    grants(plan, request, reach, after.targets)
-      and after.locks == plan.locks
-      and after.booked == plan.booked
-      and after.ceilings == plan.ceilings
+    grants(plan, request, reach, after.targets) and after.differs_only_in_targets(plan)
   }
 
   var after = copy plan
