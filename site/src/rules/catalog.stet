@@ -43,17 +43,51 @@ pub fn Catalog.region_of(self, destination: u16) -> Span {
   span
 }
 
+pub spec fn Catalog.has_cell(self, cell: Cell) -> Bool {
+  cell.destination < @regions.sum(region => region.destinations.size)
+    and cell.branch < @branches.size
+    and cell.month < 12
+}
+
 // Every cell, by destination, then by branch, then by month.
 pub fn Catalog.cells(self) -> List<Cell> {
+  claim never panics
+  claim every cell: Cell { result.has(cell) == @has_cell(cell) }
+  claim result.all_distinct(cell => cell)
+
   all = @everything()
   var cells = List<Cell>()
   for destination in 0..all.destinations.to {
+    invariant are_cells_before(cells, all, destination, 0, 0)
+
     for branch in 0..all.branches.to {
-      for month in 0..month_count { cells.push(Cell { destination, branch, month }) }
+      invariant are_cells_before(cells, all, destination, branch, 0)
+
+      for month in 0..month_count {
+        invariant are_cells_before(cells, all, destination, branch, month)
+
+        cells.push(Cell { destination, branch, month })
+      }
     }
   }
 
   cells
+}
+
+// Whether the list has just those cells of `all` that come before this one, once each.
+spec fn are_cells_before(
+  cells: [Cell],
+  all: Scope,
+  destination: Int,
+  branch: Int,
+  month: Int,
+) -> Bool {
+  cells.all_distinct(cell => cell) and every cell: Cell {
+    cells.has(cell)
+      == (all.has(cell)
+        and (Int(cell.destination), Int(cell.branch), Int(cell.month))
+          < (destination, branch, month))
+  }
 }
 
 // The cells that draw on the same places as this one: its destination and month, for all branches.
@@ -63,6 +97,16 @@ pub fn Catalog.pool_of(self, cell: Cell) -> Scope {
 
 // Every pool of places, by destination and then by month.
 pub fn Catalog.pools(self) -> List<Scope> {
+  claim never panics
+  claim result.all_distinct(pool => pool)
+  claim every cell in @cells() { result.has(@pool_of(cell)) } by {
+    prove @cells().has(Cell { ..cell, branch: 0 })
+  }
+
+  claim every pool in result {
+    any cell in @cells() { pool == @pool_of(cell) }
+  }
+
   @cells().filter(cell => cell.branch == 0).map(cell => @pool_of(cell))
 }
 

@@ -30,8 +30,14 @@ pub type Plan {
   pub readonly ceilings: List<Ceiling>,
   pub readonly locks: List<Lock>,
 }
+  // It has each of the catalog's cells, and a ceiling for each of its destinations' months.
+  claim @cells == @catalog.cells()
+  claim @ceilings.map(ceiling => ceiling.scope) == @catalog.pools()
   claim @targets.size == @cells.size and @booked.size == @cells.size
   claim @last_year.size == @cells.size
+  // Only a figure that's in the grid is locked, and only once. Another lock couldn't be reloaded.
+  claim every lock in @locks { @catalog.has(lock.scope) }
+  claim @locks.all_distinct(lock => lock.scope)
   // No cell is below its confirmed bookings.
   claim every at in 0..@cells.size { @targets[at] >= @booked[at] }
   // No destination has more travelers in a month than it has places.
@@ -41,11 +47,50 @@ pub type Plan {
   // Every locked figure has the value that it was locked at.
   claim every lock in @locks { sum_beneath(@cells, @targets, lock.scope) == lock.travelers }
 
-// Returns none if the draft's numbers don't fit its catalog, or cross a floor or a ceiling.
-pub fn Plan.of(draft: Draft) -> Plan? {
-  claim if result is some(plan) {
-    plan.targets == draft.targets and plan.booked == draft.booked
+// No cell goes uncapped. One ceiling is over it, with just its destination's month beneath it.
+pub proof fn has_one_ceiling(plan: Plan, cell: Cell) {
+  require plan.catalog.has_cell(cell)
+  claim plan.cells.has(cell)
+  claim plan.ceilings.count(ceiling => ceiling.scope.has(cell)) == 1
+  claim every ceiling in plan.ceilings {
+    every other in plan.cells {
+      if ceiling.scope.has(cell) {
+        ceiling.scope.has(other)
+          == (other.destination == cell.destination and other.month == cell.month)
+      }
+    }
   }
+}
+
+// Whether the draft's numbers fit its catalog, and cross no floor or ceiling.
+pub spec fn Draft.is_sound(self) -> Bool {
+  (cells, pools) = (@catalog.cells(), @catalog.pools())
+  @targets.size == cells.size
+    and @booked.size == cells.size
+    and @last_year.size == cells.size
+    and @places.size == pools.size
+    and (every at in 0..cells.size { @targets[at] >= @booked[at] })
+    and (every at in 0..pools.size { sum_beneath(cells, @targets, pools[at]) <= @places[at] })
+    and (every scope in @locks { @catalog.has(scope) })
+}
+
+// Whether the plan has all of the draft's numbers, and just its locks.
+pub spec fn Plan.comes_from(self, draft: Draft) -> Bool {
+  @catalog == draft.catalog
+    and @targets == draft.targets
+    and @booked == draft.booked
+    and @last_year == draft.last_year
+    and @ceilings.map(ceiling => ceiling.places) == draft.places
+    and (every scope in draft.locks { @is_locked(scope) })
+    and (every lock in @locks { draft.locks.has(lock.scope) })
+    and if draft.locks.all_distinct(scope => scope) {
+      @locks.map(lock => lock.scope) == draft.locks
+    }
+}
+
+pub fn Plan.of(draft: Draft) -> Plan? {
+  claim if result is some(plan) { plan.comes_from(draft) }
+  claim (result is not none) == draft.is_sound()
 
   Draft { catalog, targets, booked, last_year, places, .. } = draft
   (cells, pools) = (catalog.cells(), catalog.pools())
@@ -71,6 +116,12 @@ pub fn Plan.draft(self) -> Draft {
     places: @ceilings.map(ceiling => ceiling.places),
     locks: @locks.map(lock => lock.scope),
   }
+}
+
+// A reload gives back the very plan that was saved, with its places and its locks.
+pub proof fn reloads_unchanged(plan: Plan) {
+  claim json.try_decode<Draft>(json.encode(plan.draft())) == plan.draft()
+  claim if Plan.of(plan.draft()) returns reloaded { reloaded == plan }
 }
 
 fn is_above_floors(targets: [Count], booked: [Count]) -> Bool {
@@ -119,6 +170,7 @@ pub fn Plan.is_locked(self, scope: Scope) -> Bool { @locks.any(lock => lock.scop
 
 pub fn Plan.lock(edit self, scope: Scope) {
   spec added = Lock { scope, travelers: old @total(scope) }
+  require @catalog.has(scope)
   claim @locks == if (old self).is_locked(scope) { old @locks } else { old @locks + [added] }
   claim @is_locked(scope) and self == Plan { ..old self, locks: @locks }
 
