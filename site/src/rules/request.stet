@@ -13,8 +13,14 @@ pub data Request { scope: Scope, travelers: Total }
 // The figures whose cells a change may move. They're the typed one, each locked total that overlaps
 // it and so has to make up the difference, each that overlaps one of those, and so on.
 pub fn reach_of(plan: Plan, typed: Scope) -> List<Scope> {
-  claim result.has(typed)
-  claim every scope in result { scope == typed or plan.is_locked(scope) }
+  claim never panics
+  claim terminates
+
+  // It starts at the typed figure, and each of the others is a lock that overlaps an earlier one.
+  claim result.first() == typed
+  claim every at in 1..result.size {
+    plan.is_locked(result[at]) and any earlier in 0..at { result[earlier].overlaps(result[at]) }
+  }
 
   // No lock that could give way is left out, since that would refuse a change that can be placed.
   claim every lock in plan.locks {
@@ -25,6 +31,8 @@ pub fn reach_of(plan: Plan, typed: Scope) -> List<Scope> {
 
   var reach: List<Scope> = [typed]
   while plan.locks.first_where(lock => is_tied(lock.scope, reach)) is some(lock) {
+    decreases plan.locks.count(it => not reach.has(it.scope))
+
     reach.push(lock.scope)
   }
 

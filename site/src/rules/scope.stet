@@ -49,9 +49,26 @@ pub fn Scope.contains(self, other: Scope) -> Bool {
     and @months.contains(other.months)
 }
 
+pub spec fn Scope.is_empty(self) -> Bool {
+  @destinations.size() <= 0 or @branches.size() <= 0 or @months.size() <= 0
+}
+
 pub fn Scope.overlaps(self, other: Scope) -> Bool {
   claim every cell: Cell {
     if @has(cell) and other.has(cell) { result }
+  }
+
+  // Figures that only touch don't overlap.
+  claim if result and not @is_empty() and not other.is_empty() {
+    any cell: Cell { @has(cell) and other.has(cell) }
+  } by {
+    spec corner = Cell {
+      destination: max(@destinations.from, other.destinations.from),
+      branch: max(@branches.from, other.branches.from),
+      month: max(@months.from, other.months.from),
+    }
+
+    prove @has(corner) and other.has(corner)
   }
 
   @destinations.overlaps(other.destinations)

@@ -312,3 +312,10 @@ test "under any locks, a total that some plan has is placed, and the locks hold"
 
   expect spread(after, Request { scope, travelers: before }) is :placed(_)
 }
+
+test "a lock that only touches the typed figure gives nothing up, and one that's chained to it may" {
+  draft = small_draft([("", 10)], locks: ["Thailand", "Japan//Q2", "Europe//Q2", "Italy", "//Feb"])
+  expect reach_of(checked(draft), figure("Japan//Jan")) == [figure("Japan//Jan")]
+  expect reach_of(checked(draft), figure("Japan//Q1"))
+    == ["Japan//Q1", "//Feb", "Thailand", "Italy", "Europe//Q2"].map(name => figure(name))
+}
