@@ -2,12 +2,34 @@ import widgets/dialog
 import widgets/toasts
 import widgets/tooltips
 import ./state/commands
+import ./state/files
+import ./state/limits
 import ./state/planner
+import ./state/proposal
 import ./views/grid { Grid }
 import ./views/help { Help, Legend }
 import ./views/side_panel { SidePanel }
 import ./views/toolbar { Detail, Toolbar }
 import ./views/top_bar { TopBar }
+
+// These cover every handler, so nothing else on the page can change the saved plan. Each function
+// that's listed has a claim of its own about what it saves.
+claim never uses Storage.set except [planner.go_to]
+claim never uses planner.go_to except [planner.save, planner.undo, planner.redo]
+
+claim never uses planner.save except [
+  proposal.accept,
+  planner.toggle_lock,
+  limits.set_booked,
+  limits.set_places,
+  files.replace_plan,
+]
+
+// Only the Accept buttons, and Enter in the grid or on the slider, accept a preview.
+claim never uses proposal.accept except [grid.press, side_panel.Actions, side_panel.Slider]
+
+// A whole plan is only replaced after a yes.
+claim before files.replace_plan(_, _) { dialog.confirm returned true }
 
 view Page() {
   var detail = Detail.last_year

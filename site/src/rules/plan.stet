@@ -153,6 +153,26 @@ pub spec fn Plan.differs_only_in_targets(self, other: Plan) -> Bool {
   self == Plan { ..other, targets: @targets }
 }
 
+pub spec fn Plan.differs_only_in_booking(self, other: Plan, at: Size) -> Bool {
+  @booked.get(at) is some(booked)
+    and at < other.booked.size
+    and self == Plan { ..other, booked: @booked }
+    and @booked == other.booked.with_item_at(at, booked)
+}
+
+pub spec fn Plan.differs_only_in_places(self, other: Plan, at: Size) -> Bool {
+  @ceilings.get(at) is some(ceiling)
+    and at < other.ceilings.size
+    and self == Plan { ..other, ceilings: @ceilings }
+    and @ceilings == other.ceilings.with_item_at(at, ceiling)
+}
+
+// Whether all that may differ is whether this figure is locked.
+pub spec fn Plan.differs_only_in_lock(self, other: Plan, scope: Scope) -> Bool {
+  self == Plan { ..other, locks: @locks }
+    and @locks.filter(it => it.scope != scope) == other.locks.filter(it => it.scope != scope)
+}
+
 // This is the only way to change a target. It takes all of the new ones, or none of them.
 pub fn Plan.set_targets(edit self, targets: [Count]) -> Bool {
   claim result == (old self).allows(targets)

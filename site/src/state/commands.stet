@@ -24,6 +24,11 @@ pub fn press(event: KeyEvent) {
 }
 
 pub fn run(action: Action) {
+  // Neither way of dropping a preview or a refusal touches the plan.
+  claim before planner.go_to(_) {
+    action != :discard and (action != :undo or old proposal.request is none)
+  }
+
   match action {
     :lock => toggle_lock()
     :discard => proposal.discard()

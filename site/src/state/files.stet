@@ -43,7 +43,12 @@ fn offer(plan: Plan, name: Str) {
     accept: "Replace",
     is_destructive: true,
   )
-  if not is_wanted { return }
+  if is_wanted { replace_plan(plan, name) }
+}
+
+fn replace_plan(plan: Plan, name: Str) {
+  claim before planner.save(next, _) { next == plan }
+
   proposal.discard()
   planner.save(plan, "opening {name}")
 }

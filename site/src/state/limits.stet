@@ -18,6 +18,8 @@ fn read_count(text: Str, current: Int) -> Count? {
 
 // `at` is the cell's position in the plan.
 pub fn set_booked(at: Size, text: Str) {
+  claim before planner.save(saved, _) { saved.differs_only_in_booking(old planner.plan, at) }
+
   var next = copy planner.plan
   booked = read_count(text, next.booked[at]) else return
   name = planner.name(Scope.only(next.cells[at]))
@@ -30,6 +32,8 @@ pub fn set_booked(at: Size, text: Str) {
 
 // `at` is the ceiling's position in the plan.
 pub fn set_places(at: Size, text: Str) {
+  claim before planner.save(saved, _) { saved.differs_only_in_places(old planner.plan, at) }
+
   var next = copy planner.plan
   pool = next.ceilings[at].scope
   places = read_count(text, next.ceilings[at].places) else return

@@ -44,6 +44,9 @@ fn go_to(version: Version) {
 
 // Every change to the plan goes through here. `change` describes it, as in "locking Japan".
 pub fn save(next: Plan, change: Str) {
+  claim before go_to(version) { version.draft == next.draft() }
+  claim next == old @plan or go_to called
+
   if next == @plan { return }
   @history.record(version())
   go_to(Version { draft: next.draft(), change })
@@ -64,6 +67,9 @@ pub fn redo() {
 }
 
 pub fn toggle_lock(scope: Scope) {
+  claim before save(next, _) { next.differs_only_in_lock(old @plan, scope) }
+  claim before save(next, _) { next.is_locked(scope) != (old @plan).is_locked(scope) }
+
   var next = copy @plan
   was_locked = next.is_locked(scope)
   if was_locked { next.unlock(scope) } else { next.lock(scope) }

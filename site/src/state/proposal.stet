@@ -4,7 +4,7 @@ import ../rules/changes { Change, changes_between }
 import ../rules/plan { Plan }
 import ../rules/refusal { Refusal, explain }
 import ../rules/request { Request }
-import ../rules/scope { Scope }
+import ../rules/scope { Scope, sum_beneath }
 import ../rules/spread { Outcome, spread }
 import ./planner
 
@@ -29,15 +29,38 @@ pub live refusal: Refusal? = if @request is some(it) and @preview is none {
 }
 
 pub fn propose(request: Request) {
+  claim never uses planner.go_to
+
   @asked = if request.travelers == planner.plan.total(request.scope) { none } else { request }
 }
 
-pub fn discard() { @asked = none }
+pub fn discard() {
+  claim never uses planner.go_to
+
+  @asked = none
+}
 
 // Typing over another figure would throw the preview away, so that has to wait for an answer.
 pub fn holds_up(scope: Scope) -> Bool { @preview is not none and @request?.scope != scope }
 
 pub fn accept(and_lock: Bool = false) {
+  // What's saved is the preview that was shown. A refusal has none, so it saves nothing.
+  claim before planner.save(next, _) {
+    old @preview is some(shown) and next.targets == shown.targets and (and_lock or next == shown)
+  }
+
+  // It starts from the plan as it is now, so a preview can't bring back an older lock or limit.
+  claim before planner.save(next, _) {
+    next.locks.starts_with(old planner.plan.locks)
+      and next.booked == old planner.plan.booked
+      and next.ceilings == old planner.plan.ceilings
+  }
+
+  claim before planner.save(next, _) {
+    old @request is some(typed)
+      and sum_beneath(next.cells, next.targets, typed.scope) == typed.travelers
+  }
+
   Request { scope, travelers } = @request else return
   var after = copy @preview else return
   if and_lock { after.lock(scope) }

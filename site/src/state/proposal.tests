@@ -122,3 +122,23 @@ test "the slider stays on its figure when the selection has wandered, and Enter 
   tab.press_in("Target", "enter")
   expect summary(tab).starts_with("Selected figure | Japan · Q1 | 60")
 }
+
+test "previews, refusals and discards leave what's saved exactly as it was" {
+  tab = open_plan()
+  saved = tab.stored(:local, "plan")
+  for (entry, stage) in [
+    ("180", "Preview"), ("9999", "Can't be placed"), ("0", "Can't be placed"),
+  ] {
+    type_over(tab, "Japan", "Q1", entry)
+    expect summary(tab).starts_with(stage) and tab.stored(:local, "plan") == saved
+
+    // On the slider, Enter accepts a preview, but there's nothing to accept in a refusal.
+    if stage == "Preview" { tab.type("Target", "200") } else { tab.press_in("Target", "enter") }
+    tab.click("Discard")
+    expect tab.stored(:local, "plan") == saved and tab.is_disabled("Undo")
+  }
+
+  type_over(tab, "Japan", "Q1", "180")
+  tab.click("Accept")
+  expect tab.stored(:local, "plan") != saved
+}

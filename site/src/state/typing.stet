@@ -39,6 +39,8 @@ pub fn set_text(typed: Str) {
 
 // Enter previews the entry, or keeps the field open if it has a mistake.
 pub fn submit() {
+  claim never uses planner.go_to
+
   if @reading is :mistake(_) {
     @was_refused = true
     return
@@ -50,6 +52,8 @@ pub fn submit() {
 
 // Leaving the field previews the entry too, as a spreadsheet would keep it.
 pub fn leave() {
+  claim never uses planner.go_to
+
   match @reading {
     :nothing => {}
     :value(travelers) => proposal.propose(Request { scope: cursor.selected, travelers })
