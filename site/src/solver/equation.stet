@@ -1,18 +1,19 @@
 // One equation of the simplex tableau, in exact whole numbers.
+import ./terms { Term, Terms }
 
 // Each variable times its coefficient adds up to zero, and no coefficient is zero. The `subject` is
 // worked out from the others, as `numerator / denominator`. The denominator is its coefficient.
 pub type Equation {
   pub readonly subject: Size,
-  pub readonly terms: Map<Size, Int>,
+  pub readonly terms: Terms,
   pub readonly numerator: Int,
   pub readonly denominator: Int = 1,
 }
 
 // Says that `subject` is the sum of `parts`, which have these values.
 pub fn Equation.sum(subject: Size, parts: [Size], values: [Int]) -> Equation {
-  var terms = Map.of(parts, part => (part, -1))
-  terms[subject] = 1
+  var terms = Terms.of(parts.map(variable => Term { variable, coefficient: -1 }))
+  terms.add([Term { variable: subject, coefficient: 1 }], 1)
   Equation { subject, terms, numerator: parts.sum(part => values[part]) }
 }
 
@@ -33,34 +34,29 @@ pub fn Equation.solve_for(edit self, variable: Size, values: [Int]) {
   if coefficient < 0 { @scale(-1) }
 }
 
-// Uses another equation to take its subject, which had this value until now, out of this one.
-pub fn Equation.substitute(edit self, other: Equation, value: Int) {
-  times = @terms.get(other.subject) else return
-  @numerator += times * value
-  if other.denominator != 1 { @scale(other.denominator) }
-  @numerator -= times * other.numerator
-  for variable, coefficient in other.terms {
-    sum = (@terms.get(variable) else 0) - times * coefficient
-    if sum == 0 { _ = @terms.swap_remove(variable) } else { @terms[variable] = sum }
+// Takes this one's subject, which had this value until now, out of the other equations.
+pub fn Equation.substitute_in(self, edit others: [Equation], value: Int) {
+  terms = @terms.list()
+  for edit other in others {
+    times = other.terms.get(@subject) else continue
+    other.numerator += times * value
+    if @denominator != 1 { other.scale(@denominator) }
+    other.numerator -= times * @numerator
+    other.terms.add(terms, -times)
+    if other.denominator != 1 { other.reduce() }
   }
-
-  if @denominator != 1 { @reduce() }
 }
 
 fn Equation.scale(edit self, factor: Int) {
-  for _, edit coefficient in @terms { coefficient *= factor }
+  @terms.change_each(coefficient => coefficient * factor)
   @numerator *= factor
   @denominator *= factor
 }
 
 fn Equation.reduce(edit self) {
-  var divisor = 0
-  for _, coefficient in @terms {
-    divisor = divisor.gcd(coefficient)
-    if divisor == 1 { return }
-  }
-
-  for _, edit coefficient in @terms { coefficient /= divisor }
+  divisor = @terms.divisor()
+  if divisor == 1 { return }
+  @terms.change_each(coefficient => coefficient / divisor)
   @numerator /= divisor
   @denominator /= divisor
 }

@@ -5,6 +5,7 @@
 // time without breaking another. Nothing here is proved, since the caller checks either answer.
 import ./equation { Equation }
 import ./problem { Problem, Range }
+import ./terms { Term }
 
 // The search gives up after this many steps, or this many splits of a fraction.
 const max_steps = 50_000
@@ -104,7 +105,7 @@ fn Tableau.first_broken(self) -> Size? {
 // way that is, as 1 or -1.
 fn Tableau.first_helper(self, equation: Equation, needs_more: Bool) -> (Size, Int)? {
   var first = @values.size, direction = 0
-  for variable, coefficient in equation.terms {
+  for Term { variable, coefficient } in equation.terms.list() {
     if variable > first or variable == equation.subject { continue }
     way = if (coefficient < 0) == needs_more { 1 } else { -1 }
     if @values[variable] != end_of(@ranges[variable], way) { (first, direction) = (variable, way) }
@@ -151,7 +152,7 @@ fn Tableau.advance(edit self, helper: Size, stop: Stop) {
 
   var solved = @equations.swap_remove(row)
   solved.solve_for(helper, @values)
-  for edit equation in @equations { equation.substitute(solved, was) }
+  solved.substitute_in(edit @equations, was)
   @equations.push(solved)
 }
 
