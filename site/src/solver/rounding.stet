@@ -104,7 +104,11 @@ pub fn nearest(problem: Problem, shares: [F64]) -> simplex.Answer {
   order = List
     .filled_by(shares.size, at => Size(at))
     .sorted_by(at => -whole((shares[at] - shares[at].round()).abs() / snap))
-  simplex.solve(problem, guess, order)
+  answer = simplex.solve(problem, guess, order)
+
+  // A search can chase one half traveler from cell to cell until it gives up. Another that starts
+  // from the other end seldom does the same.
+  if answer is :unknown { simplex.solve(problem, guess, order.reversed()) } else { answer }
 }
 
 fn nearest_counts(problem: Problem, shares: [F64]) -> List<Int>? {

@@ -1,0 +1,63 @@
+// Spreads at the largest size that a plan can have.
+import random
+import ./catalog { Catalog, Region, max_branches, max_destinations }
+import ./helpers { checked }
+import ./plan { Draft, Plan }
+import ./request { Request, Total }
+import ./scope { Count, Dimension, total }
+import ./spread { spread }
+
+// The last destination is empty, and so is one other cell in twelve. `spare` bounds a pool's free
+// places.
+fn largest_draft(seed: u32, regions: Size, spare: Int, booked_percent: Int) -> Draft {
+  catalog = Catalog {
+    regions: List.filled_by(regions, region => Region {
+      name: "Region {region}",
+      destinations: List.filled_by(max_destinations / regions, at => "Place {region}.{at}"),
+    }),
+    branches: List.filled_by(max_branches, at => "Branch {at}"),
+  }
+
+  cells = catalog.cells()
+  var rng = random.new(seed), targets = List<Count>(), last_year = List<Count>()
+  for cell in cells {
+    is_empty = cell.destination == max_destinations - 1 or rng.below(12) == 0
+    targets.push(if is_empty { 0 } else { rng.below(400) })
+    last_year.push(rng.below(300))
+  }
+
+  Draft {
+    catalog,
+    targets,
+    booked: targets.map(target => Count(target * booked_percent / 100)),
+    last_year,
+    places: catalog.pools().map(pool => Count(total(cells, targets, pool) + rng.below(spare))),
+  }
+}
+
+// Locks each heading that's at the given depth of its dimension.
+fn with_locks(draft: Draft, depths: [(Dimension, Int)]) -> Plan {
+  locks = depths.flat_map(
+    ((dimension, depth)) => draft.catalog.headings(dimension)
+      .filter(heading => heading.depth == depth)
+      .map(heading => draft.catalog.everything().with_span(dimension, heading.span))
+  )
+  checked(Draft { ..draft, locks })
+}
+
+// Reads a name such as "Region 0//Q1".
+fn asking(plan: Plan, name: Str, travelers: Total) -> Request {
+  parts = "{name}//".split('/').list()
+  scope = plan.catalog.find(parts[0], parts[1], parts[2]) else panic("there's no figure {name}")
+  Request { scope, travelers }
+}
+
+test "a change that fits is placed, though the first search for whole travelers runs out" {
+  plan = with_locks(largest_draft(5, 4, 3000, 25), [(:destination, 1), (:branch, 1), (:month, 1)])
+  expect spread(plan, asking(plan, "Place 0.1", 40_198)) is :placed(_)
+}
+
+test "with every destination, branch and month locked, a figure with no bookings can be emptied" {
+  plan = with_locks(largest_draft(0, 4, 300, 0), [(:destination, 2), (:branch, 1), (:month, 2)])
+  expect spread(plan, asking(plan, "Region 1/Branch 2", 0)) is :placed(_)
+}
