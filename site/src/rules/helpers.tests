@@ -52,6 +52,16 @@ pub fn tangled_draft() -> Draft {
   small_draft([("", 10)], locks: frozen + ["Japan//Q1", "Asia/Beijing/Q1"])
 }
 
+// A ring of locks makes Japan's two January cells move together, so their 20 can only change by an
+// even number. They have 23 places.
+pub fn ringed_draft() -> Draft {
+  frozen: List<Str> = ["Japan/Shanghai/Mar", "Japan/Beijing/Feb", "Thailand/Shanghai/Jan"]
+  ring: List<Str> = [
+    "Japan/Shanghai/Q1", "Asia/Shanghai/Feb", "Thailand/Shanghai/Q1", "Thailand//Mar", "Asia/Beijing/Mar", "Japan/Beijing/Q1",
+  ]
+  small_draft([("", 10)], places: [("Japan//Jan", 23)], locks: frozen + ring)
+}
+
 pub fn checked(draft: Draft) -> Plan { Plan.of(draft) else panic("the draft breaks a rule") }
 
 pub fn totals(plan: Plan, names: [Str]) -> List<Int> { names.map(name => plan.total(figure(name))) }

@@ -1,10 +1,10 @@
 // Explains a change that can't be placed: how far it could have gone, and what stops it there.
-import ../solver/problem { Limit, Problem }
+import ../solver/problem { Limit, Problem, weight_of_cell }
 import ../solver/rounding
 import ./plan { Plan }
-import ./request { Request, Total, problem_for, reach_of }
-import ./scope { Scope }
-import ./spread { fitting_for }
+import ./request { Request, Total, grants, problem_for, reach_of, stays_within }
+import ./scope { Cell, Count, Scope, sum_beneath }
+import ./spread { accepted, fitting_for }
 
 const max_attempts = 40
 
@@ -17,37 +17,138 @@ pub table Reason | label: Str {
 // `travelers` is the locked value, the places or the bookings.
 pub data Blocker { scope: Scope, reason: Reason, travelers: Int }
 
-// `nearest` is the closest value that can be placed, if one was found.
-pub data Refusal { nearest: Total?, blockers: List<Blocker> }
+spec fn Blocker.is_floor(self, cell: Cell, booked: Int) -> Bool {
+  @reason == :booked and @scope.is_just(cell) and @travelers == booked
+}
 
-// The solver's weights name some limits that rule the request out, and say by how much. Asking for
-// that much less may run into others, so this goes on until something can be placed. The last
-// limits that it ran into are the ones that matter.
-pub fn explain(plan: Plan, request: Request) -> Refusal {
-  reach = reach_of(plan, request.scope)
-  toward_plan = if request.travelers > plan.total(request.scope) { -1 } else { 1 }
-  var asked = request.travelers, blockers = List<Blocker>()
-  for _ in 0..max_attempts {
-    problem = problem_for(plan, Request { ..request, travelers: asked }, reach)
-    step = match rounding.nearest(problem, fitting_for(plan, problem).amounts) {
-      :solved(_) => return Refusal { nearest: asked, blockers }
-      :impossible(weights) => {
-        blockers = blockers_named_by(problem, weights)
-        problem.shortfall(weights).ceil_div(weights[0].abs())
-      }
-      :unknown => {
-        if blockers.is_empty() { blockers = locks_in(problem) }
-        1
-      }
+// Whether it's one of the plan's own locks, ceilings or floors, at the value that it has there.
+spec fn Blocker.is_in(self, plan: Plan) -> Bool {
+  match @reason {
+    :locked => plan.locks.any(it => it.scope == @scope and it.travelers == @travelers)
+    :places => plan.ceilings.any(it => it.scope == @scope and it.places == @travelers)
+    :booked => any at, cell in plan.cells { @is_floor(cell, plan.booked[at]) }
+  }
+}
+
+spec fn Blocker.is_kept_by(self, cells: [Cell], targets: [Count]) -> Bool {
+  match @reason {
+    :locked => sum_beneath(cells, targets, @scope) == @travelers
+    :places => sum_beneath(cells, targets, @scope) <= @travelers
+    :booked => every at, cell in cells {
+      not @scope.is_just(cell) or (targets.get(at) else 0) >= @travelers
     }
+  }
+}
 
-    asked += step * toward_plan
+// Whether the targets move only what's in reach, and keep these blockers. They may break any other
+// lock, floor or ceiling.
+spec fn gets_by(blockers: [Blocker], plan: Plan, reach: [Scope], targets: [Count]) -> Bool {
+  stays_within(plan, reach, targets) and every it in blockers { it.is_kept_by(plan.cells, targets) }
+}
+
+// `nearest` is the closest value that was found to fit. It `is_firm` if there's evidence that the
+// blockers allow nothing past it, which there is unless the search left a value unsolved.
+pub data Refusal { nearest: Total?, is_firm: Bool, blockers: List<Blocker> }
+
+pub fn explain(plan: Plan, request: Request) -> Refusal {
+  spec reach = reach_of(plan, request.scope)
+  spec is_too_many = request.travelers > sum_beneath(plan.cells, plan.targets, request.scope)
+
+  claim every blocker in result.blockers { blocker.is_in(plan) }
+
+  // There's a way to place the nearest value.
+  claim if result.nearest is some(travelers) {
+    any targets: List<Count> {
+      grants(plan, Request { ..request, travelers }, reach, targets)
+    }
   }
 
-  Refusal { nearest: none, blockers }
+  // There's no way past it, even with every limit lifted but the blockers.
+  claim if result.is_firm {
+    result.nearest is some(nearest) and every targets: List<Count> {
+      travelers = sum_beneath(plan.cells, targets, request.scope)
+      if gets_by(result.blockers, plan, reach, targets)
+          or (plan.allows(targets) and stays_within(plan, reach, targets)) {
+        if is_too_many { travelers <= nearest } else { travelers >= nearest }
+      }
+    }
+  }
+
+  movable = reach_of(plan, request.scope)
+  toward_plan = if request.travelers > plan.total(request.scope) { -1 } else { 1 }
+  (nearest, evidence) = back_off(plan, request, movable, toward_plan)
+  if nearest == request.travelers { return Refusal { nearest, is_firm: false, blockers: [] } }
+
+  // The evidence is checked again, against the first value that it has to rule out.
+  too_far = nearest.map(it => it - toward_plan) else request.travelers
+  problem = problem_for(plan, Request { ..request, travelers: too_far }, movable)
+  weights = evidence
+    else return Refusal { nearest, is_firm: false, blockers: locks_in(plan, movable) }
+  Refusal {
+    nearest,
+    is_firm: nearest is not none
+      and weights[0] * toward_plan > 0
+      and problem.shortfall(weights) > 0,
+    blockers: blockers_named_by(problem, weights),
+  }
+}
+
+// The solver's weights name some limits that rule the request out, and say by how much. Asking for
+// that much less may run into others, so this goes on until something can be placed. It returns
+// that value and the last weights, since the last limits that it ran into are the ones that matter.
+fn back_off(
+  plan: Plan,
+  request: Request,
+  reach: [Scope],
+  toward_plan: Int,
+) -> (Total?, List<Int>?) {
+  claim if result.0 is some(travelers) {
+    any targets: List<Count> {
+      grants(plan, Request { ..request, travelers }, reach, targets)
+    }
+  }
+
+  var asked = request, evidence: List<Int>? = none
+  for _ in 0..max_attempts {
+    problem = problem_for(plan, asked, reach)
+    step = match rounding.nearest(problem, fitting_for(plan, problem).amounts) {
+      :solved(counts) if accepted(plan, asked, reach, counts) is not none =>
+        return (asked.travelers, evidence)
+      :impossible(weights) => {
+        evidence = weights
+        problem.shortfall(weights).ceil_div(weights[0].abs())
+      }
+      else => 1
+    }
+
+    asked.travelers += step * toward_plan
+  }
+
+  (none, evidence)
 }
 
 fn blockers_named_by(problem: Problem, weights: [Int]) -> List<Blocker> {
+  require weights.size == problem.limits.size
+
+  // Each is one of the problem's limits or floors.
+  claim every it in result {
+    (any at in 1..problem.limits.size { it == blocker_for(problem.limits[at]) })
+      or any at, range in problem.ranges {
+        range.least != range.most and it.is_floor(problem.cells[at], range.least)
+      }
+  }
+
+  // No limit or floor that the weights lean on is left out.
+  claim every at in 1..problem.limits.size {
+    weights[at] == 0 or result.has(blocker_for(problem.limits[at]))
+  }
+
+  claim every at, range in problem.ranges {
+    if range.least != range.most and range.least > 0 and weight_of_cell(problem, weights, at) > 0 {
+      any it in result { it.is_floor(problem.cells[at], range.least) }
+    }
+  }
+
   var blockers = List<Blocker>()
   for at, limit in problem.limits {
     if at > 0 and weights[at] != 0 { blockers.push(blocker_for(limit)) }
@@ -66,8 +167,10 @@ fn blockers_named_by(problem: Problem, weights: [Int]) -> List<Blocker> {
   blockers
 }
 
-fn locks_in(problem: Problem) -> List<Blocker> {
-  problem.limits[1..].filter(limit => not limit.is_ceiling).map(blocker_for)
+fn locks_in(plan: Plan, reach: [Scope]) -> List<Blocker> {
+  plan.locks
+    .filter(lock => reach.has(lock.scope))
+    .map(lock => Blocker { scope: lock.scope, reason: :locked, travelers: lock.travelers })
 }
 
 fn blocker_for(limit: Limit) -> Blocker {

@@ -1,4 +1,6 @@
-import ./helpers { Pick, checked, figure, random_draft, small_catalog, small_draft, tangled_draft }
+import ./helpers {
+  Pick, checked, figure, random_draft, ringed_draft, small_catalog, small_draft, tangled_draft,
+}
 import ./plan { Draft }
 import ./spread { spread }
 
@@ -44,6 +46,11 @@ test "where only halves would fit, the locks are named, with the next value that
   expect explained(tangled_draft(), "Asia//Jan", 43).starts_with("42: Japan · Beijing · Jan locked")
 }
 
+test "a nearest value isn't firm if the one past it was only left unsolved" {
+  refusal = explain(checked(ringed_draft()), Request { scope: figure("Japan//Jan"), travelers: 30 })
+  expect refusal.nearest == 22 and not refusal.is_firm
+}
+
 test "the nearest value is exact where each extra traveler costs another cell two" {
   var draft = tangled_draft()
   draft.locks.retain(scope => scope != figure("Thailand/Shanghai/Jan"))
@@ -65,8 +72,11 @@ test "the nearest value can be placed, one more can't, and the blockers alone ar
   refusal = explain(plan, request)
   nearest = refusal.nearest else panic("there's always the value that it has now")
   too_far = Request { scope, travelers: if is_rise { nearest + 1 } else { nearest - 1 } }
-  expect spread(plan, Request { scope, travelers: nearest }) is :placed(_)
-  expect spread(plan, too_far) is :impossible
+  :placed(after) = spread(plan, Request { scope, travelers: nearest }) else panic("it's on offer")
+  expect refusal.is_firm and spread(plan, too_far) is :impossible
+
+  // The blockers have no room left between them, except for one traveler where the next takes two.
+  expect refusal.blockers.sum(it => (after.total(it.scope) - it.travelers).abs()) <= 1
 
   // With every other floor and ceiling taken away, it still can't go further.
   var loosened = copy draft

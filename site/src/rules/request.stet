@@ -50,8 +50,36 @@ pub fn is_within(reach: [Scope], cell: Cell) -> Bool { reach.any(scope => scope.
 pub spec fn grants(plan: Plan, request: Request, reach: [Scope], targets: [Count]) -> Bool {
   plan.allows(targets)
     and sum_beneath(plan.cells, targets, request.scope) == request.travelers
-    and every at in 0..plan.cells.size {
-      is_within(reach, plan.cells[at]) or targets[at] == plan.targets[at]
+    and stays_within(plan, reach, targets)
+}
+
+pub spec fn stays_within(plan: Plan, reach: [Scope], targets: [Count]) -> Bool {
+  targets.size == plan.cells.size and every at in 0..plan.cells.size {
+    is_within(reach, plan.cells[at]) or targets[at] == plan.targets[at]
+  }
+}
+
+// Whether the limit is one of the plan's locks or ceilings.
+pub spec fn is_limit_of(plan: Plan, limit: Limit) -> Bool {
+  if limit.is_ceiling {
+    plan.ceilings.any(
+      it => it.scope == limit.scope and limit.range.least == 0 and limit.range.most == it.places
+    )
+  } else {
+    plan.locks.any(it => it.scope == limit.scope and limit.range == Range.only(it.travelers))
+  }
+}
+
+// Whether the problem has the plan's cells, floors, ceilings and locks, apart from its first limit.
+pub spec fn is_drawn_from(problem: Problem, plan: Plan, reach: [Scope]) -> Bool {
+  problem.cells == plan.cells
+    and (every at in 1..problem.limits.size { is_limit_of(plan, problem.limits[at]) })
+    and every at, range in problem.ranges {
+      if is_within(reach, plan.cells[at]) {
+        range.least == plan.booked[at] and range.most > max_count
+      } else {
+        range == Range.only(plan.targets[at])
+      }
     }
 }
 
@@ -60,6 +88,10 @@ pub fn problem_for(plan: Plan, request: Request, reach: [Scope]) -> Problem {
   claim every targets: List<Count> {
     if grants(plan, request, reach, targets) { result.is_solved_by(targets) }
   }
+
+  claim result.limits.first()
+    == Limit { scope: request.scope, range: Range.only(request.travelers) }
+  claim is_drawn_from(result, plan, reach)
 
   // A cell's top is past any ceiling, so that it's the ceiling that gets blamed for a refusal.
   ranges = List.filled_by(plan.cells.size, at => if is_within(reach, plan.cells[at]) {

@@ -43,6 +43,10 @@ pub fn Scope.has(self, cell: Cell) -> Bool {
   @destinations.has(cell.destination) and @branches.has(cell.branch) and @months.has(cell.month)
 }
 
+pub spec fn Scope.is_just(self, cell: Cell) -> Bool {
+  @has(cell) and @destinations.size() == 1 and @branches.size() == 1 and @months.size() == 1
+}
+
 pub fn Scope.contains(self, other: Scope) -> Bool {
   @destinations.contains(other.destinations)
     and @branches.contains(other.branches)

@@ -89,7 +89,7 @@ fn subtotals(plan: Plan, reach: [Scope]) -> List<Scope> {
 }
 
 // Returns the plan with the solver's counts, if they really do grant the request.
-fn accepted(plan: Plan, request: Request, reach: [Scope], counts: [Int]) -> Plan? {
+pub fn accepted(plan: Plan, request: Request, reach: [Scope], counts: [Int]) -> Plan? {
   claim if result is some(after) {
     grants(plan, request, reach, after.targets) and after.differs_only_in_targets(plan)
   }

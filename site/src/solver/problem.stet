@@ -28,6 +28,24 @@ pub spec fn Problem.is_solved_by(self, counts: [Count]) -> Bool {
     and (every limit in @limits { limit.is_met(@cells, counts) })
 }
 
+// Whether the counts keep those ends of the ranges that these weights lean on. An end that has no
+// weight against it is no part of the argument.
+pub spec fn Problem.is_heeded_by(self, counts: [Count], weights: [Int]) -> Bool {
+  counts.size == @cells.size
+    and weights.size == @limits.size
+    and (every at in 0..@cells.size {
+      @ranges[at].bears(counts[at], -weight_of_cell(self, weights, at))
+    })
+    and (every at, limit in @limits {
+      limit.range.bears(sum_beneath(@cells, counts, limit.scope), weights[at])
+    })
+}
+
+// A positive weight leans on the top of a range, and a negative one on its bottom.
+pub spec fn Range.bears(self, value: Int, weight: Int) -> Bool {
+  (weight <= 0 or value <= @most) and (weight >= 0 or value >= @least)
+}
+
 // An argument that a problem has no answer is a weight for each limit. Weighing the limits' totals
 // and adding them up has to give the same as weighing the cells, each by the limits that it's
 // beneath. So if the cells must come to more than the limits can, there's no answer.
@@ -36,9 +54,12 @@ pub spec fn Problem.is_solved_by(self, counts: [Count]) -> Bool {
 pub fn Problem.shortfall(self, weights: [Int]) -> Int {
   require weights.size == @limits.size
   claim every counts: List<Count> {
-    if result > 0 { not @is_solved_by(counts) }
+    if result > 0 {
+      not @is_heeded_by(counts, weights) and not @is_solved_by(counts)
+    }
   } by {
-    if @is_solved_by(counts) { weighing_is_sound(self, weights, counts) }
+    prove if @is_solved_by(counts) { @is_heeded_by(counts, weights) }
+    if @is_heeded_by(counts, weights) { weighing_is_sound(self, weights, counts) }
   }
 
   var least = 0, most = 0

@@ -27,7 +27,7 @@ spec fn column_sum(problem: Problem, weights: [Int], counts: [Count], cell: Int)
 }
 
 proof fn row_is_bounded(problem: Problem, weights: [Int], counts: [Count], limit: Int) {
-  require problem.is_solved_by(counts) and 0 <= limit < weights.size == problem.limits.size
+  require problem.is_heeded_by(counts, weights) and 0 <= limit < weights.size
   claim row_sum(problem, weights, counts, limit) <= most_of_limit(problem, weights, limit)
 
   sum_scaled(
@@ -39,7 +39,7 @@ proof fn row_is_bounded(problem: Problem, weights: [Int], counts: [Count], limit
 }
 
 proof fn column_is_bounded(problem: Problem, weights: [Int], counts: [Count], cell: Int) {
-  require problem.is_solved_by(counts) and 0 <= cell < problem.cells.size
+  require problem.is_heeded_by(counts, weights) and 0 <= cell < problem.cells.size
   claim column_sum(problem, weights, counts, cell) >= least_of_cell(problem, weights, cell)
 
   sum_scaled(
@@ -54,7 +54,7 @@ proof fn column_is_bounded(problem: Problem, weights: [Int], counts: [Count], ce
 proof fn weighing_is_sound(problem: Problem, weights: [Int], counts: [Count]) {
   spec (limits, cells) = (range_list(0, problem.limits.size), range_list(0, problem.cells.size))
 
-  require problem.is_solved_by(counts) and weights.size == problem.limits.size
+  require problem.is_heeded_by(counts, weights)
 
   claim cells.sum(at => least_of_cell(problem, weights, at))
     <= limits.sum(at => most_of_limit(problem, weights, at))

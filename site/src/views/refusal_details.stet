@@ -16,6 +16,8 @@ pub view RefusalDetails(refusal: Refusal, request: Request) {
       <strong>"Nothing has moved. "</strong>
       if proposal.outcome is some(:unsolved) {
         "No way was found to fit this between the locked totals in whole travelers."
+      } else if refusal.nearest is some(nearest) and not refusal.is_firm {
+        "The nearest value that was found to fit is {nearest.with_commas()}."
       } else if refusal.nearest is some(nearest) {
         "The {if @is_too_many { "most" } else { "least" }} it can be is {nearest.with_commas()}, "
         "which is {(request.travelers - nearest).abs().with_commas()} "

@@ -2,7 +2,7 @@ import test_tabs { BrowserTab, css, open_tab }
 import ../page_helpers {
   figure_at, is_marked, japan, open_plan, select, selection, summary, type_over,
 }
-import ../rules/helpers { tangled_draft }
+import ../rules/helpers { ringed_draft, tangled_draft }
 
 with test_tabs
 
@@ -82,4 +82,11 @@ test "a change that only halves of travelers would fit says so" {
   expect verdict(tab)
     == "Nothing has moved. No way was found to fit this between the locked totals in whole travelers."
   expect blockers(tab).has("Japan · Q1 Locked 60") and tab.is_visible("Preview 42 instead")
+}
+
+test "a nearest value is only called the most when there's evidence for that" {
+  tab = open_plan(ringed_draft())
+  type_over(tab, "Japan", "Jan", "30")
+  expect verdict(tab) == "Nothing has moved. The nearest value that was found to fit is 22."
+  expect blockers(tab) == ["Japan · Jan Places 23"] and tab.is_visible("Preview 22 instead")
 }
