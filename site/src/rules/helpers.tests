@@ -57,7 +57,8 @@ pub fn tangled_draft() -> Draft {
 pub fn ringed_draft() -> Draft {
   frozen: List<Str> = ["Japan/Shanghai/Mar", "Japan/Beijing/Feb", "Thailand/Shanghai/Jan"]
   ring: List<Str> = [
-    "Japan/Shanghai/Q1", "Asia/Shanghai/Feb", "Thailand/Shanghai/Q1", "Thailand//Mar", "Asia/Beijing/Mar", "Japan/Beijing/Q1",
+    "Japan/Shanghai/Q1", "Asia/Shanghai/Feb", "Thailand/Shanghai/Q1", "Thailand//Mar",
+    "Asia/Beijing/Mar", "Japan/Beijing/Q1",
   ]
   small_draft([("", 10)], places: [("Japan//Jan", 23)], locks: frozen + ring)
 }

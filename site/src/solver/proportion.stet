@@ -49,7 +49,7 @@ pub fn fit(problem: Problem, weights: [F64]) -> Fitting {
 
     before = copy fitting.weights
     for goal in goals {
-      if not fitting.meet(goal) {
+      if fitting.meet(goal) is none {
         fitting.give_up(goal)
         return fitting
       }
@@ -67,20 +67,26 @@ pub fn fit(problem: Problem, weights: [F64]) -> Fitting {
 pub fn Fitting.has_stopped_short(self) -> Bool { @error() > 0.01 }
 
 // Crossing totals can need far more rounds than `fit` has, as when they fill an empty row's last
-// places. This carries on, with a step of Newton's method after each round, and returns the amounts
-// that came closest. It's only worth its time for limits that can all be met.
+// places. This carries on, with a longer step after each round, and returns the amounts that came
+// closest. It's only worth its time for limits that can all be met.
 pub fn Fitting.settled_amounts(self) -> List<F64> {
   var fitting = copy self, closest = copy @amounts, least_error = @error()
-  for _ in 0..max_rounds {
-    for goal in @goals {
-      if not fitting.meet(goal) { return closest }
+  var course = List.filled(@goals.size, 0.0)
+  for round in 0..2 * max_rounds {
+    for at, goal in @goals {
+      course[at] += fitting.meet(goal) else return closest
       fitting.rein_in()
     }
 
     error = fitting.error()
     if error < least_error { (closest, least_error) = (fitting.amounts, error) }
     if error <= tolerance { break }
-    fitting.follow(fitting.newton_step())
+
+    // Where months are only just full, Newton's method aims a little wide, and the next round has
+    // to mend that. So every other step goes on along the course that the two took together.
+    step = if round % 2 == 0 { fitting.newton_step() } else { copy course }
+    distance = fitting.follow(step)
+    course = step.map(stretch => stretch * distance)
   }
 
   closest
@@ -151,10 +157,10 @@ fn Fitting.error(self) -> F64 { @goals.sum(goal => @excess(goal).abs()) }
 
 // Scales a goal's weights until it's met. The plain ratio is right unless a floor or a ceiling is
 // in the way. Otherwise it goes further until it has overshot, and then halves the difference.
-// Returns false if no scale would meet it.
-fn Fitting.meet(edit self, goal: Goal) -> Bool {
+// Returns the stretch, or none if no scale would meet it.
+fn Fitting.meet(edit self, goal: Goal) -> F64? {
   excess = @excess(goal)
-  if excess.abs() <= tolerance / 10.0 { return true }
+  if excess.abs() <= tolerance / 10.0 { return 0.0 }
 
   before = goal.group.members.map(at => @weights[at])
   ratio = max(goal.group.amount, least_weight) / max(goal.group.amount + excess, least_weight)
@@ -162,14 +168,14 @@ fn Fitting.meet(edit self, goal: Goal) -> Bool {
   for _ in 0..120 {
     @stretch(goal, before, stretch)
     left = @excess(goal)
-    if left.abs() <= tolerance / 10.0 { return true }
+    if left.abs() <= tolerance / 10.0 { return stretch }
     if left.sign() == excess.sign() { too_little = stretch } else { too_much = stretch }
-    if too_little.abs() == max_stretch { return false }
+    if too_little.abs() == max_stretch { return none }
     stretch = if too_much is some(far) { (too_little + far) / 2.0 } else { stretch * 2.0 }
     stretch = stretch.clamp(-max_stretch, max_stretch)
   }
 
-  true
+  stretch
 }
 
 fn Fitting.stretch(edit self, goal: Goal, before: [F64], stretch: F64) {
@@ -243,21 +249,24 @@ fn Fitting.responses_to(self, stretched: Goal) -> List<F64> {
 }
 
 // Goes the way of a step for as long as the goals, each counted by its stretch, want more of it.
-// The strides double until one goes too far, and then they're halved.
-fn Fitting.follow(edit self, step: [F64]) {
+// The strides double until one goes too far, and then they're halved. Returns how many steps it
+// went.
+fn Fitting.follow(edit self, step: [F64]) -> F64 {
   var drift = List.filled(@weights.size, 0.0)
   for index, goal in @goals {
     for at in goal.group.members { drift[at] += step[index] }
   }
 
-  var stride = 1.0, has_overshot = false
+  var distance = 0.0, stride = 1.0, has_overshot = false
   for _ in 0..10 {
     ahead = @drifted(drift, stride)
     var wanted = 0.0
     for index, goal in @goals { wanted -= step[index] * ahead.excess(goal) }
-    if wanted > 0.0 { self = ahead } else { has_overshot = true }
+    if wanted > 0.0 { (self, distance) = (ahead, distance + stride) } else { has_overshot = true }
     stride *= if has_overshot { 0.5 } else { 2.0 }
   }
+
+  distance
 }
 
 // The fitting with each weight stretched by its own drift, `stride` times over.

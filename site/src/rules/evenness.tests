@@ -1,0 +1,175 @@
+// Compares spreads that meet bookings and crossing locks with plain models of proportion.
+import ./helpers { Percent, Pick, checked, figure, random_draft, small_catalog }
+import ./plan { Plan }
+import ./refusal { explain }
+import ./request { Request, Total, is_within, reach_of }
+import ./scope { Dimension, Scope }
+import ./spread { spread }
+
+fn positions(plan: Plan, scope: Scope) -> List<Size> {
+  List.filled_by(plan.cells.size, at => Size(at)).filter(at => scope.has(plan.cells[at]))
+}
+
+fn expect_shares(plan: Plan, request: Request, shares: [F64]) {
+  :placed(after) = spread(plan, request) else panic("it fits")
+  for at, share in shares { expect (F64(after.targets[at]) - share).abs() < 1.0 }
+}
+
+// The cells that are most booked stop first, and the rest share what's left by their targets.
+fn shares_of_cut(plan: Plan, cells: [Size], travelers: Int) -> List<F64> {
+  var shares = plan.targets.map(target => F64(target))
+  var left = F64(travelers), size_left = cells.sum(at => shares[at])
+  for at in cells.sorted_by(at => -F64(plan.booked[at]) / shares[at]) {
+    size = shares[at]
+    shares[at] = max(left * size / size_left, F64(plan.booked[at]))
+    (left, size_left) = (left - shares[at], size_left - size)
+  }
+
+  shares
+}
+
+test "down to and including its bookings, each cell of a cut is its share, rounded up or down" (
+  seed: u32,
+  pick: Pick,
+  held: Pick,
+  percent: Percent,
+) {
+  var plan = checked(random_draft(seed, 20, true))
+  scope = pick.scope()
+  var cells = positions(plan, scope).filter(at => plan.targets[at] > 0)
+
+  // Locked cells sit the cut out.
+  for at in positions(plan, held.scope()).filter(at => at % 3 == 0) {
+    plan.lock(Scope.only(plan.cells[at]))
+    cells.retain(other => other != at)
+  }
+
+  (most, least) = (cells.sum(at => Int(plan.targets[at])), cells.sum(at => Int(plan.booked[at])))
+  for kept in [most - (most - least) * percent / 200, min(least + 1, most), least] {
+    request = Request { scope, travelers: plan.total(scope) - most + kept }
+    expect_shares(plan, request, shares_of_cut(plan, cells, kept))
+  }
+}
+
+// A total, and the one factor by which it scales all the cells beneath it that may move.
+data Scaler { cells: List<Size>, travelers: F64, is_ceiling: Bool, factor: F64 = 1.0 }
+
+fn scalers_for(plan: Plan, request: Request) -> List<Scaler> {
+  reach = reach_of(plan, request.scope)
+  totals: List<(Scope, Int, Bool)> = [(request.scope, request.travelers, false)]
+  all = totals
+    + plan.locks.map(it => (it.scope, it.travelers, false))
+    + plan.ceilings.map(it => (it.scope, Int(it.places), true))
+  scalers = all.map(((scope, travelers, is_ceiling)) => {
+    cells = positions(plan, scope).filter(at => is_within(reach, plan.cells[at]))
+    others = plan.total(scope) - cells.sum(at => Int(plan.targets[at]))
+    Scaler { cells, travelers: F64(travelers - others), is_ceiling }
+  })
+
+  scalers.filter(scaler => not scaler.cells.is_empty())
+}
+
+// What proportion means under any locks. Each cell is its target times the factors of the totals
+// that it's beneath, or its bookings if that's more, and only a full month has a factor below 1.
+// This nudges one factor at a time for as long as it takes, and has none of the solver's shortcuts.
+fn plain_shares(plan: Plan, request: Request) -> List<F64> {
+  floors = plan.booked.map(booked => F64(booked))
+  var scaled = plan.targets.map(target => F64(target)), scalers = scalers_for(plan, request)
+  loop {
+    var furthest = 0.0
+    for edit scaler in scalers {
+      sum = scaler.cells.sum(at => max(scaled[at], floors[at]))
+      var nudge = scaler.travelers / sum
+      if scaler.is_ceiling { nudge = min(nudge, 1.0 / scaler.factor) }
+      scaler.factor *= nudge
+      for at in scaler.cells { scaled[at] *= nudge }
+      furthest = max(furthest, (sum * nudge - sum).abs())
+    }
+
+    if furthest < 1e-7 {
+      return List.filled_by(floors.size, at => max(scaled[at], floors[at]))
+    }
+  }
+}
+
+fn expect_plain_shares(plan: Plan, scope: Scope, travelers: Total) {
+  request = Request { scope, travelers }
+  expect_shares(plan, request, plain_shares(plan, request))
+}
+
+type Locks = List<Pick> where it.size <= 4
+
+// `edges` are the dimensions whose regions, branches or quarters are all locked.
+data Crossing {
+  seed: u32,
+  locks: Locks,
+  edges: [Bool; 3],
+  is_tight: Bool,
+  has_bookings: Bool,
+  is_large: Bool,
+}
+
+// Every cell has a target, and at least one booking, so the model never has to scale one to zero.
+fn Crossing.plan(self) -> Plan {
+  var draft = random_draft(@seed, if @is_tight { 20 } else { 300 }, @has_bookings)
+
+  // In a large plan, rounding can't hide a share that's a little off.
+  scale = if @is_large { 1000 } else { 1 }
+  for edit count in draft.targets { count = max(count, 1) * scale }
+  for edit count in draft.booked { count = max(count, 1) * scale }
+  for edit count in draft.places { count *= scale }
+
+  draft.locks = @locks.map(pick => pick.scope())
+  for at, dimension in Dimension.all {
+    for heading in small_catalog.headings(dimension) {
+      if @edges[at] and heading.depth == 1 {
+        draft.locks.push(figure("").with_span(dimension, heading.span))
+      }
+    }
+  }
+
+  checked(draft)
+}
+
+test "under crossing locks, as far as it can go, each cell is its share, rounded up or down" (
+  crossing: Crossing,
+  pick: Pick,
+  is_rise: Bool,
+  percent: Percent,
+) {
+  (plan, scope) = (crossing.plan(), pick.scope())
+  before = plan.total(scope)
+  too_far = Request { scope, travelers: if is_rise { 1_000_000_000 } else { 0 } }
+  furthest = explain(plan, too_far).nearest else panic("it has one")
+  expect_plain_shares(plan, scope, before + (furthest - before) * percent / 200)
+  expect_plain_shares(plan, scope, furthest)
+}
+
+test "a rise to the most that fits keeps its proportion where Newton's method alone fell short" {
+  // Its cells were once up to 229 travelers from their shares.
+  asia = Crossing {
+    seed: 41_807,
+    locks: [
+      Pick { destination: :italy, branch: :shanghai, month: :year },
+      Pick { destination: :anywhere, branch: :shanghai, month: :year },
+    ],
+    edges: [false, false, true],
+    is_tight: true,
+    has_bookings: true,
+    is_large: true,
+  }
+
+  expect_plain_shares(asia.plan(), figure("Asia"), 2_075_000)
+
+  shanghai = Crossing {
+    ..asia,
+    seed: 3,
+    locks: [
+      Pick { destination: :italy, branch: :anyone, month: :january },
+      Pick { destination: :japan, branch: :anyone, month: :first },
+    ],
+    is_tight: false,
+  }
+
+  expect_plain_shares(shanghai.plan(), figure("/Shanghai"), 2_771_000)
+}
