@@ -1,14 +1,8 @@
 #!/usr/bin/env node
 // Rests the pointer on every button of the built site, in light and dark mode, and checks that it
 // can be read. It drives Chromium itself, since a page test can't ask what color something is.
-import { spawn } from "node:child_process";
-import { once } from "node:events";
-import { mkdtempSync, rmSync } from "node:fs";
-import { readFile } from "node:fs/promises";
-import { createServer } from "node:http";
-import { tmpdir } from "node:os";
-import { extname, join } from "node:path";
 import { setTimeout as sleep } from "node:timers/promises";
+import { withChromium } from "./chromium.mjs";
 
 // Each screen is reached from the one before, by pressing a button, and has the button it `shows`.
 const screens = [
@@ -78,55 +72,14 @@ function addProbes() {
   };
 }
 
-// Returns the site's address.
-async function serveSite() {
-  const types = { ".html": "text/html", ".css": "text/css", ".js": "text/javascript" };
-  const server = createServer(async (request, response) => {
-    const path = join(process.env.SITE, request.url === "/" ? "index.html" : request.url);
-    const body = await readFile(path).catch(() => null);
-    response.writeHead(body ? 200 : 404, { "content-type": types[extname(path)] ?? "" }).end(body);
-  });
-  await once(server.listen(0, "127.0.0.1").unref(), "listening");
-  return `http://127.0.0.1:${server.address().port}/`;
-}
-
-// Returns a function that sends a command of the DevTools protocol, and waits for its answer.
-function connect(browser) {
-  const waiting = new Map();
-  let unread = "", lastId = 0;
-  browser.stdio[4].setEncoding("utf8").on("data", (text) => {
-    const messages = (unread + text).split("\0");
-    unread = messages.pop();
-    for (const message of messages.map((it) => JSON.parse(it))) waiting.get(message.id)?.(message);
-  });
-
-  return async (method, params, sessionId) => {
-    const id = ++lastId;
-    browser.stdio[3].write(JSON.stringify({ id, method, params, sessionId }) + "\0");
-    const { result, error } = await new Promise((resolve) => waiting.set(id, resolve));
-    if (error || result.exceptionDetails) throw Error(JSON.stringify(error ?? result));
-    return result;
-  };
-}
-
-async function checkMode(send, url, mode) {
-  const { browserContextId } = await send("Target.createBrowserContext");
-  const { targetId } = await send("Target.createTarget", { url: "about:blank", browserContextId });
-  const { sessionId } = await send("Target.attachToTarget", { targetId, flatten: true });
-  const tab = (method, params) => send(method, params, sessionId);
-  const run = async (expression) =>
-    (await tab("Runtime.evaluate", { expression, returnByValue: true })).result.value;
-
-  await tab("Emulation.setDeviceMetricsOverride", {
-    width: 1440, height: 1200, deviceScaleFactor: 1, mobile: false,
-  });
-  await tab("Emulation.setEmulatedMedia", {
+async function checkMode({ send, run }, url, mode) {
+  await send("Emulation.setEmulatedMedia", {
     features: [
       { name: "prefers-color-scheme", value: mode },
       { name: "prefers-reduced-motion", value: "reduce" },
     ],
   });
-  await tab("Page.navigate", { url });
+  await send("Page.navigate", { url });
   await run(`(${addProbes})()`);
 
   for (const { press, shows } of screens) {
@@ -138,7 +91,7 @@ async function checkMode(send, url, mode) {
 
     for (const [index, name] of (await run("probes.names()")).entries()) {
       const point = await run(`probes.aim(${index})`);
-      await tab("Input.dispatchMouseEvent", { type: "mouseMoved", ...point });
+      await send("Input.dispatchMouseEvent", { type: "mouseMoved", ...point });
       for (const [kind, contrast] of await run("probes.contrasts()")) {
         if (contrast >= leastContrast[kind]) continue;
         console.error(`${name}, in ${mode} mode: ${kind} at a contrast of ${contrast.toFixed(2)}`);
@@ -148,29 +101,6 @@ async function checkMode(send, url, mode) {
   }
 }
 
-const url = await serveSite();
-const profile = mkdtempSync(join(tmpdir(), "buttons-"));
-const flags = ["--headless", "--remote-debugging-pipe", `--user-data-dir=${profile}`];
-
-// Without these, a headless Chromium has no mouse, and ignores styles that are meant for one.
-flags.push("--blink-settings=primaryHoverType=2,availableHoverTypes=2");
-
-// Chromium keeps its sandbox unless Stet's own page tests have been told to do without it.
-if (process.env.STET_NO_BROWSER_SANDBOX === "1") flags.push("--no-sandbox");
-
-const browser = spawn(process.env.CHROME_PATH ?? process.env.CHROME ?? "chromium", flags, {
-  stdio: ["ignore", "ignore", "pipe", "pipe", "pipe"],
-  timeout: 240_000,
+await withChromium(async (url, openTab) => {
+  for (const mode of ["light", "dark"]) await checkMode(await openTab(), url, mode);
 });
-
-// Chromium's helpers outlive it for a moment, and write to its profile. They share its standard
-// error, so with a pipe there, "close" waits for the last of them.
-browser.stderr.resume();
-const send = connect(browser);
-try {
-  for (const mode of ["light", "dark"]) await checkMode(send, url, mode);
-} finally {
-  browser.kill();
-  await once(browser, "close");
-  rmSync(profile, { recursive: true, force: true, maxRetries: 5 });
-}
