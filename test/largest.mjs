@@ -1,0 +1,102 @@
+#!/usr/bin/env node
+// Limits how long a spread may take at the largest size, for each Trial in largest.tests.
+import { execFileSync } from "node:child_process";
+import { setTimeout as sleep } from "node:timers/promises";
+import { withChromium } from "./chromium.mjs";
+
+// `work` is in billions of Stet's units. That count is the same on every machine, so its limit is
+// only half as much again as it was when this was written. But it can't see slow memory or slow
+// drawing. So `seconds` limits the built page's processor time too, with about threefold room.
+const limits = {
+  plain_rise: { work: 1, seconds: 1.5 },
+  plain_refusal: { work: 1.2, seconds: 1.5 },
+  crossing_rise: { work: 0.9, seconds: 1.5 },
+  crossing_deep_cut: { work: 31, seconds: 24 },
+  crossing_deepest_cut: { work: 12, seconds: 10 },
+  crossing_refusal: { work: 36, seconds: 22 },
+  edged_rise: { work: 1.9, seconds: 2 },
+};
+
+// What `yardstick` took where the limits were set. A slower machine gets longer in proportion.
+const yardstickSeconds = 0.24;
+
+function yardstick() {
+  const counts = new Map();
+  for (let at = 0; at < 10_000_000; at++) counts.set(at % 5000, (counts.get(at % 4999) ?? 0) ^ at);
+}
+
+// Calls a method of every Trial.
+function evaluate(method, ...flags) {
+  const line = `each(Trial.all).${method}()`;
+  const words = ["eval", "site/src/rules/largest.tests", line, "--json", "-v", "--for", "4m"];
+  const { lines } = JSON.parse(execFileSync("stet", [...words, ...flags], { maxBuffer: 1 << 24 }));
+  const { cases } = lines[0];
+  const finished = cases.filter((it) => it.ending === "finished").map((it) => it.choices[0]);
+  if (`${finished}` !== `${Object.keys(limits)}`) throw Error(`${line} finished for: ${finished}`);
+  return cases;
+}
+
+function check(trial, measure, amount, limit) {
+  console.log(`${trial}: ${measure} ${amount.toFixed(2)}, of ${limit.toFixed(2)}`);
+  if (!(amount <= limit)) process.exitCode = 1;
+}
+
+// The time that the page's thread spends working, which other programs' load hardly changes.
+async function secondsOf({ send }, steps) {
+  const spent = async () =>
+    (await send("Performance.getMetrics")).metrics.find((it) => it.name === "TaskDuration").value;
+  await send("Performance.enable", { timeDomain: "threadTicks" });
+  const before = await spent();
+  await steps();
+  return (await spent()) - before;
+}
+
+async function waitFor({ run }, selector, text = "") {
+  const question = `document.querySelector("${selector}")?.textContent.includes("${text}")`;
+  for (let tries = 0; !(await run(question)); tries++) {
+    if (tries === 600) throw Error(`${selector} never showed "${text}"`);
+    await sleep(100);
+  }
+}
+
+// Types over the figure, and times the Enter that brings its preview or its refusal.
+async function timeOnPage(tab, url, [draft, scope, typed, fits]) {
+  const source = `localStorage.setItem("plan", ${JSON.stringify(JSON.stringify(draft))})`;
+  await tab.send("Page.enable");
+  await tab.send("Page.addScriptToEvaluateOnNewDocument", { source });
+  await tab.send("Page.navigate", { url });
+  await waitFor(tab, "#grid", "Place 7.4");
+
+  const spans = [scope.destinations, scope.branches, scope.months];
+  const figure = `#figure-${spans.flatMap((span) => [span.from, span.to]).join("-")}`;
+  await tab.run(`document.querySelector("${figure}[aria-selected=false]")?.click()`);
+  await waitFor(tab, `${figure}[aria-selected=true]`);
+  await tab.run(`document.querySelector("${figure}").click()`);
+  await waitFor(tab, "#entry:focus");
+  await tab.send("Input.insertText", { text: `${typed}` });
+
+  return secondsOf(tab, async () => {
+    await tab.send("Input.dispatchKeyEvent", { type: "keyDown", key: "Enter" });
+    const shown = typed === fits ? `${figure}.typed b` : ".verdict";
+    await waitFor(tab, shown, fits.toLocaleString("en"));
+  });
+}
+
+for (const { choices: [trial], work } of evaluate("run", "--cost")) {
+  check(trial, "work", work / 1e9, limits[trial].work);
+}
+
+const trials = evaluate("as_json");
+await withChromium(async (url, openTab) => {
+  const blank = await openTab();
+  const measured = await secondsOf(blank, () => blank.run(`(${yardstick})()`));
+  console.log(`The yardstick took ${measured.toFixed(2)} s.`);
+  const slowness = Math.max(measured / yardstickSeconds, 1);
+
+  for (const { choices: [trial], results: [printed] } of trials) {
+    // Stet prints text as a literal, which is JSON but for its escaped braces.
+    const details = JSON.parse(JSON.parse(printed.replace(/\\([{}])/g, "$1")));
+    const seconds = await timeOnPage(await openTab(), url, details);
+    check(trial, "seconds", seconds, limits[trial].seconds * slowness);
+  }
+});
