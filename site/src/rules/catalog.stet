@@ -58,11 +58,7 @@ pub fn Catalog.cells(self) -> List<Cell> {
   all = @everything()
   var cells = List<Cell>()
   for destination in 0..all.destinations.to {
-    invariant are_cells_before(cells, all, destination, 0, 0)
-
     for branch in 0..all.branches.to {
-      invariant are_cells_before(cells, all, destination, branch, 0)
-
       for month in 0..month_count {
         invariant are_cells_before(cells, all, destination, branch, month)
 

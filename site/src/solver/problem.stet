@@ -58,7 +58,6 @@ pub fn Problem.shortfall(self, weights: [Int]) -> Int {
       not @is_heeded_by(counts, weights) and not @is_solved_by(counts)
     }
   } by {
-    prove if @is_solved_by(counts) { @is_heeded_by(counts, weights) }
     if @is_heeded_by(counts, weights) { weighing_is_sound(self, weights, counts) }
   }
 
