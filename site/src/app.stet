@@ -13,7 +13,7 @@ import ./views/toolbar { Detail, Toolbar }
 import ./views/top_bar { TopBar }
 
 // These cover every handler, so nothing else on the page can change the saved plan. Each function
-// that's listed has a claim of its own about what it saves.
+// that may call `save` has a claim of its own about what it saves.
 claim never uses Storage.set except [planner.go_to]
 claim never uses planner.go_to except [planner.save, planner.undo, planner.redo]
 
@@ -26,7 +26,7 @@ claim never uses planner.save except [
 ]
 
 // Only the Accept buttons, and Enter in the grid or on the slider, accept a preview.
-claim never uses proposal.accept except [grid.press, side_panel.Actions, side_panel.Slider]
+claim never uses proposal.accept except [grid.press, side_panel.AcceptButtons, side_panel.Slider]
 
 // A whole plan is only replaced after a yes.
 claim before files.replace_plan(_, _) { dialog.confirm returned true }

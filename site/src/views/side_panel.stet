@@ -108,23 +108,15 @@ view Slider(scope: Scope, figure: Figure) {
 }
 
 view Actions(stage: Stage, scope: Scope, figure: Figure) {
-  // These buttons go away once they're pressed, so the focus goes back to the grid.
-  fn accept(and_lock: Bool) {
-    proposal.accept(and_lock: and_lock)
-    Window.focus("grid")
-  }
+  // Discard, and the offer of the nearest value, can't change the plan.
+  claim never uses planner.go_to except [AcceptButtons]
 
   match stage {
     :selected => <button disabled={figure.is_locked} on.click={typing.begin()}>
       <Icon name={icons.pencil}/>
       "Type a new target"
     </button>
-    :preview => {
-      <button class="primary" data-tip="Accept" data-tip-keys="Enter" on.click={accept(false)}>
-        "Accept"
-      </button>
-      <button on.click={accept(true)}>"Accept and lock"</button>
-    }
+    :preview => <AcceptButtons/>
     :blocked => if proposal.refusal?.nearest is some(nearest) and nearest != figure.travelers {
       <button
         class="primary"
@@ -148,4 +140,17 @@ view Actions(stage: Stage, scope: Scope, figure: Figure) {
       "Discard"
     </button>
   }
+}
+
+view AcceptButtons() {
+  // These buttons go away once they're pressed, so the focus goes back to the grid.
+  fn accept(and_lock: Bool) {
+    proposal.accept(and_lock: and_lock)
+    Window.focus("grid")
+  }
+
+  <button class="primary" data-tip="Accept" data-tip-keys="Enter" on.click={accept(false)}>
+    "Accept"
+  </button>
+  <button on.click={accept(true)}>"Accept and lock"</button>
 }
