@@ -94,3 +94,18 @@ test "the nearest value can be placed, one more can't, and the blockers alone ar
 fn is_named(refusal: Refusal, scope: Scope, reason: Reason) -> Bool {
   refusal.blockers.any(blocker => blocker.scope == scope and blocker.reason == reason)
 }
+
+test "with every destination's month locked, a branch is offered the most, and each lock is named" {
+  plan =
+    checked(Draft { ..small_draft([("", 10)], places: [("", 25)]), locks: small_catalog.pools() })
+  refusal = explain(plan, Request { scope: figure("/Beijing"), travelers: 1500 })
+  expect refusal.nearest == 48 * 20 and refusal.is_firm
+  expect refusal.blockers.map(it => it.scope) == small_catalog.pools()
+}
+
+test "a number with far too many digits is offered the most, and each full month is named" {
+  plan = checked(small_draft([("", 10)], places: [("", 21)]))
+  refusal = explain(plan, Request { scope: figure(""), travelers: 9_000_000_000 })
+  expect refusal.nearest == 48 * 21 and refusal.is_firm
+  expect refusal.blockers.map(it => it.scope) == small_catalog.pools()
+}
