@@ -2,7 +2,7 @@
 import random
 import ./catalog { Catalog, Region }
 import ./plan { Draft, Plan }
-import ./scope { Count, Scope }
+import ./scope { Count, Dimension, Scope }
 
 pub const small_catalog = Catalog {
   regions: [
@@ -93,6 +93,22 @@ pub data Pick { destination: Where, branch: Who, month: When }
 
 pub fn Pick.scope(self) -> Scope {
   figure("{@destination.label}/{@branch.label}/{@month.label}")
+}
+
+// How far down each dimension a figure is, such as a region, for one branch, in a month.
+pub type Depth = Int where 0 <= it <= 2
+
+// Every figure that's that far down, or as far as its dimension goes.
+pub fn figures_at(catalog: Catalog, depths: [Depth; 3]) -> List<Scope> {
+  var scopes: List<Scope> = [catalog.everything()]
+  for at, dimension in Dimension.all {
+    headings = catalog.headings(dimension).filter(
+      it => it.depth == depths[at] or (it.depth < depths[at] and it.span.size() == 1)
+    )
+    scopes = scopes.flat_map(scope => headings.map(it => scope.with_span(dimension, it.span)))
+  }
+
+  scopes
 }
 
 pub type Percent = Int where 0 <= it <= 200

@@ -1,7 +1,9 @@
 import ./helpers {
-  Pick, checked, figure, random_draft, ringed_draft, small_catalog, small_draft, tangled_draft,
+  Depth, Pick, checked, figure, figures_at, random_draft, ringed_draft, small_catalog, small_draft,
+  tangled_draft,
 }
 import ./plan { Draft }
+import ./request { max_total }
 import ./spread { spread }
 
 fn explained(draft: Draft, name: Str, travelers: Total) -> Text {
@@ -108,4 +110,23 @@ test "a number with far too many digits is offered the most, and each full month
   refusal = explain(plan, Request { scope: figure(""), travelers: 9_000_000_000 })
   expect refusal.nearest == 48 * 21 and refusal.is_firm
   expect refusal.blockers.map(it => it.scope) == small_catalog.pools()
+}
+
+test "under any number of locks, and however far out it is, a refusal offers the last value that fits" (
+  seed: u32,
+  locked: [Depth; 3],
+) {
+  plan = checked(Draft { ..random_draft(seed, 20, true), locks: figures_at(small_catalog, locked) })
+  for name in ["", "/Beijing", "Asia", "//Q1", "Asia/Shanghai"] {
+    (scope, before) = (figure(name), plan.total(figure(name)))
+    for travelers in [0, before * 3, max_total] {
+      if spread(plan, Request { scope, travelers }) is :placed(_) { continue }
+      refusal = explain(plan, Request { scope, travelers })
+      nearest = refusal.nearest else panic("there's always the value that it has now")
+      too_far = if travelers > before { nearest + 1 } else { nearest - 1 }
+      expect spread(plan, Request { scope, travelers: nearest }) is :placed(_)
+      expect spread(plan, Request { scope, travelers: too_far }) is :impossible
+      expect refusal.is_firm and not refusal.blockers.is_empty()
+    }
+  }
 }
