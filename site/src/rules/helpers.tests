@@ -102,9 +102,8 @@ pub type Depth = Int where 0 <= it <= 2
 pub fn figures_at(catalog: Catalog, depths: [Depth; 3]) -> List<Scope> {
   var scopes: List<Scope> = [catalog.everything()]
   for at, dimension in Dimension.all {
-    headings = catalog.headings(dimension).filter(
-      it => it.depth == depths[at] or (it.depth < depths[at] and it.span.size() == 1)
-    )
+    headings = catalog.headings(dimension)
+      .filter(it => it.depth == depths[at] or (it.depth < depths[at] and it.span.size() == 1))
     scopes = scopes.flat_map(scope => headings.map(it => scope.with_span(dimension, it.span)))
   }
 

@@ -1,10 +1,9 @@
 // Explains a change that can't be placed: how far it could have gone, and what stops it there.
 import ../solver/problem { Limit, Problem, weight_of_cell }
-import ../solver/rounding
 import ./plan { Plan }
 import ./request { Request, Total, grants, problem_for, reach_of, stays_within }
 import ./scope { Cell, Count, Scope, sum_beneath }
-import ./spread { accepted, fitting_for }
+import ./spread { accepted, fitting_for, search }
 
 const max_attempts = 40
 
@@ -93,9 +92,9 @@ pub fn explain(plan: Plan, request: Request) -> Refusal {
   }
 }
 
-// The solver's weights name some limits that rule the request out, and say by how much. Asking for
-// that much less may run into others, so this goes on until something can be placed. It returns
-// that value and the last weights, since the last limits that it ran into are the ones that matter.
+// The solver's weights name the limits that rule the request out, and say by how much. Asking for
+// that much less may leave only halves of travelers, so this goes on until something can be placed.
+// It returns that value and the last weights.
 fn back_off(
   plan: Plan,
   request: Request,
@@ -111,7 +110,7 @@ fn back_off(
   var asked = request, evidence: List<Int>? = none
   for _ in 0..max_attempts {
     problem = problem_for(plan, asked, reach)
-    step = match rounding.nearest(problem, fitting_for(plan, problem).amounts) {
+    step = match search(plan, problem, fitting_for(plan, problem)) {
       :solved(counts) if accepted(plan, asked, reach, counts) is not none =>
         return (asked.travelers, evidence)
       :impossible(weights) => {

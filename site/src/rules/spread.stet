@@ -2,6 +2,7 @@
 import ../solver/problem { Problem }
 import ../solver/proportion { Fitting }
 import ../solver/rounding
+import ../solver/simplex
 import ./plan { Plan }
 import ./request { Request, grants, is_within, problem_for, reach_of }
 import ./scope { Count, Dimension, Scope }
@@ -46,7 +47,7 @@ pub fn spread(plan: Plan, request: Request) -> Outcome {
 
   problem = problem_for(plan, request, movable)
   fitting = fitting_for(plan, problem)
-  match rounding.nearest(problem, fitting.amounts) {
+  match search(plan, problem, fitting) {
     :impossible(weights) if problem.shortfall(weights) > 0 => :impossible
     :solved(counts) => {
       fair = fair_counts(problem, fitting, subtotals(plan, movable)) else counts
@@ -65,6 +66,18 @@ pub fn fitting_for(plan: Plan, problem: Problem) -> Fitting {
   })
 
   proportion.fit(problem, weights)
+}
+
+// Finds some way to place a change, or else evidence that there's none. Where the fitting has met
+// no answer, it may have broken any lock or ceiling. The plan's own targets break none, so evidence
+// that starts from them has all that's in the way.
+pub fn search(plan: Plan, problem: Problem, fitting: Fitting) -> simplex.Answer {
+  if fitting.has_stopped_short()
+      and simplex.evidence_against(problem, plan.targets.map(it => Int(it))) is some(weights) {
+    return :impossible(weights)
+  }
+
+  rounding.nearest(problem, fitting.amounts)
 }
 
 // Rounds the shares of a problem that has an answer. If the fitting stopped short, it's finished,

@@ -49,11 +49,7 @@ pub fn fit(problem: Problem, weights: [F64]) -> Fitting {
 
     before = copy fitting.weights
     for goal in goals {
-      if fitting.meet(goal) is none {
-        fitting.give_up(goal)
-        return fitting
-      }
-
+      if fitting.meet(goal) is none { return fitting }
       fitting.rein_in()
     }
 
@@ -157,7 +153,7 @@ fn Fitting.error(self) -> F64 { @goals.sum(goal => @excess(goal).abs()) }
 
 // Scales a goal's weights until it's met. The plain ratio is right unless a floor or a ceiling is
 // in the way. Otherwise it goes further until it has overshot, and then halves the difference.
-// Returns the stretch, or none if no scale would meet it.
+// Returns the stretch. If no scale would meet it, that's none, and the weights stay as they were.
 fn Fitting.meet(edit self, goal: Goal) -> F64? {
   excess = @excess(goal)
   if excess.abs() <= tolerance / 10.0 { return 0.0 }
@@ -170,7 +166,11 @@ fn Fitting.meet(edit self, goal: Goal) -> F64? {
     left = @excess(goal)
     if left.abs() <= tolerance / 10.0 { return stretch }
     if left.sign() == excess.sign() { too_little = stretch } else { too_much = stretch }
-    if too_little.abs() == max_stretch { return none }
+    if too_little.abs() == max_stretch {
+      @stretch(goal, before, 0.0)
+      return none
+    }
+
     stretch = if too_much is some(far) { (too_little + far) / 2.0 } else { stretch * 2.0 }
     stretch = stretch.clamp(-max_stretch, max_stretch)
   }
@@ -195,14 +195,6 @@ fn Fitting.rein_in(edit self) {
       @weights[at] = max(@weights[at] / heaviest * most_weight, least_weight)
     }
   }
-}
-
-// A total that's too large for its places has no shares, and its amounts only start the search for
-// what blocks it. That start decides between blockers that tie, and it's an even split of each
-// pool.
-fn Fitting.give_up(edit self, goal: Goal) {
-  for edit weight in @weights { weight = min(weight, most_weight) }
-  for pool in goal.pools { @fill(pool) }
 }
 
 // Crossing totals can undo each other for thousands of rounds, while the weight of an empty cell

@@ -30,10 +30,7 @@ pub fn solve(problem: Problem, guess: [Int], order: [Size]) -> Answer {
   var tableau = Tableau.start(problem, guess, order), budget = Budget {}
   match tableau.mend(edit budget) {
     :gave_up => :unknown
-    :stuck(equation, needs_more) => :impossible(List.filled_by(problem.limits.size, at => {
-      coefficient = equation.terms.get(order.size + at) else 0
-      if needs_more { -coefficient } else { coefficient }
-    }))
+    :stuck(equation, needs_more) => :impossible(weights_in(problem, equation, needs_more))
     :met => {
       values = tableau.whole_values(edit budget) else return :unknown
       var counts = List.filled(order.size, 0)
@@ -41,6 +38,23 @@ pub fn solve(problem: Problem, guess: [Int], order: [Size]) -> Answer {
       :solved(counts)
     }
   }
+}
+
+// Returns the weights that show that a problem has no answer, if it has none even in fractions.
+// No limit that the guess meets is broken on the way. So if it meets all but one, the weights show
+// just how far that one can go.
+pub fn evidence_against(problem: Problem, guess: [Int]) -> List<Int>? {
+  order = List.filled_by(guess.size, at => Size(at))
+  var tableau = Tableau.start(problem, guess, order), budget = Budget {}
+  :stuck(equation, needs_more) = tableau.mend(edit budget) else return none
+  weights_in(problem, equation, needs_more)
+}
+
+fn weights_in(problem: Problem, stuck: Equation, needs_more: Bool) -> List<Int> {
+  List.filled_by(problem.limits.size, at => {
+    coefficient = stuck.terms.get(problem.cells.size + at) else 0
+    if needs_more { -coefficient } else { coefficient }
+  })
 }
 
 fn Tableau.start(problem: Problem, guess: [Int], order: [Size]) -> Tableau {
