@@ -1,5 +1,7 @@
 // Compares spreads that meet bookings and crossing locks with plain models of proportion.
-import ./helpers { Percent, Pick, checked, figure, random_draft, small_catalog }
+import ./helpers {
+  Percent, Pick, checked, figure, random_draft, small_catalog, small_draft, totals,
+}
 import ./plan { Plan }
 import ./refusal { explain }
 import ./request { Request, Total, is_within, reach_of }
@@ -172,4 +174,27 @@ test "a rise to the most that fits keeps its proportion where Newton's method al
   }
 
   expect_plain_shares(shanghai.plan(), figure("/Shanghai"), 2_771_000)
+}
+
+test "empty cells that make up for crossing locks go by last year, beside cells of any size" {
+  draft = small_draft(
+    [
+      ("Japan/Shanghai/Nov", 44), ("Thailand/Shanghai/Nov", 27_000), ("Italy/Beijing/Oct", 8000),
+      ("Italy/Beijing/Nov", 50), ("Italy/Shanghai/Nov", 63), ("Italy/Shanghai/Dec", 83_000),
+      ("Iceland/Beijing/Dec", 67_000), ("Iceland/Shanghai/Nov", 44),
+    ],
+    booked: [
+      ("Japan/Shanghai/Nov", 37), ("Thailand/Shanghai/Nov", 9000), ("Italy/Beijing/Oct", 3000),
+      ("Italy/Beijing/Nov", 7), ("Italy/Shanghai/Nov", 1), ("Iceland/Beijing/Dec", 46_000),
+    ],
+    last_year: [("", 20)],
+    places: [("", 500_000)],
+    locks: ["Italy//Q4", "Europe//Q4", "//Nov"],
+  )
+  request = Request { scope: figure("/Beijing"), travelers: 49_007 }
+  :placed(after) = spread(checked(draft), request) else panic("it fits")
+
+  // Iceland has 21,000 to make up. November's lock lets it have 18,112 of them there.
+  expect totals(after, ["Iceland//Nov", "Iceland//Oct", "Iceland/Shanghai/Dec"])
+    == [18_156, 1444, 1444]
 }
