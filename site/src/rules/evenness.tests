@@ -1,11 +1,14 @@
 // Compares spreads that meet bookings and crossing locks with plain models of proportion.
+import random
 import ./helpers {
-  Percent, Pick, checked, figure, random_draft, small_catalog, small_draft, totals,
+  Depth, Percent, Pick, checked, figure, figures_at, random_draft, small_catalog, small_draft,
+  totals,
 }
 import ./plan { Plan }
 import ./refusal { explain }
 import ./request { Request, Total, is_within, reach_of }
 import ./scope { Dimension, Scope }
+import ./shape { shape_of }
 import ./spread { spread }
 
 fn positions(plan: Plan, scope: Scope) -> List<Size> {
@@ -197,4 +200,61 @@ test "empty cells that make up for crossing locks go by last year, beside cells 
   // Iceland has 21,000 to make up. November's lock lets it have 18,112 of them there.
   expect totals(after, ["Iceland//Nov", "Iceland//Oct", "Iceland/Shanghai/Dec"])
     == [18_156, 1444, 1444]
+}
+
+// What proportion means for any plan, with no model to wait for. Cells that are beneath the same
+// totals, and that no ceiling sets apart, are scaled alike or else stay at their bookings. Each may
+// be off by less than two travelers, since crossing locks can rule out the nearest whole numbers.
+pub fn expect_like_cells_scaled_alike(plan: Plan, typed: Scope, after: Plan) {
+  reach = reach_of(plan, typed)
+  var alike = Map<(List<Bool>, Scope?), List<Size>>()
+  for pool in plan.ceilings {
+    is_full = pool.places - after.total(pool.scope) < 2 * plan.catalog.branches.size
+    for at in positions(plan, pool.scope).filter(at => is_within(reach, plan.cells[at])) {
+      totals_over = reach.map(scope => scope.has(plan.cells[at]))
+      alike.get_or_insert((totals_over, if is_full { pool.scope } else { none }), []).push(at)
+    }
+  }
+
+  weights = List.filled_by(plan.cells.size, at => shape_of(plan, at).weight())
+  for _, cells in alike {
+    most_scale = cells.map(at => F64(after.targets[at] + 2) / weights[at]).min() else continue
+    for at in cells {
+      expect F64(after.targets[at] - 2) < max(most_scale * weights[at], F64(plan.booked[at]))
+    }
+  }
+}
+
+fn any_figure(edit rng: random.Rng) -> Scope {
+  figures = figures_at(small_catalog, [Depth(rng.below(3)), rng.below(3), rng.below(3)])
+  figures[rng.below(figures.size)]
+}
+
+// A quarter of the cells are emptied, and half of the rest are a thousand times the others.
+fn lopsided_plan(edit rng: random.Rng) -> Plan {
+  var draft = random_draft(u32(rng.below(1_000_000)), 300, true)
+  for at in 0..draft.targets.size {
+    scale = if rng.below(4) == 0 { 0 } else if rng.below(2) == 0 { 1 } else { 1000 }
+    draft.targets[at] *= scale
+    draft.booked[at] *= scale
+  }
+
+  for edit places in draft.places { places *= 1000 }
+  for _ in 0..8 + rng.below(12) { draft.locks.push(any_figure(edit rng)) }
+  checked(draft)
+}
+
+test "under many locks, with empty cells and uneven ones, like cells are scaled alike" (seed: u32) {
+  set_time_limit(120s)
+  var rng = random.new(seed)
+  plan = lopsided_plan(edit rng)
+  for _ in 0..3 {
+    scope = any_figure(edit rng)
+    for too_far in [0, 1_000_000_000] {
+      travelers =
+        explain(plan, Request { scope, travelers: too_far }).nearest else panic("it has one")
+      :placed(after) = spread(plan, Request { scope, travelers }) else panic("it's on offer")
+      expect_like_cells_scaled_alike(plan, scope, after)
+    }
+  }
 }
