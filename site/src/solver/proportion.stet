@@ -7,6 +7,7 @@ import ./linear
 import ./problem { Limit, Problem }
 
 const max_rounds = 60
+const max_steps = 120
 
 // A total counts as met when it's within this many travelers.
 const tolerance = 0.00001
@@ -48,11 +49,7 @@ pub fn fit(problem: Problem, weights: [F64]) -> Fitting {
     last_error = error
 
     before = copy fitting.weights
-    for goal in goals {
-      if fitting.meet(goal) is none { return fitting }
-      fitting.rein_in()
-    }
-
+    if not fitting.meet_each() { break }
     if is_stalled and round % 10 == 5 { fitting.skip_ahead(before) }
   }
 
@@ -63,26 +60,19 @@ pub fn fit(problem: Problem, weights: [F64]) -> Fitting {
 pub fn Fitting.has_stopped_short(self) -> Bool { @error() > 0.01 }
 
 // Crossing totals can need far more rounds than `fit` has, as when they fill an empty row's last
-// places. This carries on, with a longer step after each round, and returns the amounts that came
-// closest. It's only worth its time for limits that can all be met.
+// places. This carries on by Newton's method, and returns the amounts that came closest. It's only
+// worth its time for limits that can all be met.
 pub fn Fitting.settled_amounts(self) -> List<F64> {
   var fitting = copy self, closest = copy @amounts, least_error = @error()
-  var course = List.filled(@goals.size, 0.0)
-  for round in 0..2 * max_rounds {
-    for at, goal in @goals {
-      course[at] += fitting.meet(goal) else return closest
-      fitting.rein_in()
-    }
+  for step in 0..max_steps {
+    // A step may end just where a month fills up or a cell leaves its floor, so that the next sees
+    // the way on. A round would undo that, so there's only one now and then, for the small totals.
+    if step % 8 == 0 { _ = fitting.meet_each() }
 
     error = fitting.error()
     if error < least_error { (closest, least_error) = (fitting.amounts, error) }
     if error <= tolerance { break }
-
-    // Where months are only just full, Newton's method aims a little wide, and the next round has
-    // to mend that. So every other step goes on along the course that the two took together.
-    step = if round % 2 == 0 { fitting.newton_step() } else { copy course }
-    distance = fitting.follow(step)
-    course = step.map(stretch => stretch * distance)
+    fitting.follow(fitting.newton_step())
   }
 
   closest
@@ -151,12 +141,22 @@ fn Fitting.excess(self, goal: Goal) -> F64 {
 
 fn Fitting.error(self) -> F64 { @goals.sum(goal => @excess(goal).abs()) }
 
+// One round. It returns false, and stops there, at a goal that can't be met.
+fn Fitting.meet_each(edit self) -> Bool {
+  for goal in copy @goals {
+    if not @meet(goal) { return false }
+    @rein_in()
+  }
+
+  true
+}
+
 // Scales a goal's weights until it's met. The plain ratio is right unless a floor or a ceiling is
 // in the way. Otherwise it goes further until it has overshot, and then halves the difference.
-// Returns the stretch. If no scale would meet it, that's none, and the weights stay as they were.
-fn Fitting.meet(edit self, goal: Goal) -> F64? {
+// If no scale would meet it, this returns false, and the weights stay as they were.
+fn Fitting.meet(edit self, goal: Goal) -> Bool {
   excess = @excess(goal)
-  if excess.abs() <= tolerance / 10.0 { return 0.0 }
+  if excess.abs() <= tolerance / 10.0 { return true }
 
   before = goal.group.members.map(at => @weights[at])
   ratio = max(goal.group.amount, least_weight) / max(goal.group.amount + excess, least_weight)
@@ -164,18 +164,18 @@ fn Fitting.meet(edit self, goal: Goal) -> F64? {
   for _ in 0..120 {
     @stretch(goal, before, stretch)
     left = @excess(goal)
-    if left.abs() <= tolerance / 10.0 { return stretch }
+    if left.abs() <= tolerance / 10.0 { break }
     if left.sign() == excess.sign() { too_little = stretch } else { too_much = stretch }
     if too_little.abs() == max_stretch {
       @stretch(goal, before, 0.0)
-      return none
+      return false
     }
 
     stretch = if too_much is some(far) { (too_little + far) / 2.0 } else { stretch * 2.0 }
     stretch = stretch.clamp(-max_stretch, max_stretch)
   }
 
-  stretch
+  true
 }
 
 fn Fitting.stretch(edit self, goal: Goal, before: [F64], stretch: F64) {
@@ -214,9 +214,9 @@ fn Fitting.skip_ahead(edit self, before: [F64]) {
 }
 
 // A stretch for each goal that would meet them all, if they kept responding as they do now. Some
-// stretches get no response at all, so each is damped, to keep the step short.
+// stretches get no response at all, so they're damped, which keeps each within 100.
 fn Fitting.newton_step(self) -> List<F64> {
-  damping = @error().sqrt()
+  damping = @error() / 100.0
   var responses = List.filled_by(@goals.size, at => @responses_to(@goals[at]))
   for at, edit row in responses { row[at] += damping }
   linear.solve(responses, @goals.map(goal => -@excess(goal)))
@@ -241,24 +241,21 @@ fn Fitting.responses_to(self, stretched: Goal) -> List<F64> {
 }
 
 // Goes the way of a step for as long as the goals, each counted by its stretch, want more of it.
-// The strides double until one goes too far, and then they're halved. Returns how many steps it
-// went.
-fn Fitting.follow(edit self, step: [F64]) -> F64 {
+// The strides double until one goes too far, and then they're halved.
+fn Fitting.follow(edit self, step: [F64]) {
   var drift = List.filled(@weights.size, 0.0)
   for index, goal in @goals {
     for at in goal.group.members { drift[at] += step[index] }
   }
 
-  var distance = 0.0, stride = 1.0, has_overshot = false
-  for _ in 0..10 {
+  var stride = 1.0, has_overshot = false
+  for _ in 0..24 {
     ahead = @drifted(drift, stride)
     var wanted = 0.0
     for index, goal in @goals { wanted -= step[index] * ahead.excess(goal) }
-    if wanted > 0.0 { (self, distance) = (ahead, distance + stride) } else { has_overshot = true }
+    if wanted > 0.0 { self = ahead } else { has_overshot = true }
     stride *= if has_overshot { 0.5 } else { 2.0 }
   }
-
-  distance
 }
 
 // The fitting with each weight stretched by its own drift, `stride` times over.
