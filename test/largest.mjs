@@ -11,10 +11,12 @@ const limits = {
   plain_rise: { work: 1, seconds: 1.5 },
   plain_refusal: { work: 1.2, seconds: 1.5 },
   crossing_rise: { work: 0.9, seconds: 1.5 },
-  crossing_deep_cut: { work: 31, seconds: 24 },
-  crossing_deepest_cut: { work: 12, seconds: 10 },
-  crossing_refusal: { work: 36, seconds: 22 },
+  crossing_deep_cut: { work: 3.7, seconds: 5 },
+  crossing_deepest_cut: { work: 4.1, seconds: 5 },
+  crossing_refusal: { work: 9.5, seconds: 10 },
   edged_rise: { work: 1.9, seconds: 2 },
+  edged_deepest_cut: { work: 3.2, seconds: 5 },
+  edged_refusal: { work: 5.4, seconds: 6 },
 };
 
 // What `yardstick` took where the limits were set. A slower machine gets longer in proportion.

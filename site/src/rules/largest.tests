@@ -70,6 +70,8 @@ table Trial            | locking: Locking | figure: Str    | typed: Total | fits
   crossing_deepest_cut | :crossing        | "//Feb"        | 10_521       | 10_521
   crossing_refusal     | :crossing        | "//Feb"        | 0            | 10_521
   edged_rise           | :every_edge      | "Region 1//Q1" | 30_000       | 30_000
+  edged_deepest_cut    | :every_edge      | "Region 1//Q1" | 23_414       | 23_414
+  edged_refusal        | :every_edge      | "Region 1//Q1" | 0            | 23_414
 }
 
 fn Trial.plan(self) -> Plan { with_locks(largest_draft(0, 8, 300, 0), @locking.depths) }
