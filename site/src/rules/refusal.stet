@@ -3,7 +3,7 @@ import ../solver/problem { Limit, Problem, weight_of_cell }
 import ./plan { Plan }
 import ./request { Request, Total, grants, problem_for, reach_of, stays_within }
 import ./scope { Cell, Count, Scope, sum_beneath }
-import ./spread { accepted, fitting_for, search }
+import ./spread { accepted, search }
 
 const max_attempts = 40
 
@@ -110,7 +110,7 @@ fn back_off(
   var asked = request, evidence: List<Int>? = none
   for _ in 0..max_attempts {
     problem = problem_for(plan, asked, reach)
-    step = match search(plan, problem, fitting_for(plan, problem)) {
+    step = match search(plan, problem).0 {
       :solved(counts) if accepted(plan, asked, reach, counts) is not none =>
         return (asked.travelers, evidence)
       :impossible(weights) => {

@@ -46,11 +46,11 @@ pub fn spread(plan: Plan, request: Request) -> Outcome {
   }
 
   problem = problem_for(plan, request, movable)
-  fitting = fitting_for(plan, problem)
-  match search(plan, problem, fitting) {
+  (answer, shares) = search(plan, problem)
+  match answer {
     :impossible(weights) if problem.shortfall(weights) > 0 => :impossible
     :solved(counts) => {
-      fair = fair_counts(problem, fitting, subtotals(plan, movable)) else counts
+      fair = rounding.round(problem, shares, subtotals(plan, movable)) else counts
       if accepted(plan, request, movable, fair) is some(after) { :placed(after) } else { :unsolved }
     }
     else => :unsolved
@@ -68,27 +68,22 @@ pub fn fitting_for(plan: Plan, problem: Problem) -> Fitting {
   proportion.fit(problem, weights)
 }
 
-// Finds some way to place a change, or else evidence that there's none. Where the fitting has met
-// no answer, it may have broken any lock or ceiling. The plan's own targets break none, so evidence
-// that starts from them has all that's in the way.
-pub fn search(plan: Plan, problem: Problem, fitting: Fitting) -> simplex.Answer {
-  if fitting.has_stopped_short()
-      and simplex.evidence_against(problem, plan.targets.map(it => Int(it))) is some(weights) {
-    return :impossible(weights)
+// Finds some way to place a change, or else evidence that there's none, and each cell's share.
+pub fn search(plan: Plan, problem: Problem) -> (simplex.Answer, List<F64>) {
+  fitting = fitting_for(plan, problem)
+  var shares = copy fitting.amounts
+  if fitting.has_stopped_short() {
+    // The fitting may have left any lock or ceiling broken. The plan's own targets break none, so
+    // evidence that starts from them has all that's in the way.
+    if simplex.evidence_against(problem, plan.targets.map(it => Int(it))) is some(weights) {
+      return (:impossible(weights), shares)
+    }
+
+    // Rounding shares that miss their totals would take far longer than this.
+    shares = fitting.settled_amounts()
   }
 
-  rounding.nearest(problem, fitting.amounts)
-}
-
-// Rounds the shares of a problem that has an answer. If the fitting stopped short, it's finished,
-// and the counts are only rounded again if that shows them to be wrong.
-fn fair_counts(problem: Problem, fitting: Fitting, edges: [Scope]) -> List<Int>? {
-  counts = try rounding.round(problem, fitting.amounts, edges)
-  if not fitting.has_stopped_short() { return counts }
-
-  shares = fitting.settled_amounts()
-  if rounding.is_near(problem, counts, shares, edges) { return counts }
-  rounding.round(problem, shares, edges) else counts
+  (rounding.nearest(problem, shares), shares)
 }
 
 // Rounding keeps these close to their shares too, so that small errors don't pile up in one place.

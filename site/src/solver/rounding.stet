@@ -33,13 +33,6 @@ pub fn round(problem: Problem, shares: [F64], subtotals: [Scope]) -> List<Int>? 
   none
 }
 
-// Whether each cell and each of the `subtotals` has a whole number next to its share.
-pub fn is_near(problem: Problem, counts: [Int], shares: [F64], subtotals: [Scope]) -> Bool {
-  gaps = List.filled_by(shares.size, at => F64(counts[at]) - shares[at])
-  subtotal_gaps = subtotals.map(scope => share_beneath(problem, gaps, scope))
-  (gaps + subtotal_gaps).all(gap => gap.abs() < 1.0 - snap)
-}
-
 // A destination's months are what the planner would check by hand, so they're rounded before their
 // branches are. That's the same puzzle again, with one cell standing for each pool.
 fn rounded_pools(

@@ -31,13 +31,6 @@ test "a subtotal isn't shortchanged because its cells are small" {
   expect round(adding_up_to(3), shares, [months(0, 3)]) == [0, 0, 1, 0, 1, 1]
 }
 
-test "counts are near their shares only if every cell and every subtotal is" {
-  (problem, shares) = (adding_up_to(3), [0.3, 0.3, 0.4, 0.6, 0.7, 0.7])
-  expect is_near(problem, [0, 0, 0, 1, 1, 1], shares, [])
-  expect not is_near(problem, [0, 0, 0, 1, 1, 1], shares, [months(0, 3)])
-  expect not is_near(problem, [0, 0, 0, 0, 1, 2], shares, [])
-}
-
 test "shares that miss the total are all moved a little, and not one a lot" {
   expect round(adding_up_to(66), [10.0; 6], []) == [11, 11, 11, 11, 11, 11]
 }
