@@ -6,17 +6,21 @@
 import ./linear
 import ./problem { Limit, Problem }
 
-const max_rounds = 60
+// Most spreads are met in a few rounds. Newton's steps cost more, and are for those that aren't.
+const max_rounds = 10
 const max_steps = 120
+
+// Longer strides along a step would cost the weights their precision.
+const max_stride = 8.0
 
 // A total counts as met when it's within this many travelers.
 const tolerance = 0.00001
 
-// These keep the weights clear of overflow. A stretch is the logarithm of a scale, and the heaviest
-// weight has room for the longest.
-const max_stretch = 400.0
-const least_weight = 1e-130
-const most_weight = 1e100
+// A stretch is the logarithm of a scale. A total that this one can't meet is given up.
+const max_stretch = 4000.0
+
+// A weight with this logarithm overfills any pool, and is still clear of overflow.
+const overfull = 100.0
 
 // Some cells that are free to move, and what they have to add up to, or may at most.
 data Group { members: List<Size>, amount: F64 }
@@ -24,8 +28,10 @@ data Group { members: List<Size>, amount: F64 }
 // A typed or locked total. `pools` are the positions of those that its cells draw on.
 data Goal { group: Group, pools: List<Size> }
 
+// A weight only ever changes along with all the others beneath a goal, so amounts that meet the
+// goals are the shares. Weights can get too far apart for an F64, so it keeps their logarithms.
 pub type Fitting {
-  weights: List<F64>,
+  log_weights: List<F64>,
   floors: List<F64>,
   pools: List<Group>,
   goals: List<Goal>,
@@ -38,26 +44,19 @@ pub fn fit(problem: Problem, weights: [F64]) -> Fitting {
   floors = problem.ranges.map(range => F64(range.least))
   pools = problem.limits.filter(it => it.is_ceiling).map(it => group_of(problem, it))
   goals = goals_of(problem, pools)
-  var fitting = Fitting { weights, floors, pools, goals, amounts: floors }
+  log_weights = weights.map(weight => weight.ln())
+  var fitting = Fitting { log_weights, floors, pools, goals, amounts: floors }
   for pool in 0..pools.size { fitting.fill(pool) }
 
-  var last_error = F64.infinity()
-  for round in 1..=max_rounds {
-    error = fitting.error()
-    if error <= tolerance { break }
-    is_stalled = error > 0.1 and error > last_error * 0.99
-    last_error = error
-
-    before = copy fitting.weights
-    if not fitting.meet_each() { break }
-    if is_stalled and round % 10 == 5 { fitting.skip_ahead(before) }
+  for _ in 0..max_rounds {
+    if fitting.error() <= tolerance or not fitting.meet_each() { break }
   }
 
   fitting
 }
 
 // Whether the totals are still too far out for the amounts to be taken as the shares.
-pub fn Fitting.has_stopped_short(self) -> Bool { @error() > 0.01 }
+pub fn Fitting.has_stopped_short(self) -> Bool { @error() > 10.0 * tolerance }
 
 // Crossing totals can need far more rounds than `fit` has, as when they fill an empty row's last
 // places. This carries on by Newton's method, and returns the amounts that came closest. It's only
@@ -116,20 +115,25 @@ fn goals_of(problem: Problem, pools: [Group]) -> List<Goal> {
 
 // Gives a pool's cells their weights, scaled back as far as its places need, but not past a floor.
 fn Fitting.fill(edit self, pool: Size) {
-  var scale = 1.0
+  var heaviest = overfull
+  for at in @pools[pool].members { heaviest = max(heaviest, @log_weights[at]) }
+  for at in @pools[pool].members {
+    @amounts[at] = (@log_weights[at] - (heaviest - overfull)).exp()
+  }
 
   // Each pass but the last brings at least one more cell down to its floor.
+  var scale = 1.0
   for _ in 0..=@pools[pool].members.size {
     var on_floors = 0.0, above_floors = 0.0
     for at in @pools[pool].members {
-      amount = @weights[at] * scale
+      amount = @amounts[at] * scale
       if amount > @floors[at] { above_floors += amount } else { on_floors += @floors[at] }
       @amounts[at] = max(amount, @floors[at])
     }
 
     room = @pools[pool].amount - on_floors
     if above_floors <= room + tolerance / 1000.0 { return }
-    scale *= room / above_floors
+    scale = room / above_floors
   }
 }
 
@@ -145,7 +149,6 @@ fn Fitting.error(self) -> F64 { @goals.sum(goal => @excess(goal).abs()) }
 fn Fitting.meet_each(edit self) -> Bool {
   for goal in copy @goals {
     if not @meet(goal) { return false }
-    @rein_in()
   }
 
   true
@@ -158,9 +161,10 @@ fn Fitting.meet(edit self, goal: Goal) -> Bool {
   excess = @excess(goal)
   if excess.abs() <= tolerance / 10.0 { return true }
 
-  before = goal.group.members.map(at => @weights[at])
-  ratio = max(goal.group.amount, least_weight) / max(goal.group.amount + excess, least_weight)
-  var stretch = ratio.ln().clamp(-max_stretch, max_stretch), too_little = 0.0, too_much: F64? = none
+  before = goal.group.members.map(at => @log_weights[at])
+  next_to_none = tolerance / 100.0
+  ratio = max(goal.group.amount, next_to_none) / max(goal.group.amount + excess, next_to_none)
+  var stretch = ratio.ln(), too_little = 0.0, too_much: F64? = none
   for _ in 0..120 {
     @stretch(goal, before, stretch)
     left = @excess(goal)
@@ -179,38 +183,8 @@ fn Fitting.meet(edit self, goal: Goal) -> Bool {
 }
 
 fn Fitting.stretch(edit self, goal: Goal, before: [F64], stretch: F64) {
-  scale = stretch.exp()
-  for index, at in goal.group.members { @weights[at] = max(before[index] * scale, least_weight) }
+  for index, at in goal.group.members { @log_weights[at] = before[index] + stretch }
   for pool in goal.pools { @fill(pool) }
-}
-
-// A total that takes every last place is met by any scale that's large enough, so weights can get
-// huge. Their pool is full by then, and is shared by their ratios, so they come back together.
-fn Fitting.rein_in(edit self) {
-  for pool in @pools {
-    var heaviest = 0.0
-    for at in pool.members { heaviest = max(heaviest, @weights[at]) }
-    if heaviest <= most_weight { continue }
-    for at in pool.members {
-      @weights[at] = max(@weights[at] / heaviest * most_weight, least_weight)
-    }
-  }
-}
-
-// Crossing totals can undo each other for thousands of rounds, while the weight of an empty cell
-// creeps up to where it can settle the matter. This repeats the last round's change to the weights,
-// in growing strides, for as long as that makes no difference to speak of.
-fn Fitting.skip_ahead(edit self, before: [F64]) {
-  drift = List.filled_by(before.size, at => (@weights[at] / before[at]).ln())
-  start = copy @amounts
-  var stride = 1.0
-  for _ in 0..40 {
-    ahead = @drifted(drift, stride)
-    var furthest = 0.0
-    for at, amount in ahead.amounts { furthest = max(furthest, (amount - start[at]).abs()) }
-    if furthest < 0.5 { (self, stride) = (ahead, stride * 2.0) } else { stride /= 2.0 }
-    if stride < 1.0 { return }
-  }
 }
 
 // A stretch for each goal that would meet them all, if they kept responding as they do now. Some
@@ -232,7 +206,7 @@ fn Fitting.responses_to(self, stretched: Goal) -> List<F64> {
 
   for pool in stretched.pools {
     free = @pools[pool].members.filter(at => @amounts[at] > @floors[at])
-    if free.all(at => @amounts[at] == @weights[at]) { continue }
+    if free.all(at => @amounts[at] == @log_weights[at].exp()) { continue }
     taken = free.sum(at => growth[at]) / free.sum(at => @amounts[at])
     for at in free { growth[at] -= @amounts[at] * taken }
   }
@@ -243,7 +217,7 @@ fn Fitting.responses_to(self, stretched: Goal) -> List<F64> {
 // Goes the way of a step for as long as the goals, each counted by its stretch, want more of it.
 // The strides double until one goes too far, and then they're halved.
 fn Fitting.follow(edit self, step: [F64]) {
-  var drift = List.filled(@weights.size, 0.0)
+  var drift = List.filled(@log_weights.size, 0.0)
   for index, goal in @goals {
     for at in goal.group.members { drift[at] += step[index] }
   }
@@ -255,17 +229,14 @@ fn Fitting.follow(edit self, step: [F64]) {
     for index, goal in @goals { wanted -= step[index] * ahead.excess(goal) }
     if wanted > 0.0 { self = ahead } else { has_overshot = true }
     stride *= if has_overshot { 0.5 } else { 2.0 }
+    if stride > max_stride { break }
   }
 }
 
 // The fitting with each weight stretched by its own drift, `stride` times over.
 fn Fitting.drifted(self, drift: [F64], stride: F64) -> Fitting {
   var ahead = copy self
-  for at, edit weight in ahead.weights {
-    weight = max(weight * min(drift[at] * stride, max_stretch).exp(), least_weight)
-  }
-
-  ahead.rein_in()
+  for at, edit log_weight in ahead.log_weights { log_weight += drift[at] * stride }
   for pool in 0..@pools.size { ahead.fill(pool) }
   ahead
 }

@@ -15,7 +15,12 @@ fn month(at: u16) -> Scope { everything.with_span(:month, Span.only(at)) }
 
 fn branch(at: u16) -> Scope { everything.with_span(:branch, Span.only(at)) }
 
-fn fitted(goals: [(Scope, Int)], floors: [Int] = [0, 0, 0, 0], places: Int = 1000) -> Text {
+fn fitted(
+  goals: [(Scope, Int)],
+  floors: [Int] = [0, 0, 0, 0],
+  places: Int = 1000,
+  weights: [F64] = [10.0, 30.0, 20.0, 40.0],
+) -> Text {
   ceilings = [0, 1].map(at => Limit {
     scope: month(u16(at)),
     range: Range { least: 0, most: places },
@@ -28,7 +33,7 @@ fn fitted(goals: [(Scope, Int)], floors: [Int] = [0, 0, 0, 0], places: Int = 100
     limits: goals.map(((scope, total)) => Limit { scope, range: Range.only(total) }) + ceilings,
   }
 
-  fit(problem, [10.0, 30.0, 20.0, 40.0]).amounts.map(amount => amount.to_fixed(2)).join(" ")
+  fit(problem, weights).amounts.map(amount => amount.to_fixed(2)).join(" ")
 }
 
 test "with nothing in the way, every cell is scaled alike" {
@@ -42,6 +47,11 @@ test "a cell stops at its floor, and the rest share what it couldn't give" {
 
 test "a pool stops at its ceiling, and the rest share what it couldn't take" {
   expect fitted([(everything, 170)], places: 90) == "20.00 60.00 30.00 60.00"
+}
+
+test "weights keep their ratios, however far they have to be stretched" {
+  expect fitted([(everything, 130)], places: 90, weights: [1e-200, 3e-200, 20.0, 40.0])
+    == "10.00 30.00 30.00 60.00"
 }
 
 test "the rest of a locked total gives way in proportion" {
