@@ -2,6 +2,7 @@
 import json
 import random
 import ./catalog { Catalog, Region, max_branches, max_destinations }
+import ./evenness { expect_like_cells_scaled_alike }
 import ./helpers { checked }
 import ./plan { Draft, Plan }
 import ./refusal { explain }
@@ -96,6 +97,14 @@ fn Trial.as_json(self) -> Text {
 test "at the largest size, each trial is placed, or is offered the nearest value that fits" {
   trial = each(Trial.all)
   expect trial.run() == trial.fits
+}
+
+test "at the largest size, like cells are scaled alike" {
+  trial = each(Trial.all.filter(it => it.typed == it.fits))
+  plan = trial.plan()
+  request = asking(plan, trial.figure, trial.typed)
+  :placed(after) = spread(plan, request) else panic("it fits")
+  expect_like_cells_scaled_alike(plan, request.scope, after)
 }
 
 test "a change that fits is placed, though the first search for whole travelers runs out" {
