@@ -30,6 +30,16 @@ test "an imported plan brings its own rows, and drops the selection and preview 
   expect japan(tab) == [20, 40, 60]
 }
 
+test "a preview doesn't pass to another destination when Redo brings back another plan" {
+  tab = open_plan()
+  choose(tab, "{own_plan}\nIslands,Fiji,Wuhan,Jan,10,0,0,90".bytes)
+  tab.click("Replace")
+  tab.click("Undo")
+  type_over(tab, "Japan", "Jan", "80")
+  tab.click("Redo")
+  expect summary(tab).starts_with("Selected figure") and figure_at(tab, "Fiji", "Jan") == 40
+}
+
 test "an imported row that's empty goes by its last year when it's filled to its places" {
   norway = """
     Region,Destination,Branch,Month,Target,Booked,Last year,Places

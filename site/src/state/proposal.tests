@@ -1,6 +1,7 @@
+import json
 import test_tabs { css, open_tab }
 import ../page_helpers {
-  figure_at, is_marked, japan, open_plan, select, small_print_at, summary, type_over,
+  figure_at, is_marked, japan, open_plan, select, small_print_at, summary, type_over, usual_draft,
 }
 
 with test_tabs
@@ -103,6 +104,15 @@ test "a preview follows a change from another tab, so accepting it loses nothing
   expect japan(tab) == [25, 60, 75]
   tab.click("Accept")
   expect japan(other) == [25, 60, 75]
+}
+
+test "a preview doesn't pass to another destination when another tab opens another plan" {
+  tab = open_plan()
+  type_over(tab, "Japan", "Q1", "180")
+  var reordered = usual_draft()
+  reordered.catalog.regions.reverse()
+  tab.store(:local, "plan", json.encode(reordered))
+  expect summary(tab).starts_with("Selected figure") and figure_at(tab, "Italy", "Q1") == 120
 }
 
 test "locking the figure that was just typed doesn't throw its preview away" {
