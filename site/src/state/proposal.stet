@@ -10,6 +10,9 @@ import ./planner
 
 var asked: Request? = none
 
+// A request's figure is only a position. These are the names that it had when it was typed over.
+var asked_under = planner.plan.catalog
+
 // Another tab may have opened a plan that doesn't have this figure.
 pub live request: Request? = if @asked is some(it) and planner.plan.catalog.has(it.scope) {
   it
@@ -32,6 +35,7 @@ pub fn propose(request: Request) {
   claim never uses planner.go_to
 
   @asked = if request.travelers == planner.plan.total(request.scope) { none } else { request }
+  @asked_under = planner.plan.catalog
 }
 
 pub fn discard() {
@@ -60,6 +64,9 @@ pub fn accept(and_lock: Bool = false) {
     old @request is some(typed)
       and sum_beneath(next.cells, next.targets, typed.scope) == typed.travelers
   }
+
+  // The number never goes to another plan's figure that happens to be in the same position.
+  claim before planner.save(next, _) { next.catalog == old @asked_under }
 
   Request { scope, travelers } = @request else return
   var after = copy @preview else return
