@@ -13,8 +13,8 @@ var asked: Request? = none
 // A request's figure is only a position. These are the names that it had when it was typed over.
 var asked_under = planner.plan.catalog
 
-// Another tab may have opened a plan that doesn't have this figure.
-pub live request: Request? = if @asked is some(it) and planner.plan.catalog.has(it.scope) {
+// Redo, or another tab, may have opened a plan that has other destinations or branches.
+pub live request: Request? = if @asked is some(it) and @asked_under == planner.plan.catalog {
   it
 } else {
   none
