@@ -60,4 +60,9 @@ test "a file that can't be used says why" {
   expect complaint(header + many) == "A plan can have up to 40 destinations and 10 branches."
 }
 
+test "a percentage isn't read as a count of none, though its sign is the wide one" {
+  expect complaint(header + "Asia,Japan,Beijing,Jan,+5％,0,4,9")
+    == "Line 2 needs a whole number from 0 to 9,999,999 for target."
+}
+
 test "no text makes it panic" (cells: List<Text>) { _ = complaint(header + cells.join(",")) }
