@@ -1,3 +1,4 @@
+import ./entry { read_entry }
 import ./figure { Figure }
 import ./helpers { checked, random_draft }
 
@@ -63,6 +64,19 @@ test "a file that can't be used says why" {
 test "a percentage isn't read as a count of none, though its sign is the wide one" {
   expect complaint(header + "Asia,Japan,Beijing,Jan,+5％,0,4,9")
     == "Line 2 needs a whole number from 0 to 9,999,999 for target."
+}
+
+test "a file's count is just what would give that same number if it were typed over any figure" {
+  text = each("", "=", "+", "-", "＋", "−")
+    + each("0", "5", "１２", "1.5")
+    + each("", "k", "万", "%", "％")
+  (over_few, over_many) =
+    (read_entry(text, 1) catch _ { -1 }, read_entry(text, 100_000) catch _ { -1 })
+  imported = Int(read_csv(header + "Asia,Japan,Beijing,Jan,0,0,{text},9").last_year[0]) catch _ {
+    -1
+  }
+
+  expect imported == if over_few == over_many { over_few } else { -1 }
 }
 
 test "no text makes it panic" (cells: List<Text>) { _ = complaint(header + cells.join(",")) }
