@@ -33,6 +33,11 @@ pub fn read_entry(typed: Str, current: Int) -> Total fails Mistake {
   Total.of(value) else fail Mistake.too_large
 }
 
+// Reads just a value, for where there's no figure that a change could start from.
+pub fn read_value(text: Str) -> Total fails Mistake {
+  Total.of(read_travelers(tidied(text))) else fail Mistake.too_large
+}
+
 // A Chinese input method may type the wide forms of digits and signs, and 。 for the point.
 fn tidied(typed: Str) -> Text {
   var text = ""

@@ -2,7 +2,7 @@
 import csv
 import unicode
 import ./catalog { Catalog, Region, max_branches, max_destinations, month_names }
-import ./entry { read_entry }
+import ./entry { read_value }
 import ./plan { Draft, Plan }
 import ./scope { Count, max_count, total }
 
@@ -115,8 +115,8 @@ fn read_month(reader: csv.Reader) -> Size {
 fn read_count(reader: csv.Reader, column: Str) -> Count? {
   text = reader.get(column) else ""
   if text.is_blank() { return none }
-  number = read_entry(text, 0) catch _ { -1 }
-  if number < 0 or number > max_count or text.has('%') {
+  number = read_value(text) catch _ { -1 }
+  if number < 0 or number > max_count {
     fail at_line(
       reader.line,
       "needs a whole number from 0 to {max_count.with_commas()} for {column}",
