@@ -25,3 +25,5 @@ expect [percent_change(300, 302), percent_change(8, 7), percent_change(4, 0)]
 
 expect [percent_change(0, 5), percent_change(0, 0), percent_change(9000, 8999)]
   == ["new", "–", "0.0%"]
+
+expect percent_change(1000, 2999) == "+200%"
