@@ -27,3 +27,11 @@ expect [percent_change(0, 5), percent_change(0, 0), percent_change(9000, 8999)]
   == ["new", "–", "0.0%"]
 
 expect percent_change(1000, 2999) == "+200%"
+
+test "a percentage is within half of its last digit" (from: u16, to: u16) {
+  if from == 0 { return }
+  text = percent_change(from, to).replace("−", "-").replace(",", "").replace("%", "")
+  shown = text.to_float() else panic("{text} isn't a number")
+  exact = F64(Int(to) - from) * 100.0 / F64(from)
+  expect (shown - exact).abs() < if text.has('.') { 0.050_001 } else { 0.500_001 }
+}
