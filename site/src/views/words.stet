@@ -3,14 +3,15 @@
 // A change, with a real minus sign, as in "+1,200" or "−35".
 pub fn signed(change: Int) -> Text { "{sign_of(change)}{change.abs().with_commas()}" }
 
-// A change as a percentage of where it started, to the nearest tenth.
+// A change as a percentage of where it started, to the nearest tenth, or whole from 100% up.
 pub fn percent_change(from: Int, to: Int) -> Text {
   if from == 0 {
     return if to == 0 { "–" } else { "new" }
   }
 
-  tenths = ((to - from).abs() * 2000 + from) / (from * 2)
-  size = if tenths < 1000 { "{tenths / 10}.{tenths % 10}" } else { (tenths / 10).with_commas() }
+  gap = (to - from).abs()
+  (tenths, whole) = ((gap * 2000 + from) / (from * 2), (gap * 200 + from) / (from * 2))
+  size = if tenths < 1000 { "{tenths / 10}.{tenths % 10}" } else { whole.with_commas() }
   "{sign_of(if tenths == 0 { 0 } else { to - from })}{size}%"
 }
 
