@@ -15,6 +15,14 @@ test "a lock shows whichever way the grid is turned, and outlasts a reload" {
   expect tab.count(css("td.locked")) == 0
 }
 
+test "holding L down locks a figure, and leaves it locked" {
+  tab = open_plan()
+  tab.key_down("l")
+  tab.key_repeat("l")
+  tab.key_up("l")
+  expect is_marked(tab, "All destinations", "Year", "locked")
+}
+
 test "undo and redo go a step at a time, and say what they did" {
   tab = open_plan()
   expect tab.is_disabled("Undo") and tab.is_disabled("Redo")
