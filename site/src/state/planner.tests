@@ -1,5 +1,5 @@
 import test_tabs { css, open_tab }
-import ../page_helpers { figure_at, is_marked, open_plan, select, usual_draft }
+import ../page_helpers { figure_at, is_marked, open_plan, select, type_over, usual_draft }
 
 with test_tabs
 
@@ -21,6 +21,19 @@ test "holding L down locks a figure, and leaves it locked" {
   tab.key_repeat("l")
   tab.key_up("l")
   expect is_marked(tab, "All destinations", "Year", "locked")
+}
+
+test "holding a key down saves just what one press of it does" {
+  (key, has_preview) = (each("l", "enter", "escape", "delete"), each(false, true))
+  tab = open_plan()
+  if has_preview { type_over(tab, "Japan", "Q1", "180") }
+  select(tab, "Japan", "Feb")
+  tab.key_down(key)
+  after_one_press = tab.stored(:local, "plan")
+  for _ in 0..3 {
+    tab.key_repeat(key)
+    expect tab.stored(:local, "plan") == after_one_press
+  }
 }
 
 test "undo and redo go a step at a time, and say what they did" {
