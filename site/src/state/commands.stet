@@ -20,7 +20,10 @@ pub var shows_help = false
 var listener = shortcuts.Listener()
 
 pub fn press(event: KeyEvent) {
-  if @listener.press(event, commands) is some(action) { run(action) }
+  action = @listener.press(event, commands) else return
+
+  // Holding L down mustn't unlock what it has just locked.
+  if action != :lock or not event.repeat { run(action) }
 }
 
 pub fn run(action: Action) {
