@@ -59,3 +59,13 @@ test "a month that was already full isn't said to fill, and a borrowed region is
   type_over(tab, "Iceland", "Jan", "2")
   expect remarks(tab) == ["2 empty cells borrow the region's shape from last year."]
 }
+
+test "a change of six digits stays on one line in the list" {
+  heights = [1000, 123_456].map(target => {
+    tab = open_plan(small_draft([("", target)], places: [("", 999_999)]))
+    type_over(tab, "Japan", "Jan", "+100%")
+    tab.bounding_box(css(".changes tbody tr:has(.link):nth-of-type(2) b")).height
+  })
+
+  expect heights[1] == heights[0]
+}
