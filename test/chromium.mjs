@@ -6,6 +6,7 @@ import { readFile } from "node:fs/promises";
 import { createServer } from "node:http";
 import { tmpdir } from "node:os";
 import { extname, join } from "node:path";
+import { setTimeout as sleep } from "node:timers/promises";
 
 // Returns the site's address.
 async function serveSite() {
@@ -51,7 +52,36 @@ async function openTab(sendToBrowser) {
   await send("Emulation.setDeviceMetricsOverride", {
     width: 1440, height: 1200, deviceScaleFactor: 1, mobile: false,
   });
-  return { send, run };
+  return { send, run, ...stepsOf(send, run) };
+}
+
+function stepsOf(send, run) {
+  async function waitFor(selector, text = "") {
+    const question = `document.querySelector("${selector}")?.textContent.includes("${text}")`;
+    for (let tries = 0; !(await run(question)); tries++) {
+      if (tries === 600) throw Error(`${selector} never showed "${text}"`);
+      await sleep(100);
+    }
+  }
+
+  async function openPlan(url, draft) {
+    const source = `localStorage.setItem("plan", ${JSON.stringify(JSON.stringify(draft))})`;
+    await send("Page.enable");
+    await send("Page.addScriptToEvaluateOnNewDocument", { source });
+    await send("Page.navigate", { url });
+    await waitFor("#grid", draft.catalog.regions.at(-1).destinations.at(-1));
+  }
+
+  async function typeOver(figure, text) {
+    await run(`document.querySelector("${figure}[aria-selected=false]")?.click()`);
+    await waitFor(`${figure}[aria-selected=true]`);
+    await run(`document.querySelector("${figure}").click()`);
+    await waitFor("#entry:focus");
+    await send("Input.insertText", { text });
+  }
+
+  const press = (key) => send("Input.dispatchKeyEvent", { type: "keyDown", key });
+  return { waitFor, openPlan, typeOver, press };
 }
 
 // Calls `work` with the site's address and a function that opens a tab, and then cleans up.

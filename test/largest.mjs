@@ -1,7 +1,6 @@
 #!/usr/bin/env node
 // Limits how long a spread may take at the largest size, for each Trial in largest.tests.
 import { execFileSync } from "node:child_process";
-import { setTimeout as sleep } from "node:timers/promises";
 import { withChromium } from "./chromium.mjs";
 
 // `work` is in billions of Stet's units. That count is the same on every machine, so its limit is
@@ -53,34 +52,17 @@ async function secondsOf({ send }, steps) {
   return (await spent()) - before;
 }
 
-async function waitFor({ run }, selector, text = "") {
-  const question = `document.querySelector("${selector}")?.textContent.includes("${text}")`;
-  for (let tries = 0; !(await run(question)); tries++) {
-    if (tries === 600) throw Error(`${selector} never showed "${text}"`);
-    await sleep(100);
-  }
-}
-
 // Types over the figure, and times the Enter that brings its preview or its refusal.
 async function timeOnPage(tab, url, [draft, scope, typed, fits]) {
-  const source = `localStorage.setItem("plan", ${JSON.stringify(JSON.stringify(draft))})`;
-  await tab.send("Page.enable");
-  await tab.send("Page.addScriptToEvaluateOnNewDocument", { source });
-  await tab.send("Page.navigate", { url });
-  await waitFor(tab, "#grid", "Place 7.4");
-
   const spans = [scope.destinations, scope.branches, scope.months];
   const figure = `#figure-${spans.flatMap((span) => [span.from, span.to]).join("-")}`;
-  await tab.run(`document.querySelector("${figure}[aria-selected=false]")?.click()`);
-  await waitFor(tab, `${figure}[aria-selected=true]`);
-  await tab.run(`document.querySelector("${figure}").click()`);
-  await waitFor(tab, "#entry:focus");
-  await tab.send("Input.insertText", { text: `${typed}` });
+  await tab.openPlan(url, draft);
+  await tab.typeOver(figure, `${typed}`);
 
   return secondsOf(tab, async () => {
-    await tab.send("Input.dispatchKeyEvent", { type: "keyDown", key: "Enter" });
+    await tab.press("Enter");
     const shown = typed === fits ? `${figure}.typed b` : ".verdict";
-    await waitFor(tab, shown, fits.toLocaleString("en"));
+    await tab.waitFor(shown, fits.toLocaleString("en"));
   });
 }
 

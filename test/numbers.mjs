@@ -1,0 +1,61 @@
+#!/usr/bin/env node
+// Checks that no number on the built site is broken across lines, or spills out of its cell or the
+// panel, with the longest numbers that a plan can have. A page test can't ask where text is drawn.
+import { withChromium } from "./chromium.mjs";
+
+const destinations = Array.from({ length: 40 }, (_, at) => `Place ${at}`);
+const filled = (count) => Array(destinations.length * 12).fill(count);
+const span = (from, to) => ({ from, to });
+const draft = {
+  catalog: { regions: [{ name: "World", destinations }], branches: ["Guangzhou"] },
+  targets: filled(4_444_444),
+  booked: filled(1_111_111),
+  last_year: filled(3_333_333),
+  places: filled(9_999_999),
+  locks: [{ destinations: span(0, 40), branches: span(0, 1), months: span(0, 3) }],
+};
+
+// Each is typed over the grand total.
+const screens = [
+  { typed: "", shows: ".locks .link" },
+  { typed: "+90%", shows: ".changes .link" },
+  { typed: "+200%", shows: ".blockers .link" },
+];
+
+// This runs in the page.
+function unreadableNumbers() {
+  const found = new Set(), texts = document.createTreeWalker(document.body, NodeFilter.SHOW_TEXT);
+  while (texts.nextNode()) {
+    const text = texts.currentNode;
+    const frames = ["td", "aside"]
+      .map((tag) => text.parentElement.closest(tag)?.getBoundingClientRect());
+    for (const { 0: number, index } of text.data.matchAll(/[+−]?\d[\d,.]*\d/g)) {
+      const range = new Range();
+      range.setStart(text, index);
+      range.setEnd(text, index + number.length);
+      const [line, ...others] = range.getClientRects();
+      if (!line) continue;
+      const spills = frames.some((it) => line.left < it?.left || line.right > it?.right);
+      if (others.length > 0 || spills) found.add(number);
+    }
+  }
+
+  return [...found];
+}
+
+await withChromium(async (url, openTab) => {
+  const tab = await openTab();
+  await tab.openPlan(url, draft);
+  for (const { typed, shows } of screens) {
+    if (typed) {
+      await tab.typeOver("#figure-0-40-0-1-0-12", typed);
+      await tab.press("Enter");
+    }
+
+    await tab.waitFor(shows);
+    for (const number of await tab.run(`(${unreadableNumbers})()`)) {
+      console.error(`${number} can't be read, after typing "${typed}"`);
+      process.exitCode = 1;
+    }
+  }
+});
