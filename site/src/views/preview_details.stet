@@ -10,6 +10,7 @@ import ../rules/scope { Scope }
 import ../state/cursor
 import ../state/planner
 import ../state/proposal
+import ./listing { list_width, width_for }
 import ./words { signed }
 
 pub view PreviewDetails(after: Plan, typed: Scope) {
@@ -58,16 +59,21 @@ fn sentence(remark: Remark) -> Text {
 data Row { name: Text, from: Int, to: Int, change: Int, at: Int }
 Row is fields.Fields
 
-const columns = [
-  data_table.column("name", "Cell", width: 174, cell_class: "wrap"),
-  data_table.column("from", "From", sortable: false, width: 48),
-  data_table.column("to", "To", sortable: false, width: 48),
-  data_table.column("change", "By", width: 54),
-]
+fn columns_for(rows: [Row]) -> List<data_table.Column> {
+  count = width_for(rows.map(row => max(row.from, row.to).with_commas()), 8)
+  change = width_for(rows.map(row => signed(row.change)), 16)
+  [
+    data_table.column("name", "Cell", width: list_width - 2 * count - change, cell_class: "wrap"),
+    data_table.column("from", "From", sortable: false, width: count),
+    data_table.column("to", "To", sortable: false, width: count),
+    data_table.column("change", "By", width: change),
+  ]
+}
 
 view ChangeList(changes: [Change]) {
   live rows = rows_for(planner.plan, changes)
-  live table = data_table.table(@rows, row => "{row.at}", columns, is_paged: false)
+  live columns = columns_for(@rows)
+  live table = data_table.table(@rows, row => "{row.at}", @columns, is_paged: false)
 
   <section class="listing changes">
     <h3>"{changes.size.with_noun("cell moves", "cells move")}"</h3>

@@ -7,6 +7,7 @@ import ../rules/request { Request }
 import ../state/cursor
 import ../state/planner
 import ../state/proposal
+import ./listing { list_width, width_for }
 
 pub view RefusalDetails(refusal: Refusal, request: Request) {
   live is_too_many = request.travelers > planner.plan.total(request.scope)
@@ -32,11 +33,14 @@ pub view RefusalDetails(refusal: Refusal, request: Request) {
 data Row { name: Text, reason: Text, travelers: Int, at: Int }
 Row is fields.Fields
 
-const columns = [
-  data_table.column("name", "Figure", width: 174, cell_class: "wrap"),
-  data_table.column("reason", "Why", width: 88),
-  data_table.column("travelers", "At", width: 62),
-]
+fn columns_for(rows: [Row]) -> List<data_table.Column> {
+  (reason, at) = (88, width_for(rows.map(row => row.travelers.with_commas()), 16))
+  [
+    data_table.column("name", "Figure", width: list_width - reason - at, cell_class: "wrap"),
+    data_table.column("reason", "Why", width: reason),
+    data_table.column("travelers", "At", width: at),
+  ]
+}
 
 view BlockerList(blockers: [Blocker]) {
   live rows = List.filled_by(blockers.size, at => {
@@ -44,7 +48,8 @@ view BlockerList(blockers: [Blocker]) {
     Row { name: planner.name(scope), reason: reason.label, travelers, at }
   })
 
-  live table = data_table.table(@rows, row => "{row.at}", columns, is_paged: false)
+  live columns = columns_for(@rows)
+  live table = data_table.table(@rows, row => "{row.at}", @columns, is_paged: false)
 
   <section class="listing blockers">
     <h3>"{blockers.size.with_noun("figure is", "figures are")} in the way"</h3>
