@@ -1,7 +1,7 @@
 import test_tabs { BrowserTab, becomes_true, css, open_blank_tab, open_tab }
 import ./page_helpers {
   cell_at, column_names, figure_at, figures, open_plan, row_names, select, selection,
-  small_print_at, type_over,
+  small_print_at, type_over, usual_draft,
 }
 
 with test_tabs
@@ -91,6 +91,33 @@ test "folding hides a group's parts, and the arrows step over them" {
   expect selection(tab) == ["Q2", "East Asia"]
   tab.click("Q1")
   expect column_names(tab)[..4] == ["Year", "Q1", "Jan", "Feb"]
+}
+
+fn open_with_name(destination: Str, width: Int) -> BrowserTab {
+  var draft = usual_draft()
+  draft.catalog.regions[0].destinations[1] = destination
+  tab = open_plan(draft)
+  tab.resize(width, 800)
+  tab.focus(css("#grid"))
+  tab
+}
+
+// The headings stay put while the figures scroll beneath them.
+fn expect_selection_in_sight(tab: BrowserTab) {
+  figure = tab.bounding_box(css("td[aria-selected=true]"))
+  (corner, sheet) = (tab.bounding_box(css(".corner")), tab.bounding_box(css(".sheet")))
+  expect figure.x > corner.x + corner.width - 1.0 and figure.y > corner.y + corner.height - 1.0
+  expect figure.x + figure.width < sheet.x + sheet.width + 1.0
+  expect figure.y + figure.height < sheet.y + sheet.height + 1.0
+}
+
+const long_name = "Thailand, Laos and Cambodia by river"
+
+test "the keys can bring the year back into sight beside a long name" {
+  tab = open_with_name(long_name, 1000)
+  tab.press("end")
+  tab.press("home")
+  expect_selection_in_sight(tab)
 }
 
 test "the small print gives growth, bookings or places left" {
