@@ -120,6 +120,15 @@ test "the keys can bring the year back into sight beside a long name" {
   expect_selection_in_sight(tab)
 }
 
+test "wherever the keys take the selection, it's in sight" {
+  set_time_limit(120s)
+  tab = open_with_name(each("Laos", long_name), each(390, 1000))
+  for key in ["ctrl+end", "pageup", "pagedown"] + List.filled(16, "left") + ["ctrl+home"] {
+    tab.press(key)
+    expect_selection_in_sight(tab)
+  }
+}
+
 test "the small print gives growth, bookings or places left" {
   tab = open_plan()
   expect [small_print_at(tab, "Thailand", "Q1"), small_print_at(tab, "Italy", "Jan")]
