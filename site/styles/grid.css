@@ -1,7 +1,8 @@
 .sheet {
+  --widest-heading: 200px;
   min-height: 0;
   overflow: auto;
-  scroll-padding: 36px 0 0 150px;
+  scroll-padding: 36px 0 0 var(--widest-heading);
   border: 1px solid var(--line);
   border-radius: 10px;
   background: var(--surface);
@@ -44,7 +45,7 @@
 
   thead th, .corner { top: 0; z-index: 2; height: 34px; border-bottom-color: var(--muted-foreground) }
   .corner { position: sticky; left: 0; z-index: 3; width: 1%; padding-left: 12px; color: var(--muted-foreground); text-align: left }
-  tbody th { left: 0; z-index: 1; max-width: 200px; padding-left: 12px; overflow: hidden; text-align: left; text-overflow: ellipsis }
+  tbody th { left: 0; z-index: 1; max-width: var(--widest-heading); padding-left: 12px; overflow: hidden; text-align: left; text-overflow: ellipsis }
   tbody th, .corner { border-right: 1px solid var(--line) }
   tbody th.group { padding-left: 7px }
   tbody th.member { padding-left: 22px }
