@@ -39,10 +39,11 @@ function connect(browser) {
   };
 }
 
-// Opens a tab with storage of its own. `send` gives it a command, and `run` some JavaScript.
-async function openTab(sendToBrowser) {
-  const { browserContextId } = await sendToBrowser("Target.createBrowserContext");
-  const blank = { url: "about:blank", browserContextId };
+// Opens a tab, with storage of its own if it `isPrivate`, and otherwise the profile's on disk.
+// `send` gives it a command, and `run` some JavaScript.
+async function openTab(sendToBrowser, { isPrivate = true } = {}) {
+  const context = isPrivate ? await sendToBrowser("Target.createBrowserContext") : {};
+  const blank = { url: "about:blank", ...context };
   const { targetId } = await sendToBrowser("Target.createTarget", blank);
   const { sessionId } = await sendToBrowser("Target.attachToTarget", { targetId, flatten: true });
   const send = (method, params) => sendToBrowser(method, params, sessionId);
@@ -84,10 +85,7 @@ function stepsOf(send, run) {
   return { waitFor, openPlan, typeOver, press };
 }
 
-// Calls `work` with the site's address and a function that opens a tab, and then cleans up.
-export async function withChromium(work) {
-  const url = await serveSite();
-  const profile = mkdtempSync(join(tmpdir(), "buttons-"));
+function launch(profile) {
   const flags = ["--headless", "--remote-debugging-pipe", `--user-data-dir=${profile}`];
 
   // Without these, a headless Chromium has no mouse, and ignores styles that are meant for one.
@@ -99,17 +97,36 @@ export async function withChromium(work) {
   const browser = spawn(process.env.CHROME_PATH ?? process.env.CHROME ?? "chromium", flags, {
     stdio: ["ignore", "ignore", "pipe", "pipe", "pipe"],
     timeout: 540_000,
+    detached: true,
   });
 
   // Chromium's helpers outlive it for a moment, and write to its profile. They share its standard
-  // error, so with a pipe there, "close" waits for the last of them.
+  // error, so with a pipe there, "close" waits for the last of them. They share its process group
+  // too, since it's detached, so one signal stops them all.
   browser.stderr.resume();
-  const send = connect(browser);
-  try {
-    await work(url, () => openTab(send));
-  } finally {
-    browser.kill();
+  async function stop(signal) {
+    process.kill(-browser.pid, signal);
     await once(browser, "close");
+  }
+
+  return { send: connect(browser), stop };
+}
+
+// Calls `work` with the site's address, a function that opens a tab, and one that kills Chromium
+// and starts it again. Then it cleans up.
+export async function withChromium(work) {
+  const url = await serveSite();
+  const profile = mkdtempSync(join(tmpdir(), "target-grid-"));
+  let browser = launch(profile);
+  async function crash() {
+    await browser.stop("SIGKILL");
+    browser = launch(profile);
+  }
+
+  try {
+    await work(url, (options) => openTab(browser.send, options), crash);
+  } finally {
+    await browser.stop("SIGTERM");
     rmSync(profile, { recursive: true, force: true, maxRetries: 5 });
   }
 }
