@@ -65,6 +65,7 @@ function stepsOf(send, run) {
     }
   }
 
+  // It puts the plan where earlier versions of the page did, since that needs nothing of Stet's.
   async function openPlan(url, draft) {
     const source = `localStorage.setItem("plan", ${JSON.stringify(JSON.stringify(draft))})`;
     await send("Page.enable");

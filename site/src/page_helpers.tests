@@ -19,7 +19,7 @@ pub fn usual_draft() -> Draft {
 pub fn open_plan(draft: Draft = usual_draft()) -> BrowserTab {
   tab = open_tab("/")
   tab.resize(1440, 900)
-  tab.store(:local, "plan", json.encode(draft))
+  tab.store(:unsent, "plan", json.encode(draft))
   tab.reload()
   tab
 }

@@ -7,17 +7,29 @@ import ../rules/plan { Draft, Plan }
 import ../rules/sample { sample_plan }
 import ../rules/scope { Scope }
 
+// Earlier versions of the page saved the plan in `:local`. That one is used until the next change.
+var earlier_text: Text? = if Storage.get(:unsent, "plan") is none {
+  Storage.get(:local, "plan")
+} else {
+  none
+}
+
+live earlier: Draft? = if @earlier_text is some(text) { read_draft(text) } else { none }
+
+// The area `:unsent` is the one that outlasts a crash of the browser.
 live saved = storage.slot(
   "plan",
-  sample_plan().draft(),
+  @earlier else sample_plan().draft(),
   from_text: read_draft,
+  area: :unsent,
   on.outside_change: @history.clear(),
 )
 
 pub live plan = Plan.of(@saved.value) else panic("only a draft that makes a plan is read or saved")
 
 // Whether what's saved can't be used, so that the sample is standing in for it.
-pub live is_unreadable = @saved.is_unreadable
+pub live is_unreadable =
+  @saved.is_unreadable or (@saved.found is none and @earlier_text is not none and @earlier is none)
 
 fn read_draft(text: Str) -> Draft? {
   draft = try json.try_decode<Draft>(text)

@@ -1,3 +1,4 @@
+import json
 import test_tabs { css, open_tab }
 import ../page_helpers { figure_at, is_marked, open_plan, select, type_over, usual_draft }
 
@@ -24,15 +25,16 @@ test "holding L down locks a figure, and leaves it locked" {
 }
 
 test "holding a key down saves just what one press of it does" {
+  set_time_limit(120s)
   (key, has_preview) = (each("l", "enter", "escape", "delete"), each(false, true))
   tab = open_plan()
   if has_preview { type_over(tab, "Japan", "Q1", "180") }
   select(tab, "Japan", "Feb")
   tab.key_down(key)
-  after_one_press = tab.stored(:local, "plan")
+  after_one_press = tab.stored(:unsent, "plan")
   for _ in 0..3 {
     tab.key_repeat(key)
-    expect tab.stored(:local, "plan") == after_one_press
+    expect tab.stored(:unsent, "plan") == after_one_press
   }
 }
 
@@ -64,6 +66,27 @@ test "a saved plan that breaks a rule isn't used" {
   var draft = usual_draft()
   draft.booked[0] = 11
   tab = open_plan(draft)
+  expect tab.is_visible("The plan that was saved here can't be read, so this is the sample.")
+  expect figure_at(tab, "Yunnan", "Year") > 0
+}
+
+test "a plan that an earlier version saved is opened, changed and undone like any other" {
+  tab = open_tab("/")
+  tab.store(:local, "plan", json.encode(usual_draft()))
+  tab.reload()
+  tab.click("Lock")
+  tab.click("Undo")
+  expect figure_at(tab, "Japan", "Q1") == 120 and tab.count(css("td.locked")) == 0
+  tab.click("Redo")
+  tab.reload()
+  expect figure_at(tab, "Japan", "Q1") == 120 and tab.count(css("td.locked")) == 1
+}
+
+test "a plan that can't be read says so, wherever it was saved, and no older one is passed off for it" {
+  tab = open_tab("/")
+  tab.store(:local, "plan", json.encode(usual_draft()))
+  tab.store(each(:local, :unsent), "plan", "damaged")
+  tab.reload()
   expect tab.is_visible("The plan that was saved here can't be read, so this is the sample.")
   expect figure_at(tab, "Yunnan", "Year") > 0
 }

@@ -111,7 +111,7 @@ test "a preview doesn't pass to another destination when another tab opens anoth
   type_over(tab, "Japan", "Q1", "180")
   var reordered = usual_draft()
   reordered.catalog.regions.reverse()
-  tab.store(:local, "plan", json.encode(reordered))
+  tab.store(:unsent, "plan", json.encode(reordered))
   expect summary(tab).starts_with("Selected figure") and figure_at(tab, "Italy", "Q1") == 120
 }
 
@@ -135,20 +135,20 @@ test "the slider stays on its figure when the selection has wandered, and Enter 
 
 test "previews, refusals and discards leave what's saved exactly as it was" {
   tab = open_plan()
-  saved = tab.stored(:local, "plan")
+  saved = tab.stored(:unsent, "plan")
   for (entry, stage) in [
     ("180", "Preview"), ("9999", "Can't be placed"), ("0", "Can't be placed"),
   ] {
     type_over(tab, "Japan", "Q1", entry)
-    expect summary(tab).starts_with(stage) and tab.stored(:local, "plan") == saved
+    expect summary(tab).starts_with(stage) and tab.stored(:unsent, "plan") == saved
 
     // On the slider, Enter accepts a preview, but there's nothing to accept in a refusal.
     if stage == "Preview" { tab.type("Target", "200") } else { tab.press_in("Target", "enter") }
     tab.click("Discard")
-    expect tab.stored(:local, "plan") == saved and tab.is_disabled("Undo")
+    expect tab.stored(:unsent, "plan") == saved and tab.is_disabled("Undo")
   }
 
   type_over(tab, "Japan", "Q1", "180")
   tab.click("Accept")
-  expect tab.stored(:local, "plan") != saved
+  expect tab.stored(:unsent, "plan") != saved
 }
