@@ -58,7 +58,7 @@ pub fn spread(plan: Plan, request: Request) -> Outcome {
 }
 
 // Its amounts are what each cell would get if travelers could be cut into fractions.
-pub fn fitting_for(plan: Plan, problem: Problem) -> Fitting {
+fn fitting_for(plan: Plan, problem: Problem) -> Fitting {
   weights = List.filled_by(plan.cells.size, at => if problem.ranges[at].is_fixed() {
     1.0
   } else {

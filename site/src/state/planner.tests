@@ -80,6 +80,12 @@ test "a plan that an earlier version saved is opened, changed and undone like an
   tab.click("Redo")
   tab.reload()
   expect figure_at(tab, "Japan", "Q1") == 120 and tab.count(css("td.locked")) == 1
+
+  // It doesn't come back once it has been replaced, even by the sample.
+  tab.click("Start over")
+  tab.click("Replace")
+  tab.reload()
+  expect figure_at(tab, "Yunnan", "Year") > 0
 }
 
 test "a plan that can't be read says so, wherever it was saved, and no older one is passed off for it" {
