@@ -45,6 +45,136 @@ async function pressEnterTwice(tab, url) {
   await tab.waitFor("body", "Grand total is now 500,000.");
 }
 
+const japan = "#figure-3-4-0-4-0-12";
+const korea = "#figure-4-5-0-4-0-12";
+const eastAsia = "#figure-3-5-0-4-0-12";
+const slider = "[type=range]";
+const accept = ".actions .primary";
+const acceptAndLock = ".actions .primary + button";
+const rightArrow = { type: "keyDown", key: "ArrowRight", windowsVirtualKeyCode: 39 };
+
+const call = (tab, selector, method) => tab.run(`document.querySelector("${selector}").${method}()`);
+
+async function preview(tab, figure, text) {
+  await tab.typeOver(figure, text);
+  await tab.press("Enter");
+}
+
+// Each way of getting a preview of the sample. It `begins` with the steps that lead up to it.
+const ways = {
+  "typing": {
+    begins: (tab) => tab.typeOver(japan, "+100"),
+    ends: (tab) => tab.press("Enter"),
+  },
+  "typing what was just discarded": {
+    async begins(tab) {
+      await preview(tab, japan, "+100");
+      await waitForDrawing(tab);
+      await tab.press("Escape");
+      await tab.typeOver(japan, "+100");
+    },
+    ends: (tab) => tab.press("Enter"),
+  },
+  "the slider": {
+    async begins(tab) {
+      await preview(tab, japan, "+100");
+      await call(tab, slider, "focus");
+    },
+    ends: (tab) => tab.send("Input.dispatchKeyEvent", rightArrow),
+  },
+  "a suggestion": {
+    ends: (tab) => call(tab, ".suggestions button", "click"),
+  },
+  "the nearest value": {
+    begins: (tab) => preview(tab, japan, "999999"),
+    ends: (tab) => call(tab, ".actions .primary", "click"),
+  },
+  "a lock": {
+    async begins(tab) {
+      await preview(tab, eastAsia, "+100");
+      await call(tab, korea, "click");
+    },
+    ends: (tab) => tab.press("l"),
+  },
+  "Redo": {
+    async begins(tab) {
+      await call(tab, korea, "click");
+      await tab.press("l");
+      await call(tab, "[aria-label=Undo]", "click");
+      await preview(tab, eastAsia, "+100");
+    },
+    ends: (tab) => call(tab, "[aria-label=Redo]", "click"),
+  },
+};
+
+// These two give a press that went down at `timestamp`, or else now, and is let go now.
+const key = (selector, key, text) => async (tab, timestamp) => {
+  const send = (event) => tab.send("Input.dispatchKeyEvent", { key, ...event });
+  await call(tab, selector, "focus");
+  await send({ type: "keyDown", text, timestamp });
+  await send({ type: "keyDown", text, autoRepeat: true });
+  await send({ type: "keyUp" });
+};
+
+const click = (selector) => async (tab, timestamp) => {
+  const box = await call(tab, selector, "getBoundingClientRect().toJSON");
+  const point = { x: box.x + 9, y: box.y + 9, button: "left", clickCount: 1 };
+  await tab.send("Input.dispatchMouseEvent", { type: "mousePressed", timestamp, ...point });
+  await tab.send("Input.dispatchMouseEvent", { type: "mouseReleased", ...point });
+};
+
+const presses = {
+  "Enter in the grid": key("#grid", "Enter", "\r"),
+  "Enter on the slider": key(slider, "Enter", "\r"),
+  "Enter on Accept": key(accept, "Enter", "\r"),
+  "Space on Accept and lock": key(acceptAndLock, " ", " "),
+  "a click on Accept": click(accept),
+  "a click on Accept and lock": click(acceptAndLock),
+};
+
+// This runs in the page. It holds up the frame that will draw the next preview, as a slow layout
+// would, and notes a time in the midst of that.
+function delayNextDrawing() {
+  window.undrawnAt = new Promise((resolve) => {
+    const observer = new MutationObserver(() => {
+      observer.disconnect();
+      requestAnimationFrame(() => {
+        const start = Date.now();
+        while (Date.now() < start + 60);
+        resolve((start + 30) / 1000);
+      });
+    });
+    const changes = { subtree: true, childList: true, characterData: true };
+    observer.observe(document.querySelector("aside"), changes);
+  });
+}
+
+// The presses reach the page after the drawing, as they do when it's busy, but were made before it.
+async function pressTooEarly(tab, url, way, lastPress) {
+  await tab.send("Page.navigate", { url });
+  await tab.waitFor(japan);
+  await ways[way].begins?.(tab);
+  await waitForDrawing(tab);
+  await tab.run(`(${delayNextDrawing})()`);
+  await ways[way].ends(tab);
+  const early = await tab.send("Runtime.evaluate", { expression: "undrawnAt", awaitPromise: true });
+  await waitForDrawing(tab);
+
+  for (const [name, press] of Object.entries(presses)) {
+    await press(tab, early.result.value);
+    if (!(await expectStage(tab, "Preview", `After ${way}, and ${name} too early`))) return;
+  }
+
+  await presses[lastPress](tab);
+  await tab.waitFor("body", " is now ");
+}
+
 await withChromium(async (url, openTab) => {
   await pressEnterTwice(await openTab(), url);
+
+  // The presses take turns at being the one that's made in time.
+  const inTime = Object.keys(presses);
+  for (const [at, way] of Object.keys(ways).entries()) {
+    await pressTooEarly(await openTab(), url, way, inTime[at % inTime.length]);
+  }
 });
