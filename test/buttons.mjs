@@ -72,7 +72,7 @@ function addProbes() {
   };
 }
 
-async function checkMode({ send, run }, url, mode) {
+async function checkMode({ send, run, waitForDrawing }, url, mode) {
   await send("Emulation.setEmulatedMedia", {
     features: [
       { name: "prefers-color-scheme", value: mode },
@@ -89,6 +89,7 @@ async function checkMode({ send, run }, url, mode) {
       await sleep(100);
     }
 
+    await waitForDrawing();
     for (const [index, name] of (await run("probes.names()")).entries()) {
       const point = await run(`probes.aim(${index})`);
       await send("Input.dispatchMouseEvent", { type: "mouseMoved", ...point });

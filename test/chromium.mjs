@@ -65,6 +65,13 @@ function stepsOf(send, run) {
     }
   }
 
+  // Returns once the page has drawn what it has, and the frame after that has begun.
+  async function waitForDrawing() {
+    const frame = { expression: "new Promise(requestAnimationFrame)", awaitPromise: true };
+    await send("Runtime.evaluate", frame);
+    await send("Runtime.evaluate", frame);
+  }
+
   // It puts the plan where earlier versions of the page did, since that needs nothing of Stet's.
   async function openPlan(url, draft) {
     const source = `localStorage.setItem("plan", ${JSON.stringify(JSON.stringify(draft))})`;
@@ -83,7 +90,7 @@ function stepsOf(send, run) {
   }
 
   const press = (key) => send("Input.dispatchKeyEvent", { type: "keyDown", key });
-  return { waitFor, openPlan, typeOver, press };
+  return { waitFor, waitForDrawing, openPlan, typeOver, press };
 }
 
 function launch(profile) {

@@ -17,6 +17,7 @@ await withChromium(async (url, openTab, crash) => {
   await tab.typeOver(grandTotal, "123456");
   await tab.press("Enter");
   await tab.waitFor(".stage", "Preview");
+  await tab.waitForDrawing();
   await tab.press("Enter");
   await tab.waitFor("body", "Grand total is now 123,456.");
 

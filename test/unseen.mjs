@@ -16,16 +16,6 @@ const largest = {
   places: Array(480).fill(2000),
 };
 
-// Returns once the page has drawn what it has, and the frame after that has begun.
-async function waitForDrawing({ send }) {
-  const frame = () => send("Runtime.evaluate", {
-    expression: "new Promise(requestAnimationFrame)",
-    awaitPromise: true,
-  });
-  await frame();
-  await frame();
-}
-
 async function expectStage(tab, stage, when) {
   const shown = await tab.run(`document.querySelector(".stage").textContent`);
   if (shown === stage) return true;
@@ -38,7 +28,7 @@ async function pressEnterTwice(tab, url) {
   await tab.openPlan(url, largest);
   await tab.typeOver("#figure-0-40-0-10-0-12", "500000");
   await Promise.all([tab.press("Enter"), sleep(20).then(() => tab.press("Enter"))]);
-  await waitForDrawing(tab);
+  await tab.waitForDrawing();
   if (!(await expectStage(tab, "Preview", "After a second Enter during the spread"))) return;
   await tab.waitFor(".amount", "500,000+20,000 (+4.2%) from 480,000");
   await tab.press("Enter");
@@ -69,7 +59,7 @@ const ways = {
   "typing what was just discarded": {
     async begins(tab) {
       await preview(tab, japan, "+100");
-      await waitForDrawing(tab);
+      await tab.waitForDrawing();
       await tab.press("Escape");
       await tab.typeOver(japan, "+100");
     },
@@ -154,11 +144,11 @@ async function pressTooEarly(tab, url, way, lastPress) {
   await tab.send("Page.navigate", { url });
   await tab.waitFor(japan);
   await ways[way].begins?.(tab);
-  await waitForDrawing(tab);
+  await tab.waitForDrawing();
   await tab.run(`(${delayNextDrawing})()`);
   await ways[way].ends(tab);
   const early = await tab.send("Runtime.evaluate", { expression: "undrawnAt", awaitPromise: true });
-  await waitForDrawing(tab);
+  await tab.waitForDrawing();
 
   for (const [name, press] of Object.entries(presses)) {
     await press(tab, early.result.value);

@@ -26,7 +26,7 @@ claim never uses planner.save except [
 ]
 
 // Only the Accept buttons, and Enter in the grid or on the slider, accept a preview.
-claim never uses proposal.accept except [grid.press, side_panel.AcceptButtons, side_panel.Slider]
+claim never uses proposal.accept except [grid.press, side_panel.AcceptButton, side_panel.Slider]
 
 // A whole plan is only replaced after a yes.
 claim before files.replace_plan(_, _) { dialog.confirm returned true }

@@ -1,4 +1,5 @@
 // The change that's being considered. Nothing moves in the plan until it's accepted.
+import browser
 import widgets/toasts
 import ../rules/changes { Change, changes_between }
 import ../rules/plan { Plan }
@@ -31,6 +32,24 @@ pub live refusal: Refusal? = if @request is some(it) and @preview is none {
   none
 }
 
+// A preview, and when it had reached the screen, on the clock of an event's `time_stamp`.
+data Drawing { preview: Plan, time: F64 }
+
+var drawn: Drawing? = none
+
+task note_drawing {
+  restart on @preview, planner.plan
+
+  @drawn = none
+  shown = copy @preview else return
+  await next_draw()
+
+  // A frame is laid out and painted after it begins, so only the next shows that it's done. That
+  // one's own time may be from while the page was still busy, so this asks the clock.
+  for _ in 0..2 { _ = await Window.next_frame() }
+  @drawn = Drawing { preview: shown, time: window.performance.now() }
+}
+
 pub fn propose(request: Request) {
   claim never uses planner.go_to
 
@@ -47,7 +66,13 @@ pub fn discard() {
 // Typing over another figure would throw the preview away, so that has to wait for an answer.
 pub fn holds_up(scope: Scope) -> Bool { @preview is not none and @request?.scope != scope }
 
-pub fn accept(and_lock: Bool = false) {
+// `pressed_at` is when the key or the button went down. A busy page hears of that much later.
+pub fn accept(pressed_at: F64, and_lock: Bool = false) {
+  // This very preview had been drawn by then.
+  claim before planner.save(_, _) {
+    old @drawn is some(drawing) and old @preview == drawing.preview and drawing.time <= pressed_at
+  }
+
   // What's saved is the preview that was shown. A refusal has none, so it saves nothing.
   claim before planner.save(next, _) {
     old @preview is some(shown) and next.targets == shown.targets and (and_lock or next == shown)
@@ -70,6 +95,8 @@ pub fn accept(and_lock: Bool = false) {
 
   Request { scope, travelers } = @request else return
   var after = copy @preview else return
+  was_seen = @drawn is some(drawing) and drawing.preview == after and drawing.time <= pressed_at
+  if not was_seen { return }
   if and_lock { after.lock(scope) }
 
   name = planner.name(scope)

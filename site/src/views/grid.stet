@@ -66,7 +66,7 @@ fn press(event: KeyEvent) -> Bool {
   match event.key {
     // Holding Enter down mustn't accept a preview before it has been seen.
     "Enter" if event.repeat => {}
-    "Enter" if proposal.preview is not none => proposal.accept()
+    "Enter" if proposal.preview is not none => proposal.accept(event.time_stamp)
     "Enter" | "F2" => typing.begin()
     "Delete" | "Backspace" => typing.begin("0")
     else => {

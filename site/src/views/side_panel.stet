@@ -100,7 +100,7 @@ view Slider(scope: Scope, figure: Figure) {
         cursor.select(scope)
         proposal.propose(Request { scope, travelers: value })
       }
-      on.keydown.enter={proposal.accept()}
+      on.keydown.enter={if not event.repeat { proposal.accept(event.time_stamp) }}
     />
     <span class="floor">"Floor " <b>{figure.booked.with_commas()}</b></span>
     <span class="ceiling">"Ceiling " <b>{figure.ceiling().with_commas()}</b></span>
@@ -109,14 +109,17 @@ view Slider(scope: Scope, figure: Figure) {
 
 view Actions(stage: Stage, scope: Scope, figure: Figure) {
   // Discard, and the offer of the nearest value, can't change the plan.
-  claim never uses planner.go_to except [AcceptButtons]
+  claim never uses planner.go_to except [AcceptButton]
 
   match stage {
     :selected => <button disabled={figure.is_locked} on.click={typing.begin()}>
       <Icon name={icons.pencil}/>
       "Type a new target"
     </button>
-    :preview => <AcceptButtons/>
+    :preview => {
+      <AcceptButton and_lock={false} class="primary" data-tip="Accept" data-tip-keys="Enter"/>
+      <AcceptButton and_lock={true}/>
+    }
     :blocked => if proposal.refusal?.nearest is some(nearest) and nearest != figure.travelers {
       <button
         class="primary"
@@ -142,15 +145,23 @@ view Actions(stage: Stage, scope: Scope, figure: Figure) {
   }
 }
 
-view AcceptButtons() {
-  // These buttons go away once they're pressed, so the focus goes back to the grid.
-  fn accept(and_lock: Bool) {
-    proposal.accept(and_lock: and_lock)
-    Window.focus("grid")
-  }
+view AcceptButton(and_lock: Bool, ...button) {
+  // A click is only stamped when the pointer or Space is let go. A screen reader's has no press.
+  var pressed_at: F64? = none
 
-  <button class="primary" data-tip="Accept" data-tip-keys="Enter" on.click={accept(false)}>
-    "Accept"
+  <button
+    on.pointerdown={@pressed_at = event.time_stamp}
+    on.keydown={if not event.repeat { @pressed_at = event.time_stamp }}
+    on.blur={@pressed_at = none}
+    on.click={
+      proposal.accept(@pressed_at else event.time_stamp, and_lock: and_lock)
+      @pressed_at = none
+
+      // The button goes away with the preview, so the focus goes back to the grid.
+      if proposal.preview is none { Window.focus("grid") }
+    }
+    ...
+  >
+    if and_lock { "Accept and lock" } else { "Accept" }
   </button>
-  <button on.click={accept(true)}>"Accept and lock"</button>
 }
