@@ -123,19 +123,21 @@ const presses = {
 };
 
 // This runs in the page. It holds up the frame that will draw the next preview, as a slow layout
-// would, and notes a time in the midst of that.
+// would, and notes a time in the midst of that. A new ResizeObserver is called just before painting.
 function delayNextDrawing() {
   window.undrawnAt = new Promise((resolve) => {
-    const observer = new MutationObserver(() => {
-      observer.disconnect();
-      requestAnimationFrame(() => {
-        const start = Date.now();
-        while (Date.now() < start + 60);
-        resolve((start + 30) / 1000);
-      });
+    const beforePainting = new ResizeObserver(() => {
+      beforePainting.disconnect();
+      const start = Date.now();
+      while (Date.now() < start + 60);
+      resolve((start + 30) / 1000);
+    });
+    const onChange = new MutationObserver(() => {
+      onChange.disconnect();
+      beforePainting.observe(document.body);
     });
     const changes = { subtree: true, childList: true, characterData: true };
-    observer.observe(document.querySelector("aside"), changes);
+    onChange.observe(document.querySelector("aside"), changes);
   });
 }
 
