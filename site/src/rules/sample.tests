@@ -1,6 +1,7 @@
 import ./refusal { explain }
 import ./request { Request, Total }
 import ./spread { spread }
+import ./spreadsheet { read_csv, write_csv }
 
 fn figure(destination: Str = "", branch: Str = "", month: Str = "") -> Scope {
   sample_catalog().find(destination, branch, month) else panic("it's in the sample")
@@ -88,4 +89,38 @@ test "an empty row is filled the same way when it makes up for a cut under locke
   after = after_typing(plan, figure("Italy"), plan.total(figure("Italy")) - 1820)
   expect rounds(iceland_by_branch(after, ""), [661.004, 765.98, 255.18, 137.84])
   expect rounds(iceland_by_branch(after, "Jul"), [97.01, 106.07, 37.51, 19.40])
+}
+
+// The sample's file, with a fifth branch that has no targets and no last year but for these lines.
+pub fn xian_file(lines: [Text] = []) -> Text {
+  "{write_csv(sample_plan())}Within China,Xinjiang,Xi'an,Jan,0,0,0,\n{lines.join("\n")}"
+}
+
+// Types over a destination's branch, and returns those of its months that are in the period.
+fn months_after_typing(file: Str, names: [Str; 3], travelers: Total) -> List<Int> {
+  plan = read_csv(file)
+  scope = plan.catalog.find(names[0], names[1], names[2]) else panic("it's in the file")
+  after = after_typing(plan, scope, travelers)
+  plan.cells.filter(cell => scope.has(cell)).map(cell => after.total(Scope.only(cell)))
+}
+
+test "a new branch borrows its destination's season, whatever it sold elsewhere in the region" {
+  winter: List<Text> = [
+    "Within China,Hainan,Xi'an,Jan,0,0,300,",
+    "Within China,Hainan,Xi'an,Feb,0,0,400,",
+  ]
+  file = if each(false, true) { xian_file(winter) } else { xian_file() }
+  expect rounds(months_after_typing(file, ["Xinjiang", "Xi'an", ""], 936), [
+    21.3, 26.0, 11.7, 37.0, 72.4, 125.7, 175.5, 178.1, 143.2, 110.7, 15.9, 18.5,
+  ])
+}
+
+test "a borrowed season stops at the places" {
+  expect months_after_typing(xian_file(), ["Xinjiang", "Xi'an", "Q3"], 700) == [252, 240, 208]
+}
+
+test "a new destination borrows its region's season, for its branch or else for them all" {
+  file = xian_file(List.filled_by(12, at => "Within China,Tibet,Xi'an,{at + 1},0,0,0,1000"))
+  expect rounds(months_after_typing(file, ["Tibet", "Beijing", "Q1"], 300), [99.05, 126.92, 74.03])
+  expect rounds(months_after_typing(file, ["Tibet", "Xi'an", "Q1"], 300), [96.07, 130.46, 73.47])
 }

@@ -1,6 +1,7 @@
-import test_tabs { BrowserTab, css }
+import test_tabs { BrowserTab, css, open_tab }
 import ../page_helpers { figure_at, open_plan, select, selection, small_print_at, type_over }
 import ../rules/helpers { small_draft }
+import ../rules/sample { xian_file }
 
 with test_tabs
 
@@ -58,6 +59,17 @@ test "a month that was already full isn't said to fill, and a borrowed region is
   tab.press("escape")
   type_over(tab, "Iceland", "Jan", "2")
   expect remarks(tab) == ["2 empty cells borrow the region's shape from last year."]
+}
+
+test "a new branch is said to borrow its destination's shape" {
+  tab = open_tab("/")
+  tab.add_file("xian.csv", "text/csv", xian_file().bytes)
+  tab.type(css("input[type=file]"), "xian.csv")
+  tab.click("Replace")
+  tab.type("Showing", "Xi'an")
+  type_over(tab, "Xinjiang", "Year", "936")
+  expect remarks(tab) == ["12 empty cells borrow the destination's shape from last year."]
+  expect [figure_at(tab, "Xinjiang", "Feb"), figure_at(tab, "Xinjiang", "Apr")] == [26, 37]
 }
 
 test "a change of six digits stays on one line in the list" {
