@@ -1,3 +1,4 @@
+import random
 import ./helpers {
   Percent, Pick, checked, figure, random_draft, small_catalog, small_draft, tangled_draft, totals,
 }
@@ -140,16 +141,19 @@ fn thinned_draft(seed: u32, empty: [Pick], no_history: [Pick]) -> Draft {
   draft
 }
 
-// What a cell could go by, best first: its target, its last year, its region's, or evenly.
-fn sizes_of(plan: Plan, at: Size) -> [Int; 4] {
+// What a cell could go by, best first: its target, its last year, its destination's, its region's
+// for its branch, its region's for all branches, or evenly.
+fn sizes_of(plan: Plan, at: Size) -> [Int; 6] {
   cell = plan.cells[at]
-  var in_region = 0
+  var in_destination = 0, in_branch = 0, in_region = 0
   for index, other in plan.cells {
-    if (other.branch, other.month) != (cell.branch, cell.month) { continue }
-    if other.destination / 2 == cell.destination / 2 { in_region += plan.last_year[index] }
+    if other.month != cell.month or other.destination / 2 != cell.destination / 2 { continue }
+    in_region += plan.last_year[index]
+    if other.destination == cell.destination { in_destination += plan.last_year[index] }
+    if other.branch == cell.branch { in_branch += plan.last_year[index] }
   }
 
-  [plan.targets[at], plan.last_year[at], in_region, 1]
+  [plan.targets[at], plan.last_year[at], in_destination, in_branch, in_region, 1]
 }
 
 // The cells of one destination's month that a rise may go to, and the places that they can have.
@@ -174,7 +178,7 @@ fn open_months(plan: Plan, scope: Scope) -> List<OpenMonth> {
 fn shares_of_rise(plan: Plan, scope: Scope, travelers: Int) -> List<F64> {
   var shares = plan.targets.map(target => F64(target))
   var waiting = open_months(plan, scope), left = F64(travelers)
-  for basis in 0..4 {
+  for basis in 0..6 {
     sizes = List.filled_by(shares.size, at => F64(sizes_of(plan, at)[basis]))
     months = waiting
       .map(month => (month.cells.sum(at => sizes[at]), month))
@@ -192,6 +196,17 @@ fn shares_of_rise(plan: Plan, scope: Scope, travelers: Int) -> List<F64> {
   shares
 }
 
+fn expect_shares_of_rise(plan: Plan, scope: Scope, percent: Percent) {
+  before = added_up(plan, scope)
+  most = open_months(plan, scope).sum(month => month.places)
+  for travelers in [before + (most - before) * percent / 200, max(most - 1, before), most] {
+    :placed(after) = spread(plan, Request { scope, travelers }) else panic("it fits")
+    for at, share in shares_of_rise(plan, scope, travelers) {
+      expect (F64(after.targets[at]) - share).abs() < 1.0
+    }
+  }
+}
+
 test "up to and including the last place, each cell of a rise is its share, rounded up or down" (
   seed: u32,
   pick: Pick,
@@ -202,14 +217,24 @@ test "up to and including the last place, each cell of a rise is its share, roun
 ) {
   var plan = checked(thinned_draft(seed, empty, no_history))
   if is_locked { plan.lock(empty[0].scope()) }
-  (scope, before) = (pick.scope(), added_up(plan, pick.scope()))
-  most = open_months(plan, scope).sum(month => month.places)
-  for travelers in [before + (most - before) * percent / 200, max(most - 1, before), most] {
-    :placed(after) = spread(plan, Request { scope, travelers }) else panic("it fits")
-    for at, share in shares_of_rise(plan, scope, travelers) {
-      expect (F64(after.targets[at]) - share).abs() < 1.0
-    }
+  expect_shares_of_rise(plan, pick.scope(), percent)
+}
+
+test "where few cells have a target or a last year, each goes by the best source that it has" (
+  seed: u32,
+  pick: Pick,
+  percent: Percent,
+) {
+  var draft = random_draft(seed, 300, false), rng = random.new(seed)
+  for edit target in draft.targets {
+    if rng.below(10) > 0 { target = 0 }
   }
+
+  for edit last_year in draft.last_year {
+    if rng.below(4) > 0 { last_year = 0 }
+  }
+
+  expect_shares_of_rise(checked(draft), pick.scope(), percent)
 }
 
 fn expect_shape_after_cut(seed: u32, no_history: [Pick], is_locked: [Bool], percent: Percent) {
