@@ -53,7 +53,11 @@ pub fn remarks_on(before: Plan, after: Plan, typed: Scope) -> List<Remark> {
   if filled > 0 { remarks.push(:fills(filled)) }
   if floored > 0 { remarks.push(:stops_at_bookings(floored)) }
   if outside > 0 { remarks.push(:makes_up_for_lock(outside)) }
-  bases = moved.map(at => shape_of(before, at).basis)
+
+  // The region's shape gets one remark, whether it's for one branch or for all of them.
+  bases = moved
+    .map(at => shape_of(before, at).basis)
+    .map(basis => if basis == :region_for_branch { Basis.region } else { basis })
   for basis in Basis.all {
     count = bases.count(it => it == basis)
     if basis != :target and count > 0 { remarks.push(:borrows(basis, count)) }

@@ -1,18 +1,22 @@
 // Decides what a spread is in proportion to.
+import ./catalog { month_count }
 import ./plan { Plan }
-import ./scope { Cell, Scope, Span, total }
+import ./scope { Span }
 
-// Where a cell's weight comes from. The first of these that isn't zero is used.
-pub type Basis = target | last_year | region_last_year | even
+// Where a cell's weight comes from. The first of these that isn't zero is used. The destination's
+// and the region's are last year's too, in the cell's month.
+pub type Basis = target | last_year | destination | region_for_branch | region | even
 
 // Each basis counts for so much less than the one before, that it only gets travelers when every
 // cell with a better one is full, or there's no such cell. So an empty row stays empty while its
 // neighbors can take a change, and borrows last year's shape when the change has to go to it.
 table strength(basis: Basis) -> F64 {
-  :target           => 1.0
-  :last_year        => 1e-24
-  :region_last_year => 1e-48
-  :even             => 1e-72
+  :target            => 1.0
+  :last_year         => 1e-24
+  :destination       => 1e-48
+  :region_for_branch => 1e-72
+  :region            => 1e-96
+  :even              => 1e-120
 }
 
 pub data Shape { basis: Basis, size: Int }
@@ -24,7 +28,31 @@ pub fn shape_of(plan: Plan, at: Size) -> Shape {
   if plan.last_year[at] > 0 { return Shape { basis: :last_year, size: plan.last_year[at] } }
 
   cell = plan.cells[at]
-  in_region = Scope { ..Scope.only(cell), destinations: plan.catalog.region_of(cell.destination) }
-  size = total(plan.cells, plan.last_year, in_region)
-  if size > 0 { Shape { basis: :region_last_year, size } } else { Shape { basis: :even, size: 1 } }
+  (region, all_branches) =
+    (plan.catalog.region_of(cell.destination), plan.catalog.everything().branches)
+  lenders: [(Basis, Span, Span); 3] = [
+    (:destination, Span.only(cell.destination), all_branches),
+    (:region_for_branch, region, Span.only(cell.branch)),
+    (:region, region, all_branches),
+  ]
+  for (basis, destinations, branches) in lenders {
+    size = last_year_in(plan, destinations, branches, cell.month)
+    if size > 0 { return Shape { basis, size } }
+  }
+
+  Shape { basis: :even, size: 1 }
+}
+
+// Every empty cell may ask for three of these, so it goes straight to the cells by their positions.
+fn last_year_in(plan: Plan, destinations: Span, branches: Span, month: u16) -> Int {
+  var sum = 0
+  for destination in destinations.from..destinations.to {
+    for branch in branches.from..branches.to {
+      sum += plan.last_year[
+        (destination * plan.catalog.branches.size + branch) * month_count + month
+      ]
+    }
+  }
+
+  sum
 }

@@ -45,10 +45,10 @@ fn sentence(remark: Remark) -> Text {
     :borrows(:even, cells) =>
       "{cells.with_noun("empty cell has", "empty cells have")} no history, so the spread is even."
     :borrows(basis, cells) => {
-      whose = if basis == :last_year {
-        "last year's shape"
-      } else {
-        "the region's shape from last year"
+      whose = match basis {
+        :last_year => "last year's shape"
+        :destination => "the destination's shape from last year"
+        else => "the region's shape from last year"
       }
 
       "{cells.with_noun("empty cell borrows", "empty cells borrow")} {whose}."

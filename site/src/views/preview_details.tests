@@ -2,6 +2,7 @@ import test_tabs { BrowserTab, css, open_tab }
 import ../page_helpers { figure_at, open_plan, select, selection, small_print_at, type_over }
 import ../rules/helpers { small_draft }
 import ../rules/sample { xian_file }
+import ../rules/scope { Count }
 
 with test_tabs
 
@@ -59,6 +60,21 @@ test "a month that was already full isn't said to fill, and a borrowed region is
   tab.press("escape")
   type_over(tab, "Iceland", "Jan", "2")
   expect remarks(tab) == ["2 empty cells borrow the region's shape from last year."]
+}
+
+test "cells that borrow from the region are counted together, and apart from the destination's" {
+  history: [(Str, Count)] = [
+    ("Iceland/Shanghai/Jan", 1), ("Italy/Beijing/Feb", 1), ("Italy/Shanghai/Mar", 1),
+  ]
+  tab = open_plan(small_draft([], last_year: history, places: [("", 4)]))
+  tab.type("Showing", "Beijing")
+  type_over(tab, "Iceland", "Q1", "10")
+  expect ["Jan", "Feb", "Mar"].map(month => figure_at(tab, "Iceland", month)) == [4, 4, 2]
+  expect remarks(tab) == [
+    "2 destinations' months fill up.",
+    "1 empty cell borrows the destination's shape from last year.",
+    "2 empty cells borrow the region's shape from last year.",
+  ]
 }
 
 test "a new branch is said to borrow its destination's shape" {
