@@ -244,10 +244,8 @@ fn lopsided_plan(edit rng: random.Rng) -> Plan {
   checked(draft)
 }
 
-test "under many locks, with empty cells and uneven ones, like cells are scaled alike" (seed: u32) {
-  set_time_limit(120s)
-  var rng = random.new(seed)
-  plan = lopsided_plan(edit rng)
+// Takes three figures as far as they can go, each way.
+fn expect_alike_at_limits(plan: Plan, edit rng: random.Rng) {
   for _ in 0..3 {
     scope = any_figure(edit rng)
     for too_far in [0, 1_000_000_000] {
@@ -257,4 +255,31 @@ test "under many locks, with empty cells and uneven ones, like cells are scaled 
       expect_like_cells_scaled_alike(plan, scope, after)
     }
   }
+}
+
+test "under many locks, with empty cells and uneven ones, like cells are scaled alike" (seed: u32) {
+  set_time_limit(120s)
+  var rng = random.new(seed)
+  plan = lopsided_plan(edit rng)
+  expect_alike_at_limits(plan, edit rng)
+}
+
+// Most cells have no last year, so the empty ones go by every source.
+fn expect_alike_with_little_history(seed: u32) {
+  var rng = random.new(seed)
+  var draft = lopsided_plan(edit rng).draft()
+  for edit last_year in draft.last_year {
+    if rng.below(4) > 0 { last_year = 0 }
+  }
+
+  expect_alike_at_limits(checked(draft), edit rng)
+}
+
+test "under many locks, cells that borrow from any source are scaled alike" (seed: u32) {
+  set_time_limit(120s)
+  expect_alike_with_little_history(seed)
+}
+
+test "cells that borrow are scaled alike where the fitting takes hundreds of steps" {
+  expect_alike_with_little_history(each(1875, 3801, 12_681))
 }
