@@ -8,7 +8,9 @@ import ./problem { Limit, Problem }
 
 // Most spreads are met in a few rounds. Newton's steps cost more, and are for those that aren't.
 const max_rounds = 10
-const max_steps = 120
+
+// The further apart the weights are, the more steps it can take to bring the least into play.
+const max_steps = 400
 
 // Longer strides along a step would cost the weights their precision.
 const max_stride = 8.0
