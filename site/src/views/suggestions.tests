@@ -1,5 +1,5 @@
-import test_tabs { css, open_tab }
-import ../page_helpers { figure_at, open_plan, summary }
+import test_tabs { BrowserTab, css, open_tab }
+import ../page_helpers { figure_at, figures, is_marked, open_plan, summary }
 
 with test_tabs
 
@@ -26,3 +26,57 @@ test "each suggestion does what it says" {
 }
 
 test "another plan has no suggestions" { expect open_plan().count(css(".suggestions")) == 0 }
+
+const trade = "“12% more East Asia, same total.”"
+
+fn open_sample() -> BrowserTab {
+  tab = open_tab("/")
+  tab.resize(1440, 900)
+  tab
+}
+
+fn locks(tab: BrowserTab) -> List<Text> { tab.texts(css(".locks .link")) }
+
+const sample_locks: List<Text> = ["Hainan · Q1", "Singapore · Jul"]
+
+test "a discarded suggestion takes its lock with it" {
+  set_time_limit(120s)
+  tab = open_sample()
+  tab.click(trade)
+  expect figure_at(tab, "East Asia", "Year") == 32_109
+  expect figures(tab)[0][0] == 119_893 and is_marked(tab, "All destinations", "Year", "locked")
+  match each(0..3) {
+    0 => tab.click("Discard")
+    1 => tab.press("escape")
+    else => tab.reload()
+  }
+
+  expect locks(tab) == sample_locks and tab.is_disabled("Undo")
+  tab.click("“Give me 6% more overall.”")
+  expect summary(tab).starts_with("Preview | Grand total | 127,087")
+}
+
+test "an accepted suggestion saves its lock and its targets as one step" {
+  tab = open_sample()
+  tab.click(trade)
+  tab.click("Accept")
+  expect figure_at(tab, "East Asia", "Year") == 32_109 and figures(tab)[0][0] == 119_893
+  expect locks(tab) == sample_locks + ["Grand total"]
+  tab.click("Undo")
+  expect figure_at(tab, "East Asia", "Year") == 28_669
+  expect locks(tab) == sample_locks and tab.is_disabled("Undo")
+  tab.click("Redo")
+  tab.reload()
+  expect figure_at(tab, "East Asia", "Year") == 32_109 and figures(tab)[0][0] == 119_893
+  expect locks(tab) == sample_locks + ["Grand total"]
+}
+
+test "a grand total that she locked herself outlasts a discarded suggestion" {
+  tab = open_sample()
+  tab.click("Lock")
+  tab.click(trade)
+  tab.click("Discard")
+  expect locks(tab) == sample_locks + ["Grand total"]
+  tab.click("Undo")
+  expect locks(tab) == sample_locks and tab.is_disabled("Undo")
+}
