@@ -8,6 +8,8 @@ import ./state/planner
 import ./state/proposal
 import ./views/grid { Grid }
 import ./views/help { Help, Legend }
+import ./views/lock_list
+import ./views/refusal_details
 import ./views/side_panel { SidePanel }
 import ./views/toolbar { Detail, Toolbar }
 import ./views/top_bar { TopBar }
@@ -27,6 +29,13 @@ claim never uses planner.save except [
 
 // Only the Accept buttons, and Enter in the grid or on the slider, accept a preview.
 claim never uses proposal.accept except [grid.press, side_panel.AcceptButton, side_panel.Slider]
+
+// Short of accepting a preview, a lock is only saved or lifted by the controls that say so.
+claim never uses planner.toggle_lock except [
+  commands.toggle_lock,
+  lock_list.LockList,
+  refusal_details.Why,
+]
 
 // A whole plan is only replaced after a yes.
 claim before files.replace_plan(_, _) { dialog.confirm returned true }

@@ -80,3 +80,25 @@ test "a grand total that she locked herself outlasts a discarded suggestion" {
   tab.click("Undo")
   expect locks(tab) == sample_locks and tab.is_disabled("Undo")
 }
+
+test "no suggestion changes what's saved, or what Undo and Redo do, until it's accepted" {
+  set_time_limit(120s)
+  tab = open_sample()
+  tab.click("Unlock Hainan · Q1")
+  tab.click("Unlock Singapore · Jul")
+  tab.click("Undo")
+  saved = tab.stored(:unsent, "plan")
+  for demand in Demand.all {
+    for ending in ["Discard", "Undo"] {
+      tab.click(demand.words)
+      expect tab.stored(:unsent, "plan") == saved
+      tab.click(ending)
+      expect tab.stored(:unsent, "plan") == saved
+    }
+  }
+
+  tab.click("Redo")
+  expect locks(tab).is_empty()
+  for _ in 0..2 { tab.click("Undo") }
+  expect locks(tab) == sample_locks and tab.is_disabled("Undo")
+}
