@@ -31,7 +31,9 @@ claim never uses planner.save except [
 claim never uses proposal.accept except [grid.press, side_panel.AcceptButton, side_panel.Slider]
 
 // Short of accepting a preview, a lock is only saved or lifted by the controls that say so.
-claim never uses planner.toggle_lock except [
+claim never uses planner.toggle_lock except [proposal.toggle_lock]
+
+claim never uses proposal.toggle_lock except [
   commands.toggle_lock,
   lock_list.LockList,
   refusal_details.Why,

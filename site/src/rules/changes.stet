@@ -1,5 +1,5 @@
 // What a spread would change, for the preview.
-import ./plan { Plan }
+import ./plan { Lock, Plan }
 import ./scope { Cell, Count, Scope }
 import ./shape { Basis, shape_of }
 
@@ -37,6 +37,7 @@ pub type Remark =
   | fills(pools: Int)
   | stops_at_bookings(cells: Int)
   | makes_up_for_lock(cells: Int)
+  | adds_lock(lock: Lock)
   | borrows(basis: Basis, cells: Int)
 
 pub fn remarks_on(before: Plan, after: Plan, typed: Scope) -> List<Remark> {
@@ -50,6 +51,10 @@ pub fn remarks_on(before: Plan, after: Plan, typed: Scope) -> List<Remark> {
   outside = moved.count(at => not typed.has(before.cells[at]))
 
   var remarks = List<Remark>()
+  for lock in after.locks {
+    if not before.is_locked(lock.scope) { remarks.push(:adds_lock(lock)) }
+  }
+
   if filled > 0 { remarks.push(:fills(filled)) }
   if floored > 0 { remarks.push(:stops_at_bookings(floored)) }
   if outside > 0 { remarks.push(:makes_up_for_lock(outside)) }

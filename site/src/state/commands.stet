@@ -48,7 +48,7 @@ fn toggle_lock() {
     return toasts.show("To hold the new value, choose “Accept and lock”.")
   }
 
-  planner.toggle_lock(cursor.selected)
+  proposal.toggle_lock(cursor.selected)
 }
 
 pub fn close_help() { @shows_help = false }

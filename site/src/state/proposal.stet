@@ -10,6 +10,7 @@ import ../rules/spread { Outcome, spread }
 import ./planner
 
 var asked: Request? = none
+var asked_for_same_total = false
 
 // A request's figure is only a position. These are the names that it had when it was typed over.
 var asked_under = planner.plan.catalog
@@ -21,13 +22,25 @@ pub live request: Request? = if @asked is some(it) and @asked_under == planner.p
   none
 }
 
+// Whether the change brings a lock on the grand total, which is only saved along with it.
+pub live locks_total = @request is not none and @asked_for_same_total
+
+// The plan that the change is spread over. It's the saved one, with any lock that the change
+// brings.
+pub live starting_plan = if @locks_total { with_total_locked(planner.plan) } else { planner.plan }
+
+fn with_total_locked(take plan: Plan) -> Plan {
+  plan.lock(plan.catalog.everything())
+  plan
+}
+
 // This follows the plan, so a preview is never out of date. Locking a figure spreads it again.
-pub live outcome: Outcome? = @request.map(it => spread(planner.plan, it))
+pub live outcome: Outcome? = @request.map(it => spread(@starting_plan, it))
 pub live preview: Plan? = if @outcome is some(:placed(after)) { after } else { none }
 pub live changes: List<Change> = @preview.map(after => changes_between(planner.plan, after)) else []
 
 pub live refusal: Refusal? = if @request is some(it) and @preview is none {
-  explain(planner.plan, it)
+  explain(@starting_plan, it)
 } else {
   none
 }
@@ -50,17 +63,33 @@ task note_drawing {
   @drawn = Drawing { preview: shown, time: window.performance.now() }
 }
 
-pub fn propose(request: Request) {
+pub fn propose(request: Request, locks_total: Bool = false) {
   claim never uses planner.go_to
 
   @asked = if request.travelers == planner.plan.total(request.scope) { none } else { request }
   @asked_under = planner.plan.catalog
+  @asked_for_same_total = locks_total
 }
 
 pub fn discard() {
   claim never uses planner.go_to
 
   @asked = none
+}
+
+// Lifting the lock that the change brings spreads it again, and leaves nothing to save.
+pub fn toggle_lock(scope: Scope) {
+  claim before planner.toggle_lock(toggled) {
+    toggled == scope
+      and (old planner.plan).is_locked(scope) == (old @starting_plan).is_locked(scope)
+  }
+
+  if @locks_total and scope == planner.plan.catalog.everything() {
+    @asked_for_same_total = false
+    if not planner.plan.is_locked(scope) { return }
+  }
+
+  planner.toggle_lock(scope)
 }
 
 // Typing over another figure would throw the preview away, so that has to wait for an answer.
@@ -83,6 +112,15 @@ pub fn accept(pressed_at: F64, and_lock: Bool = false) {
     next.locks.starts_with(old planner.plan.locks)
       and next.booked == old planner.plan.booked
       and next.ceilings == old planner.plan.ceilings
+  }
+
+  // It adds no lock but those that were asked for.
+  claim before planner.save(next, _) {
+    every lock in next.locks {
+      (old planner.plan).locks.has(lock)
+        or (old @locks_total and lock.scope == next.catalog.everything())
+        or (and_lock and lock.scope == (old @request)?.scope)
+    }
   }
 
   claim before planner.save(next, _) {

@@ -25,7 +25,7 @@ pub fn begin(first_key: Str = "") {
     return toasts.show("Accept or discard the preview first.")
   }
 
-  if planner.plan.is_locked(cursor.selected) {
+  if proposal.starting_plan.is_locked(cursor.selected) {
     return toasts.show("{planner.name(cursor.selected)} is locked. Unlock it to type over it.")
   }
 

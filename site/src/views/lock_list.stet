@@ -2,6 +2,7 @@
 import icons { Icon }
 import ../state/cursor
 import ../state/planner
+import ../state/proposal
 
 pub view LockList() {
   <section class="locks">
@@ -19,7 +20,7 @@ pub view LockList() {
             class="ghost icon small"
             aria-label="Unlock {name}"
             data-tip="Unlock"
-            on.click={planner.toggle_lock(lock.scope)}
+            on.click={proposal.toggle_lock(lock.scope)}
           >
             <Icon name={icons.lock_open}/>
           </button>

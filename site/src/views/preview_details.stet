@@ -23,7 +23,7 @@ pub view PreviewDetails(after: Plan, typed: Scope) {
           match remark {
             :fills(_) => <Icon class="ceiling" name={icons.arrow_up_to_line}/>
             :stops_at_bookings(_) => <Icon class="floor" name={icons.arrow_down_to_line}/>
-            :makes_up_for_lock(_) => <Icon class="lock" name={icons.lock}/>
+            :makes_up_for_lock(_) | :adds_lock(_) => <Icon class="lock" name={icons.lock}/>
             :borrows(_, _) => <Icon name={icons.history}/>
           }
           {sentence(remark)}
@@ -42,6 +42,8 @@ fn sentence(remark: Remark) -> Text {
       "{cells.with_noun("cell stops", "cells stop")} at confirmed bookings."
     :makes_up_for_lock(cells) =>
       "{cells.with_noun("other cell moves", "other cells move")} to keep a locked total."
+    :adds_lock(lock) =>
+      "Accepting also locks {planner.name(lock.scope)} at {lock.travelers.with_commas()}."
     :borrows(:even, cells) =>
       "{cells.with_noun("empty cell has", "empty cells have")} no history, so the spread is even."
     :borrows(basis, cells) => {

@@ -74,7 +74,7 @@ view Why(blocker: Blocker, name: Str) {
       data-tip="Unlock it, and try again"
       aria-label="Unlock {name}"
       on.click={
-        planner.toggle_lock(blocker.scope)
+        proposal.toggle_lock(blocker.scope)
         Window.focus("grid")
       }
     >

@@ -124,7 +124,7 @@ view Actions(stage: Stage, scope: Scope, figure: Figure) {
       <button
         class="primary"
         on.click={
-          proposal.propose(Request { scope, travelers: nearest })
+          proposal.propose(Request { scope, travelers: nearest }, locks_total: proposal.locks_total)
           Window.focus("grid")
         }
       >

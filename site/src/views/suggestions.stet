@@ -27,10 +27,8 @@ pub view Suggestions() {
 }
 
 fn try_out(demand: Demand) {
-  all = planner.plan.catalog.everything()
-  if demand == :trade and not planner.plan.is_locked(all) { planner.toggle_lock(all) }
   request = match demand {
-    :grow => raised(all, 6)
+    :grow => raised(planner.plan.catalog.everything(), 6)
     :fill => Request { scope: year_of("Iceland"), travelers: 1500 }
     :trade => raised(year_of("East Asia"), 12)
     :overreach => Request { scope: year_of("Hainan"), travelers: 25_000 }
@@ -38,7 +36,7 @@ fn try_out(demand: Demand) {
 
   cursor.turn(:destination, :month)
   cursor.show(request.scope)
-  proposal.propose(request)
+  proposal.propose(request, locks_total: demand == :trade)
 }
 
 fn year_of(destination: Str) -> Scope {

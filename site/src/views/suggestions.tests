@@ -1,5 +1,6 @@
 import test_tabs { BrowserTab, css, open_tab }
-import ../page_helpers { figure_at, figures, is_marked, open_plan, summary }
+import ../page_helpers { figure_at, figures, is_marked, open_plan, select, summary, type_over }
+import ../rules/sample { sample_plan }
 
 with test_tabs
 
@@ -101,4 +102,75 @@ test "no suggestion changes what's saved, or what Undo and Redo do, until it's a
   expect locks(tab).is_empty()
   for _ in 0..2 { tab.click("Undo") }
   expect locks(tab) == sample_locks and tab.is_disabled("Undo")
+}
+
+fn shows_total_locked(tab: BrowserTab) -> Bool {
+  is_marked(tab, "All destinations", "Year", "locked")
+}
+
+test "the suggestion's lock stays through a lock of her own, and only hers outlasts Discard" {
+  tab = open_sample()
+  tab.click(trade)
+  expect tab.is_visible("Accepting also locks Grand total at 119,893.")
+  select(tab, "Italy", "Year")
+  tab.press("l")
+  expect shows_total_locked(tab) and figures(tab)[0][0] == 119_893
+  tab.click("Discard")
+  expect locks(tab) == sample_locks + ["Italy"]
+}
+
+test "unlocking the grand total in the suggestion's preview spreads it again without that lock" {
+  tab = open_sample()
+  was_locked = each(false, true)
+  if was_locked { tab.click("Lock") }
+  tab.click(trade)
+  select(tab, "All destinations", "Year")
+  tab.click("Unlock")
+  expect not shows_total_locked(tab) and figures(tab)[0][0] == 119_893 + 32_109 - 28_669
+  tab.click("Discard")
+  expect locks(tab) == sample_locks and tab.is_enabled("Undo") == was_locked
+}
+
+test "another value in place of the suggestion's is a new preview, without its lock" {
+  tab = open_sample()
+  tab.click(trade)
+  if each(false, true) {
+    tab.type("Target", "29669")
+  } else {
+    type_over(tab, "East Asia", "Year", "29669")
+  }
+
+  expect not shows_total_locked(tab)
+  tab.click("Accept")
+  expect locks(tab) == sample_locks and figures(tab)[0][0] == 120_893
+}
+
+// Only Italy can give way, and it has too few travelers who haven't booked.
+fn open_refused_trade() -> BrowserTab {
+  var plan = sample_plan()
+  for name in ["Within China", "Southeast Asia", "Egypt", "New Zealand"] {
+    plan.lock(plan.catalog.find(name) else panic("the sample has {name}"))
+  }
+
+  plan.lock(plan.catalog.find("Italy", month: "Q3") else panic("the sample has Italy"))
+  tab = open_plan(plan.draft())
+  tab.click(trade)
+  expect summary(tab).starts_with("Can't be placed | East Asia") and shows_total_locked(tab)
+  tab
+}
+
+test "the nearest value to a refused suggestion keeps the same total, and its lock" {
+  tab = open_refused_trade()
+  tab.click(css(".actions .primary"))
+  tab.click("Accept")
+  expect figure_at(tab, "East Asia", "Year") > 28_669 and figures(tab)[0][0] == 119_893
+  expect locks(tab).has("Grand total")
+}
+
+test "a refused suggestion's own lock can be lifted among the blockers, and nothing is saved" {
+  tab = open_refused_trade()
+  saved = tab.stored(:unsent, "plan")
+  tab.click("Unlock Grand total")
+  expect summary(tab).starts_with("Preview | East Asia | 32,109") and not shows_total_locked(tab)
+  expect tab.stored(:unsent, "plan") == saved
 }

@@ -4,6 +4,7 @@ import ../rules/scope { Dimension }
 import ../state/commands
 import ../state/cursor
 import ../state/planner
+import ../state/proposal
 
 // What's written in small under each figure.
 pub table Detail | label: Str {
@@ -68,7 +69,7 @@ view SliceChoice() {
 }
 
 view LockButton() {
-  live is_locked = planner.plan.is_locked(cursor.selected)
+  live is_locked = proposal.starting_plan.is_locked(cursor.selected)
 
   <button
     class="lock-button"
