@@ -79,21 +79,24 @@ pub fn discard() {
 
 // Lifting the lock that the change brings spreads it again, and leaves nothing to save.
 pub fn toggle_lock(scope: Scope) {
-  claim before planner.toggle_lock(toggled) {
-    toggled == scope
-      and (old planner.plan).is_locked(scope) == (old @starting_plan).is_locked(scope)
+  claim before planner.toggle_lock(toggled) { toggled == scope }
+
+  // What's shown as locked is never saved as a new lock.
+  claim before planner.toggle_lock(_) {
+    (old planner.plan).is_locked(scope) or not (old @starting_plan).is_locked(scope)
   }
 
-  if @locks_total and scope == planner.plan.catalog.everything() {
-    @asked_for_same_total = false
-    if not planner.plan.is_locked(scope) { return }
-  }
-
-  planner.toggle_lock(scope)
+  is_only_proposed = @starting_plan.is_locked(scope) and not planner.plan.is_locked(scope)
+  if scope == planner.plan.catalog.everything() { @asked_for_same_total = false }
+  if not is_only_proposed { planner.toggle_lock(scope) }
 }
 
 // Typing over another figure would throw the preview away, so that has to wait for an answer.
 pub fn holds_up(scope: Scope) -> Bool { @preview is not none and @request?.scope != scope }
+
+fn was_drawn_by(time: F64) -> Bool {
+  @drawn is some(drawing) and @preview == drawing.preview and drawing.time <= time
+}
 
 // `pressed_at` is when the key or the button went down. A busy page hears of that much later.
 pub fn accept(pressed_at: F64, and_lock: Bool = false) {
@@ -133,8 +136,7 @@ pub fn accept(pressed_at: F64, and_lock: Bool = false) {
 
   Request { scope, travelers } = @request else return
   var after = copy @preview else return
-  was_seen = @drawn is some(drawing) and drawing.preview == after and drawing.time <= pressed_at
-  if not was_seen { return }
+  if not was_drawn_by(pressed_at) { return }
   if and_lock { after.lock(scope) }
 
   name = planner.name(scope)

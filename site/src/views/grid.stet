@@ -106,7 +106,8 @@ view HeadingCell(dimension: Dimension, heading: Heading, ...th) {
 
 // One row's figures. The finest are shaded against the row's peak, which shows its season.
 view Figures(whole: Scope, across: Dimension, columns: [Heading], detail: Detail) {
-  live figures = columns.map(it => Figure.of(proposal.starting_plan, whole.with_span(across, it.span)))
+  live figures =
+    columns.map(it => Figure.of(proposal.starting_plan, whole.with_span(across, it.span)))
   live peak = List
       .filled_by(columns.size, at => if columns[at].span.size() == 1 {
         @figures[at].travelers
