@@ -14,6 +14,8 @@ table Demand | words: Str                          | shows: Str {
 }
 
 pub view Suggestions() {
+  claim never uses planner.go_to
+
   if planner.plan.catalog != sample_catalog() { return }
   <section class="suggestions">
     <h3>"The director says…"</h3>
