@@ -1,7 +1,6 @@
 #!/usr/bin/env node
 // Checks that a press never accepts a preview that hadn't been drawn when it was made. A page test
 // can't, since its browser has finished drawing before each step.
-import { setTimeout as sleep } from "node:timers/promises";
 import { withChromium } from "./chromium.mjs";
 
 const names = (word, count) => Array.from({ length: count }, (_, at) => `${word} ${at}`);
@@ -27,7 +26,7 @@ async function expectStage(tab, stage, when) {
 async function pressEnterTwice(tab, url) {
   await tab.openPlan(url, largest);
   await tab.typeOver("#figure-0-40-0-10-0-12", "500000");
-  await Promise.all([tab.press("Enter"), sleep(20).then(() => tab.press("Enter"))]);
+  await Promise.all([tab.press("Enter"), tab.press("Enter")]);
   await tab.waitForDrawing();
   if (!(await expectStage(tab, "Preview", "After a second Enter during the spread"))) return;
   await tab.waitFor(".amount", "500,000+20,000 (+4.2%) from 480,000");
