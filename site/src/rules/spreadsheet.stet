@@ -107,7 +107,8 @@ fn read_name(reader: csv.Reader, column: Str) -> Text {
 
 fn read_month(reader: csv.Reader) -> Size {
   text = read_name(reader, "month")
-  if text.to_int() is some(number) and 1 <= number <= 12 { return number - 1 }
+  digits = text.strip_suffix("月") else text
+  if digits.to_int() is some(number) and 1 <= number <= 12 { return number - 1 }
   month_names.find_where(name => name.equals_no_case_ascii(text))
     else fail at_line(reader.line, "needs a month from Jan to Dec, or from 1 to 12")
 }

@@ -33,6 +33,17 @@ test "a file from a person can be sparse, out of order and in Chinese" {
   expect read_csv(write_csv(plan)) == plan
 }
 
+test "1月 to 12月 are months, and nothing else with 月 is" {
+  for month in 1..=12 {
+    expect read_csv(header + "Asia,Japan,Beijing,{month}月,5,1,4,9").targets.find(5) == month - 1
+  }
+
+  for month in ["0月", "13月", "月", "Jan月", "1月月"] {
+    expect complaint(header + "Asia,Japan,Beijing,{month},5,1,4,9")
+      == "Line 2 needs a month from Jan to Dec, or from 1 to 12."
+  }
+}
+
 test "a file that can't be used says why" {
   good = "Asia,Japan,Beijing,Jan,5,1,4,9\n"
   for (line, reason) in [
