@@ -1,14 +1,17 @@
-// A plan as a CSV file, with a line for each cell. The file has no locks.
+// A plan, or an update to one, as a CSV file with a line for each cell. The file has no locks.
 import csv
 import unicode
 import ./catalog { Catalog, Region, max_branches, max_destinations, month_names }
 import ./entry { read_value }
 import ./plan { Draft, Plan }
-import ./scope { Count, max_count, total }
+import ./scope { Cell, Count, max_count, total }
+import ./update { Update }
 
 const columns: List<Text> = [
   "Region", "Destination", "Branch", "Month", "Target", "Booked", "Last year", "Places",
 ]
+
+const repeats_cell = "repeats a destination, branch and month"
 
 pub data Unusable { reason: Text }
 
@@ -50,12 +53,7 @@ data Line {
 
 // Lines may be in any order. A cell that has no line, or a count that's blank, is zero.
 pub fn read_csv(text: Str) -> Plan fails Unusable {
-  lines = read_lines(text) catch csv.ParseError(error) {
-    fail Unusable {
-      reason: "Line {error.line} isn't valid CSV, or has the wrong number of columns.",
-    }
-  }
-
+  lines = read_lines(text) catch csv.ParseError(error) { fail malformed(error.line) }
   draft = draft_of(catalog_of(lines), lines)
   cells = draft.catalog.cells()
   for at, pool in draft.catalog.pools() {
@@ -73,53 +71,69 @@ fn at_line(number: Int, problem: Str) -> Unusable {
   Unusable { reason: "Line {number} {problem}." }
 }
 
+fn malformed(number: Int) -> Unusable {
+  at_line(number, "isn't valid CSV, or has the wrong number of columns")
+}
+
+fn no_column(name: Str) -> Unusable {
+  Unusable { reason: "The first line has no column called {name}." }
+}
+
+// One line's cells, and the names of their columns in lower case.
+data Row { number: Int, names: [Text], cells: [Text] }
+
+fn Row.get(self, column: Str) -> Str {
+  if @names.find_where(name => name == column) is some(at) { @cells[at] } else { "" }
+}
+
 fn read_lines(text: Str) -> List<Line> {
   var reader = csv.named_reader(text, csv.guess_separator(text))
   reader.rename_columns(name => name.trim().lower_ascii())
   if columns.first_where(it => not reader.names.has(it.lower_ascii())) is some(missing) {
-    fail Unusable { reason: "The first line has no column called {missing}." }
+    fail no_column(missing)
   }
 
   var lines = List<Line>()
   while reader.next() {
     if reader.row.all(cell => cell.is_blank()) { continue }
+    row = Row { number: reader.line, names: reader.names, cells: reader.row }
     lines.push(Line {
-      number: reader.line,
-      region: read_name(reader, "region"),
-      destination: read_name(reader, "destination"),
-      branch: read_name(reader, "branch"),
-      month: read_month(reader),
-      target: read_count(reader, "target") else 0,
-      booked: read_count(reader, "booked") else 0,
-      last_year: read_count(reader, "last year") else 0,
-      places: read_count(reader, "places"),
+      number: row.number,
+      region: read_name(row, "region"),
+      destination: read_name(row, "destination"),
+      branch: read_name(row, "branch"),
+      month: read_month(row),
+      target: read_count(row, "target") else 0,
+      booked: read_count(row, "booked") else 0,
+      last_year: read_count(row, "last year") else 0,
+      places: read_count(row, "places"),
     })
   }
 
   lines
 }
 
-fn read_name(reader: csv.Reader, column: Str) -> Text {
-  name = csv.unescape_formula(unicode.trim(reader.get(column) else ""))
-  if name.is_empty() { fail at_line(reader.line, "has no {column}") }
+fn read_name(row: Row, column: Str) -> Text {
+  name = csv.unescape_formula(unicode.trim(row.get(column)))
+  if name.is_empty() { fail at_line(row.number, "has no {column}") }
   name
 }
 
-fn read_month(reader: csv.Reader) -> Size {
-  text = read_name(reader, "month")
+fn read_month(row: Row) -> Size {
+  text = read_name(row, "month")
   digits = text.strip_suffix("月") else text
   if digits.to_int() is some(number) and 1 <= number <= 12 { return number - 1 }
   month_names.find_where(name => name.equals_no_case_ascii(text))
-    else fail at_line(reader.line, "needs a month from Jan to Dec, or from 1 to 12")
+    else fail at_line(row.number, "needs a month from Jan to Dec, or from 1 to 12")
 }
 
-fn read_count(reader: csv.Reader, column: Str) -> Count? {
-  text = reader.get(column) else ""
+fn read_count(row: Row, column: Str) -> Count? {
+  text = row.get(column)
   if text.is_blank() { return none }
   number = read_value(text) catch _ { -1 }
   if number < 0 or number > max_count {
     fail at_line(
-      reader.line,
+      row.number,
       "needs a whole number from 0 to {max_count.with_commas()} for {column}",
     )
   }
@@ -163,9 +177,7 @@ fn draft_of(catalog: Catalog, lines: [Line]) -> Draft {
     destination = destinations.find(line.destination) else panic("the catalog came from the lines")
     branch = catalog.branches.find(line.branch) else panic("the catalog came from the lines")
     at = (destination * catalog.branches.size + branch) * months + line.month
-    if seen.has(at) {
-      fail at_line(line.number, "repeats a destination, branch and month")
-    }
+    if seen.has(at) { fail at_line(line.number, repeats_cell) }
 
     if line.booked > line.target { fail at_line(line.number, "has more booked than its target") }
     seen.add(at)
@@ -184,4 +196,69 @@ fn draft_of(catalog: Catalog, lines: [Line]) -> Draft {
     last_year,
     places: List.filled_by(destinations.size * months, at => places.get(at) else 0),
   }
+}
+
+// Reads the bookings and places that a file gives for this catalog's cells.
+pub fn read_update(text: Str, catalog: Catalog) -> Update fails Unusable {
+  read_update_lines(text, catalog) catch csv.ParseError(error) { fail malformed(error.line) }
+}
+
+fn read_update_lines(text: Str, catalog: Catalog) -> Update {
+  // A reader that knew the names would refuse two other columns that have the same one.
+  var reader = csv.reader(text, csv.guess_separator(text))
+  names = if reader.next() { reader.row.map(name => name.trim().lower_ascii()) } else { [] }
+  check_update_columns(names)
+
+  destinations = catalog.destinations()
+  var update = Update {}, seen = Set<Cell>()
+  while reader.next() {
+    if reader.row.all(cell => cell.is_blank()) { continue }
+    if reader.row.size != names.size { fail malformed(reader.line) }
+    row = Row { number: reader.line, names, cells: reader.row }
+    has_branch = not unicode.trim(row.get("branch")).is_empty()
+
+    // With no branch, this cell only stands for its pool.
+    cell = Cell {
+      destination: read_position(row, "destination", destinations),
+      branch: if has_branch { read_position(row, "branch", catalog.branches) } else { 0 },
+      month: u16(read_month(row)),
+    }
+
+    if has_branch {
+      if seen.has(cell) { fail at_line(row.number, repeats_cell) }
+      seen.add(cell)
+    }
+
+    if read_count(row, "booked") is some(booked) {
+      if not has_branch { fail at_line(row.number, "has bookings, but no branch") }
+      update.booked[cell] = booked
+    }
+
+    places = read_count(row, "places") else continue
+    if update.places.get_or_insert(catalog.pool_of(cell), places) != places {
+      fail at_line(row.number, "disagrees with an earlier line about that month's places")
+    }
+  }
+
+  update
+}
+
+fn check_update_columns(names: [Text]) {
+  for column in ["Destination", "Branch", "Month"] {
+    if not names.has(column.lower_ascii()) { fail no_column(column) }
+  }
+
+  if not names.has("booked") and not names.has("places") { fail no_column("Booked or Places") }
+  for column in ["Destination", "Branch", "Month", "Booked", "Places"] {
+    if names.count(name => name == column.lower_ascii()) > 1 {
+      fail Unusable { reason: "The first line has more than one column called {column}." }
+    }
+  }
+}
+
+fn read_position(row: Row, column: Str, known: [Text]) -> u16 {
+  name = read_name(row, column)
+  at = known.find(name)
+    else fail at_line(row.number, "has a {column} that isn't in the plan: {name}")
+  u16(at)
 }

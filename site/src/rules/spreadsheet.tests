@@ -1,6 +1,8 @@
 import ./entry { read_entry }
 import ./figure { Figure }
-import ./helpers { checked, random_draft }
+import ./helpers { checked, random_draft, small_catalog }
+import ./sample { sample_catalog, sample_plan }
+import ./scope { Scope }
 
 const header = "Region,Destination,Branch,Month,Target,Booked,Last year,Places\n"
 
@@ -91,3 +93,90 @@ test "a file's count is just what would give that same number if it were typed o
 }
 
 test "no text makes it panic" (cells: List<Text>) { _ = complaint(header + cells.join(",")) }
+
+const update_header = "Destination,Branch,Month,Booked,Places\n"
+
+// The numbers that a file gives for the sample, or else why it's refused.
+fn given(text: Str) -> Text {
+  catalog = sample_catalog()
+  update = read_update(text, catalog) catch unusable { return unusable.reason }
+  booked = update.booked.map((cell, count) => "{catalog.name(Scope.only(cell))} booked {count}")
+  places = update.places.map((pool, count) => "{catalog.name(pool)} places {count}")
+  (booked + places).join(", ")
+}
+
+test "an update gives just the counts that aren't blank, and places need no branch" {
+  lines = """
+    Japan,Beijing,Mar,300,
+    Egypt,Chengdu,1月,0,
+    Italy,,10,,900
+    ,,,,
+    Italy, Beijing ,OCT,,0.9k
+    Italy,,Oct,,900
+    Iceland,,Jan,,
+    """
+  expect given(update_header + lines)
+    == "Japan · Beijing · Mar booked 300, Egypt · Chengdu · Jan booked 0, Italy · Oct places 900"
+  expect given(update_header) == ""
+}
+
+test "an update may have Booked or Places alone, in any order, beside any other columns" {
+  expect given(
+    "\u{feff}Note; month ;BOOKED;Branch;Note;Destination;;\r\nx;2;1,200;Chengdu;-1;Japan;;"
+  ) == "Japan · Chengdu · Feb booked 1200"
+  expect given("Destination,Branch,Month,Places,Target\nJapan,,Feb,2万,lots")
+    == "Japan · Feb places 20000"
+}
+
+test "an update that can't be used gives the line and the reason" {
+  good = "Japan,Beijing,Mar,300,2000\n"
+  for (line, reason) in [
+    ("Jpan,Beijing,Mar,5,", "has a destination that isn't in the plan: Jpan"),
+    ("East Asia,,Mar,,5", "has a destination that isn't in the plan: East Asia"),
+    (",Beijing,Mar,5,", "has no destination"),
+    ("Japan,All branches,Apr,,5", "has a branch that isn't in the plan: All branches"),
+    ("Japan,,Apr,5,", "has bookings, but no branch"),
+    ("Japan,,Apr,0,3000", "has bookings, but no branch"),
+    ("Japan,Beijing,3,310,", "repeats a destination, branch and month"),
+    ("Japan,Beijing,3月,,", "repeats a destination, branch and month"),
+    ("Japan,Beijing,Q1,5,", "needs a month from Jan to Dec, or from 1 to 12"),
+    ("Japan,Shanghai,Mar,-5,", "needs a whole number from 0 to 9,999,999 for booked"),
+    ("Japan,,Apr,,10000000", "needs a whole number from 0 to 9,999,999 for places"),
+    ("Japan,,Mar,,2001", "disagrees with an earlier line about that month's places"),
+    ("Japan,Chengdu,Mar,5,1999", "disagrees with an earlier line about that month's places"),
+    ("Japan,Chengdu,Mar,1,200,", "isn't valid CSV, or has the wrong number of columns"),
+    ("Japan,Chengdu,Mar", "isn't valid CSV, or has the wrong number of columns"),
+    ("\"Japan,Chengdu,Mar,5,", "isn't valid CSV, or has the wrong number of columns"),
+  ] {
+    expect given(update_header + good + line) == "Line 3 {reason}."
+  }
+
+  expect given("") == "The first line has no column called Destination."
+  expect given("Destination,Month,Places") == "The first line has no column called Branch."
+  expect given("Destination,Branch,Month,Target")
+    == "The first line has no column called Booked or Places."
+  expect given("Destination,Branch,Month,Booked,booked")
+    == "The first line has more than one column called Booked."
+}
+
+test "the sample's Export changes nothing, though its targets are all set to 0" {
+  plan = sample_plan()
+  var out = csv.Writer.for_people(',')
+  for at, row in csv.rows(write_csv(plan), ',') {
+    out.write_row(if at == 0 { row } else { row[..4] + ["0"] + row[5..] })
+  }
+
+  update = read_update(out.take_text(), plan.catalog)
+  expect update.booked.size == 576 and update.places.size == 144 and update.changes_nothing(plan)
+}
+
+test "another plan's Export gives that plan's bookings and places" (seed: u32, other_seed: u32) {
+  (plan, other) =
+    (checked(random_draft(seed, 20, true)), checked(random_draft(other_seed, 20, true)))
+  update = read_update(write_csv(other), plan.catalog)
+  expect update.floors(plan) == other.booked and update.ceilings(plan) == other.ceilings
+}
+
+test "no text makes an update panic" (cells: List<Text>) {
+  _ = read_update(update_header + cells.join(","), small_catalog) catch _ { return }
+}
