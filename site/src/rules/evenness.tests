@@ -60,7 +60,7 @@ test "down to and including its bookings, each cell of a cut is its share, round
 data Scaler { cells: List<Size>, travelers: F64, is_ceiling: Bool, factor: F64 = 1.0 }
 
 fn scalers_for(plan: Plan, request: Request) -> List<Scaler> {
-  reach = reach_of(plan, request.scope)
+  reach = reach_of(plan, [request.scope])
   totals: List<(Scope, Int, Bool)> = [(request.scope, request.travelers, false)]
   all = totals
     + plan.locks.map(it => (it.scope, it.travelers, false))
@@ -206,7 +206,7 @@ test "empty cells that make up for crossing locks go by last year, beside cells 
 // totals, and that no ceiling sets apart, are scaled alike or else stay at their bookings. Each may
 // be off by less than two travelers, since crossing locks can rule out the nearest whole numbers.
 pub fn expect_like_cells_scaled_alike(plan: Plan, typed: Scope, after: Plan) {
-  reach = reach_of(plan, typed)
+  reach = reach_of(plan, [typed])
   var alike = Map<(List<Bool>, Scope?), List<Size>>()
   for pool in plan.ceilings {
     is_full = pool.places - after.total(pool.scope) < 2 * plan.catalog.branches.size

@@ -50,7 +50,7 @@ spec fn gets_by(blockers: [Blocker], plan: Plan, reach: [Scope], targets: [Count
 pub data Refusal { nearest: Total?, is_firm: Bool, blockers: List<Blocker> }
 
 pub fn explain(plan: Plan, request: Request) -> Refusal {
-  spec reach = reach_of(plan, request.scope)
+  spec reach = reach_of(plan, [request.scope])
   spec is_too_many = request.travelers > sum_beneath(plan.cells, plan.targets, request.scope)
 
   claim every blocker in result.blockers { blocker.is_in(plan) }
@@ -73,7 +73,7 @@ pub fn explain(plan: Plan, request: Request) -> Refusal {
     }
   }
 
-  movable = reach_of(plan, request.scope)
+  movable = reach_of(plan, [request.scope])
   toward_plan = if request.travelers > plan.total(request.scope) { -1 } else { 1 }
   (nearest, evidence) = back_off(plan, request, movable, toward_plan)
   if nearest == request.travelers { return Refusal { nearest, is_firm: false, blockers: [] } }

@@ -1,6 +1,6 @@
 // What it means to type a number over a figure, and which cells that may move.
 import ../solver/problem { Limit, Problem, Range }
-import ./plan { Plan }
+import ./plan { Ceiling, Plan }
 import ./scope { Cell, Count, Scope, max_count, sum_beneath }
 
 pub const max_total = 9_999_999_999
@@ -10,15 +10,15 @@ pub type Total = Int where 0 <= it <= max_total
 // The planner wants this figure to be this many travelers.
 pub data Request { scope: Scope, travelers: Total }
 
-// The figures whose cells a change may move. They're the typed one, each locked total that overlaps
-// it and so has to make up the difference, each that overlaps one of those, and so on.
-pub fn reach_of(plan: Plan, typed: Scope) -> List<Scope> {
+// The figures whose cells a change may move. They're the changed ones, each locked total that
+// overlaps one and so has to make up the difference, each that overlaps one of those, and so on.
+pub fn reach_of(plan: Plan, changed: [Scope]) -> List<Scope> {
   claim never panics
   claim terminates
 
-  // It starts at the typed figure, and each of the others is a lock that overlaps an earlier one.
-  claim result.first() == typed
-  claim every at in 1..result.size {
+  // It starts with the changed figures, and each of the others is a lock that overlaps an earlier one.
+  claim result.starts_with(changed)
+  claim every at in changed.size..result.size {
     plan.is_locked(result[at]) and any earlier in 0..at { result[earlier].overlaps(result[at]) }
   }
 
@@ -29,7 +29,7 @@ pub fn reach_of(plan: Plan, typed: Scope) -> List<Scope> {
     }
   }
 
-  var reach: List<Scope> = [typed]
+  var reach: List<Scope> = changed
   while plan.locks.first_where(lock => is_tied(lock.scope, reach)) is some(lock) {
     decreases plan.locks.count(it => not reach.has(it.scope))
 
@@ -93,21 +93,29 @@ pub fn problem_for(plan: Plan, request: Request, reach: [Scope]) -> Problem {
     == Limit { scope: request.scope, range: Range.only(request.travelers) }
   claim is_drawn_from(result, plan, reach)
 
+  problem = problem_within(plan, reach, plan.booked, plan.ceilings)
+  typed = Limit { scope: request.scope, range: Range.only(request.travelers) }
+  Problem { ..problem, limits: [typed] + problem.limits }
+}
+
+// Asks the solver to keep the plan's locks, and these floors and ceilings, by moving what's in reach.
+pub fn problem_within(plan: Plan, reach: [Scope], floors: [Count], ceilings: [Ceiling]) -> Problem {
+  require floors.size == plan.cells.size
+
   // A cell's top is past any ceiling, so that it's the ceiling that gets blamed for a refusal.
   ranges = List.filled_by(plan.cells.size, at => if is_within(reach, plan.cells[at]) {
-    Range { least: plan.booked[at], most: max_count + 1 }
+    Range { least: floors[at], most: max_count + 1 }
   } else {
     Range.only(plan.targets[at])
   })
 
-  typed = Limit { scope: request.scope, range: Range.only(request.travelers) }
   locks = plan.locks.map(lock => Limit { scope: lock.scope, range: Range.only(lock.travelers) })
-  ceilings = plan.ceilings.map(it => Limit {
+  places = ceilings.map(it => Limit {
     scope: it.scope,
     range: Range { least: 0, most: it.places },
     is_ceiling: true,
   })
 
-  limits = (locks + ceilings).filter(limit => reach.any(scope => scope.overlaps(limit.scope)))
-  Problem { cells: plan.cells, ranges, limits: [typed] + limits }
+  limits = (locks + places).filter(limit => reach.any(scope => scope.overlaps(limit.scope)))
+  Problem { cells: plan.cells, ranges, limits }
 }

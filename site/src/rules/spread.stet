@@ -16,7 +16,7 @@ pub type Outcome =
   | unsolved
 
 pub fn spread(plan: Plan, request: Request) -> Outcome {
-  spec reach = reach_of(plan, request.scope)
+  spec reach = reach_of(plan, [request.scope])
 
   // The figure gets what was typed, no rule is broken, and no cell that's out of reach moves.
   claim if result is :placed(after) { grants(plan, request, reach, after.targets) }
@@ -40,21 +40,25 @@ pub fn spread(plan: Plan, request: Request) -> Outcome {
     every targets: List<Count> { not grants(plan, request, reach, targets) }
   }
 
-  movable = reach_of(plan, request.scope)
+  movable = reach_of(plan, [request.scope])
   prove if movable.size > 1 {
     plan.is_locked(movable[1]) and movable[1].overlaps(request.scope)
   }
 
   problem = problem_for(plan, request, movable)
-  (answer, shares) = search(plan, problem)
-  match answer {
+  match fair_answer(plan, problem, movable) {
     :impossible(weights) if problem.shortfall(weights) > 0 => :impossible
-    :solved(counts) => {
-      fair = rounding.round(problem, shares, subtotals(plan, movable)) else counts
-      if accepted(plan, request, movable, fair) is some(after) { :placed(after) } else { :unsolved }
-    }
+    :solved(counts) if accepted(plan, request, movable, counts) is some(after) => :placed(after)
     else => :unsolved
   }
+}
+
+// Counts that are in proportion to the plan's targets, or evidence that there are none. The caller
+// has to check either.
+pub fn fair_answer(plan: Plan, problem: Problem, reach: [Scope]) -> simplex.Answer {
+  (answer, shares) = search(plan, problem)
+  :solved(counts) = answer else return answer
+  :solved(rounding.round(problem, shares, subtotals(plan, reach)) else counts)
 }
 
 // Its amounts are what each cell would get if travelers could be cut into fractions.
