@@ -3,6 +3,7 @@ import random
 import ./catalog { Catalog, Region }
 import ./plan { Draft, Plan }
 import ./scope { Count, Dimension, Scope }
+import ./update { Update }
 
 pub const small_catalog = Catalog {
   regions: [
@@ -125,4 +126,38 @@ pub fn random_draft(seed: u32, spare: Int, has_bookings: Bool) -> Draft {
   plan = checked(draft)
   draft.places = plan.ceilings.map(it => Count(plan.total(it.scope) + spare / 2 + rng.below(spare)))
   draft
+}
+
+// Gives each cell beneath a named figure those bookings, and each pool beneath one those places.
+pub fn small_update(booked: [(Str, Count)] = [], places: [(Str, Count)] = []) -> Update {
+  var update = Update {}
+  for cell in small_catalog.cells() {
+    if booked.last_where(it => figure(it.0).has(cell)) is some(it) { update.booked[cell] = it.1 }
+  }
+
+  for pool in small_catalog.pools() {
+    if places.last_where(it => figure(it.0).contains(pool)) is some(it) { update.places[pool] = it.1 }
+  }
+
+  update
+}
+
+// New numbers for about one cell and one pool in `rarity`, on either side of their targets. No month
+// is overbooked.
+pub fn random_update(seed: u32, plan: Plan, rarity: Int) -> Update {
+  var rng = random.new(seed), update = Update {}
+  for pool in plan.ceilings {
+    var booked = 0
+    for at, cell in plan.cells {
+      if not pool.scope.has(cell) { continue }
+      if rng.below(rarity) == 0 { update.booked[cell] = 1 + rng.below(plan.targets[at] * 3 / 2 + 5) }
+      booked += update.booked.get(cell) else plan.booked[at]
+    }
+
+    if rng.below(rarity) == 0 or booked > pool.places {
+      update.places[pool.scope] = booked + rng.below(plan.total(pool.scope) + 1)
+    }
+  }
+
+  update
 }

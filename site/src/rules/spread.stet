@@ -77,8 +77,8 @@ pub fn search(plan: Plan, problem: Problem) -> (simplex.Answer, List<F64>) {
   fitting = fitting_for(plan, problem)
   var shares = copy fitting.amounts
   if fitting.has_stopped_short() {
-    // The fitting may have left any lock or ceiling broken. The plan's own targets break none, so
-    // evidence that starts from them has all that's in the way.
+    // The fitting may have left any lock or ceiling broken. The plan's own targets break only what
+    // has been changed, so evidence that starts from them has what's in the way of that.
     if simplex.evidence_against(problem, plan.targets.map(it => Int(it))) is some(weights) {
       return (:impossible(weights), shares)
     }

@@ -1,6 +1,8 @@
-// The week's bookings and places.
-import ./plan { Ceiling, Plan }
-import ./scope { Cell, Count, Scope }
+// Fits the targets to the week's bookings and places. As in a spread, proved checks decide.
+import ./plan { Ceiling, Draft, Plan }
+import ./request { is_within, problem_within, reach_of, stays_within }
+import ./scope { Cell, Count, Scope, sum_beneath, total }
+import ./spread { Outcome, fair_answer }
 
 // The numbers that a file gave. `places` is by pool. The rest stay as the plan has them.
 pub data Update { booked: Map<Cell, Count> = Map(), places: Map<Scope, Count> = Map() }
@@ -16,4 +18,81 @@ pub fn Update.ceilings(self, plan: Plan) -> List<Ceiling> {
 
 pub fn Update.changes_nothing(self, plan: Plan) -> Bool {
   @floors(plan) == plan.booked and @ceilings(plan) == plan.ceilings
+}
+
+// Whether these targets keep the new floors and ceilings, and the plan's locks.
+pub spec fn Update.allows(self, plan: Plan, targets: [Count]) -> Bool {
+  targets.size == plan.cells.size
+    and (every at in 0..plan.cells.size { targets[at] >= @floors(plan)[at] })
+    and (every it in @ceilings(plan) { sum_beneath(plan.cells, targets, it.scope) <= it.places })
+    and (every it in plan.locks { sum_beneath(plan.cells, targets, it.scope) == it.travelers })
+}
+
+// Whether `after` has every number that the file gave, and is otherwise `before` but for its
+// targets.
+pub spec fn Update.is_taken_in(self, before: Plan, after: Plan) -> Bool {
+  after.catalog == before.catalog
+    and after.last_year == before.last_year
+    and after.locks == before.locks
+    and after.booked.size == before.cells.size
+    and after.ceilings.size == before.ceilings.size
+    and (every at, cell in before.cells {
+      after.booked[at] == (@booked.get(cell) else before.booked[at])
+    })
+    and every at, it in before.ceilings {
+      after.ceilings[at] == Ceiling { ..it, places: @places.get(it.scope) else it.places }
+    }
+}
+
+pub data Overbooking { pool: Scope, booked: Int, places: Count }
+
+// Every destination's month that would have more bookings than places.
+pub fn Update.overbookings(self, plan: Plan) -> List<Overbooking> {
+  floors = @floors(plan)
+  @ceilings(plan)
+    .map(it => Overbooking {
+      pool: it.scope,
+      booked: total(plan.cells, floors, it.scope),
+      places: it.places,
+    })
+    .filter(it => it.booked > it.places)
+}
+
+// The figures that have to move. They're each cell that's below its new bookings, and each month
+// that's above its new places once those cells have risen.
+pub fn Update.misfits(self, plan: Plan) -> List<Scope> {
+  floors = @floors(plan)
+  risen: List<Count> = List.filled_by(floors.size, at => max(plan.targets[at], floors[at]))
+  cells = List.filled_by(floors.size, at => Size(at)).filter(at => plan.targets[at] < floors[at])
+  pools = @ceilings(plan).filter(it => total(plan.cells, risen, it.scope) > it.places)
+  cells.map(at => Scope.only(plan.cells[at])) + pools.map(it => it.scope)
+}
+
+pub fn fit(plan: Plan, update: Update) -> Outcome {
+  if not update.overbookings(plan).is_empty() { return :impossible }
+
+  movable = reach_of(plan, update.misfits(plan))
+  problem = problem_within(plan, movable, update.floors(plan), update.ceilings(plan))
+  match fair_answer(plan, problem, movable) {
+    :impossible(weights) if problem.shortfall(weights) > 0 => :impossible
+    :solved(counts) if updated(plan, update, movable, counts) is some(after) => :placed(after)
+    else => :unsolved
+  }
+}
+
+// Returns the plan with the file's numbers and the solver's counts, if they really do go together.
+fn updated(plan: Plan, update: Update, reach: [Scope], counts: [Int]) -> Plan? {
+  after = try Plan.of(Draft {
+    ..plan.draft(),
+    targets: counts.filter_map(count => Count.of(count)),
+    booked: update.floors(plan),
+    places: update.ceilings(plan).map(it => it.places),
+  })
+
+  if after.locks != plan.locks { return none }
+  for at, cell in plan.cells {
+    if after.targets[at] != plan.targets[at] and not is_within(reach, cell) { return none }
+  }
+
+  after
 }
