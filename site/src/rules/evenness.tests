@@ -1,15 +1,17 @@
-// Compares spreads that meet bookings and crossing locks with plain models of proportion.
+// Compares spreads and updates that meet bookings and crossing locks with plain models of
+// proportion.
 import random
 import ./helpers {
-  Depth, Percent, Pick, checked, figure, figures_at, random_draft, small_catalog, small_draft,
-  totals,
+  Depth, Percent, Pick, checked, figure, figures_at, random_draft, random_update, small_catalog,
+  small_draft, totals,
 }
-import ./plan { Plan }
+import ./plan { Ceiling, Plan }
 import ./refusal { explain }
 import ./request { Request, Total, is_within, reach_of }
-import ./scope { Dimension, Scope }
+import ./scope { Count, Dimension, Scope }
 import ./shape { shape_of }
 import ./spread { spread }
+import ./update { Update, fit }
 
 fn positions(plan: Plan, scope: Scope) -> List<Size> {
   List.filled_by(plan.cells.size, at => Size(at)).filter(at => scope.has(plan.cells[at]))
@@ -59,12 +61,10 @@ test "down to and including its bookings, each cell of a cut is its share, round
 // A total, and the one factor by which it scales all the cells beneath it that may move.
 data Scaler { cells: List<Size>, travelers: F64, is_ceiling: Bool, factor: F64 = 1.0 }
 
-fn scalers_for(plan: Plan, request: Request) -> List<Scaler> {
-  reach = reach_of(plan, [request.scope])
-  totals: List<(Scope, Int, Bool)> = [(request.scope, request.travelers, false)]
-  all = totals
+fn scalers_for(plan: Plan, reach: [Scope], typed: [Request], ceilings: [Ceiling]) -> List<Scaler> {
+  all = typed.map(it => (it.scope, Int(it.travelers), false))
     + plan.locks.map(it => (it.scope, it.travelers, false))
-    + plan.ceilings.map(it => (it.scope, Int(it.places), true))
+    + ceilings.map(it => (it.scope, Int(it.places), true))
   scalers = all.map(((scope, travelers, is_ceiling)) => {
     cells = positions(plan, scope).filter(at => is_within(reach, plan.cells[at]))
     others = plan.total(scope) - cells.sum(at => Int(plan.targets[at]))
@@ -77,9 +77,9 @@ fn scalers_for(plan: Plan, request: Request) -> List<Scaler> {
 // What proportion means under any locks. Each cell is its target times the factors of the totals
 // that it's beneath, or its bookings if that's more, and only a full month has a factor below 1.
 // This nudges one factor at a time for as long as it takes, and has none of the solver's shortcuts.
-fn plain_shares(plan: Plan, request: Request) -> List<F64> {
-  floors = plan.booked.map(booked => F64(booked))
-  var scaled = plan.targets.map(target => F64(target)), scalers = scalers_for(plan, request)
+fn plain_shares(plan: Plan, bookings: [Count], take scalers: List<Scaler>) -> List<F64> {
+  floors = bookings.map(booked => F64(booked))
+  var scaled = plan.targets.map(target => F64(target))
   loop {
     var furthest = 0.0
     for edit scaler in scalers {
@@ -99,7 +99,8 @@ fn plain_shares(plan: Plan, request: Request) -> List<F64> {
 
 fn expect_plain_shares(plan: Plan, scope: Scope, travelers: Total) {
   request = Request { scope, travelers }
-  expect_shares(plan, request, plain_shares(plan, request))
+  scalers = scalers_for(plan, reach_of(plan, [scope]), [request], plan.ceilings)
+  expect_shares(plan, request, plain_shares(plan, plan.booked, scalers))
 }
 
 type Locks = List<Pick> where it.size <= 4
@@ -148,6 +149,37 @@ test "under crossing locks, as far as it can go, each cell is its share, rounded
   furthest = explain(plan, too_far).nearest else panic("it has one")
   expect_plain_shares(plan, scope, before + (furthest - before) * percent / 200)
   expect_plain_shares(plan, scope, furthest)
+}
+
+// The cells that rise to their bookings, and the months that are then above their places.
+fn forced_by(before: Plan, after: Plan) -> List<Scope> {
+  var forced = List<Scope>()
+  for pool in after.ceilings {
+    var travelers = 0
+    for at in positions(before, pool.scope) {
+      if after.booked[at] > before.targets[at] { forced.push(Scope.only(before.cells[at])) }
+      travelers += max(after.booked[at], before.targets[at])
+    }
+
+    if travelers > pool.places { forced.push(pool.scope) }
+  }
+
+  forced
+}
+
+test "under crossing locks, each cell of an update is its share, rounded up or down" (
+  crossing: Crossing,
+  seed: u32,
+  is_busy: Bool,
+) {
+  plan = crossing.plan()
+  outcome = fit(plan, random_update(seed, plan, if is_busy { 8 } else { 40 }))
+  expect outcome is not :unsolved
+  :placed(after) = outcome else return
+  scalers = scalers_for(plan, reach_of(plan, forced_by(plan, after)), [], after.ceilings)
+  for at, share in plain_shares(plan, after.booked, scalers) {
+    expect (F64(after.targets[at]) - share).abs() < 1.0
+  }
 }
 
 test "a rise to the most that fits keeps its proportion where Newton's method alone fell short" {
@@ -207,11 +239,20 @@ test "empty cells that make up for crossing locks go by last year, beside cells 
 // be off by less than two travelers, since crossing locks can rule out the nearest whole numbers.
 pub fn expect_like_cells_scaled_alike(plan: Plan, typed: Scope, after: Plan) {
   reach = reach_of(plan, [typed])
+  expect_scaled_alike(plan, reach, reach, after)
+}
+
+pub fn expect_update_scaled_alike(plan: Plan, after: Plan) {
+  reach = reach_of(plan, forced_by(plan, after))
+  expect_scaled_alike(plan, reach, plan.locks.map(it => it.scope), after)
+}
+
+fn expect_scaled_alike(plan: Plan, reach: [Scope], held: [Scope], after: Plan) {
   var alike = Map<(List<Bool>, Scope?), List<Size>>()
-  for pool in plan.ceilings {
+  for pool in after.ceilings {
     is_full = pool.places - after.total(pool.scope) < 2 * plan.catalog.branches.size
     for at in positions(plan, pool.scope).filter(at => is_within(reach, plan.cells[at])) {
-      totals_over = reach.map(scope => scope.has(plan.cells[at]))
+      totals_over = held.map(scope => scope.has(plan.cells[at]))
       alike.get_or_insert((totals_over, if is_full { pool.scope } else { none }), []).push(at)
     }
   }
@@ -220,7 +261,7 @@ pub fn expect_like_cells_scaled_alike(plan: Plan, typed: Scope, after: Plan) {
   for _, cells in alike {
     most_scale = cells.map(at => F64(after.targets[at] + 2) / weights[at]).min() else continue
     for at in cells {
-      expect F64(after.targets[at] - 2) < max(most_scale * weights[at], F64(plan.booked[at]))
+      expect F64(after.targets[at] - 2) < max(most_scale * weights[at], F64(after.booked[at]))
     }
   }
 }
@@ -282,4 +323,33 @@ test "under many locks, cells that borrow from any source are scaled alike" (see
 
 test "cells that borrow are scaled alike where the fitting takes hundreds of steps" {
   expect_alike_with_little_history(each(1875, 3801, 12_681))
+}
+
+// The update's floors and ceilings close in on other targets that keep the locks, so there's a way.
+fn expect_alike_after_update(seed: u32) {
+  var rng = random.new(seed)
+  var plan = lopsided_plan(edit rng)
+  plan.lock(figure(""))
+  request = Request { scope: any_figure(edit rng), travelers: rng.below(2) * 1_000_000_000 }
+  travelers = explain(plan, request).nearest else panic("it has one")
+  :placed(way) = spread(plan, Request { ..request, travelers }) else panic("it's on offer")
+
+  var update = Update {}
+  for at, cell in plan.cells {
+    if rng.below(4) == 0 { update.booked[cell] = way.targets[at] }
+  }
+
+  for pool in plan.ceilings {
+    if rng.below(4) == 0 { update.places[pool.scope] = way.total(pool.scope) }
+  }
+
+  :placed(after) = fit(plan, update) else panic("there's a way")
+  expect_update_scaled_alike(plan, after)
+}
+
+test "under many locks, an update that has a way is placed, with like cells scaled alike" (
+  seed: u32,
+) {
+  set_time_limit(120s)
+  expect_alike_after_update(seed)
 }
