@@ -1,9 +1,11 @@
 // Explains a change that can't be placed: how far it could have gone, and what stops it there.
 import ../solver/problem { Limit, Problem, weight_of_cell }
+import ../solver/simplex
 import ./plan { Plan }
-import ./request { Request, Total, grants, problem_for, reach_of, stays_within }
+import ./request { Request, Total, grants, problem_for, problem_within, reach_of, stays_within }
 import ./scope { Cell, Count, Scope, sum_beneath }
 import ./spread { accepted, search }
+import ./update { Update }
 
 const max_attempts = 40
 
@@ -88,7 +90,7 @@ pub fn explain(plan: Plan, request: Request) -> Refusal {
     is_firm: nearest is not none
       and weights[0] * toward_plan > 0
       and problem.shortfall(weights) > 0,
-    blockers: blockers_named_by(problem, weights),
+    blockers: blockers_named_by(problem, weights, 1),
   }
 }
 
@@ -126,19 +128,36 @@ fn back_off(
   (none, evidence)
 }
 
-fn blockers_named_by(problem: Problem, weights: [Int]) -> List<Blocker> {
+// What's in the way of an update that overbooks no month. The solver's evidence is about one clash.
+// So the locks in that are lifted, and it's asked again, until what's left can be placed.
+pub fn blockers_of(plan: Plan, update: Update) -> List<Blocker> {
+  movable = reach_of(plan, update.misfits(plan))
+  guess = plan.targets.map(it => Int(it))
+  var problem = problem_within(plan, movable, update.floors(plan), update.ceilings(plan))
+  var blockers = Set<Blocker>()
+  for _ in plan.locks {
+    weights = simplex.evidence_against(problem, guess) else break
+    for blocker in blockers_named_by(problem, weights, 0) { blockers.add(blocker) }
+    problem.limits.retain(limit => limit.is_ceiling or not blockers.has(blocker_for(limit)))
+  }
+
+  if blockers.is_empty() { locks_in(plan, movable) } else { blockers.keys() }
+}
+
+// The limits before `first` are what was asked for, so they aren't in the way.
+fn blockers_named_by(problem: Problem, weights: [Int], first: Size) -> List<Blocker> {
   require weights.size == problem.limits.size
 
   // Each is one of the problem's limits or floors.
   claim every it in result {
-    (any at in 1..problem.limits.size { it == blocker_for(problem.limits[at]) })
+    (any at in first..problem.limits.size { it == blocker_for(problem.limits[at]) })
       or any at, range in problem.ranges {
         range.least != range.most and it.is_floor(problem.cells[at], range.least)
       }
   }
 
   // No limit or floor that the weights lean on is left out.
-  claim every at in 1..problem.limits.size {
+  claim every at in first..problem.limits.size {
     weights[at] == 0 or result.has(blocker_for(problem.limits[at]))
   }
 
@@ -150,7 +169,7 @@ fn blockers_named_by(problem: Problem, weights: [Int]) -> List<Blocker> {
 
   var blockers = List<Blocker>()
   for at, limit in problem.limits {
-    if at > 0 and weights[at] != 0 { blockers.push(blocker_for(limit)) }
+    if at >= first and weights[at] != 0 { blockers.push(blocker_for(limit)) }
   }
 
   // A cell with no bookings stops at zero too, but nobody needs to be told that.

@@ -1,16 +1,19 @@
 import ./helpers {
-  Depth, Pick, checked, figure, figures_at, random_draft, ringed_draft, small_catalog, small_draft,
-  tangled_draft,
+  Depth, Pick, checked, figure, figures_at, random_draft, random_update, ringed_draft,
+  small_catalog, small_draft, small_update, tangled_draft,
 }
 import ./plan { Draft }
-import ./request { max_total }
+import ./request { is_within, max_total }
 import ./spread { spread }
+import ./update { fit }
 
 fn explained(draft: Draft, name: Str, travelers: Total) -> Text {
   refusal = explain(checked(draft), Request { scope: figure(name), travelers })
-  blockers =
-    refusal.blockers.map(it => "{small_catalog.name(it.scope)} {it.reason.name} {it.travelers}")
-  "{refusal.nearest else -1}: {blockers.join(", ")}"
+  "{refusal.nearest else -1}: {described(refusal.blockers).join(", ")}"
+}
+
+fn described(blockers: [Blocker]) -> List<Text> {
+  blockers.map(it => "{small_catalog.name(it.scope)} {it.reason.name} {it.travelers}")
 }
 
 test "too many are blocked by the full months and the locked one" {
@@ -129,4 +132,74 @@ test "under any number of locks, and however far out it is, a refusal offers the
       expect refusal.is_firm and not refusal.blockers.is_empty()
     }
   }
+}
+
+test "an update is blocked by a lock and the floors beneath it, at the file's values" {
+  plan = checked(small_draft([("", 10)], booked: [("", 4)], locks: ["Japan//Jan", "Italy"]))
+  update = small_update(booked: [("Japan/Beijing/Jan", 17), ("Italy/Beijing/Jan", 17)])
+  expect described(blockers_of(plan, update)) == [
+    "Japan · Jan locked 20",
+    "Japan · Beijing · Jan booked 17",
+    "Japan · Shanghai · Jan booked 4",
+  ]
+}
+
+test "an update that clashes with two locks shows both" {
+  plan =
+    checked(small_draft([("", 10)], places: [("", 21)], locks: ["Japan//Q1", "Italy//May", ""]))
+  update = small_update(places: [("Japan//Feb", 17), ("Italy//May", 19)])
+  expect described(blockers_of(plan, update)).sorted() == [
+    "Italy · May locked 20", "Italy · May places 19", "Japan · Feb places 17",
+    "Japan · Jan places 21", "Japan · Mar places 21", "Japan · Q1 locked 60",
+  ]
+}
+
+test "an update that leaves only halves of travelers isn't placed, and the locks are named" {
+  var draft = tangled_draft()
+  draft.locks.retain(scope => scope != figure("Japan/Shanghai/Mar"))
+  draft.locks.push(figure("Asia//Jan"))
+  plan = checked(draft)
+  update = small_update(booked: [("Japan/Shanghai/Mar", 11)], places: [("Japan//Mar", 21)])
+  expect fit(plan, update) is :unsolved
+  expect described(blockers_of(plan, update)).has("Asia · Jan locked 40")
+}
+
+test "an update's blockers alone rule it out, and no other clash is left out" (
+  seed: u32,
+  locks: [Pick; 4],
+  locked: [Depth; 3],
+) {
+  scopes = locks.map(it => it.scope()) + figures_at(small_catalog, locked)
+  plan = checked(Draft { ..random_draft(seed, 20, true), locks: scopes })
+  update = random_update(seed, plan, 20)
+  if fit(plan, update) is :placed(_) { return }
+  refusal = Refusal { nearest: none, is_firm: false, blockers: blockers_of(plan, update) }
+
+  // Every other floor and ceiling is taken away.
+  var loosened = Update {}
+  for at, cell in plan.cells {
+    is_blocker = is_named(refusal, Scope.only(cell), :booked)
+    loosened.booked[cell] = if is_blocker { update.floors(plan)[at] } else { 0 }
+  }
+
+  for pool in update.ceilings(plan) {
+    is_blocker = is_named(refusal, pool.scope, :places)
+    loosened.places[pool.scope] = if is_blocker { pool.places } else { 1_000_000 }
+  }
+
+  expect fit(plan, loosened) is :impossible
+
+  var unlocked = copy plan
+  for blocker in refusal.blockers {
+    if blocker.reason == :locked { unlocked.unlock(blocker.scope) }
+  }
+
+  // A lifted lock no longer ties its cells to the update, so those may stop giving way.
+  expect fit(unlocked, update) is :placed(_)
+    or count_movable(unlocked, update) < count_movable(plan, update)
+}
+
+fn count_movable(plan: Plan, update: Update) -> Int {
+  reach = reach_of(plan, update.misfits(plan))
+  plan.cells.count(cell => is_within(reach, cell))
 }
