@@ -20,7 +20,8 @@ claim never uses Storage.set except [planner.go_to]
 claim never uses planner.go_to except [planner.save, planner.undo, planner.redo]
 
 claim never uses planner.save except [
-  proposal.accept,
+  proposal.accept_request,
+  proposal.accept_update,
   planner.toggle_lock,
   limits.set_booked,
   limits.set_places,
@@ -29,6 +30,8 @@ claim never uses planner.save except [
 
 // Only the Accept buttons, and Enter in the grid or on the slider, accept a preview.
 claim never uses proposal.accept except [grid.press, side_panel.AcceptButton, side_panel.Slider]
+claim never uses proposal.accept_request except [proposal.accept]
+claim never uses proposal.accept_update except [proposal.accept]
 
 // Short of accepting a preview, a lock is only saved or lifted by the controls that say so.
 claim never uses planner.toggle_lock except [proposal.toggle_lock]

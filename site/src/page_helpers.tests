@@ -79,3 +79,20 @@ pub fn japan(tab: BrowserTab) -> List<Int> {
 pub fn summary(tab: BrowserTab) -> Text {
   tab.texts(css(".stage, .summary h2, .amount > *")).join(" | ")
 }
+
+// Chooses a file for Import or for Update.
+pub fn choose_file(tab: BrowserTab, button: Str, name: Str, bytes: [u8]) {
+  tab.add_file(name, "text/csv", bytes)
+  tab.type(css("[aria-label={button}] + input[type=file]"), name)
+}
+
+// Chooses week.csv for Update, with these lines under its first.
+pub fn choose_update(tab: BrowserTab, lines: [Str]) {
+  text = "Destination,Branch,Month,Booked,Places\n{lines.join("\n")}"
+  choose_file(tab, "Update", "week.csv", text.bytes)
+}
+
+// The rows of one of the panel's lists, which has this many columns.
+pub fn rows_of(tab: BrowserTab, list: Str, columns: Size) -> List<Text> {
+  tab.texts(css("{list} tbody td")).chunks(columns).map(row => row.join(" "))
+}

@@ -1,5 +1,6 @@
-// What a spread would change, for the preview.
+// What a spread or an update would change, for the preview.
 import ./plan { Lock, Plan }
+import ./request { is_within }
 import ./scope { Cell, Count, Scope }
 import ./shape { Basis, shape_of }
 
@@ -32,6 +33,29 @@ pub fn changes_between(before: Plan, after: Plan) -> List<Change> {
   all.filter(change => change.from != change.to)
 }
 
+pub type Limit = booked(Cell) | places(pool: Scope)
+
+pub data LimitChange { limit: Limit, from: Count, to: Count }
+
+// Every count of bookings that changes, and then every count of places, and no other.
+pub fn limit_changes_between(before: Plan, after: Plan) -> List<LimitChange> {
+  require before.cells.size == after.cells.size and before.ceilings.size == after.ceilings.size
+
+  booked = List.filled_by(before.cells.size, at => LimitChange {
+    limit: :booked(before.cells[at]),
+    from: before.booked[at],
+    to: after.booked[at],
+  })
+
+  places = List.filled_by(before.ceilings.size, at => LimitChange {
+    limit: :places(before.ceilings[at].scope),
+    from: before.ceilings[at].places,
+    to: after.ceilings[at].places,
+  })
+
+  (booked + places).filter(change => change.from != change.to)
+}
+
 // The things about a spread that plain proportion wouldn't explain.
 pub type Remark =
   | fills(pools: Int)
@@ -40,7 +64,8 @@ pub type Remark =
   | adds_lock(lock: Lock)
   | borrows(basis: Basis, cells: Int)
 
-pub fn remarks_on(before: Plan, after: Plan, typed: Scope) -> List<Remark> {
+// `changed` are the figures that were typed over, or that an update has to move.
+pub fn remarks_on(before: Plan, after: Plan, changed: [Scope]) -> List<Remark> {
   moved = List
     .filled_by(before.cells.size, at => Size(at))
     .filter(at => before.targets[at] != after.targets[at])
@@ -48,7 +73,7 @@ pub fn remarks_on(before: Plan, after: Plan, typed: Scope) -> List<Remark> {
     it => after.total(it.scope) == it.places and before.total(it.scope) < it.places
   )
   floored = moved.count(at => after.booked[at] > 0 and after.targets[at] == after.booked[at])
-  outside = moved.count(at => not typed.has(before.cells[at]))
+  outside = moved.count(at => not is_within(changed, before.cells[at]))
 
   var remarks = List<Remark>()
   for lock in after.locks {
@@ -59,8 +84,10 @@ pub fn remarks_on(before: Plan, after: Plan, typed: Scope) -> List<Remark> {
   if floored > 0 { remarks.push(:stops_at_bookings(floored)) }
   if outside > 0 { remarks.push(:makes_up_for_lock(outside)) }
 
-  // The region's shape gets one remark, whether it's for one branch or for all of them.
+  // The region's shape gets one remark, whether it's for one branch or for all of them. A cell that
+  // has only its bookings has borrowed nothing.
   bases = moved
+    .filter(at => after.targets[at] > after.booked[at])
     .map(at => shape_of(before, at).basis)
     .map(basis => if basis == :region_for_branch { Basis.region } else { basis })
   for basis in Basis.all {

@@ -136,21 +136,26 @@ pub fn small_update(booked: [(Str, Count)] = [], places: [(Str, Count)] = []) ->
   }
 
   for pool in small_catalog.pools() {
-    if places.last_where(it => figure(it.0).contains(pool)) is some(it) { update.places[pool] = it.1 }
+    if places.last_where(it => figure(it.0).contains(pool)) is some(it) {
+      update.places[pool] = it.1
+    }
   }
 
   update
 }
 
-// New numbers for about one cell and one pool in `rarity`, on either side of their targets. No month
-// is overbooked.
+// New numbers for about one cell and one pool in `rarity`, on either side of their targets. No
+// month is overbooked.
 pub fn random_update(seed: u32, plan: Plan, rarity: Int) -> Update {
   var rng = random.new(seed), update = Update {}
   for pool in plan.ceilings {
     var booked = 0
     for at, cell in plan.cells {
       if not pool.scope.has(cell) { continue }
-      if rng.below(rarity) == 0 { update.booked[cell] = 1 + rng.below(plan.targets[at] * 3 / 2 + 5) }
+      if rng.below(rarity) == 0 {
+        update.booked[cell] = 1 + rng.below(plan.targets[at] * 3 / 2 + 5)
+      }
+
       booked += update.booked.get(cell) else plan.booked[at]
     }
 

@@ -16,7 +16,8 @@ pub fn reach_of(plan: Plan, changed: [Scope]) -> List<Scope> {
   claim never panics
   claim terminates
 
-  // It starts with the changed figures, and each of the others is a lock that overlaps an earlier one.
+  // It starts with the changed figures, and each of the others is a lock that overlaps an earlier
+  // one.
   claim result.starts_with(changed)
   claim every at in changed.size..result.size {
     plan.is_locked(result[at]) and any earlier in 0..at { result[earlier].overlaps(result[at]) }
@@ -98,7 +99,8 @@ pub fn problem_for(plan: Plan, request: Request, reach: [Scope]) -> Problem {
   Problem { ..problem, limits: [typed] + problem.limits }
 }
 
-// Asks the solver to keep the plan's locks, and these floors and ceilings, by moving what's in reach.
+// Asks the solver to keep the plan's locks, and these floors and ceilings, by moving what's in
+// reach.
 pub fn problem_within(plan: Plan, reach: [Scope], floors: [Count], ceilings: [Ceiling]) -> Problem {
   require floors.size == plan.cells.size
 

@@ -29,14 +29,14 @@ pub fn press(event: KeyEvent) {
 pub fn run(action: Action) {
   // Neither way of dropping a preview or a refusal touches the plan.
   claim before planner.go_to(_) {
-    action != :discard and (action != :undo or old proposal.request is none)
+    action != :discard and (action != :undo or not old proposal.is_open)
   }
 
   match action {
     :lock => toggle_lock()
     :discard => proposal.discard()
     // A preview is the latest thing that she did, so it's the first to be undone.
-    :undo => if proposal.request is none { planner.undo() } else { proposal.discard() }
+    :undo => if proposal.is_open { proposal.discard() } else { planner.undo() }
     :redo => planner.redo()
     :help => @shows_help = true
   }

@@ -1,15 +1,18 @@
-// Bringing a whole plan in, and taking it out.
+// Bringing a whole plan or an update in, and taking the plan out.
 import browser
 import widgets/dialog
 import widgets/toasts
 import ../rules/plan { Plan }
 import ../rules/sample { sample_plan }
-import ../rules/spreadsheet { read_csv, write_csv }
+import ../rules/spreadsheet { read_csv, read_update, write_csv }
 import ./planner
 import ./proposal
+import ./typing
 
 // The largest plan's file is far smaller than this.
 const max_file_bytes = 2_000_000
+
+const wrong_encoding = "Save it as \"CSV UTF-8\", and try again."
 
 pub fn export_plan() {
   Files.download(File([write_csv(planner.plan)], "targets.csv"))
@@ -20,10 +23,32 @@ pub action import_plan(file: File) {
 
   name = Files.name(file)
   if Files.size(file) > max_file_bytes { return refuse(name, "It's too large to be a plan.") }
-  text =
-    await Files.read_text(file) else return refuse(name, "Save it as \"CSV UTF-8\", and try again.")
+  text = await Files.read_text(file) else return refuse(name, wrong_encoding)
   plan = read_csv(text) catch unusable { return refuse(name, unusable.reason) }
   await offer(plan, name)
+}
+
+pub action update_plan(file: File) {
+  queue if running
+
+  name = Files.name(file)
+  proposal.discard()
+  text = await Files.read_text(file) else return refuse_update(name, wrong_encoding)
+  update = read_update(text, planner.plan.catalog) catch unusable {
+    return refuse_update(name, unusable.reason)
+  }
+
+  if update.changes_nothing(planner.plan) {
+    return toasts.show("{name} changes nothing. The plan already has its numbers.")
+  }
+
+  // An entry that was begun while the file was being read would replace the update.
+  typing.cancel()
+  proposal.propose_update(update, name)
+}
+
+fn refuse_update(name: Str, reason: Str) {
+  toasts.show("Nothing was updated from {name}. {reason}", kind: :error, duration: 0s)
 }
 
 pub action restore_sample() {

@@ -1,5 +1,5 @@
-import test_tabs { BrowserTab, css }
-import ../page_helpers { figure_at, japan, open_plan, row_names, summary, type_over }
+import test_tabs { BrowserTab }
+import ../page_helpers { choose_file, figure_at, japan, open_plan, row_names, summary, type_over }
 
 with test_tabs
 
@@ -9,10 +9,7 @@ const own_plan = """
   Islands,Palau,Xiamen,Feb,10,0,0,90
   """
 
-fn choose(tab: BrowserTab, bytes: [u8]) {
-  tab.add_file("mine.csv", "text/csv", bytes)
-  tab.type(css("input[type=file]"), "mine.csv")
-}
+fn choose(tab: BrowserTab, bytes: [u8]) { choose_file(tab, "Import", "mine.csv", bytes) }
 
 test "an imported plan brings its own rows, and drops the selection and preview of the last" {
   tab = open_plan()

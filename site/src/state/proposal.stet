@@ -7,20 +7,24 @@ import ../rules/refusal { Refusal, explain }
 import ../rules/request { Request }
 import ../rules/scope { Scope, sum_beneath }
 import ../rules/spread { Outcome, spread }
+import ../rules/update { Update, fit }
 import ./planner
 
-var asked: Request? = none
+type Asked = nothing | typed(Request) | update(Update, file_name: Text)
+
+var asked = Asked.nothing
 var asked_for_same_total = false
 
-// A request's figure is only a position. These are the names that it had when it was typed over.
+// A figure is only a position. These are the names that it had when the change was asked for.
 var asked_under = planner.plan.catalog
 
 // Redo, or another tab, may have opened a plan that has other destinations or branches.
-pub live request: Request? = if @asked is some(it) and @asked_under == planner.plan.catalog {
-  it
-} else {
-  none
-}
+live current: Asked = if @asked_under == planner.plan.catalog { @asked } else { :nothing }
+
+pub live is_open = @current is not :nothing
+pub live request: Request? = if @current is :typed(it) { it } else { none }
+pub live update: Update? = if @current is :update(it, _) { it } else { none }
+pub live file_name: Text? = if @current is :update(_, name) { name } else { none }
 
 // Whether the change brings a lock on the grand total, which is only saved along with it.
 pub live locks_total = @request is not none and @asked_for_same_total
@@ -35,7 +39,12 @@ fn with_total_locked(take plan: Plan) -> Plan {
 }
 
 // This follows the plan, so a preview is never out of date. Locking a figure spreads it again.
-pub live outcome: Outcome? = @request.map(it => spread(@starting_plan, it))
+pub live outcome: Outcome? = match @current {
+  :nothing => none
+  :typed(it) => spread(@starting_plan, it)
+  :update(it, _) => fit(planner.plan, it)
+}
+
 pub live preview: Plan? = if @outcome is some(:placed(after)) { after } else { none }
 pub live changes: List<Change> = @preview.map(after => changes_between(planner.plan, after)) else []
 
@@ -66,15 +75,23 @@ task note_drawing {
 pub fn propose(request: Request, locks_total: Bool = false) {
   claim never uses planner.go_to
 
-  @asked = if request.travelers == planner.plan.total(request.scope) { none } else { request }
+  is_same = request.travelers == planner.plan.total(request.scope)
+  @asked = if is_same { :nothing } else { :typed(request) }
   @asked_under = planner.plan.catalog
   @asked_for_same_total = locks_total
+}
+
+pub fn propose_update(update: Update, file_name: Str) {
+  claim never uses planner.go_to
+
+  @asked = :update(update, file_name)
+  @asked_under = planner.plan.catalog
 }
 
 pub fn discard() {
   claim never uses planner.go_to
 
-  @asked = none
+  @asked = :nothing
 }
 
 // Lifting the lock that the change brings spreads it again, and leaves nothing to save.
@@ -91,8 +108,10 @@ pub fn toggle_lock(scope: Scope) {
   if not is_only_proposed { planner.toggle_lock(scope) }
 }
 
-// Typing over another figure would throw the preview away, so that has to wait for an answer.
-pub fn holds_up(scope: Scope) -> Bool { @preview is not none and @request?.scope != scope }
+// Typing over another figure would throw the preview or the file away, so it waits for an answer.
+pub fn holds_up(scope: Scope) -> Bool {
+  @update is not none or (@preview is not none and @request?.scope != scope)
+}
 
 fn was_drawn_by(time: F64) -> Bool {
   @drawn is some(drawing) and @preview == drawing.preview and drawing.time <= time
@@ -100,6 +119,10 @@ fn was_drawn_by(time: F64) -> Bool {
 
 // `pressed_at` is when the key or the button went down. A busy page hears of that much later.
 pub fn accept(pressed_at: F64, and_lock: Bool = false) {
+  if @update is none { accept_request(pressed_at, and_lock) } else { accept_update(pressed_at) }
+}
+
+fn accept_request(pressed_at: F64, and_lock: Bool) {
   // This very preview had been drawn by then.
   claim before planner.save(_, _) {
     old @drawn is some(drawing) and old @preview == drawing.preview and drawing.time <= pressed_at
@@ -143,4 +166,14 @@ pub fn accept(pressed_at: F64, and_lock: Bool = false) {
   discard()
   planner.save(after, "setting {name} to {travelers.with_commas()}")
   toasts.show("{name} is now {travelers.with_commas()}.", kind: :success, duration: 3s)
+}
+
+fn accept_update(pressed_at: F64) {
+  name = copy @file_name else return
+  after = copy @preview else return
+  if not was_drawn_by(pressed_at) { return }
+
+  discard()
+  planner.save(after, "the update from {name}")
+  toasts.show("The plan is now up to date with {name}.", kind: :success, duration: 3s)
 }

@@ -22,7 +22,7 @@ pub view Grid(detail: Detail) {
     <table
       id="grid"
       role="grid"
-      class.has-proposal={proposal.request is not none}
+      class.has-proposal={proposal.is_open}
       tabindex="0"
       autofocus
       aria-label="Travelers by {@down.name} and {@across.name}"

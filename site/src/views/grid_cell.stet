@@ -53,6 +53,8 @@ pub view GridCell(scope: Scope, now: Figure, detail: Detail, ...td) {
         "blocks"
       } else if proposal.preview is none {
         {detail_text(now, detail)}
+      } else if proposal.update is not none and detail != :last_year {
+        {detail_text(@shown, detail)}
       } else if @change != 0 {
         {signed(@change)}
       } else if @trades {

@@ -13,8 +13,8 @@ import ../state/proposal
 import ./listing { list_width, width_for }
 import ./words { signed }
 
-pub view PreviewDetails(after: Plan, typed: Scope) {
-  live remarks = remarks_on(planner.plan, after, typed)
+pub view PreviewDetails(after: Plan, changed: [Scope]) {
+  live remarks = remarks_on(planner.plan, after, changed)
 
   if not @remarks.is_empty() {
     <ul class="remarks">
@@ -31,7 +31,11 @@ pub view PreviewDetails(after: Plan, typed: Scope) {
       }
     </ul>
   }
-  <ChangeList changes={proposal.changes}/>
+  if proposal.changes.is_empty() {
+    <section class="changes"><h3>"No target moves"</h3></section>
+  } else {
+    <ChangeList changes={proposal.changes}/>
+  }
 }
 
 fn sentence(remark: Remark) -> Text {

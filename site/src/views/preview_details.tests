@@ -1,5 +1,7 @@
 import test_tabs { BrowserTab, css, open_tab }
-import ../page_helpers { figure_at, open_plan, select, selection, small_print_at, type_over }
+import ../page_helpers {
+  choose_file, figure_at, open_plan, select, selection, small_print_at, type_over,
+}
 import ../rules/helpers { small_draft }
 import ../rules/sample { xian_file }
 import ../rules/scope { Count }
@@ -79,8 +81,7 @@ test "cells that borrow from the region are counted together, and apart from the
 
 test "a new branch is said to borrow its destination's shape" {
   tab = open_tab("/")
-  tab.add_file("xian.csv", "text/csv", xian_file().bytes)
-  tab.type(css("input[type=file]"), "xian.csv")
+  choose_file(tab, "Import", "xian.csv", xian_file().bytes)
   tab.click("Replace")
   tab.type("Showing", "Xi'an")
   type_over(tab, "Xinjiang", "Year", "936")

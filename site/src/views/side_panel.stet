@@ -13,6 +13,7 @@ import ./preview_details { PreviewDetails }
 import ./refusal_details { RefusalDetails }
 import ./season_chart { SeasonChart }
 import ./suggestions { Suggestions }
+import ./update_details { UpdateDetails, UpdateSummary }
 import ./words { percent_change, signed }
 
 table Stage | title: Str {
@@ -34,10 +35,14 @@ pub view SidePanel() {
     <div class="summary">
       <div role="status">
         <p class="stage">{@stage.title}</p>
-        <h2>{planner.name(@scope)}</h2>
-        <Amount figure={@figure}/>
+        if proposal.file_name is some(name) {
+          <UpdateSummary file_name={name}/>
+        } else {
+          <h2>{planner.name(@scope)}</h2>
+          <Amount figure={@figure}/>
+        }
       </div>
-      <Slider scope={@scope} figure={@figure}/>
+      if proposal.update is none { <Slider scope={@scope} figure={@figure}/> }
       // The buttons are away during typing, so that one click can't both end an entry and accept
       // it.
       <div class="row actions">
@@ -46,8 +51,14 @@ pub view SidePanel() {
         }
       </div>
     </div>
-    if @stage != :blocked { <SeasonChart scope={@scope}/> }
-    if proposal.preview is some(after) { <PreviewDetails after={after} typed={@scope}/> }
+    if @stage != :blocked and proposal.update is none { <SeasonChart scope={@scope}/> }
+    if proposal.preview is some(after) {
+      if proposal.update is some(update) {
+        <UpdateDetails after={after} update={update}/>
+      } else {
+        <PreviewDetails after={after} changed={[@scope]}/>
+      }
+    }
     if proposal.refusal is some(refusal) and proposal.request is some(request) {
       <RefusalDetails refusal={refusal} request={request}/>
     }
@@ -118,7 +129,7 @@ view Actions(stage: Stage, scope: Scope, figure: Figure) {
     </button>
     :preview => {
       <AcceptButton and_lock={false} class="primary" data-tip="Accept" data-tip-keys="Enter"/>
-      <AcceptButton and_lock={true}/>
+      if proposal.update is none { <AcceptButton and_lock={true}/> }
     }
     :blocked => if proposal.refusal?.nearest is some(nearest) and nearest != figure.travelers {
       <button

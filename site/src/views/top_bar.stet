@@ -15,7 +15,7 @@ pub view TopBar() {
       <Tool
         label="Undo"
         icon={icons.undo_2}
-        disabled={not planner.can_undo and proposal.request is none}
+        disabled={not planner.can_undo and not proposal.is_open}
         on.click={commands.run(:undo)}
       />
       <Tool
@@ -24,17 +24,18 @@ pub view TopBar() {
         disabled={not planner.can_redo}
         on.click={commands.run(:redo)}
       />
-      <uploads.FileButton
-        class="ghost"
-        aria-label="Import"
-        data-tip="Open a CSV file with the columns that Export writes"
-        accept=".csv,.tsv,text/csv"
-        multiple={false}
-        on.files={for file in value { files.import_plan(file) }}
-      >
-        <Icon name={icons.upload}/>
-        <span>"Import"</span>
-      </uploads.FileButton>
+      <FileTool
+        label="Import"
+        icon={icons.upload}
+        tip="Open a CSV file with the columns that Export writes"
+        on.choose={files.import_plan(value)}
+      />
+      <FileTool
+        label="Update"
+        icon={icons.refresh_cw}
+        tip="Take in new bookings and places from a CSV file, and keep the plan"
+        on.choose={files.update_plan(value)}
+      />
       <Tool
         label="Export"
         icon={icons.download}
@@ -57,4 +58,18 @@ view Tool(label: Str, icon: icons.Drawing, ...button) {
     <Icon name={icon}/>
     <span>{label}</span>
   </button>
+}
+
+view FileTool(label: Str, icon: icons.Drawing, tip: Str, on.choose: File) {
+  <uploads.FileButton
+    class="ghost"
+    aria-label={label}
+    data-tip={tip}
+    accept=".csv,.tsv,text/csv"
+    multiple={false}
+    on.files={for file in value { on.choose(file) }}
+  >
+    <Icon name={icon}/>
+    <span>{label}</span>
+  </uploads.FileButton>
 }
