@@ -24,6 +24,12 @@ pub fn open_plan(draft: Draft = usual_draft()) -> BrowserTab {
   tab
 }
 
+pub fn open_sample() -> BrowserTab {
+  tab = open_tab("/")
+  tab.resize(1440, 900)
+  tab
+}
+
 pub fn number(text: Str) -> Int {
   text.replace(",", "").to_int() else panic("{text} isn't a number")
 }

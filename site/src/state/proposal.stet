@@ -3,11 +3,11 @@ import browser
 import widgets/toasts
 import ../rules/changes { Change, changes_between }
 import ../rules/plan { Plan }
-import ../rules/refusal { Refusal, explain }
+import ../rules/refusal { Blocker, Refusal, blockers_of, explain }
 import ../rules/request { Request }
 import ../rules/scope { Scope, sum_beneath }
 import ../rules/spread { Outcome, spread }
-import ../rules/update { Update, fit }
+import ../rules/update { Overbooking, Update, fit }
 import ./planner
 
 type Asked = nothing | typed(Request) | update(Update, file_name: Text)
@@ -52,6 +52,18 @@ pub live refusal: Refusal? = if @request is some(it) and @preview is none {
   explain(@starting_plan, it)
 } else {
   none
+}
+
+pub live overbookings: List<Overbooking> = if @update is some(it) and @preview is none {
+  it.overbookings(planner.plan)
+} else {
+  []
+}
+
+pub live blockers: List<Blocker> = if @update is some(it) and @preview is none and @overbookings.is_empty() {
+  blockers_of(planner.plan, it)
+} else {
+  @refusal?.blockers else []
 }
 
 // A preview, and when it had reached the screen, on the clock of an event's `time_stamp`.

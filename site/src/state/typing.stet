@@ -22,7 +22,8 @@ fn read(typed: Str, current: Int) -> Reading {
 
 pub fn begin(first_key: Str = "") {
   if proposal.holds_up(cursor.selected) {
-    return toasts.show("Accept or discard the preview first.")
+    answer = if proposal.preview is none { "Discard the update" } else { "Accept or discard the preview" }
+    return toasts.show("{answer} first.")
   }
 
   if proposal.starting_plan.is_locked(cursor.selected) {

@@ -43,6 +43,12 @@ pub view Help(on.close) {
         <strong>"If a change can't be placed, nothing moves, "</strong>
         "and you see what's in the way."
       </li>
+      <li>
+        <strong>"Update takes in the week's bookings and places "</strong>
+        "from a CSV file with the columns Destination, Branch and Month, and Booked, Places or both. "
+        "An edited Export will do, and a blank leaves a number as it is. A cell rises to its bookings, "
+        "a month comes down to its places, and locks hold. You see a preview first."
+      </li>
     </ul>
     <shortcuts.Sheet commands={commands.commands}/>
     <footer>

@@ -4,10 +4,13 @@ import icons { Icon }
 import extra/data_table
 import ../rules/refusal { Blocker, Refusal }
 import ../rules/request { Request }
+import ../rules/update { Overbooking }
 import ../state/cursor
 import ../state/planner
 import ../state/proposal
 import ./listing { list_width, width_for }
+
+const no_way = "No way was found to fit this between the locked totals in whole travelers."
 
 pub view RefusalDetails(refusal: Refusal, request: Request) {
   live is_too_many = request.travelers > planner.plan.total(request.scope)
@@ -16,7 +19,7 @@ pub view RefusalDetails(refusal: Refusal, request: Request) {
     <p>
       <strong>"Nothing has moved. "</strong>
       if proposal.outcome is some(:unsolved) {
-        "No way was found to fit this between the locked totals in whole travelers."
+        {no_way}
       } else if refusal.nearest is some(nearest) and not refusal.is_firm {
         "The nearest value that was found to fit is {nearest.with_commas()}."
       } else if refusal.nearest is some(nearest) {
@@ -28,6 +31,64 @@ pub view RefusalDetails(refusal: Refusal, request: Request) {
     </p>
   </section>
   <BlockerList blockers={refusal.blockers}/>
+}
+
+pub view UpdateRefusal() {
+  live is_overbooked = not proposal.overbookings.is_empty()
+
+  <section class="verdict" role="alert">
+    <p>
+      <strong>"Nothing has changed. "</strong>
+      if @is_overbooked {
+        "There would be more bookings than places."
+      } else if proposal.outcome is some(:unsolved) {
+        {no_way}
+      } else {
+        "The locks can't all hold with the file's bookings and places."
+      }
+    </p>
+  </section>
+  if @is_overbooked {
+    <OverbookingList months={proposal.overbookings}/>
+  } else {
+    <BlockerList blockers={proposal.blockers}/>
+  }
+}
+
+data MonthRow { name: Text, booked: Int, places: Int, at: Int }
+MonthRow is fields.Fields
+
+fn month_columns_for(rows: [MonthRow]) -> List<data_table.Column> {
+  count = max(width_for(rows.map(row => row.booked.with_commas()), 16), 76)
+  [
+    data_table.column("name", "Month", width: list_width - 2 * count, cell_class: "wrap"),
+    data_table.column("booked", "Booked", width: count),
+    data_table.column("places", "Places", width: count),
+  ]
+}
+
+view OverbookingList(months: [Overbooking]) {
+  live rows = List.filled_by(months.size, at => {
+    Overbooking { pool, booked, places } = months[at]
+    MonthRow { name: planner.name(pool), booked, places, at }
+  })
+
+  live columns = month_columns_for(@rows)
+  live table = data_table.table(@rows, row => "{row.at}", @columns, is_paged: false)
+
+  <section class="listing overbooked">
+    <h3>"{months.size.with_noun("month", "months")} would be overbooked"</h3>
+    <data_table.Table table={@table} label="Overbooked months" cards={false}>
+      view cell(row, field) {
+        month = months.get(row.at) else return
+        match field {
+          "name" => <button class="link" on.click={cursor.show(month.pool)}>{row.name}</button>
+          "booked" => "{row.booked.with_commas()}"
+          else => "{row.places.with_commas()}"
+        }
+      }
+    </data_table.Table>
+  </section>
 }
 
 data Row { name: Text, reason: Text, travelers: Int, at: Int }

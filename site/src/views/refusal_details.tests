@@ -1,8 +1,9 @@
 import test_tabs { BrowserTab, css, open_tab }
 import ../page_helpers {
-  figure_at, is_marked, japan, open_plan, select, selection, summary, type_over,
+  choose_update, figure_at, is_marked, japan, open_plan, open_sample, rows_of, small_print_at,
+  select, selection, summary, type_over,
 }
-import ../rules/helpers { ringed_draft, tangled_draft }
+import ../rules/helpers { figure, ringed_draft, tangled_draft }
 
 with test_tabs
 
@@ -89,4 +90,48 @@ test "a nearest value is only called the most when there's evidence for that" {
   type_over(tab, "Japan", "Jan", "30")
   expect verdict(tab) == "Nothing has moved. The nearest value that was found to fit is 22."
   expect blockers(tab) == ["Japan · Jan Places 23"] and tab.is_visible("Preview 22 instead")
+}
+
+test "an update that a lock blocks changes nothing, and unlocking there tries it again" {
+  set_time_limit(120s)
+  tab = open_sample()
+  choose_update(tab, ["Singapore,,Jul,,1200", "Japan,Beijing,Mar,300,"])
+  expect summary(tab) == "Can't be placed | Update from week.csv"
+  expect verdict(tab)
+    == "Nothing has changed. The locks can't all hold with the file's bookings and places."
+  expect blockers(tab) == ["Singapore · Jul Locked 1,329", "Singapore · Jul Places 1,200"]
+  expect is_marked(tab, "Singapore", "Jul", "blocking")
+  expect tab.texts(css(".actions button")) == ["Discard"]
+  tab.type("Showing", "Beijing")
+  tab.click("Booked")
+  expect small_print_at(tab, "Japan", "Mar") == "276"
+
+  tab.click("Unlock Singapore · Jul")
+  expect summary(tab) == "Preview | Update from week.csv | 119,764 | Grand total, −129 from 119,893"
+  expect small_print_at(tab, "Japan", "Mar") == "300"
+}
+
+test "an update that overbooks lists every such month, and neither Enter nor typing gets past it" {
+  set_time_limit(120s)
+  tab = open_sample()
+  before = tab.stored(:unsent, "plan")
+  choose_update(tab, ["Italy,Beijing,Oct,750,", "Egypt,,Jan,,390", "Singapore,,Jul,,1200"])
+  expect verdict(tab) == "Nothing has changed. There would be more bookings than places."
+  expect rows_of(tab, ".overbooked", 3) == ["Italy · Oct 803 793", "Egypt · Jan 400 390"]
+  expect tab.count(css("td.blocking")) == 2 and blockers(tab).is_empty()
+
+  tab.press("enter")
+  expect tab.is_visible("Discard the update first.") and tab.count(css("#entry")) == 0
+  tab.click("Discard")
+  expect tab.count(css("td.blocking")) == 0 and tab.stored(:unsent, "plan") == before
+}
+
+test "an update that leaves only halves of travelers says that no way was found" {
+  var draft = tangled_draft()
+  draft.locks.retain(scope => scope != figure("Japan/Shanghai/Mar"))
+  draft.locks.push(figure("Asia//Jan"))
+  tab = open_plan(draft)
+  choose_update(tab, ["Japan,Shanghai,Mar,11,21"])
+  expect verdict(tab).starts_with("Nothing has changed. No way was found")
+  expect tab.is_visible("9 figures are in the way")
 }

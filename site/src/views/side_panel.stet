@@ -10,7 +10,7 @@ import ../state/typing
 import ./limits_form { LimitsForm }
 import ./lock_list { LockList }
 import ./preview_details { PreviewDetails }
-import ./refusal_details { RefusalDetails }
+import ./refusal_details { RefusalDetails, UpdateRefusal }
 import ./season_chart { SeasonChart }
 import ./suggestions { Suggestions }
 import ./update_details { UpdateDetails, UpdateSummary }
@@ -62,6 +62,7 @@ pub view SidePanel() {
     if proposal.refusal is some(refusal) and proposal.request is some(request) {
       <RefusalDetails refusal={refusal} request={request}/>
     }
+    if @stage == :blocked and proposal.update is not none { <UpdateRefusal/> }
     if @stage != :preview { <LimitsForm scope={cursor.selected}/> }
     if @stage == :selected {
       <Suggestions/>

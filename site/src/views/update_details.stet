@@ -59,7 +59,7 @@ view LimitList(changes: [LimitChange]) {
   live table = data_table.table(@rows, row => "{row.at}", @columns, is_paged: false)
 
   <section class="listing new-limits">
-    <h3>"{changes.size.with_noun("count changes", "counts change")}"</h3>
+    <h3>"{changes.size.with_noun("change", "changes")} to bookings and places"</h3>
     <data_table.Table table={@table} label="Bookings and places that change" cards={false}>
       view cell(row, field) {
         change = changes.get(row.at) else return

@@ -1,17 +1,11 @@
 import json
 import test_tabs { BrowserTab, css, open_tab }
 import ../page_helpers {
-  choose_file, choose_update, figure_at, is_marked, japan, open_plan, rows_of, select, selection,
+  choose_file, choose_update, figure_at, is_marked, japan, open_plan, open_sample, rows_of, select, selection,
   small_print_at, summary, type_over, usual_draft,
 }
 
 with test_tabs
-
-fn open_sample() -> BrowserTab {
-  tab = open_tab("/")
-  tab.resize(1440, 900)
-  tab
-}
 
 fn moved(tab: BrowserTab) -> List<Text> { rows_of(tab, ".changes", 4) }
 
