@@ -89,8 +89,16 @@ function stepsOf(send, run) {
     await send("Input.insertText", { text });
   }
 
+  // Gives Update a file with this text, as its chooser would.
+  const chooseUpdate = (text) => run(`{
+    const input = document.querySelector("[aria-label=Update] + input"), chosen = new DataTransfer();
+    chosen.items.add(new File([${JSON.stringify(text)}], "week.csv"));
+    input.files = chosen.files;
+    input.dispatchEvent(new Event("change", { bubbles: true }));
+  }`);
+
   const press = (key) => send("Input.dispatchKeyEvent", { type: "keyDown", key });
-  return { waitFor, waitForDrawing, openPlan, typeOver, press };
+  return { waitFor, waitForDrawing, openPlan, typeOver, chooseUpdate, press };
 }
 
 function launch(profile) {

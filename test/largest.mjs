@@ -1,12 +1,13 @@
 #!/usr/bin/env node
-// Limits how long a spread may take at the largest size, for each Trial in largest.tests.
+// Limits how long a spread or an update may take at the largest size, for each Trial and each Week
+// in largest.tests.
 import { execFileSync } from "node:child_process";
 import { withChromium } from "./chromium.mjs";
 
 // `work` is in billions of Stet's units. That count is the same on every machine, so its limit is
 // only half as much again as it was when this was written. But it can't see slow memory or slow
 // drawing. So `seconds` limits the built page's processor time too, with about threefold room.
-const limits = {
+const trialLimits = {
   plain_rise: { work: 1, seconds: 1.5 },
   plain_refusal: { work: 1.2, seconds: 1.5 },
   crossing_rise: { work: 0.9, seconds: 1.5 },
@@ -18,6 +19,15 @@ const limits = {
   edged_refusal: { work: 5.4, seconds: 6 },
 };
 
+const weekLimits = {
+  plain_week: { work: 0.8, seconds: 1.5 },
+  plain_rush: { work: 1.7, seconds: 1.5 },
+  crossing_week: { work: 1.7, seconds: 2.5 },
+  edged_week: { work: 2.7, seconds: 3 },
+  edged_rush: { work: 3.5, seconds: 3.5 },
+  edged_clashes: { work: 6, seconds: 4 },
+};
+
 // What `yardstick` took where the limits were set. A slower machine gets longer in proportion.
 const yardstickSeconds = 0.24;
 
@@ -26,9 +36,9 @@ function yardstick() {
   for (let at = 0; at < 10_000_000; at++) counts.set(at % 5000, (counts.get(at % 4999) ?? 0) ^ at);
 }
 
-// Calls a method of every Trial.
-function evaluate(method, ...flags) {
-  const line = `each(Trial.all).${method}()`;
+// Calls a method of every row of a table.
+function evaluate({ table, limits }, method, ...flags) {
+  const line = `each(${table}.all).${method}()`;
   const words = ["eval", "site/src/rules/largest.tests", line, "--json", "-v", "--for", "4m"];
   const { lines } = JSON.parse(execFileSync("stet", [...words, ...flags], { maxBuffer: 1 << 24 }));
   const { cases } = lines[0];
@@ -53,7 +63,7 @@ async function secondsOf({ send }, steps) {
 }
 
 // Types over the figure, and times the Enter that brings its preview or its refusal.
-async function timeOnPage(tab, url, [draft, scope, typed, fits]) {
+async function timeTyping(tab, url, [draft, scope, typed, fits]) {
   const spans = [scope.destinations, scope.branches, scope.months];
   const figure = `#figure-${spans.flatMap((span) => [span.from, span.to]).join("-")}`;
   await tab.openPlan(url, draft);
@@ -66,21 +76,40 @@ async function timeOnPage(tab, url, [draft, scope, typed, fits]) {
   });
 }
 
-for (const { choices: [trial], work } of evaluate("run", "--cost")) {
-  check(trial, "work", work / 1e9, limits[trial].work);
+// Times all from the choice of the file to the drawing of its preview or its refusal.
+async function timeUpdate(tab, url, [draft, file, fits]) {
+  await tab.openPlan(url, draft);
+  await tab.waitForDrawing();
+
+  return secondsOf(tab, async () => {
+    await tab.chooseUpdate(file);
+    await tab.waitFor(fits ? ".new-limits .link" : ".blockers .link");
+    await tab.waitForDrawing();
+  });
 }
 
-const trials = evaluate("as_json");
+const kinds = [
+  { table: "Trial", limits: trialLimits, timeOnPage: timeTyping },
+  { table: "Week", limits: weekLimits, timeOnPage: timeUpdate },
+];
+
+for (const kind of kinds) {
+  for (const { choices: [trial], work } of evaluate(kind, "run", "--cost")) {
+    check(trial, "work", work / 1e9, kind.limits[trial].work);
+  }
+}
+
+const trials = kinds.flatMap((kind) => evaluate(kind, "as_json").map((it) => ({ ...it, kind })));
 await withChromium(async (url, openTab) => {
   const blank = await openTab();
   const measured = await secondsOf(blank, () => blank.run(`(${yardstick})()`));
   console.log(`The yardstick took ${measured.toFixed(2)} s.`);
   const slowness = Math.max(measured / yardstickSeconds, 1);
 
-  for (const { choices: [trial], results: [printed] } of trials) {
+  for (const { choices: [trial], results: [printed], kind } of trials) {
     // Stet prints text as a literal, which is JSON but for its escaped braces.
     const details = JSON.parse(JSON.parse(printed.replace(/\\([{}])/g, "$1")));
-    const seconds = await timeOnPage(await openTab(), url, details);
-    check(trial, "seconds", seconds, limits[trial].seconds * slowness);
+    const seconds = await kind.timeOnPage(await openTab(), url, details);
+    check(trial, "seconds", seconds, kind.limits[trial].seconds * slowness);
   }
 });

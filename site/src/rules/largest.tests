@@ -1,14 +1,16 @@
-// Spreads at the largest size that a plan can have.
+// Spreads and updates at the largest size that a plan can have.
 import json
 import random
-import ./catalog { Catalog, Region, max_branches, max_destinations }
-import ./evenness { expect_like_cells_scaled_alike }
+import ./catalog { Catalog, Region, max_branches, max_destinations, month_names }
+import ./evenness { expect_like_cells_scaled_alike, expect_update_scaled_alike }
 import ./helpers { checked }
 import ./plan { Draft, Plan }
-import ./refusal { explain }
+import ./refusal { blockers_of, explain }
 import ./request { Request, Total }
-import ./scope { Count, Dimension, total }
+import ./scope { Count, Dimension, Scope, total }
 import ./spread { spread }
+import ./spreadsheet { read_update }
+import ./update { fit }
 
 // The last destination is empty, and so is one other cell in twelve. `spare` bounds a pool's free
 // places.
@@ -115,4 +117,68 @@ test "a change that fits is placed, though the first search for whole travelers 
 test "with every destination, branch and month locked, a figure with no bookings can be emptied" {
   plan = with_locks(largest_draft(0, 4, 300, 0), Locking.every_edge.depths)
   expect spread(plan, asking(plan, "Region 1/Branch 2", 0)) is :placed(_)
+}
+
+// test/largest.mjs limits how long each of these may take too. `sold_out` is the percentage of
+// cells that are booked past their targets, and `cut` of months that lose up to a tenth of their
+// travelers. `clashes` is how many destinations lose that in every month, so that their own locks
+// can't hold.
+table Week      | locking: Locking | sold_out: Int | cut: Int | clashes: Int {
+  plain_week    | :unlocked        | 5             | 10       | 0
+  plain_rush    | :unlocked        | 100           | 0        | 0
+  crossing_week | :crossing        | 5             | 10       | 0
+  edged_week    | :every_edge      | 5             | 10       | 0
+  edged_rush    | :every_edge      | 40            | 15       | 0
+  edged_clashes | :every_edge      | 5             | 10       | 39
+}
+
+fn Week.plan(self) -> Plan { with_locks(largest_draft(0, 8, 300, 0), @locking.depths) }
+
+// It has a line for every cell, and changes nearly every count.
+fn Week.file(self, plan: Plan, seed: u32 = 1) -> Text {
+  var rng = random.new(seed), booked = List<Count>(), places = Map<Scope, Int>()
+  for target in plan.targets {
+    is_sold_out = target > 0 and rng.below(100) < @sold_out
+    booked.push(if is_sold_out { target + 1 + target / 50 } else { target / 2 })
+  }
+
+  for pool in plan.ceilings {
+    is_cut = pool.scope.destinations.from < @clashes or rng.below(100) < @cut
+    offered = if is_cut { plan.total(pool.scope) * 9 / 10 } else { pool.places + 100 }
+    places[pool.scope] = max(offered, total(plan.cells, booked, pool.scope))
+  }
+
+  destinations = plan.catalog.destinations()
+  var text = "Destination,Branch,Month,Booked,Places\n"
+  for at, cell in plan.cells {
+    shared = places.get(plan.catalog.pool_of(cell)) else panic("every cell has a ceiling")
+    text.add("{destinations[cell.destination]},Branch {cell.branch},{month_names[cell.month]},")
+    text.add("{booked[at]},{shared}\n")
+  }
+
+  text
+}
+
+// Does all that the page waits for, and returns the plan that it would preview.
+fn Week.outcome(self, seed: u32 = 1) -> Plan? {
+  plan = @plan()
+  update = read_update(@file(plan, seed: seed), plan.catalog) catch _ { panic("the file is sound") }
+  if fit(plan, update) is :placed(after) { return after }
+  expect update.overbookings(plan).is_empty() and not blockers_of(plan, update).is_empty()
+  none
+}
+
+fn Week.run(self) -> Bool { @outcome() is not none }
+
+fn Week.as_json(self) -> Text {
+  plan = @plan()
+  json.encode((plan.draft(), @file(plan), @clashes == 0))
+}
+
+test "at the largest size, an update is placed with like cells scaled alike, unless it clashes" {
+  set_time_limit(120s)
+  week = each(Week.all)
+  outcome = week.outcome()
+  expect (outcome is none) == (week.clashes > 0)
+  if outcome is some(after) { expect_update_scaled_alike(week.plan(), after) }
 }
