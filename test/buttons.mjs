@@ -4,13 +4,16 @@
 import { setTimeout as sleep } from "node:timers/promises";
 import { withChromium } from "./chromium.mjs";
 
-// Each screen is reached from the one before, by pressing a button, and has the button it `shows`.
+// Each screen is reached from the one before, by pressing a button or by a line of an update, and has
+// the button it `shows`.
 const screens = [
   { shows: "Type a new target" },
   { press: "“Iceland should bring 1,500.”", shows: "Accept and lock" },
   { press: "Accept and lock", shows: "Unlock" },
   { press: "Undo", shows: "Redo" },
   { press: "“Get Hainan to 25,000.”", shows: "Discard" },
+  { update: "Italy,Beijing,Oct,750,", shows: "Italy · Oct" },
+  { update: "Japan,Shanghai,Mar,760,", shows: "Accept" },
   { press: "Start over", shows: "Replace" },
   { press: "Cancel", shows: "Help" },
   { press: "Help", shows: "Close" },
@@ -72,7 +75,7 @@ function addProbes() {
   };
 }
 
-async function checkMode({ send, run, waitForDrawing }, url, mode) {
+async function checkMode({ send, run, waitForDrawing, chooseUpdate }, url, mode) {
   await send("Emulation.setEmulatedMedia", {
     features: [
       { name: "prefers-color-scheme", value: mode },
@@ -82,8 +85,9 @@ async function checkMode({ send, run, waitForDrawing }, url, mode) {
   await send("Page.navigate", { url });
   await run(`(${addProbes})()`);
 
-  for (const { press, shows } of screens) {
+  for (const { press, update, shows } of screens) {
     if (press) await run(`probes.press(${JSON.stringify(press)})`);
+    if (update) await chooseUpdate(`Destination,Branch,Month,Booked,Places\n${update}`);
     for (let tries = 0; !(await run("probes.names()")).includes(shows); tries++) {
       if (tries === 300) throw Error(`${shows} never appeared`);
       await sleep(100);

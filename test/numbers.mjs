@@ -15,11 +15,19 @@ const draft = {
   locks: [{ destinations: span(0, 40), branches: span(0, 1), months: span(0, 3) }],
 };
 
-// Each is typed over the grand total.
+// An update that gives every cell these bookings and places.
+const everywhere = (counts) =>
+  ["Destination,Branch,Month,Booked,Places"]
+    .concat(filled(0).map((_, at) => `Place ${at % 40},Guangzhou,${1 + Math.floor(at / 40)},${counts(at)}`))
+    .join("\n");
+
+// Each is typed over the grand total, or is a file for Update. The first 120 lines are the locked Q1.
 const screens = [
   { typed: "", shows: ".locks .link" },
   { typed: "+90%", shows: ".changes .link" },
   { typed: "+200%", shows: ".blockers .link" },
+  { file: everywhere((at) => (at < 120 ? "," : "8888888,8888888")), shows: ".new-limits .link" },
+  { file: everywhere(() => "9999999,8888888"), shows: ".overbooked .link" },
 ];
 
 // This runs in the page.
@@ -46,15 +54,16 @@ function unreadableNumbers() {
 await withChromium(async (url, openTab) => {
   const tab = await openTab();
   await tab.openPlan(url, draft);
-  for (const { typed, shows } of screens) {
+  for (const { typed, file, shows } of screens) {
     if (typed) {
       await tab.typeOver("#figure-0-40-0-1-0-12", typed);
       await tab.press("Enter");
     }
 
+    if (file) await tab.chooseUpdate(file);
     await tab.waitFor(shows);
     for (const number of await tab.run(`(${unreadableNumbers})()`)) {
-      console.error(`${number} can't be read, after typing "${typed}"`);
+      console.error(`${number} can't be read, where the page shows ${shows}`);
       process.exitCode = 1;
     }
   }

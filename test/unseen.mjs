@@ -49,7 +49,11 @@ async function preview(tab, figure, text) {
   await tab.press("Enter");
 }
 
-// Each way of getting a preview of the sample. It `begins` with the steps that lead up to it.
+const chooseUpdate = (tab, line) => tab.chooseUpdate(`Destination,Branch,Month,Booked,Places\n${line}`);
+const notInUpdate = ["Enter on the slider", "Space on Accept and lock", "a click on Accept and lock"];
+
+// Each way of getting a preview of the sample. It `begins` with the steps that lead up to it, and
+// `lacks` the presses whose controls aren't there.
 const ways = {
   "typing": {
     begins: (tab) => tab.typeOver(japan, "+100"),
@@ -93,6 +97,22 @@ const ways = {
       await preview(tab, eastAsia, "+100");
     },
     ends: (tab) => call(tab, "[aria-label=Redo]", "click"),
+  },
+  "an update": {
+    ends: (tab) => chooseUpdate(tab, "Japan,Shanghai,Mar,760,"),
+    lacks: notInUpdate,
+  },
+  "an update that moves no target": {
+    ends: (tab) => chooseUpdate(tab, "Japan,Beijing,Mar,300,"),
+    lacks: notInUpdate,
+  },
+  "unlocking what blocks an update": {
+    async begins(tab) {
+      await chooseUpdate(tab, "Singapore,,Jul,,1200");
+      await tab.waitFor(".blockers .reason + button");
+    },
+    ends: (tab) => call(tab, ".blockers .reason + button", "click"),
+    lacks: notInUpdate,
   },
 };
 
@@ -141,7 +161,8 @@ function delayNextDrawing() {
 }
 
 // The presses reach the page after the drawing, as they do when it's busy, but were made before it.
-async function pressTooEarly(tab, url, way, lastPress) {
+async function pressTooEarly(tab, url, way, turn) {
+  const names = Object.keys(presses).filter((name) => !ways[way].lacks?.includes(name));
   await tab.send("Page.navigate", { url });
   await tab.waitFor(japan);
   await ways[way].begins?.(tab);
@@ -151,21 +172,20 @@ async function pressTooEarly(tab, url, way, lastPress) {
   const early = await tab.send("Runtime.evaluate", { expression: "undrawnAt", awaitPromise: true });
   await tab.waitForDrawing();
 
-  for (const [name, press] of Object.entries(presses)) {
-    await press(tab, early.result.value);
+  for (const name of names) {
+    await presses[name](tab, early.result.value);
     if (!(await expectStage(tab, "Preview", `After ${way}, and ${name} too early`))) return;
   }
 
-  await presses[lastPress](tab);
+  // The presses take turns at being the one that's made in time.
+  await presses[names[turn % names.length]](tab);
   await tab.waitFor("body", " is now ");
 }
 
 await withChromium(async (url, openTab) => {
   await pressEnterTwice(await openTab(), url);
 
-  // The presses take turns at being the one that's made in time.
-  const inTime = Object.keys(presses);
   for (const [at, way] of Object.keys(ways).entries()) {
-    await pressTooEarly(await openTab(), url, way, inTime[at % inTime.length]);
+    await pressTooEarly(await openTab(), url, way, at);
   }
 });
