@@ -37,9 +37,36 @@ pub type Limit = booked(Cell) | places(pool: Scope)
 
 pub data LimitChange { limit: Limit, from: Count, to: Count }
 
+spec fn booking_at(before: Plan, after: Plan, at: Int) -> LimitChange {
+  require 0 <= at < before.cells.size == after.cells.size
+
+  LimitChange { limit: :booked(before.cells[at]), from: before.booked[at], to: after.booked[at] }
+}
+
+spec fn places_at(before: Plan, after: Plan, at: Int) -> LimitChange {
+  require 0 <= at < before.ceilings.size == after.ceilings.size
+
+  (was, now) = (before.ceilings[at], after.ceilings[at])
+  LimitChange { limit: :places(was.scope), from: was.places, to: now.places }
+}
+
 // Every count of bookings that changes, and then every count of places, and no other.
 pub fn limit_changes_between(before: Plan, after: Plan) -> List<LimitChange> {
   require before.cells.size == after.cells.size and before.ceilings.size == after.ceilings.size
+  claim every at in 0..before.cells.size {
+    before.booked[at] == after.booked[at] or result.has(booking_at(before, after, at))
+  }
+
+  claim every at in 0..before.ceilings.size {
+    before.ceilings[at].places == after.ceilings[at].places
+      or result.has(places_at(before, after, at))
+  }
+
+  claim every change in result {
+    change.from != change.to
+      and ((any at in 0..before.cells.size { change == booking_at(before, after, at) })
+        or any at in 0..before.ceilings.size { change == places_at(before, after, at) })
+  }
 
   booked = List.filled_by(before.cells.size, at => LimitChange {
     limit: :booked(before.cells[at]),

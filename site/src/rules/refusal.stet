@@ -1,8 +1,8 @@
 // Explains a change that can't be placed: how far it could have gone, and what stops it there.
 import ../solver/problem { Limit, Problem, weight_of_cell }
 import ../solver/simplex
-import ./plan { Plan }
-import ./request { Request, Total, grants, problem_for, problem_within, reach_of, stays_within }
+import ./plan { Ceiling, Plan }
+import ./request { Request, Total, grants, problem_for, reach_of, stays_within }
 import ./scope { Cell, Count, Scope, sum_beneath }
 import ./spread { accepted, search }
 import ./update { Update }
@@ -22,12 +22,12 @@ spec fn Blocker.is_floor(self, cell: Cell, booked: Int) -> Bool {
   @reason == :booked and @scope.is_just(cell) and @travelers == booked
 }
 
-// Whether it's one of the plan's own locks, ceilings or floors, at the value that it has there.
-spec fn Blocker.is_in(self, plan: Plan) -> Bool {
+// Whether it's one of the plan's own locks, or of these floors or ceilings, at its value there.
+spec fn Blocker.is_in(self, plan: Plan, floors: [Count], ceilings: [Ceiling]) -> Bool {
   match @reason {
     :locked => plan.locks.any(it => it.scope == @scope and it.travelers == @travelers)
-    :places => plan.ceilings.any(it => it.scope == @scope and it.places == @travelers)
-    :booked => any at, cell in plan.cells { @is_floor(cell, plan.booked[at]) }
+    :places => ceilings.any(it => it.scope == @scope and it.places == @travelers)
+    :booked => any at, cell in plan.cells { floors.get(at) is some(it) and @is_floor(cell, it) }
   }
 }
 
@@ -55,7 +55,7 @@ pub fn explain(plan: Plan, request: Request) -> Refusal {
   spec reach = reach_of(plan, [request.scope])
   spec is_too_many = request.travelers > sum_beneath(plan.cells, plan.targets, request.scope)
 
-  claim every blocker in result.blockers { blocker.is_in(plan) }
+  claim every blocker in result.blockers { blocker.is_in(plan, plan.booked, plan.ceilings) }
 
   // There's a way to place the nearest value.
   claim if result.nearest is some(travelers) {
@@ -131,14 +131,27 @@ fn back_off(
 // What's in the way of an update that overbooks no month. The solver's evidence is about one clash.
 // So the locks in that are lifted, and it's asked again, until what's left can be placed.
 pub fn blockers_of(plan: Plan, update: Update) -> List<Blocker> {
+  spec floors = update.floors(plan)
+  spec ceilings = update.ceilings(plan)
+
+  claim every it in result { it.is_in(plan, floors, ceilings) }
+
   movable = reach_of(plan, update.misfits(plan))
-  guess = plan.targets.map(it => Int(it))
-  var problem = problem_within(plan, movable, update.floors(plan), update.ceilings(plan))
+  whole = update.problem(plan, movable)
   var blockers = Set<Blocker>()
   for _ in plan.locks {
-    weights = simplex.evidence_against(problem, guess) else break
-    for blocker in blockers_named_by(problem, weights, 0) { blockers.add(blocker) }
-    problem.limits.retain(limit => limit.is_ceiling or not blockers.has(blocker_for(limit)))
+    invariant every it in blockers { it.is_in(plan, floors, ceilings) }
+
+    limits = whole.limits.filter(it => it.is_ceiling or not blockers.has(blocker_for(it)))
+    problem = Problem { cells: copy whole.cells, ranges: copy whole.ranges, limits }
+    weights = simplex.evidence_against(problem, plan.targets.map(it => Int(it))) else break
+    named = blockers_named_by(problem, weights, 0)
+    prove every it in named { it.is_in(plan, floors, ceilings) }
+    for blocker in named {
+      invariant every it in blockers { it.is_in(plan, floors, ceilings) }
+
+      blockers.add(blocker)
+    }
   }
 
   if blockers.is_empty() { locks_in(plan, movable) } else { blockers.keys() }

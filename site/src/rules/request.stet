@@ -19,6 +19,7 @@ pub fn reach_of(plan: Plan, changed: [Scope]) -> List<Scope> {
   // It starts with the changed figures, and each of the others is a lock that overlaps an earlier
   // one.
   claim result.starts_with(changed)
+  claim result.is_empty() == changed.is_empty()
   claim every at in changed.size..result.size {
     plan.is_locked(result[at]) and any earlier in 0..at { result[earlier].overlaps(result[at]) }
   }

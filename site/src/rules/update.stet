@@ -1,4 +1,5 @@
 // Fits the targets to the week's bookings and places. As in a spread, proved checks decide.
+import ../solver/problem { Problem }
 import ./plan { Ceiling, Draft, Plan }
 import ./request { is_within, problem_within, reach_of, stays_within }
 import ./scope { Cell, Count, Scope, sum_beneath, total }
@@ -17,6 +18,8 @@ pub fn Update.ceilings(self, plan: Plan) -> List<Ceiling> {
 }
 
 pub fn Update.changes_nothing(self, plan: Plan) -> Bool {
+  claim result == @is_taken_in(plan, plan)
+
   @floors(plan) == plan.booked and @ceilings(plan) == plan.ceilings
 }
 
@@ -48,6 +51,28 @@ pub data Overbooking { pool: Scope, booked: Int, places: Count }
 
 // Every destination's month that would have more bookings than places.
 pub fn Update.overbookings(self, plan: Plan) -> List<Overbooking> {
+  claim every ceiling in @ceilings(plan) {
+    booked = sum_beneath(plan.cells, @floors(plan), ceiling.scope)
+    booked <= ceiling.places
+      or result.any(
+        it => it.pool == ceiling.scope and it.booked == booked and it.places == ceiling.places
+      )
+  }
+
+  claim every it in result {
+    @ceilings(plan).has(Ceiling { scope: it.pool, places: it.places })
+      and it.booked == sum_beneath(plan.cells, @floors(plan), it.pool)
+      and it.booked > it.places
+  }
+
+  // No targets can mend that.
+  claim every targets: List<Count> { result.is_empty() or not @allows(plan, targets) } by {
+    if result.first() is some(it) and @allows(plan, targets) {
+      prove sum_beneath(plan.cells, @floors(plan), it.pool)
+        <= sum_beneath(plan.cells, targets, it.pool)
+    }
+  }
+
   floors = @floors(plan)
   @ceilings(plan)
     .map(it => Overbooking {
@@ -58,21 +83,89 @@ pub fn Update.overbookings(self, plan: Plan) -> List<Overbooking> {
     .filter(it => it.booked > it.places)
 }
 
+// The targets, with each that's below its new bookings raised to them.
+fn Update.risen(self, plan: Plan) -> List<Count> {
+  claim result.size == plan.cells.size
+  claim every at, cell in plan.cells {
+    result[at] == max(plan.targets[at], @booked.get(cell) else plan.booked[at])
+  }
+
+  floors = @floors(plan)
+  List.filled_by(floors.size, at => max(plan.targets[at], floors[at]))
+}
+
 // The figures that have to move. They're each cell that's below its new bookings, and each month
 // that's above its new places once those cells have risen.
 pub fn Update.misfits(self, plan: Plan) -> List<Scope> {
-  floors = @floors(plan)
-  risen: List<Count> = List.filled_by(floors.size, at => max(plan.targets[at], floors[at]))
-  cells = List.filled_by(floors.size, at => Size(at)).filter(at => plan.targets[at] < floors[at])
+  claim every scope in result {
+    (any at, cell in plan.cells { scope.is_just(cell) and plan.targets[at] < @floors(plan)[at] })
+      or any it in @ceilings(plan) {
+        it.scope == scope and sum_beneath(plan.cells, @risen(plan), scope) > it.places
+      }
+  }
+
+  claim every at, cell in plan.cells {
+    plan.targets[at] >= @floors(plan)[at] or result.any(scope => scope.is_just(cell))
+  }
+
+  claim every it in @ceilings(plan) {
+    sum_beneath(plan.cells, @risen(plan), it.scope) <= it.places or result.has(it.scope)
+  }
+
+  claim if @allows(plan, plan.targets) { result.is_empty() }
+
+  risen = @risen(plan)
+  prove if @allows(plan, plan.targets) { risen == plan.targets }
+  cells = List.filled_by(risen.size, at => Size(at)).filter(at => plan.targets[at] < risen[at])
   pools = @ceilings(plan).filter(it => total(plan.cells, risen, it.scope) > it.places)
   cells.map(at => Scope.only(plan.cells[at])) + pools.map(it => it.scope)
 }
 
+// States the update for the solver.
+pub fn Update.problem(self, plan: Plan, reach: [Scope]) -> Problem {
+  claim every targets: List<Count> {
+    if @allows(plan, targets) and stays_within(plan, reach, targets) {
+      result.is_solved_by(targets)
+    }
+  }
+
+  problem_within(plan, reach, @floors(plan), @ceilings(plan))
+}
+
 pub fn fit(plan: Plan, update: Update) -> Outcome {
+  spec reach = reach_of(plan, update.misfits(plan))
+
+  // The plan gets all of the file's numbers, and loses nothing else. Its type keeps the other
+  // rules.
+  claim if result is :placed(after) { update.is_taken_in(plan, after) }
+
+  // No figure that was locked has another value.
+  claim if result is :placed(after) {
+    every lock in plan.locks {
+      sum_beneath(plan.cells, after.targets, lock.scope)
+        == sum_beneath(plan.cells, plan.targets, lock.scope)
+    }
+  }
+
+  // Only the misfits move, and the cells that locks tie to them.
+  claim if result is :placed(after) { stays_within(plan, reach, after.targets) }
+
+  // A cancellation or an added place moves nothing. Nor do any numbers that the targets still fit.
+  claim if result is :placed(after) and update.allows(plan, plan.targets) {
+    after.targets == plan.targets
+  }
+
+  // An update is only called impossible if there's no way at all to place it.
+  claim if result is :impossible {
+    every targets: List<Count> {
+      not (update.allows(plan, targets) and stays_within(plan, reach, targets))
+    }
+  }
+
   if not update.overbookings(plan).is_empty() { return :impossible }
 
   movable = reach_of(plan, update.misfits(plan))
-  problem = problem_within(plan, movable, update.floors(plan), update.ceilings(plan))
+  problem = update.problem(plan, movable)
   match fair_answer(plan, problem, movable) {
     :impossible(weights) if problem.shortfall(weights) > 0 => :impossible
     :solved(counts) if updated(plan, update, movable, counts) is some(after) => :placed(after)
@@ -82,6 +175,10 @@ pub fn fit(plan: Plan, update: Update) -> Outcome {
 
 // Returns the plan with the file's numbers and the solver's counts, if they really do go together.
 fn updated(plan: Plan, update: Update, reach: [Scope], counts: [Int]) -> Plan? {
+  claim if result is some(after) {
+    update.is_taken_in(plan, after) and stays_within(plan, reach, after.targets)
+  }
+
   after = try Plan.of(Draft {
     ..plan.draft(),
     targets: counts.filter_map(count => Count.of(count)),

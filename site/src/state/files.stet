@@ -31,6 +31,8 @@ pub action import_plan(file: File) {
 pub action update_plan(file: File) {
   queue if running
 
+  claim never uses planner.go_to
+
   name = Files.name(file)
   proposal.discard()
   text = await Files.read_text(file) else return refuse_update(name, wrong_encoding)

@@ -60,7 +60,9 @@ pub live overbookings: List<Overbooking> = if @update is some(it) and @preview i
   []
 }
 
-pub live blockers: List<Blocker> = if @update is some(it) and @preview is none and @overbookings.is_empty() {
+pub live blockers: List<Blocker> = if @update is some(it)
+    and @preview is none
+    and @overbookings.is_empty() {
   blockers_of(planner.plan, it)
 } else {
   @refusal?.blockers else []
@@ -131,6 +133,9 @@ fn was_drawn_by(time: F64) -> Bool {
 
 // `pressed_at` is when the key or the button went down. A busy page hears of that much later.
 pub fn accept(pressed_at: F64, and_lock: Bool = false) {
+  claim before accept_request(time, locks) { identical(time, pressed_at) and locks == and_lock }
+  claim before accept_update(time) { identical(time, pressed_at) }
+
   if @update is none { accept_request(pressed_at, and_lock) } else { accept_update(pressed_at) }
 }
 
@@ -181,6 +186,25 @@ fn accept_request(pressed_at: F64, and_lock: Bool) {
 }
 
 fn accept_update(pressed_at: F64) {
+  // What's saved is the whole preview, and it had been drawn by then.
+  claim before planner.save(next, _) {
+    old @preview == next
+      and old @drawn is some(drawing)
+      and drawing.preview == next
+      and drawing.time <= pressed_at
+  }
+
+  // It has the file's numbers, and the plan's present locks and other numbers.
+  claim before planner.save(next, _) {
+    old @update is some(update) and update.is_taken_in(old planner.plan, next)
+  }
+
+  // The numbers never go to another plan's cells that happen to be in the same positions.
+  claim before planner.save(next, _) { next.catalog == old @asked_under }
+
+  // It's one step for Undo.
+  claim planner.save.calls.size <= 1
+
   name = copy @file_name else return
   after = copy @preview else return
   if not was_drawn_by(pressed_at) { return }

@@ -22,7 +22,12 @@ fn read(typed: Str, current: Int) -> Reading {
 
 pub fn begin(first_key: Str = "") {
   if proposal.holds_up(cursor.selected) {
-    answer = if proposal.preview is none { "Discard the update" } else { "Accept or discard the preview" }
+    answer = if proposal.preview is none {
+      "Discard the update"
+    } else {
+      "Accept or discard the preview"
+    }
+
     return toasts.show("{answer} first.")
   }
 

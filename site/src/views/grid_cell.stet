@@ -11,8 +11,9 @@ import ./words { percent_change, signed }
 
 // The figures in the grid that are, or hide, the ones that block a change.
 live blocking = Set.of(
-  (proposal.blockers.map(it => it.scope) + proposal.overbookings.map(it => it.pool))
-    .filter_map(scope => cursor.pivot.stand_in(scope))
+  (proposal.blockers.map(it => it.scope) + proposal.overbookings.map(it => it.pool)).filter_map(
+    scope => cursor.pivot.stand_in(scope)
+  )
 )
 
 pub view GridCell(scope: Scope, now: Figure, detail: Detail, ...td) {

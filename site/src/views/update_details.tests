@@ -1,8 +1,8 @@
 import json
 import test_tabs { BrowserTab, css, open_tab }
 import ../page_helpers {
-  choose_file, choose_update, figure_at, is_marked, japan, open_plan, open_sample, rows_of, select, selection,
-  small_print_at, summary, type_over, usual_draft,
+  choose_file, choose_update, figure_at, is_marked, japan, open_plan, open_sample, rows_of, select,
+  selection, small_print_at, summary, type_over, usual_draft,
 }
 
 with test_tabs
