@@ -147,11 +147,7 @@ pub fn blockers_of(plan: Plan, update: Update) -> List<Blocker> {
     weights = simplex.evidence_against(problem, plan.targets.map(it => Int(it))) else break
     named = blockers_named_by(problem, weights, 0)
     prove every it in named { it.is_in(plan, floors, ceilings) }
-    for blocker in named {
-      invariant every it in blockers { it.is_in(plan, floors, ceilings) }
-
-      blockers.add(blocker)
-    }
+    for blocker in named { blockers.add(blocker) }
   }
 
   if blockers.is_empty() { locks_in(plan, movable) } else { blockers.keys() }
