@@ -118,6 +118,13 @@ test "a cell that rises to its bookings also takes its share for a lock, by its 
   }
 }
 
+test "a cell that helps to keep a locked quarter can end above its new bookings" {
+  after = placed(sample_plan(), file_of(["Hainan,,Feb,,2500", "Hainan,Beijing,Jan,880,"]))
+  cell = named("Hainan", "Beijing", "Jan")
+  expect sample_plan().total(cell) == 875 and after.total(cell) is 944 | 945
+  expect after.total(named("Hainan", month: "Q1")) == 6434
+}
+
 test "an empty row makes up for a lock only when its neighbors are full, and by last year" {
   plan = checked(
     small_draft(
