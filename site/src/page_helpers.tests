@@ -102,3 +102,6 @@ pub fn choose_update(tab: BrowserTab, lines: [Str]) {
 pub fn rows_of(tab: BrowserTab, list: Str, columns: Size) -> List<Text> {
   tab.texts(css("{list} tbody td")).chunks(columns).map(row => row.join(" "))
 }
+
+// The text of each toast that's up, from the oldest.
+pub fn notices(tab: BrowserTab) -> List<Text> { tab.texts(css(".toast")) }

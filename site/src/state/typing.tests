@@ -1,5 +1,8 @@
-import test_tabs { css }
-import ../page_helpers { cell_at, japan, open_plan, select, selection, summary, type_over }
+import test_tabs { BrowserTab, css }
+import ../page_helpers {
+  cell_at, choose_update, figure_at, japan, notices, open_plan, open_sample, select, selection,
+  summary, type_over,
+}
 
 with test_tabs
 
@@ -64,4 +67,86 @@ test "a locked figure says so when it's typed over" {
   tab.press("5")
   expect tab.is_visible("Grand total is locked. Unlock it to type over it.")
   expect tab.is_disabled("Target") and tab.is_disabled("Type a new target")
+}
+
+fn grand_total(tab: BrowserTab) -> Int { figure_at(tab, "All destinations", "Year") }
+
+fn is_previewing(tab: BrowserTab, total: Int) -> Bool {
+  summary(tab).starts_with("Preview") and grand_total(tab) == total
+}
+
+test "typing over a figure doesn't save the update that's open, and gets one notice" {
+  set_time_limit(120s)
+  tab = open_sample()
+  choose_update(tab, ["Thailand,,Feb,,1970"])
+  type_over(tab, "Japan", "Mar", "1700")
+  tab.press("enter")
+  expect is_previewing(tab, 119_549) and notices(tab).size == 1
+
+  tab.reload()
+  select(tab, "Thailand", "Feb")
+  expect grand_total(tab) == 119_893 and tab.value("Places, for all branches") == "2,314"
+}
+
+// Previews a grand total, and then types over Japan and presses Enter on each.
+fn sample_with_typing_turned_away() -> BrowserTab {
+  tab = open_sample()
+  type_over(tab, "All destinations", "Year", "130000")
+  type_over(tab, "Japan", "Year", "20000")
+  tab.press("enter")
+  select(tab, "All destinations", "Year")
+  tab.press("enter")
+  tab
+}
+
+test "typing over a second figure doesn't save the first one's preview" {
+  set_time_limit(120s)
+  tab = sample_with_typing_turned_away()
+  expect is_previewing(tab, 130_000)
+  tab.click("Discard")
+  expect grand_total(tab) == 119_893 and tab.is_disabled("Undo")
+}
+
+test "after Delete is turned away, the Accept button still accepts, by pointer or by keyboard" {
+  set_time_limit(120s)
+  tab = open_sample()
+  type_over(tab, "Japan", "Mar", "1700")
+  for key in ["down", "delete", "enter"] { tab.press(key) }
+  expect is_previewing(tab, 119_940)
+
+  if each(true, false) {
+    tab.click("Accept")
+  } else {
+    for _ in 0..20 {
+      if not tab.is_focused("Accept") { tab.press("tab") }
+    }
+
+    tab.press("enter")
+  }
+
+  expect summary(tab).starts_with("Selected figure") and grand_total(tab) == 119_940
+  expect figure_at(tab, "South Korea", "Mar") == 604
+  tab.click("Undo")
+  expect grand_total(tab) == 119_893 and tab.is_disabled("Undo")
+}
+
+test "after typing is turned away, Enter accepts another value" {
+  set_time_limit(120s)
+  tab = sample_with_typing_turned_away()
+  type_over(tab, "All destinations", "Year", "125000")
+  expect is_previewing(tab, 125_000)
+  tab.press("enter")
+  tab.reload()
+  expect grand_total(tab) == 125_000
+}
+
+test "Enter still accepts after only looking around the grid" {
+  set_time_limit(120s)
+  tab = open_sample()
+  type_over(tab, "All destinations", "Year", "130000")
+  for _ in 0..6 { tab.press("down") }
+  expect selection(tab) == ["Year", "Japan"]
+  tab.press("enter")
+  tab.reload()
+  expect grand_total(tab) == 130_000
 }
