@@ -1,3 +1,4 @@
+import random
 import test_tabs { BrowserTab, css }
 import ../page_helpers {
   cell_at, choose_update, figure_at, japan, notices, open_plan, open_sample, select, selection,
@@ -149,4 +150,108 @@ test "Enter still accepts after only looking around the grid" {
   tab.press("enter")
   tab.reload()
   expect grand_total(tab) == 130_000
+}
+
+const typing_keys: List<Str> = ["0", "7", "+", "-", "=", ".", "delete", "backspace", "f2"]
+
+fn stage(tab: BrowserTab) -> Text { tab.texts(css(".stage")).join("") }
+
+fn has_entry(tab: BrowserTab) -> Bool { tab.count(css("#entry")) == 1 }
+
+// With Japan's January locked, the second of each pair can't be placed until that's unlocked.
+const entries: List<Str> = ["+10", "250"]
+const updates: List<Str> = ["Japan,,Feb,,30", "Japan,,Jan,,15"]
+
+fn open_with_january_locked() -> BrowserTab {
+  tab = open_plan()
+  select(tab, "Japan", "Jan")
+  tab.press("l")
+  tab
+}
+
+// Presses Enter in the grid, and expects it to save just when it should.
+fn expect_enter(tab: BrowserTab, accepts: Bool) {
+  (stage_before, saved_before) = (stage(tab), tab.stored(:unsent, "plan"))
+  tab.press_in(css("#grid"), "enter")
+  if has_entry(tab) { tab.press("escape") }
+  expect (tab.stored(:unsent, "plan") != saved_before) == accepts
+  expect stage(tab) == if accepts { "Selected figure" } else { stage_before }
+}
+
+test "no key that's turned away lets Enter accept, even a change that's only placed afterwards" {
+  set_time_limit(120s)
+  (is_update, is_blocked) = (each(false, true), each(false, true))
+  tab = open_with_january_locked()
+  at = if is_blocked { 1 } else { 0 }
+  for key in typing_keys {
+    if is_update {
+      choose_update(tab, [updates[at]])
+    } else {
+      type_over(tab, "Japan", "Q1", entries[at])
+    }
+
+    select(tab, "Japan", "Jan")
+    for _ in 0..2 { tab.press(key) }
+    expect_enter(tab, false)
+    expect notices(tab).size == 1
+
+    tab.press("l")
+    tab.press("left")
+    expect stage(tab) == "Preview" and selection(tab) == ["Q1", "Japan"]
+    for _ in 0..2 { expect_enter(tab, false) }
+    expect notices(tab).size == 1 and notices(tab)[0].contains("its Accept or Discard button")
+
+    tab.press("escape")
+    expect stage(tab) == "Selected figure" and notices(tab).is_empty()
+    select(tab, "Japan", "Jan")
+    tab.press("l")
+  }
+}
+
+test "Enter accepts a preview if, and only if, no typing has been turned away from it" (seed: u32) {
+  set_time_limit(120s)
+  tab = open_with_january_locked()
+  figures: List<(Str, Str)> = [("Japan", "Jan"), ("Japan", "Q1"), ("Italy", "Dec")]
+  var draws = random.new(seed), was_turned_away = false
+  for _ in 0..80 {
+    match draws.below(10) {
+      0 | 1 => {
+        (row, column) = figures[draws.below(figures.size)]
+        select(tab, row, column)
+        if has_entry(tab) { tab.press("escape") }
+      }
+      2 | 3 | 4 => {
+        tab.press_in(css("#grid"), typing_keys[draws.below(typing_keys.size)])
+        if not has_entry(tab) {
+          was_turned_away = true
+        } else if draws.below(3) == 0 {
+          tab.press("escape")
+        } else {
+          tab.type("New target", entries[draws.below(entries.size)])
+          tab.press("enter")
+          was_turned_away = false
+        }
+      }
+      5 => {
+        choose_update(tab, [updates[draws.below(updates.size)]])
+        was_turned_away = false
+      }
+      6 => tab.press_in(css("#grid"), "l")
+      7 => tab.press_in(css("#grid"), "escape")
+      else => {
+        accepts = stage(tab) == "Preview" and not was_turned_away
+        expect_enter(tab, accepts)
+        if accepts { tab.click("Undo") }
+      }
+    }
+  }
+}
+
+test "an Enter that's meant for an entry doesn't accept the update that took its place" {
+  tab = open_plan()
+  select(tab, "Japan", "Q1")
+  tab.press("9")
+  choose_update(tab, [updates[0]])
+  expect stage(tab) == "Preview"
+  expect_enter(tab, false)
 }

@@ -1,0 +1,59 @@
+#!/usr/bin/env node
+// Checks what's done while a file is still being read, as one on a network drive may be. A page
+// test can't, since its browser has read the file before the next step.
+import { withChromium } from "./chromium.mjs";
+
+const japan = "#figure-3-4-0-4-0-12";
+const update = (line) => `Destination,Branch,Month,Booked,Places\n${line}`;
+
+// This runs in the page. The next file to be read isn't ready until `finishReading` is called.
+function holdNextFile() {
+  let finish, isTaken = false;
+  const ready = new Promise((resolve) => (finish = resolve));
+  for (const method of ["arrayBuffer", "bytes", "text"]) {
+    const read = Blob.prototype[method];
+    Blob.prototype[method] = function () {
+      if (isTaken) return read.call(this);
+      isTaken = true;
+      const reading = read.call(this);
+      window.finishReading = () => reading.then(finish).then(() => new Promise(setTimeout));
+      return ready.then(() => reading);
+    };
+  }
+}
+
+async function open(tab, url) {
+  await tab.send("Page.navigate", { url });
+  await tab.waitFor(japan);
+  await tab.run(`(${holdNextFile})()`);
+}
+
+async function finishReading(tab) {
+  await tab.send("Runtime.evaluate", { expression: "finishReading()", awaitPromise: true });
+  await tab.waitForDrawing();
+}
+
+async function expectTexts(tab, selector, texts, when) {
+  const shown = await tab.run(`[...document.querySelectorAll("${selector}")].map((it) => it.textContent)`);
+  if (JSON.stringify(shown) === JSON.stringify(texts)) return;
+  console.error(`${when}, the page shows ${JSON.stringify(shown)}, and not ${JSON.stringify(texts)}`);
+  process.exitCode = 1;
+}
+
+// The update comes before the first of the two Enters that follow an entry, or between them.
+async function typeMeanwhile(tab, url, entersBefore) {
+  await open(tab, url);
+  await tab.chooseUpdate(update("Thailand,,Feb,,1970"));
+  await tab.typeOver(japan, "20000");
+  if (entersBefore === 1) await tab.press("Enter");
+  await finishReading(tab);
+  await tab.waitFor(".summary h2", "Update from week.csv");
+  await tab.waitForDrawing();
+  await tab.press("Enter");
+  await tab.waitForDrawing();
+  await expectTexts(tab, ".stage", ["Preview"], `After Enter number ${entersBefore + 1} of an entry`);
+}
+
+await withChromium(async (url, openTab) => {
+  for (const entersBefore of [0, 1]) await typeMeanwhile(await openTab(), url, entersBefore);
+});
