@@ -81,6 +81,9 @@ body { background: var(--paper) }
 
 .legend { column-gap: 18px }
 
+/* A notice's own button has no words (state/notice.stet), and its × closes it. */
+.toast > button:empty, .toast > button:empty + kbd { display: none }
+
 .help {
   width: 600px;
   max-width: calc(100vw - 24px);
@@ -109,6 +112,9 @@ body { background: var(--paper) }
   .app .legend { column-gap: 10px }
   .app .panel { width: auto; border-top: 1px solid var(--line); border-left: 0 }
   .app .panel > .listing { min-height: 380px }
+
+  /* At the bottom, a notice would cover Accept and Discard. */
+  .app:has(.has-proposal) .toasts { --toasts-inset: 0.5rem 1rem auto auto }
 }
 
 @media print {

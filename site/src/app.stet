@@ -29,7 +29,13 @@ claim never uses planner.save except [
 ]
 
 // Only the Accept buttons, and Enter in the grid or on the slider, accept a preview.
-claim never uses proposal.accept except [grid.press, side_panel.AcceptButton, side_panel.Slider]
+claim never uses proposal.accept except [
+  proposal.accept_in_grid,
+  side_panel.AcceptButton,
+  side_panel.Slider,
+]
+
+claim never uses proposal.accept_in_grid except [grid.press]
 claim never uses proposal.accept_request except [proposal.accept]
 claim never uses proposal.accept_update except [proposal.accept]
 

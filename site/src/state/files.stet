@@ -44,9 +44,14 @@ pub action update_plan(file: File) {
     return toasts.show("{name} changes nothing. The plan already has its numbers.")
   }
 
-  // An entry that was begun while the file was being read would replace the update.
+  // What was typed while the file was being read gives way to it, but its Enters may still come.
+  drops_typing = typing.text is not none or proposal.is_open
   typing.cancel()
   proposal.propose_update(update, name)
+  if drops_typing {
+    proposal.insist_on_button()
+    typing.remind()
+  }
 }
 
 fn refuse_update(name: Str, reason: Str) {

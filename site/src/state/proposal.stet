@@ -15,6 +15,10 @@ type Asked = nothing | typed(Request) | update(Update, file_name: Text)
 var asked = Asked.nothing
 var asked_for_same_total = false
 
+// Whether typing has been turned away since the change was asked for. An Enter in the grid may
+// then be meant for that typing, so it no longer accepts.
+pub var needs_button = false
+
 // A figure is only a position. These are the names that it had when the change was asked for.
 var asked_under = planner.plan.catalog
 
@@ -93,6 +97,7 @@ pub fn propose(request: Request, locks_total: Bool = false) {
   @asked = if is_same { :nothing } else { :typed(request) }
   @asked_under = planner.plan.catalog
   @asked_for_same_total = locks_total
+  @needs_button = false
 }
 
 pub fn propose_update(update: Update, file_name: Str) {
@@ -100,7 +105,10 @@ pub fn propose_update(update: Update, file_name: Str) {
 
   @asked = :update(update, file_name)
   @asked_under = planner.plan.catalog
+  @needs_button = false
 }
+
+pub fn insist_on_button() { @needs_button = true }
 
 pub fn discard() {
   claim never uses planner.go_to
@@ -137,6 +145,13 @@ pub fn accept(pressed_at: F64, and_lock: Bool = false) {
   claim before accept_update(time) { identical(time, pressed_at) }
 
   if @update is none { accept_request(pressed_at, and_lock) } else { accept_update(pressed_at) }
+}
+
+// The grid's one way to accept, which is closed once typing has been turned away.
+pub fn accept_in_grid(pressed_at: F64) {
+  proved require not @needs_button
+
+  accept(pressed_at)
 }
 
 fn accept_request(pressed_at: F64, and_lock: Bool) {

@@ -3,6 +3,7 @@ import widgets/toasts
 import ../rules/entry { Mistake, read_entry }
 import ../rules/request { Request, Total }
 import ./cursor
+import ./notice { show_notice }
 import ./planner
 import ./proposal
 
@@ -20,22 +21,60 @@ fn read(typed: Str, current: Int) -> Reading {
   :value(read_entry(typed, current) catch mistake { return :mistake(mistake) })
 }
 
-pub fn begin(first_key: Str = "") {
-  if proposal.holds_up(cursor.selected) {
-    answer = if proposal.preview is none {
-      "Discard the update"
-    } else {
-      "Accept or discard the preview"
-    }
+// Opens an empty entry, for a click or for Enter.
+pub fn begin() { _ = try_to_begin("") }
 
-    return toasts.show("{answer} first.")
+// Opens an entry for a key that types. Enter usually follows, whether or not the key was taken.
+pub fn begin_by_key(typed: Str) {
+  claim @text == typed or proposal.needs_button
+
+  if not try_to_begin(typed) { proposal.insist_on_button() }
+}
+
+fn try_to_begin(typed: Str) -> Bool {
+  if proposal.holds_up(cursor.selected) {
+    remind()
+    return false
   }
 
   if proposal.starting_plan.is_locked(cursor.selected) {
-    return toasts.show("{planner.name(cursor.selected)} is locked. Unlock it to type over it.")
+    say_locked(planner.name(cursor.selected))
+    return false
   }
 
-  set_text(first_key)
+  set_text(typed)
+  true
+}
+
+action say_locked(name: Text) {
+  skip if running for name
+
+  await show_notice("{name} is locked. Unlock it to type over it.", duration: 5s)
+}
+
+// How to answer the change that's holding up the keys.
+live reminder: Str? = if proposal.preview is not none and proposal.needs_button {
+  "Accept or discard the preview first. Use its Accept or Discard button, as Enter won't accept it now."
+} else if proposal.preview is none and proposal.update is not none {
+  "Discard the update first."
+} else {
+  none
+}
+
+var is_reminding = false
+
+pub fn remind() {
+  say_locked.stop()
+  @is_reminding = true
+}
+
+// There's one notice for any number of keys, and it goes when it's no longer true.
+task show_reminder {
+  run while @is_reminding
+  restart on @reminder
+
+  if @reminder is some(words) { await show_notice(words) }
+  @is_reminding = false
 }
 
 pub fn set_text(typed: Str) {

@@ -1,8 +1,8 @@
 import random
-import test_tabs { BrowserTab, css }
+import test_tabs { BrowserTab, css, wait }
 import ../page_helpers {
   cell_at, choose_update, figure_at, japan, notices, open_plan, open_sample, select, selection,
-  summary, type_over,
+  summary, type_over, use_a_button,
 }
 
 with test_tabs
@@ -39,7 +39,7 @@ test "a second figure can't be typed over until the preview has an answer" {
   type_over(tab, "Japan", "Q1", "60")
   select(tab, "Italy", "Dec")
   tab.press("5")
-  expect tab.is_visible("Accept or discard the preview first.") and not tab.is_visible("New target")
+  expect notices(tab) == [use_a_button] and not tab.is_visible("New target")
   expect japan(tab) == [10, 20, 30]
 }
 
@@ -82,7 +82,7 @@ test "typing over a figure doesn't save the update that's open, and gets one not
   choose_update(tab, ["Thailand,,Feb,,1970"])
   type_over(tab, "Japan", "Mar", "1700")
   tab.press("enter")
-  expect is_previewing(tab, 119_549) and notices(tab).size == 1
+  expect is_previewing(tab, 119_549) and notices(tab) == [use_a_button]
 
   tab.reload()
   select(tab, "Thailand", "Feb")
@@ -119,7 +119,7 @@ test "after Delete is turned away, the Accept button still accepts, by pointer o
     tab.click("Accept")
   } else {
     for _ in 0..20 {
-      if not tab.is_focused("Accept") { tab.press("tab") }
+      if not tab.is_focused(css(".actions .primary")) { tab.press("tab") }
     }
 
     tab.press("enter")
@@ -199,7 +199,7 @@ test "no key that's turned away lets Enter accept, even a change that's only pla
     tab.press("left")
     expect stage(tab) == "Preview" and selection(tab) == ["Q1", "Japan"]
     for _ in 0..2 { expect_enter(tab, false) }
-    expect notices(tab).size == 1 and notices(tab)[0].contains("its Accept or Discard button")
+    expect notices(tab) == [use_a_button]
 
     tab.press("escape")
     expect stage(tab) == "Selected figure" and notices(tab).is_empty()
@@ -208,11 +208,11 @@ test "no key that's turned away lets Enter accept, even a change that's only pla
   }
 }
 
-test "Enter accepts a preview if, and only if, no typing has been turned away from it" (seed: u32) {
+test "Enter accepts a preview if, and only if, no typing has been turned away from it" {
   set_time_limit(120s)
   tab = open_with_january_locked()
   figures: List<(Str, Str)> = [("Japan", "Jan"), ("Japan", "Q1"), ("Italy", "Dec")]
-  var draws = random.new(seed), was_turned_away = false
+  var draws = random.new(each(0, 1, 2)), was_turned_away = false
   for _ in 0..80 {
     match draws.below(10) {
       0 | 1 => {
@@ -254,4 +254,49 @@ test "an Enter that's meant for an entry doesn't accept the update that took its
   choose_update(tab, [updates[0]])
   expect stage(tab) == "Preview"
   expect_enter(tab, false)
+  expect notices(tab) == [use_a_button]
+}
+
+test "the notice stays until it's closed, and the next Enter brings it back" {
+  tab = open_plan()
+  type_over(tab, "Japan", "Q1", "60")
+  type_over(tab, "Italy", "Dec", "5")
+  wait(1m)
+  expect notices(tab) == [use_a_button] and tab.texts(css(".toast :is(button, kbd)")) == ["×"]
+  tab.click("Dismiss")
+  expect notices(tab).is_empty()
+  expect_enter(tab, false)
+  expect notices(tab) == [use_a_button]
+}
+
+test "in a narrow window, the notice doesn't cover the buttons that it points to" {
+  tab = open_sample()
+  tab.resize(390, 800)
+  type_over(tab, "Yunnan", "Q1", "4200")
+  type_over(tab, "Yunnan", "Year", "5")
+  expect not tab.bounding_box(css(".toast")).overlaps(tab.bounding_box(css(".actions")))
+}
+
+test "an entry that's given up over the preview's own figure isn't another value" {
+  tab = open_plan()
+  type_over(tab, "Japan", "Q1", "60")
+  type_over(tab, "Italy", "Dec", "5")
+  select(tab, "Japan", "Q1")
+  tab.press("f2")
+  tab.press(each("enter", "escape"))
+  expect_enter(tab, false)
+}
+
+test "Enter accepts a suggestion, or the slider's value, after typing was turned away" {
+  set_time_limit(120s)
+  tab = sample_with_typing_turned_away()
+  if each(true, false) {
+    tab.type("Target", "125000")
+  } else {
+    tab.click("Discard")
+    tab.click("“Iceland should bring 1,500.”")
+  }
+
+  expect notices(tab).is_empty()
+  expect_enter(tab, true)
 }

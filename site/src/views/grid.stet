@@ -65,12 +65,14 @@ fn press(event: KeyEvent) -> Bool {
   match event.key {
     // Holding Enter down mustn't accept a preview before it has been seen.
     "Enter" if event.repeat => {}
-    "Enter" if proposal.preview is not none => proposal.accept(event.time_stamp)
-    "Enter" | "F2" => typing.begin()
-    "Delete" | "Backspace" => typing.begin("0")
+    "Enter" if proposal.preview is none => typing.begin()
+    "Enter" if proposal.needs_button => typing.remind()
+    "Enter" => proposal.accept_in_grid(event.time_stamp)
+    "F2" => typing.begin_by_key("")
+    "Delete" | "Backspace" => typing.begin_by_key("0")
     else => {
       if is_jump or event.key.size != 1 or not "0123456789+-=.".contains(event.key) { return false }
-      typing.begin(event.key)
+      typing.begin_by_key(event.key)
     }
   }
 

@@ -22,6 +22,10 @@ pub view Help(on.close) {
       "Select any figure and type a number such as 1200 or 2.6k, or a change such as +50 or -5%. "
       "Enter previews it, and Enter again accepts it. The arrow keys move around the grid."
     </p>
+    <p>
+      "Typing over another figure waits until you've answered the preview or the update. Once your typing "
+      "has been turned away, Enter in the grid doesn't accept that preview. Use its Accept or Discard button."
+    </p>
     <ul>
       <li>
         <strong>"A change spreads in proportion "</strong>

@@ -129,7 +129,12 @@ view Actions(stage: Stage, scope: Scope, figure: Figure) {
       "Type a new target"
     </button>
     :preview => {
-      <AcceptButton and_lock={false} class="primary" data-tip="Accept" data-tip-keys="Enter"/>
+      <AcceptButton
+        and_lock={false}
+        class="primary"
+        data-tip="Accept"
+        data-tip-keys={if proposal.needs_button { none } else { "Enter" }}
+      />
       if proposal.update is none { <AcceptButton and_lock={true}/> }
     }
     :blocked => if proposal.refusal?.nearest is some(nearest) and nearest != figure.travelers {

@@ -2,7 +2,7 @@ import json
 import test_tabs { BrowserTab, css, open_tab }
 import ../page_helpers {
   choose_file, choose_update, figure_at, is_marked, japan, open_plan, open_sample, rows_of, select,
-  selection, small_print_at, summary, type_over, usual_draft,
+  selection, small_print_at, summary, type_over, use_a_button, usual_draft,
 }
 
 with test_tabs
@@ -114,7 +114,7 @@ test "typing waits for an answer, even over the grand total, and there's no slid
   choose_update(tab, week)
   select(tab, "All destinations", "Year")
   tab.press("5")
-  expect tab.is_visible("Accept or discard the preview first.") and tab.count(css("#entry")) == 0
+  expect tab.is_visible(use_a_button) and tab.count(css("#entry")) == 0
   expect tab.count(css("[type=range]")) == 0
     and tab.texts(css(".actions button")) == ["Accept", "Discard"]
   expect japan(tab) == [24, 30, 60]
