@@ -103,7 +103,7 @@ pub fn rows_of(tab: BrowserTab, list: Str, columns: Size) -> List<Text> {
   tab.texts(css("{list} tbody td")).chunks(columns).map(row => row.join(" "))
 }
 
-// The text of each toast that's up, from the oldest.
+// The text of each toast that's up, from the newest.
 pub fn notices(tab: BrowserTab) -> List<Text> { tab.texts(css(".toast > span")) }
 
 pub const use_a_button = "Accept or discard the preview first. Use its Accept or Discard button, as Enter won't accept it now."

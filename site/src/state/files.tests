@@ -1,5 +1,8 @@
 import test_tabs { BrowserTab }
-import ../page_helpers { choose_file, figure_at, japan, open_plan, row_names, summary, type_over }
+import ../page_helpers {
+  choose_file, choose_update, figure_at, japan, notices, open_plan, open_sample, row_names, summary,
+  type_over,
+}
 
 with test_tabs
 
@@ -76,4 +79,26 @@ test "starting over asks first" {
   tab.click("Start over")
   tab.click("Replace")
   expect row_names(tab).has("Yunnan")
+}
+
+test "the notice that an update was refused goes when another file is chosen" {
+  set_time_limit(120s)
+  tab = open_sample()
+  choose_update(tab, ["Jpan,Beijing,Mar,300,"])
+  expect notices(tab)
+    == ["Nothing was updated from week.csv. Line 2 has a destination that isn't in the plan: Jpan."]
+  choose_update(tab, ["Japan,,Apr,5,"])
+  expect notices(tab) == ["Nothing was updated from week.csv. Line 2 has bookings, but no branch."]
+  choose_update(tab, ["Japan,Beijing,Mar,300,"])
+  expect summary(tab).starts_with("Preview") and notices(tab).is_empty()
+}
+
+test "the notice that an import was refused goes when another file is chosen" {
+  set_time_limit(120s)
+  tab = open_sample()
+  tab.click("Export")
+  choose(tab, own_plan.replace("Destination", "Country").bytes)
+  expect notices(tab).size == 1 and notices(tab)[0].starts_with("mine.csv wasn't imported.")
+  choose(tab, tab.downloads()[0].body)
+  expect tab.is_visible("Replace") and notices(tab).is_empty()
 }
