@@ -89,16 +89,17 @@ function stepsOf(send, run) {
     await send("Input.insertText", { text });
   }
 
-  // Gives Update a file with this text, as its chooser would.
-  const chooseUpdate = (text) => run(`{
-    const input = document.querySelector("[aria-label=Update] + input"), chosen = new DataTransfer();
-    chosen.items.add(new File([${JSON.stringify(text)}], "week.csv"));
+  // Gives Import or Update a file with this text, as its chooser would.
+  const chooseFile = (button, name, text) => run(`{
+    const input = document.querySelector("[aria-label=${button}] + input"), chosen = new DataTransfer();
+    chosen.items.add(new File([${JSON.stringify(text)}], "${name}"));
     input.files = chosen.files;
     input.dispatchEvent(new Event("change", { bubbles: true }));
   }`);
 
+  const chooseUpdate = (text) => chooseFile("Update", "week.csv", text);
   const press = (key) => send("Input.dispatchKeyEvent", { type: "keyDown", key });
-  return { waitFor, waitForDrawing, openPlan, typeOver, chooseUpdate, press };
+  return { waitFor, waitForDrawing, openPlan, typeOver, chooseFile, chooseUpdate, press };
 }
 
 function launch(profile) {

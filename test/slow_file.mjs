@@ -54,6 +54,22 @@ async function typeMeanwhile(tab, url, entersBefore) {
   await expectTexts(tab, ".stage", ["Preview"], `After Enter number ${entersBefore + 1} of an entry`);
 }
 
+// The first file is only refused after the last has been chosen, which is refused too.
+async function chooseMeanwhile(tab, url, firstButton, lastButton) {
+  await open(tab, url);
+  await tab.chooseFile(firstButton, "first.csv", "Region");
+  await tab.chooseFile(lastButton, "last.csv", "Region");
+  await tab.waitForDrawing();
+  await finishReading(tab);
+  await tab.waitFor("body", "last.csv");
+  const start = lastButton === "Import" ? "last.csv wasn't imported" : "Nothing was updated from last.csv";
+  const notice = `${start}. The first line has no column called Destination.`;
+  await expectTexts(tab, ".toast > span", [notice], `After a slow ${firstButton} and then ${lastButton}`);
+}
+
 await withChromium(async (url, openTab) => {
   for (const entersBefore of [0, 1]) await typeMeanwhile(await openTab(), url, entersBefore);
+  for (const first of ["Import", "Update"]) {
+    for (const last of ["Import", "Update"]) await chooseMeanwhile(await openTab(), url, first, last);
+  }
 });

@@ -1,4 +1,4 @@
-import test_tabs { BrowserTab }
+import test_tabs { BrowserTab, css, wait }
 import ../page_helpers {
   choose_file, choose_update, figure_at, japan, notices, open_plan, open_sample, row_names, summary,
   type_over,
@@ -101,4 +101,64 @@ test "the notice that an import was refused goes when another file is chosen" {
   expect notices(tab).size == 1 and notices(tab)[0].starts_with("mine.csv wasn't imported.")
   choose(tab, tab.downloads()[0].body)
   expect tab.is_visible("Replace") and notices(tab).is_empty()
+}
+
+// Every way that a file can turn out.
+table Choice     | button: Str | is_refused: Bool {
+  plan           | "Import"    | false
+  bad_plan       | "Import"    | true
+  garbled_plan   | "Import"    | true
+  huge_plan      | "Import"    | true
+  update         | "Update"    | false
+  same_numbers   | "Update"    | false
+  overbooking    | "Update"    | false
+  bad_update     | "Update"    | true
+  garbled_update | "Update"    | true
+}
+
+fn make_choice(tab: BrowserTab, choice: Choice, name: Str) {
+  heading = "Destination,Branch,Month,Booked,Places"
+  bytes: List<u8> = match choice {
+    :plan => own_plan.bytes
+    :bad_plan | :bad_update => "{heading}\nJpan,,Jan,,5".bytes
+    :garbled_plan | :garbled_update => [0xc8, 0xd5, 0xb1, 0xbe]
+    :huge_plan => "x".repeat(2_000_001).bytes
+    :update => "{heading}\nJapan,,Feb,,30".bytes
+    :same_numbers => "{heading}\nJapan,,Feb,,70".bytes
+    :overbooking => "{heading}\nJapan,,Mar,,1".bytes
+  }
+
+  choose_file(tab, choice.button, name, bytes)
+  if choice == :plan { tab.click("Cancel") }
+}
+
+fn refusals(tab: BrowserTab) -> List<Text> { tab.texts(css(".toast[data-kind=error] > span")) }
+
+test "a notice of a refusal is about the last file that was chosen, whatever came before it" {
+  set_time_limit(120s)
+  tab = open_plan()
+  for first in Choice.all {
+    if not first.is_refused { continue }
+    for last in Choice.all {
+      for (choice, name) in [(first, "first.csv"), (last, "last.csv")] {
+        make_choice(tab, choice, name)
+        expect refusals(tab).size == if choice.is_refused { 1 } else { 0 }
+        expect refusals(tab).all(it => it.contains(name))
+      }
+    }
+  }
+}
+
+test "a notice of a refusal outlasts other work, until it's closed" {
+  tab = open_plan()
+  choice = each(Choice.bad_plan, Choice.bad_update)
+  make_choice(tab, choice, "mine.csv")
+  type_over(tab, "Japan", "Q1", "180")
+  for button in ["Accept", "Undo", "Export", "Start over", "Replace"] { tab.click(button) }
+  wait(1m)
+  expect refusals(tab).size == 1
+  tab.click("Dismiss")
+  expect notices(tab).is_empty()
+  make_choice(tab, choice, "mine.csv")
+  expect refusals(tab).size == 1
 }
