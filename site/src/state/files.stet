@@ -5,6 +5,7 @@ import widgets/toasts
 import ../rules/plan { Plan }
 import ../rules/sample { sample_plan }
 import ../rules/spreadsheet { read_csv, read_update, write_csv }
+import ./notice { show_notice }
 import ./planner
 import ./proposal
 import ./typing
@@ -18,26 +19,53 @@ pub fn export_plan() {
   Files.download(File([write_csv(planner.plan)], "targets.csv"))
 }
 
-pub action import_plan(file: File) {
+pub fn import_plan(file: File) { open_import(file, note_choice()) }
+pub fn update_plan(file: File) { open_update(file, note_choice()) }
+
+// Files are numbered as they're chosen, since one may still be being read when the next comes.
+var last_choice = 0
+
+fn note_choice() -> Int {
+  show_refusal.stop()
+  @last_choice += 1
+  @last_choice
+}
+
+fn refuse(choice: Int, words: Str) {
+  if choice == @last_choice { show_refusal(words) }
+}
+
+action show_refusal(words: Text) {
+  restart if running
+
+  await show_notice(words, kind: :error)
+}
+
+action open_import(file: File, choice: Int) {
   queue if running
 
   name = Files.name(file)
-  if Files.size(file) > max_file_bytes { return refuse(name, "It's too large to be a plan.") }
-  text = await Files.read_text(file) else return refuse(name, wrong_encoding)
-  plan = read_csv(text) catch unusable { return refuse(name, unusable.reason) }
+  refused = "{name} wasn't imported."
+  if Files.size(file) > max_file_bytes {
+    return refuse(choice, "{refused} It's too large to be a plan.")
+  }
+
+  text = await Files.read_text(file) else return refuse(choice, "{refused} {wrong_encoding}")
+  plan = read_csv(text) catch unusable { return refuse(choice, "{refused} {unusable.reason}") }
   await offer(plan, name)
 }
 
-pub action update_plan(file: File) {
+action open_update(file: File, choice: Int) {
   queue if running
 
   claim never uses planner.go_to
 
   name = Files.name(file)
+  refused = "Nothing was updated from {name}."
   proposal.discard()
-  text = await Files.read_text(file) else return refuse_update(name, wrong_encoding)
+  text = await Files.read_text(file) else return refuse(choice, "{refused} {wrong_encoding}")
   update = read_update(text, planner.plan.catalog) catch unusable {
-    return refuse_update(name, unusable.reason)
+    return refuse(choice, "{refused} {unusable.reason}")
   }
 
   if update.changes_nothing(planner.plan) {
@@ -54,18 +82,10 @@ pub action update_plan(file: File) {
   }
 }
 
-fn refuse_update(name: Str, reason: Str) {
-  toasts.show("Nothing was updated from {name}. {reason}", kind: :error, duration: 0s)
-}
-
 pub action restore_sample() {
   skip if running
 
   await offer(sample_plan(), "the sample")
-}
-
-fn refuse(name: Str, reason: Str) {
-  toasts.show("{name} wasn't imported. {reason}", kind: :error, duration: 0s)
 }
 
 fn offer(plan: Plan, name: Str) {
