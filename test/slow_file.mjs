@@ -40,18 +40,33 @@ async function expectTexts(tab, selector, texts, when) {
   process.exitCode = 1;
 }
 
-// The update comes before the first of the two Enters that follow an entry, or between them.
-async function typeMeanwhile(tab, url, entersBefore) {
+// Each is done while an update is being read, and leaves an Enter to come.
+const typings = {
+  "an entry": (tab) => tab.typeOver(japan, "20000"),
+  async "an entry and its first Enter"(tab) {
+    await tab.typeOver(japan, "20000");
+    await tab.press("Enter");
+  },
+  async "typing over a locked figure"(tab) {
+    await tab.run(`document.querySelector(".locks .link").click()`);
+    await tab.press("7");
+  },
+  async "a second file and an entry"(tab) {
+    await tab.chooseUpdate(update("Thailand,,Feb,,1970"));
+    await tab.typeOver(japan, "20000");
+  },
+};
+
+async function typeMeanwhile(tab, url, typing) {
   await open(tab, url);
   await tab.chooseUpdate(update("Thailand,,Feb,,1970"));
-  await tab.typeOver(japan, "20000");
-  if (entersBefore === 1) await tab.press("Enter");
+  await typings[typing](tab);
   await finishReading(tab);
   await tab.waitFor(".summary h2", "Update from week.csv");
   await tab.waitForDrawing();
   await tab.press("Enter");
   await tab.waitForDrawing();
-  await expectTexts(tab, ".stage", ["Preview"], `After Enter number ${entersBefore + 1} of an entry`);
+  await expectTexts(tab, ".stage", ["Preview"], `After ${typing}, the update and Enter`);
 }
 
 // The first file is only refused after the last has been chosen, which is refused too.
@@ -68,7 +83,7 @@ async function chooseMeanwhile(tab, url, firstButton, lastButton) {
 }
 
 await withChromium(async (url, openTab) => {
-  for (const entersBefore of [0, 1]) await typeMeanwhile(await openTab(), url, entersBefore);
+  for (const typing of Object.keys(typings)) await typeMeanwhile(await openTab(), url, typing);
   for (const first of ["Import", "Update"]) {
     for (const last of ["Import", "Update"]) await chooseMeanwhile(await openTab(), url, first, last);
   }
