@@ -20,7 +20,7 @@ pub fn export_plan() {
 }
 
 pub fn import_plan(file: File) { open_import(file, note_choice()) }
-pub fn update_plan(file: File) { open_update(file, note_choice()) }
+pub fn update_plan(file: File) { open_update(file, note_choice(), typing.attempts) }
 
 // Files are numbered as they're chosen, since one may still be being read when the next comes.
 var last_choice = 0
@@ -55,7 +55,7 @@ action open_import(file: File, choice: Int) {
   await offer(plan, name)
 }
 
-action open_update(file: File, choice: Int) {
+action open_update(file: File, choice: Int, attempts_before: Int) {
   queue if running
 
   claim never uses planner.go_to
@@ -72,8 +72,8 @@ action open_update(file: File, choice: Int) {
     return toasts.show("{name} changes nothing. The plan already has its numbers.")
   }
 
-  // What was typed while the file was being read gives way to it, but its Enters may still come.
-  drops_typing = typing.text is not none or proposal.is_open
+  // What was typed since the file was chosen gives way to it, but its Enters may still come.
+  drops_typing = typing.text is not none or typing.attempts > attempts_before
   typing.cancel()
   proposal.propose_update(update, name)
   if drops_typing {

@@ -14,6 +14,9 @@ pub var text: Text? = none
 // A mistake is only marked once Enter has been pressed, since half of a number often is one.
 pub var was_refused = false
 
+// How often an entry has been begun or turned away.
+pub var attempts = 0
+
 pub live reading = read(@text else "", planner.plan.total(cursor.selected))
 
 fn read(typed: Str, current: Int) -> Reading {
@@ -32,6 +35,7 @@ pub fn begin_by_key(typed: Str) {
 }
 
 fn try_to_begin(typed: Str) -> Bool {
+  @attempts += 1
   if proposal.holds_up(cursor.selected) {
     remind()
     return false
