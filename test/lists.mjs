@@ -4,15 +4,48 @@ import { withChromium } from "./chromium.mjs";
 
 const japan = "#figure-3-4-0-4-0-12";
 const hainan = "#figure-1-2-0-4-0-12";
+const months = (line) => Array.from({ length: 12 }, (_, at) => line(at + 1));
 
-// Each is an entry over a figure of the sample, or the lines of an update.
+const longNumbers = {
+  catalog: { regions: [{ name: "World", destinations: ["New Zealand"] }], branches: ["Guangzhou"] },
+  targets: months(() => 4_444_444),
+  booked: months(() => 1_111_111),
+  last_year: months(() => 0),
+  places: months(() => 9_999_999),
+  locks: [],
+};
+const year = "#figure-0-1-0-1-0-12";
+const everyMonth = (counts) => months((month) => `New Zealand,Guangzhou,${month},${counts}`);
+
+// Each is an entry over a figure, or the lines of an update. Without a plan, it's of the sample.
 const screens = [
   { lines: ["Hainan,,Feb,,2500"], shows: "12 cells move" },
   { figure: japan, typed: "19000", shows: "44 cells move" },
   { figure: hainan, typed: "25000", shows: "10 figures are in the way" },
+  { lines: ["Iceland,Beijing,Mar,2,"], shows: "1 cell moves" },
+  { lines: ["Singapore,,Jul,,1200"], shows: "2 figures are in the way" },
+  { lines: months((month) => `Japan,,${month},,1`), shows: "12 months would be overbooked" },
+  { plan: longNumbers, lines: everyMonth("8888888,8888888"), shows: "24 changes to bookings" },
+  { plan: longNumbers, lines: everyMonth("9999999,8888888"), shows: "12 months would be overbooked" },
+  { plan: longNumbers, figure: year, typed: "+200%", shows: "12 figures are in the way" },
 ];
 
-// This runs in the page.
+// In a low window the panel has a scroll bar too, and in a narrow one it's under the grid.
+const windows = [[1440, 900], [1280, 480], [360, 800]];
+
+// These three run in the page. Some systems' scroll bars are wider than this Chromium's own.
+function widenScrollBars() {
+  const sheet = new CSSStyleSheet();
+  sheet.replaceSync("::-webkit-scrollbar { width: 17px; height: 17px }");
+  document.adoptedStyleSheets.push(sheet);
+}
+
+function sortByLastColumn() {
+  for (const list of document.querySelectorAll(".data-table")) {
+    [...list.querySelectorAll("th button")].at(-1).click();
+  }
+}
+
 function misfits() {
   const panel = document.querySelector("aside"), found = [];
   const overflows = (element) => element.scrollWidth > element.clientWidth;
@@ -22,19 +55,38 @@ function misfits() {
   for (const list of panel.querySelectorAll(".data-table")) {
     const box = list.getBoundingClientRect();
     if (box.left < left || box.right > right) found.push(`"${list.ariaLabel}" is wider than the panel`);
-    for (const words of list.querySelectorAll("th span")) {
-      if (overflows(words)) found.push(`the heading "${words.textContent}" is cut`);
+    if (overflows(list)) found.push(`"${list.ariaLabel}" scrolls sideways`);
+    if (list.scrollHeight > list.clientHeight && list.clientWidth === list.offsetWidth) {
+      throw Error("Scroll bars take up no room in this Chromium");
+    }
+
+    for (const heading of list.querySelectorAll("th")) {
+      const frame = heading.getBoundingClientRect();
+      const isCut = [...heading.querySelectorAll("span, svg")].some((part) => {
+        const box = part.getBoundingClientRect();
+        return overflows(part) || box.left < frame.left || box.right > frame.right;
+      });
+      if (isCut) found.push(`the heading "${heading.textContent}" is cut`);
     }
   }
 
   return found;
 }
 
-async function check(tab, url, { lines, figure, typed, shows }) {
-  const size = { width: 1440, height: 900, deviceScaleFactor: 1, mobile: false };
-  await tab.send("Emulation.setDeviceMetricsOverride", size);
-  await tab.send("Page.navigate", { url });
-  await tab.waitFor(japan);
+async function checkInEachWindow(tab, where) {
+  for (const [width, height] of windows) {
+    await tab.send("Emulation.setDeviceMetricsOverride", { width, height, deviceScaleFactor: 1, mobile: false });
+    await tab.waitForDrawing();
+    for (const misfit of await tab.run(`(${misfits})()`)) {
+      console.error(`${where}, at ${width} by ${height}: ${misfit}`);
+      process.exitCode = 1;
+    }
+  }
+}
+
+async function check(tab, url, { plan, lines, figure, typed, shows }) {
+  await (plan ? tab.openPlan(url, plan) : tab.send("Page.navigate", { url }));
+  await tab.waitFor("#grid");
   if (lines) {
     await tab.chooseUpdate(["Destination,Branch,Month,Booked,Places", ...lines].join("\n"));
   } else {
@@ -43,14 +95,11 @@ async function check(tab, url, { lines, figure, typed, shows }) {
   }
 
   await tab.waitFor("aside", shows);
-  await tab.waitForDrawing();
-  for (const misfit of await tab.run(`(${misfits})()`)) {
-    console.error(`Where ${shows}, ${misfit}`);
-    process.exitCode = 1;
-  }
+  await checkInEachWindow(tab, shows);
+  await tab.run(`(${widenScrollBars})(); (${sortByLastColumn})()`);
+  await checkInEachWindow(tab, `${shows}, sorted and with wide scroll bars`);
 }
 
 await withChromium(async (url, openTab) => {
-  const tab = await openTab();
-  for (const screen of screens) await check(tab, url, screen);
+  for (const screen of screens) await check(await openTab(), url, screen);
 });
