@@ -67,7 +67,8 @@
   .lock { color: var(--lock) }
 }
 
-/* A long table takes what's left of the panel, and scrolls by itself. */
+/* A long table takes what's left of the panel, and scrolls by itself. Its box comes with
+   margins that reach into its parent's padding, and here there's none. */
 .panel > .listing {
   --background: var(--surface);
   display: flex;
@@ -78,11 +79,11 @@
   padding-bottom: 0;
 
   h3 { padding-inline: 18px }
-  > div { flex: 1 1 0; min-height: 0; border: 0; border-radius: 0 }
-  table { font-size: 0.83rem }
+  > div { flex: 1 1 0; min-height: 0; margin: 0; padding: 0; border: 0; border-radius: 0 }
+  table { min-width: 0; font-size: 0.83rem }
   th, td { height: auto; padding: 5px 4px }
   td { white-space: normal; overflow-wrap: anywhere }
-  th:first-child, td:first-child { padding-left: 18px }
+  th:first-child, td:first-child { padding-inline: 18px 0 }
   th:last-child, td:last-child { padding-right: 12px }
   .rises { color: var(--rise) }
   .falls { color: var(--fall) }

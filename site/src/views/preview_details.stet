@@ -10,7 +10,7 @@ import ../rules/scope { Scope }
 import ../state/cursor
 import ../state/planner
 import ../state/proposal
-import ./listing { list_width, width_for }
+import ./listing { width_for }
 import ./words { signed }
 
 pub view PreviewDetails(after: Plan, changed: [Scope]) {
@@ -67,9 +67,9 @@ Row is fields.Fields
 
 fn columns_for(rows: [Row]) -> List<data_table.Column> {
   count = width_for(rows.map(row => max(row.from, row.to).with_commas()), 8)
-  change = width_for(rows.map(row => signed(row.change)), 16)
+  change = width_for(rows.map(row => signed(row.change)), 16, heading: "By")
   [
-    data_table.column("name", "Cell", width: list_width - 2 * count - change, cell_class: "wrap"),
+    data_table.column("name", "Cell", cell_class: "wrap"),
     data_table.column("from", "From", sortable: false, width: count),
     data_table.column("to", "To", sortable: false, width: count),
     data_table.column("change", "By", width: change),

@@ -8,7 +8,7 @@ import ../rules/update { Overbooking }
 import ../state/cursor
 import ../state/planner
 import ../state/proposal
-import ./listing { list_width, width_for }
+import ./listing { width_for }
 
 const no_way = "No way was found to fit this between the locked totals in whole travelers."
 
@@ -59,9 +59,9 @@ data MonthRow { name: Text, booked: Int, places: Int, at: Int }
 MonthRow is fields.Fields
 
 fn month_columns_for(rows: [MonthRow]) -> List<data_table.Column> {
-  count = max(width_for(rows.map(row => row.booked.with_commas()), 16), 76)
+  count = width_for(rows.map(row => row.booked.with_commas()), 16, heading: "Booked")
   [
-    data_table.column("name", "Month", width: list_width - 2 * count, cell_class: "wrap"),
+    data_table.column("name", "Month", cell_class: "wrap"),
     data_table.column("booked", "Booked", width: count),
     data_table.column("places", "Places", width: count),
   ]
@@ -95,9 +95,9 @@ data Row { name: Text, reason: Text, travelers: Int, at: Int }
 Row is fields.Fields
 
 fn columns_for(rows: [Row]) -> List<data_table.Column> {
-  (reason, at) = (88, width_for(rows.map(row => row.travelers.with_commas()), 16))
+  (reason, at) = (88, width_for(rows.map(row => row.travelers.with_commas()), 16, heading: "At"))
   [
-    data_table.column("name", "Figure", width: list_width - reason - at, cell_class: "wrap"),
+    data_table.column("name", "Figure", cell_class: "wrap"),
     data_table.column("reason", "Why", width: reason),
     data_table.column("travelers", "At", width: at),
   ]

@@ -9,7 +9,7 @@ import ../rules/update { Update }
 import ../state/cursor
 import ../state/planner
 import ../state/proposal
-import ./listing { list_width, width_for }
+import ./listing { width_for }
 import ./preview_details { PreviewDetails }
 import ./words { signed }
 
@@ -46,7 +46,7 @@ fn columns_for(rows: [Row]) -> List<data_table.Column> {
     width_for(rows.map(row => row.to.with_commas()), 16),
   )
   [
-    data_table.column("name", "Figure", width: list_width - kind - from - to, cell_class: "wrap"),
+    data_table.column("name", "Figure", cell_class: "wrap"),
     data_table.column("kind", "What", width: kind),
     data_table.column("from", "From", sortable: false, width: from),
     data_table.column("to", "To", sortable: false, width: to),
