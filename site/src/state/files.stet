@@ -20,7 +20,12 @@ pub fn export_plan() {
 }
 
 pub fn import_plan(file: File) { open_import(file, note_choice()) }
-pub fn update_plan(file: File) { open_update(file, note_choice(), typing.attempts) }
+
+pub fn update_plan(file: File) {
+  claim never uses planner.go_to
+
+  open_update(file, note_choice(), typing.attempts)
+}
 
 // Files are numbered as they're chosen, since one may still be being read when the next comes.
 var last_choice = 0
@@ -57,8 +62,6 @@ action open_import(file: File, choice: Int) {
 
 action open_update(file: File, choice: Int, attempts_before: Int) {
   queue if running
-
-  claim never uses planner.go_to
 
   name = Files.name(file)
   refused = "Nothing was updated from {name}."
