@@ -23,8 +23,14 @@ pub data Shape { basis: Basis, size: Int }
 
 pub fn Shape.weight(self) -> F64 { F64(@size) * strength(@basis) }
 
-pub fn shape_of(plan: Plan, at: Size) -> Shape {
-  if plan.targets[at] > 0 { return Shape { basis: :target, size: plan.targets[at] } }
+// What a change goes by. With `history`, every cell is taken to be empty.
+pub type Guide = targets | history
+
+pub fn shape_of(plan: Plan, at: Size, guide: Guide = :targets) -> Shape {
+  if guide == :targets and plan.targets[at] > 0 {
+    return Shape { basis: :target, size: plan.targets[at] }
+  }
+
   if plan.last_year[at] > 0 { return Shape { basis: :last_year, size: plan.last_year[at] } }
 
   cell = plan.cells[at]

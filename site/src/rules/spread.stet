@@ -6,7 +6,7 @@ import ../solver/simplex
 import ./plan { Plan }
 import ./request { Request, grants, is_within, problem_for, reach_of }
 import ./scope { Count, Dimension, Scope }
-import ./shape { shape_of }
+import ./shape { Guide, shape_of }
 
 pub type Outcome =
   | placed(after: Plan)
@@ -53,28 +53,37 @@ pub fn spread(plan: Plan, request: Request) -> Outcome {
   }
 }
 
-// Counts that are in proportion to the plan's targets, or evidence that there are none. The caller
-// has to check either.
-pub fn fair_answer(plan: Plan, problem: Problem, reach: [Scope]) -> simplex.Answer {
-  (answer, shares) = search(plan, problem)
+// Counts that are in proportion to the guide, or evidence that there are none. The caller has to
+// check either.
+pub fn fair_answer(
+  plan: Plan,
+  problem: Problem,
+  reach: [Scope],
+  guide: Guide = :targets,
+) -> simplex.Answer {
+  (answer, shares) = search(plan, problem, guide: guide)
   :solved(counts) = answer else return answer
   :solved(rounding.round(problem, shares, subtotals(plan, reach)) else counts)
 }
 
 // Its amounts are what each cell would get if travelers could be cut into fractions.
-fn fitting_for(plan: Plan, problem: Problem) -> Fitting {
+fn fitting_for(plan: Plan, problem: Problem, guide: Guide) -> Fitting {
   weights = List.filled_by(plan.cells.size, at => if problem.ranges[at].is_fixed() {
     1.0
   } else {
-    shape_of(plan, at).weight()
+    shape_of(plan, at, guide: guide).weight()
   })
 
   proportion.fit(problem, weights)
 }
 
 // Finds some way to place a change, or else evidence that there's none, and each cell's share.
-pub fn search(plan: Plan, problem: Problem) -> (simplex.Answer, List<F64>) {
-  fitting = fitting_for(plan, problem)
+pub fn search(
+  plan: Plan,
+  problem: Problem,
+  guide: Guide = :targets,
+) -> (simplex.Answer, List<F64>) {
+  fitting = fitting_for(plan, problem, guide)
   var shares = copy fitting.amounts
   if fitting.has_stopped_short() {
     // The fitting may have left any lock or ceiling broken. The plan's own targets break only what

@@ -1,0 +1,100 @@
+import ./changes { changes_between }
+import ./helpers { checked, figure, small_draft, totals }
+import ./sample { sample_catalog, sample_plan }
+import ./scope { Count }
+import ./spread { spread }
+
+pub fn reshaped(plan: Plan, scope: Scope) -> Plan {
+  :placed(after) = reshape(plan, scope) else panic("the present targets are one way")
+  after
+}
+
+// Reads a name such as "Italy//Sep".
+fn in_sample(name: Str) -> Scope {
+  parts = "{name}//".split('/').list()
+  sample_catalog().find(parts[0], parts[1], parts[2]) else panic("there's no figure {name}")
+}
+
+fn amount(plan: Plan, name: Str) -> Int { plan.total(in_sample(name)) }
+
+test "a row that one typed cell has spoiled gets last year's shape back" {
+  var plan = sample_plan()
+  for (name, travelers) in [("Iceland/Beijing/Mar", 2), ("Iceland", 300)] {
+    :placed(next) =
+      spread(plan, Request { scope: in_sample(name), travelers }) else panic("it fits")
+    plan = next
+  }
+
+  expect amount(plan, "Iceland/Beijing/Mar") == 120 and amount(plan, "Iceland/Shanghai/Mar") == 0
+  after = reshaped(plan, in_sample("Iceland"))
+  expect amount(after, "Iceland") == 300 and amount(after, "") == 120_193
+  expect amount(after, "Iceland/Beijing/Mar") is 6 | 7
+  expect amount(after, "Iceland/Shanghai/Mar") is 7 | 8
+  expect amount(after, "Iceland/Shanghai/Jul") is 17 | 18
+}
+
+test "in a region's month, each destination keeps its part, even if that's nothing" {
+  plan = sample_plan()
+  after = reshaped(plan, in_sample("Long haul//Sep"))
+  expect ["Italy", "Egypt", "New Zealand", "Iceland"].map(it => amount(after, "{it}//Sep"))
+    == [550, 200, 144, 0]
+  expect amount(plan, "Italy/Beijing/Sep") == 205
+    and amount(after, "Italy/Beijing/Sep") is 192 | 193
+  expect amount(plan, "Italy/Shanghai/Sep") == 198
+    and amount(after, "Italy/Shanghai/Sep") is 207 | 208
+  expect changes_between(plan, after).all(change => in_sample("Long haul//Sep").has(change.cell))
+}
+
+test "nothing moves where each destination's part is one cell, or is empty" {
+  scope = in_sample(each("Japan/Beijing/Mar", "East Asia/Beijing/Mar", "Iceland"))
+  expect reshape(sample_plan(), scope) == :placed(sample_plan())
+}
+
+// Last year, Japan's first quarter went 1 : 2 : 3 in each branch.
+const rising: [(Str, Count)] = [("Japan//Jan", 1), ("Japan//Feb", 2), ("Japan//Mar", 3)]
+
+// Reshapes a figure in a plan that has 20 in every cell, and returns Japan's first three months.
+fn months_after(
+  name: Str,
+  booked: [(Str, Count)] = [],
+  places: [(Str, Count)] = [],
+  locks: [Str] = [],
+) -> List<Int> {
+  draft = small_draft([("", 20)], booked: booked, last_year: rising, places: places, locks: locks)
+  totals(reshaped(checked(draft), figure(name)), ["Japan//Jan", "Japan//Feb", "Japan//Mar"])
+}
+
+test "bookings, places and locks hold, and the other cells share what's left" {
+  expect months_after("Japan//Q1") == [20, 40, 60]
+  expect months_after("Japan//Q1", booked: [("Japan//Jan", 15)]) == [30, 36, 54]
+  expect months_after("Japan//Q1", places: [("Japan//Mar", 45)]) == [25, 50, 45]
+  expect months_after("Japan//Q1", locks: ["Japan//Jan"]) == [40, 32, 48]
+}
+
+test "a locked figure is reshaped, and so is one beneath a locked total" {
+  expect months_after("Japan//Q1", locks: [each("Japan//Q1", "Japan", "")]) == [20, 40, 60]
+}
+
+test "no cell outside the figure makes up for a lock, or gives up its places" {
+  expect months_after("Japan//Q1", locks: ["//Jan"]) == [40, 32, 48]
+  expect months_after("Japan/Beijing/Q1", places: [("Japan//Mar", 44)], locks: ["Japan"])
+    == [32, 44, 44]
+}
+
+test "a branch with no last year keeps only its bookings, until the other's months are full" {
+  history: [(Str, Count)] = [("Japan/Beijing/Jan", 1), ("Thailand/Shanghai/Feb", 1)]
+  draft = small_draft(
+    [("Japan//Q1", 10)],
+    booked: [("Japan/Shanghai/Jan", 4)],
+    last_year: history,
+    places: [("Japan//Jan", each(1000, 50))],
+  )
+  cells = ["Japan/Beijing/Jan", "Japan/Shanghai/Jan", "Japan/Shanghai/Feb"]
+  expect totals(reshaped(checked(draft), figure("Japan")), cells)
+    == if draft.places[0] == 50 { [46, 4, 10] } else { [56, 4, 0] }
+}
+
+test "a destination with no history at all, nor any in its region, is shared out evenly" {
+  plan = checked(small_draft([("Italy/Beijing/Jan", 48)], last_year: rising))
+  expect totals(reshaped(plan, figure("")), ["Italy/Beijing/Jan", "Italy/Shanghai/Dec"]) == [2, 2]
+}
