@@ -1,5 +1,5 @@
-// Compares spreads and updates that meet bookings and crossing locks with plain models of
-// proportion.
+// Compares spreads, updates and last year's shape with plain models of proportion, where they meet
+// bookings and crossing locks.
 import random
 import ./helpers {
   Depth, Percent, Pick, checked, figure, figures_at, random_draft, random_update, small_catalog,
@@ -8,8 +8,9 @@ import ./helpers {
 import ./plan { Ceiling, Plan }
 import ./refusal { explain }
 import ./request { Request, Total, is_within, reach_of }
-import ./scope { Count, Dimension, Scope }
-import ./shape { shape_of }
+import ./reshape { reshaped }
+import ./scope { Count, Dimension, Scope, Span }
+import ./shape { Guide, shape_of }
 import ./spread { spread }
 import ./update { Update, fit }
 
@@ -74,12 +75,12 @@ fn scalers_for(plan: Plan, reach: [Scope], typed: [Request], ceilings: [Ceiling]
   scalers.filter(scaler => not scaler.cells.is_empty())
 }
 
-// What proportion means under any locks. Each cell is its target times the factors of the totals
+// What proportion means under any locks. Each cell is its size times the factors of the totals
 // that it's beneath, or its bookings if that's more, and only a full month has a factor below 1.
 // This nudges one factor at a time for as long as it takes, and has none of the solver's shortcuts.
-fn plain_shares(plan: Plan, bookings: [Count], take scalers: List<Scaler>) -> List<F64> {
+fn plain_shares(sizes: [Count], bookings: [Count], take scalers: List<Scaler>) -> List<F64> {
   floors = bookings.map(booked => F64(booked))
-  var scaled = plan.targets.map(target => F64(target))
+  var scaled = sizes.map(size => F64(size))
   loop {
     var furthest = 0.0
     for edit scaler in scalers {
@@ -100,7 +101,7 @@ fn plain_shares(plan: Plan, bookings: [Count], take scalers: List<Scaler>) -> Li
 fn expect_plain_shares(plan: Plan, scope: Scope, travelers: Total) {
   request = Request { scope, travelers }
   scalers = scalers_for(plan, reach_of(plan, [scope]), [request], plan.ceilings)
-  expect_shares(plan, request, plain_shares(plan, plan.booked, scalers))
+  expect_shares(plan, request, plain_shares(plan.targets, plan.booked, scalers))
 }
 
 type Locks = List<Pick> where it.size <= 4
@@ -177,9 +178,30 @@ test "under crossing locks, each cell of an update is its share, rounded up or d
   expect outcome is not :unsolved
   :placed(after) = outcome else return
   scalers = scalers_for(plan, reach_of(plan, forced_by(plan, after)), [], after.ceilings)
-  for at, share in plain_shares(plan, after.booked, scalers) {
+  for at, share in plain_shares(plan.targets, after.booked, scalers) {
     expect (F64(after.targets[at]) - share).abs() < 1.0
   }
+}
+
+fn destinations_in(scope: Scope) -> List<Scope> {
+  List.filled_by(
+    scope.destinations.size(),
+    at => scope.with_span(:destination, Span.only(scope.destinations.from + u16(at))),
+  )
+}
+
+test "under crossing locks, each cell of last year's shape is its share, rounded up or down" (
+  crossing: Crossing,
+  pick: Pick,
+) {
+  var draft = crossing.plan().draft()
+  for edit count in draft.last_year { count += 1 }
+  (plan, scope) = (checked(draft), pick.scope())
+  parts = destinations_in(scope).map(it => Request { scope: it, travelers: plan.total(it) })
+  shares =
+    plain_shares(plan.last_year, plan.booked, scalers_for(plan, [scope], parts, plan.ceilings))
+  after = reshaped(plan, scope)
+  for at in positions(plan, scope) { expect (F64(after.targets[at]) - shares[at]).abs() < 1.0 }
 }
 
 test "a rise to the most that fits keeps its proportion where Newton's method alone fell short" {
@@ -247,7 +269,26 @@ pub fn expect_update_scaled_alike(plan: Plan, after: Plan) {
   expect_scaled_alike(plan, reach, plan.locks.map(it => it.scope), after)
 }
 
-fn expect_scaled_alike(plan: Plan, reach: [Scope], held: [Scope], after: Plan) {
+// It also has to be the end of the matter, so that a second press moves nothing.
+pub fn expect_reshaped_alike(plan: Plan, scope: Scope) {
+  after = reshaped(plan, scope)
+  expect_scaled_alike(
+    plan,
+    [scope],
+    destinations_in(scope) + plan.locks.map(it => it.scope),
+    after,
+    guide: :history,
+  )
+  expect reshaped(after, scope) == after
+}
+
+fn expect_scaled_alike(
+  plan: Plan,
+  reach: [Scope],
+  held: [Scope],
+  after: Plan,
+  guide: Guide = :targets,
+) {
   var alike = Map<(List<Bool>, Scope?), List<Size>>()
   for pool in after.ceilings {
     is_full = pool.places - after.total(pool.scope) < 2 * plan.catalog.branches.size
@@ -257,7 +298,7 @@ fn expect_scaled_alike(plan: Plan, reach: [Scope], held: [Scope], after: Plan) {
     }
   }
 
-  weights = List.filled_by(plan.cells.size, at => shape_of(plan, at).weight())
+  weights = List.filled_by(plan.cells.size, at => shape_of(plan, at, guide: guide).weight())
   for _, cells in alike {
     most_scale = cells.map(at => F64(after.targets[at] + 2) / weights[at]).min() else continue
     for at in cells {
@@ -323,6 +364,24 @@ test "under many locks, cells that borrow from any source are scaled alike" (see
 
 test "cells that borrow are scaled alike where the fitting takes hundreds of steps" {
   expect_alike_with_little_history(each(1875, 3801, 12_681))
+}
+
+fn expect_alike_after_reshaping(seed: u32) {
+  var rng = random.new(seed)
+  var draft = lopsided_plan(edit rng).draft()
+  rarity = 1 + rng.below(6)
+  for edit last_year in draft.last_year {
+    if rng.below(rarity) > 0 { last_year = 0 }
+  }
+
+  for scope in [figure(""), any_figure(edit rng), any_figure(edit rng)] {
+    expect_reshaped_alike(checked(draft), scope)
+  }
+}
+
+test "under many locks, last year's shape is found, with like cells scaled alike" (seed: u32) {
+  set_time_limit(120s)
+  expect_alike_after_reshaping(seed)
 }
 
 // The update's floors and ceilings close in on other targets that keep the locks, so there's a way.

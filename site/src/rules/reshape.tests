@@ -1,8 +1,9 @@
+import random
 import ./changes { changes_between }
-import ./helpers { checked, figure, small_draft, totals }
+import ./helpers { Pick, checked, figure, random_draft, small_draft, totals }
 import ./sample { sample_catalog, sample_plan }
 import ./scope { Count }
-import ./spread { spread }
+import ./spread { open_months, sizes_of, spread }
 
 pub fn reshaped(plan: Plan, scope: Scope) -> Plan {
   :placed(after) = reshape(plan, scope) else panic("the present targets are one way")
@@ -97,4 +98,77 @@ test "a branch with no last year keeps only its bookings, until the other's mont
 test "a destination with no history at all, nor any in its region, is shared out evenly" {
   plan = checked(small_draft([("Italy/Beijing/Jan", 48)], last_year: rising))
   expect totals(reshaped(plan, figure("")), ["Italy/Beijing/Jan", "Italy/Shanghai/Dec"]) == [2, 2]
+}
+
+// The scale at which `amount_at` comes to `wanted`, or one that's past any need if it never does.
+fn scale_for(wanted: F64, amount_at: fn(F64) -> F64) -> F64 {
+  var low = 0.0, high = 1e9
+  for _ in 0..70 {
+    middle = (low + high) / 2.0
+    if amount_at(middle) < wanted { low = middle } else { high = middle }
+  }
+
+  high
+}
+
+// A plain model of one destination's part, where nothing is locked. Its cells start at
+// their bookings. Those with the best source are scaled up together, and stop as their months fill.
+// Only what they can't take goes to the next source.
+fn plain_shape(plan: Plan, part: Scope) -> Map<Size, F64> {
+  months = open_months(plan, part)
+  cells = months.flat_map(month => month.cells)
+  var shares = Map.of(cells, at => (at, F64(plan.booked[at])))
+  for source in 1..6 {
+    sizes = Map.of(cells, at => {
+      own = sizes_of(plan, at)
+      (at, if own[1..source].all(it => it == 0) { F64(own[source]) } else { 0.0 })
+    })
+
+    scale = scale_for(
+      F64(plan.total(part)),
+      it => months.sum(
+        month => min(F64(month.places), month.cells.sum(at => max(shares[at], sizes[at] * it)))
+      ),
+    )
+
+    for month in months {
+      full =
+        scale_for(F64(month.places), it => month.cells.sum(at => max(shares[at], sizes[at] * it)))
+      for at in month.cells { shares[at] = max(shares[at], sizes[at] * min(scale, full)) }
+    }
+  }
+
+  shares
+}
+
+type Rarity = Int where 1 <= it <= 8
+
+test "each cell is its share of its destination's part, by its best source, rounded up or down" (
+  seed: u32,
+  pick: Pick,
+  rarity: Rarity,
+  is_tight: Bool,
+  has_bookings: Bool,
+  is_large: Bool,
+) {
+  var draft = random_draft(seed, if is_tight { 20 } else { 3000 }, has_bookings)
+  var rng = random.new(seed)
+  for edit last_year in draft.last_year {
+    if rng.below(rarity) > 0 { last_year = 0 }
+  }
+
+  scale = if is_large { 2000 } else { 1 }
+  for edit count in draft.targets { count *= scale }
+  for edit count in draft.booked { count *= scale }
+  for edit count in draft.places { count *= scale }
+
+  (plan, scope) = (checked(draft), pick.scope())
+  after = reshaped(plan, scope)
+  for destination in scope.destinations.from..scope.destinations.to {
+    for at, share in plain_shape(plan, scope.with_span(:destination, Span.only(destination))) {
+      expect (F64(after.targets[at]) - share).abs() < 1.0
+    }
+  }
+
+  expect reshaped(after, scope) == after
 }

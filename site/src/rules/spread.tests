@@ -143,7 +143,7 @@ fn thinned_draft(seed: u32, empty: [Pick], no_history: [Pick]) -> Draft {
 
 // What a cell could go by, best first: its target, its last year, its destination's, its region's
 // for its branch, its region's for all branches, or evenly.
-fn sizes_of(plan: Plan, at: Size) -> [Int; 6] {
+pub fn sizes_of(plan: Plan, at: Size) -> [Int; 6] {
   cell = plan.cells[at]
   var in_destination = 0, in_branch = 0, in_region = 0
   for index, other in plan.cells {
@@ -157,9 +157,9 @@ fn sizes_of(plan: Plan, at: Size) -> [Int; 6] {
 }
 
 // The cells of one destination's month that a rise may go to, and the places that they can have.
-data OpenMonth { cells: List<Size>, places: Int }
+pub data OpenMonth { cells: List<Size>, places: Int }
 
-fn open_months(plan: Plan, scope: Scope) -> List<OpenMonth> {
+pub fn open_months(plan: Plan, scope: Scope) -> List<OpenMonth> {
   all = List.filled_by(plan.cells.size, at => Size(at))
   free = all.filter(
     at => scope.has(plan.cells[at]) and not plan.locks.any(it => it.scope.has(plan.cells[at]))
