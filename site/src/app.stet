@@ -21,6 +21,7 @@ claim never uses planner.go_to except [planner.save, planner.undo, planner.redo]
 
 claim never uses planner.save except [
   proposal.accept_request,
+  proposal.accept_shape,
   proposal.accept_update,
   planner.toggle_lock,
   limits.set_booked,
@@ -37,6 +38,7 @@ claim never uses proposal.accept except [
 
 claim never uses proposal.accept_in_grid except [grid.press]
 claim never uses proposal.accept_request except [proposal.accept]
+claim never uses proposal.accept_shape except [proposal.accept]
 claim never uses proposal.accept_update except [proposal.accept]
 
 // Short of accepting a preview, a lock is only saved or lifted by the controls that say so.

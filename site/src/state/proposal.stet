@@ -5,12 +5,14 @@ import ../rules/changes { Change, changes_between }
 import ../rules/plan { Plan }
 import ../rules/refusal { Blocker, Refusal, blockers_of, explain }
 import ../rules/request { Request }
+import ../rules/reshape { reshape }
 import ../rules/scope { Scope, sum_beneath }
 import ../rules/spread { Outcome, spread }
 import ../rules/update { Overbooking, Update, fit }
+import ./notice { show_notice }
 import ./planner
 
-type Asked = nothing | typed(Request) | update(Update, file_name: Text)
+type Asked = nothing | typed(Request) | shape(Scope) | update(Update, file_name: Text)
 
 var asked = Asked.nothing
 var asked_for_same_total = false
@@ -27,8 +29,12 @@ live current: Asked = if @asked_under == planner.plan.catalog { @asked } else { 
 
 pub live is_open = @current is not :nothing
 pub live request: Request? = if @current is :typed(it) { it } else { none }
+pub live reshaped: Scope? = if @current is :shape(scope) { scope } else { none }
 pub live update: Update? = if @current is :update(it, _) { it } else { none }
 pub live file_name: Text? = if @current is :update(_, name) { name } else { none }
+
+// The figure that was typed over, or that's being given last year's shape.
+pub live figure: Scope? = if @request is some(it) { it.scope } else { @reshaped }
 
 // Whether the change brings a lock on the grand total, which is only saved along with it.
 pub live locks_total = @request is not none and @asked_for_same_total
@@ -46,6 +52,7 @@ fn with_total_locked(take plan: Plan) -> Plan {
 pub live outcome: Outcome? = match @current {
   :nothing => none
   :typed(it) => spread(@starting_plan, it)
+  :shape(scope) => reshape(planner.plan, scope)
   :update(it, _) => fit(planner.plan, it)
 }
 
@@ -100,6 +107,28 @@ pub fn propose(request: Request, locks_total: Bool = false) {
   @needs_button = false
 }
 
+pub fn propose_shape(scope: Scope) {
+  claim never uses planner.go_to
+
+  say_nothing_moves.stop()
+  @asked = :shape(scope)
+  @asked_under = planner.plan.catalog
+  @needs_button = false
+  if @preview == planner.plan {
+    discard()
+    say_nothing_moves(planner.name(scope))
+  }
+}
+
+action say_nothing_moves(name: Text) {
+  restart if running
+
+  await show_notice(
+    "Nothing would move. {name} is as near to last year's shape as it can be.",
+    duration: 5s,
+  )
+}
+
 pub fn propose_update(update: Update, file_name: Str) {
   claim never uses planner.go_to
 
@@ -132,7 +161,7 @@ pub fn toggle_lock(scope: Scope) {
 
 // Typing over another figure would throw the preview or the file away, so it waits for an answer.
 pub fn holds_up(scope: Scope) -> Bool {
-  @update is not none or (@preview is not none and @request?.scope != scope)
+  @update is not none or (@preview is not none and @figure != scope)
 }
 
 fn was_drawn_by(time: F64) -> Bool {
@@ -142,9 +171,15 @@ fn was_drawn_by(time: F64) -> Bool {
 // `pressed_at` is when the key or the button went down. A busy page hears of that much later.
 pub fn accept(pressed_at: F64, and_lock: Bool = false) {
   claim before accept_request(time, locks) { identical(time, pressed_at) and locks == and_lock }
+  claim before accept_shape(time, locks) { identical(time, pressed_at) and locks == and_lock }
   claim before accept_update(time) { identical(time, pressed_at) }
 
-  if @update is none { accept_request(pressed_at, and_lock) } else { accept_update(pressed_at) }
+  match @current {
+    :nothing => {}
+    :typed(_) => accept_request(pressed_at, and_lock)
+    :shape(_) => accept_shape(pressed_at, and_lock)
+    :update(_, _) => accept_update(pressed_at)
+  }
 }
 
 // The grid's one way to accept, which is closed once typing has been turned away.
@@ -198,6 +233,18 @@ fn accept_request(pressed_at: F64, and_lock: Bool) {
   discard()
   planner.save(after, "setting {name} to {travelers.with_commas()}")
   toasts.show("{name} is now {travelers.with_commas()}.", kind: :success, duration: 3s)
+}
+
+fn accept_shape(pressed_at: F64, and_lock: Bool) {
+  scope = @reshaped else return
+  var after = copy @preview else return
+  if not was_drawn_by(pressed_at) { return }
+  if and_lock { after.lock(scope) }
+
+  name = planner.name(scope)
+  discard()
+  planner.save(after, "giving {name} last year's shape")
+  toasts.show("{name} is now in last year's shape.", kind: :success, duration: 3s)
 }
 
 fn accept_update(pressed_at: F64) {

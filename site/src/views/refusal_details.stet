@@ -33,6 +33,13 @@ pub view RefusalDetails(refusal: Refusal, request: Request) {
   <BlockerList blockers={refusal.blockers}/>
 }
 
+// The present targets are always one way, so this is only for a search that gave up.
+pub view ShapeRefusal() {
+  <section class="verdict" role="alert">
+    <p><strong>"Nothing has moved. "</strong> {no_way}</p>
+  </section>
+}
+
 pub view UpdateRefusal() {
   live is_overbooked = not proposal.overbookings.is_empty()
 

@@ -10,7 +10,7 @@ import ../state/typing
 import ./limits_form { LimitsForm }
 import ./lock_list { LockList }
 import ./preview_details { PreviewDetails }
-import ./refusal_details { RefusalDetails, UpdateRefusal }
+import ./refusal_details { RefusalDetails, ShapeRefusal, UpdateRefusal }
 import ./season_chart { SeasonChart }
 import ./suggestions { Suggestions }
 import ./update_details { UpdateDetails, UpdateSummary }
@@ -23,7 +23,7 @@ table Stage | title: Str {
 }
 
 pub view SidePanel() {
-  live scope = proposal.request?.scope else cursor.selected
+  live scope = proposal.figure else cursor.selected
   live figure = Figure.of(planner.plan, @scope)
   live stage: Stage = match proposal.outcome {
     none => :selected
@@ -62,6 +62,7 @@ pub view SidePanel() {
     if proposal.refusal is some(refusal) and proposal.request is some(request) {
       <RefusalDetails refusal={refusal} request={request}/>
     }
+    if @stage == :blocked and proposal.reshaped is not none { <ShapeRefusal/> }
     if @stage == :blocked and proposal.update is not none { <UpdateRefusal/> }
     if @stage != :preview { <LimitsForm scope={cursor.selected}/> }
     if @stage == :selected {
@@ -84,7 +85,9 @@ view Amount(figure: Figure) {
     } else {
       <b>{figure.travelers.with_commas()}</b>
       <span>
-        if figure.last_year == 0 {
+        if proposal.reshaped is not none {
+          "Last year's shape, at the same total"
+        } else if figure.last_year == 0 {
           "None last year"
         } else {
           "{percent_change(figure.last_year, figure.travelers)} on last year's {figure.last_year.with_commas()}"
@@ -120,14 +123,24 @@ view Slider(scope: Scope, figure: Figure) {
 }
 
 view Actions(stage: Stage, scope: Scope, figure: Figure) {
-  // Discard, and the offer of the nearest value, can't change the plan.
+  // Discard, last year's shape and the offer of the nearest value can't change the plan.
   claim never uses planner.go_to except [AcceptButton]
 
   match stage {
-    :selected => <button disabled={figure.is_locked} on.click={typing.begin()}>
-      <Icon name={icons.pencil}/>
-      "Type a new target"
-    </button>
+    :selected => {
+      <button disabled={figure.is_locked} on.click={typing.begin()}>
+        <Icon name={icons.pencil}/>
+        "Type a new target"
+      </button>
+      <button
+        on.click={
+          proposal.propose_shape(scope)
+          Window.focus("grid")
+        }
+      >
+        "Last year's shape"
+      </button>
+    }
     :preview => {
       <AcceptButton
         and_lock={false}
