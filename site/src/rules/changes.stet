@@ -2,7 +2,7 @@
 import ./plan { Lock, Plan }
 import ./request { is_within }
 import ./scope { Cell, Count, Scope }
-import ./shape { Basis, shape_of }
+import ./shape { Basis, Guide, shape_of }
 
 pub data Change { cell: Cell, from: Count, to: Count }
 
@@ -91,8 +91,8 @@ pub type Remark =
   | adds_lock(lock: Lock)
   | borrows(basis: Basis, cells: Int)
 
-// `changed` are the figures that were typed over, or that an update has to move.
-pub fn remarks_on(before: Plan, after: Plan, changed: [Scope]) -> List<Remark> {
+// `changed` are the figures that were typed over or reshaped, or that an update has to move.
+pub fn remarks_on(before: Plan, after: Plan, changed: [Scope], guide: Guide) -> List<Remark> {
   moved = List
     .filled_by(before.cells.size, at => Size(at))
     .filter(at => before.targets[at] != after.targets[at])
@@ -115,11 +115,12 @@ pub fn remarks_on(before: Plan, after: Plan, changed: [Scope]) -> List<Remark> {
   // has only its bookings has borrowed nothing.
   bases = moved
     .filter(at => after.targets[at] > after.booked[at])
-    .map(at => shape_of(before, at).basis)
+    .map(at => shape_of(before, at, guide: guide).basis)
     .map(basis => if basis == :region_for_branch { Basis.region } else { basis })
+  own = if guide == :targets { Basis.target } else { Basis.last_year }
   for basis in Basis.all {
     count = bases.count(it => it == basis)
-    if basis != :target and count > 0 { remarks.push(:borrows(basis, count)) }
+    if basis != own and count > 0 { remarks.push(:borrows(basis, count)) }
   }
 
   remarks

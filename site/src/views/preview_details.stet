@@ -7,6 +7,7 @@ import ../rules/catalog { month_names }
 import ../rules/changes { Change, Remark, remarks_on }
 import ../rules/plan { Plan }
 import ../rules/scope { Scope }
+import ../rules/shape { Guide }
 import ../state/cursor
 import ../state/planner
 import ../state/proposal
@@ -14,7 +15,8 @@ import ./listing { width_for }
 import ./words { signed }
 
 pub view PreviewDetails(after: Plan, changed: [Scope]) {
-  live remarks = remarks_on(planner.plan, after, changed)
+  live guide: Guide = if proposal.reshaped is none { :targets } else { :history }
+  live remarks = remarks_on(planner.plan, after, changed, @guide)
 
   if not @remarks.is_empty() {
     <ul class="remarks">
@@ -26,7 +28,7 @@ pub view PreviewDetails(after: Plan, changed: [Scope]) {
             :makes_up_for_lock(_) | :adds_lock(_) => <Icon class="lock" name={icons.lock}/>
             :borrows(_, _) => <Icon name={icons.history}/>
           }
-          {sentence(remark)}
+          {sentence(remark, @guide)}
         </li>
       }
     </ul>
@@ -38,7 +40,8 @@ pub view PreviewDetails(after: Plan, changed: [Scope]) {
   }
 }
 
-fn sentence(remark: Remark) -> Text {
+fn sentence(remark: Remark, guide: Guide) -> Text {
+  borrower = if guide == :targets { "empty cell" } else { "cell" }
   match remark {
     :fills(pools) =>
       "{pools.with_noun("destination's month fills", "destinations' months fill")} up."
@@ -49,7 +52,7 @@ fn sentence(remark: Remark) -> Text {
     :adds_lock(lock) =>
       "Accepting also locks {planner.name(lock.scope)} at {lock.travelers.with_commas()}."
     :borrows(:even, cells) =>
-      "{cells.with_noun("empty cell has", "empty cells have")} no history, so the spread is even."
+      "{cells.with_noun("{borrower} has", "{borrower}s have")} no history, so the spread is even."
     :borrows(basis, cells) => {
       whose = match basis {
         :last_year => "last year's shape"
@@ -57,7 +60,7 @@ fn sentence(remark: Remark) -> Text {
         else => "the region's shape from last year"
       }
 
-      "{cells.with_noun("empty cell borrows", "empty cells borrow")} {whose}."
+      "{cells.with_noun("{borrower} borrows", "{borrower}s borrow")} {whose}."
     }
   }
 }

@@ -89,6 +89,53 @@ test "a new branch is said to borrow its destination's shape" {
   expect [figure_at(tab, "Xinjiang", "Feb"), figure_at(tab, "Xinjiang", "Apr")] == [26, 37]
 }
 
+test "last year's shape says which cells borrowed theirs, whether or not they were empty" {
+  north = """
+    Region,Destination,Branch,Month,Target,Booked,Last year,Places
+    North,Harbin,Beijing,Jan,50,0,300,1000
+    North,Harbin,Beijing,Feb,110,0,100,1000
+    North,Harbin,Shanghai,Jan,40,0,0,1000
+    North,Mohe,Beijing,Jan,0,0,0,1000
+    North,Mohe,Beijing,Feb,80,0,0,1000
+    """
+  tab = open_plan()
+  choose_file(tab, "Import", "north.csv", north.bytes)
+  tab.click("Replace")
+  tab.click("Last year's shape")
+  expect remarks(tab) == ["2 cells borrow the region's shape from last year."]
+  expect listed(tab) == [
+    "Harbin · Beijing · Jan 50 150 +100",
+    "Harbin · Beijing · Feb 110 50 −60",
+    "Harbin · Shanghai · Jan 40 0 −40",
+    "Mohe · Beijing · Jan 0 60 +60",
+    "Mohe · Beijing · Feb 80 20 −60",
+  ]
+
+  tab.click("Accept")
+  expect figure_at(tab, "North", "Year") == 280
+  tab.type("Showing", "Beijing")
+  expect ["Harbin", "Mohe"].map(row => (figure_at(tab, row, "Jan"), figure_at(tab, row, "Feb")))
+    == [(150, 50), (60, 20)]
+}
+
+test "last year's shape says where it met a limit, or had no history to go by" {
+  tab = open_plan(
+    small_draft(
+      [("Japan//Q1", 10), ("Italy//Jan", 3)],
+      booked: [("Japan//Jan", 8)],
+      last_year: [("Japan//Jan", 1), ("Japan//Feb", 3), ("Japan//Mar", 9)],
+      places: [("Japan//Mar", 22)],
+    )
+  )
+  select(tab, "All destinations", "Q1")
+  tab.click("Last year's shape")
+  expect remarks(tab) == [
+    "1 destination's month fills up.",
+    "2 cells stop at confirmed bookings.",
+    "6 cells have no history, so the spread is even.",
+  ]
+}
+
 test "a change of six digits stays on one line in the list" {
   heights = [1000, 123_456].map(target => {
     tab = open_plan(small_draft([("", target)], places: [("", 999_999)]))
