@@ -1,5 +1,5 @@
 #!/usr/bin/env node
-// Checks that the panel's lists fit, in a Chromium whose scroll bars take up room.
+// Checks that the panel's lists and buttons fit, in a Chromium whose scroll bars take up room.
 import { withChromium } from "./chromium.mjs";
 
 const japan = "#figure-3-4-0-4-0-12";
@@ -17,8 +17,10 @@ const longNumbers = {
 const year = "#figure-0-1-0-1-0-12";
 const everyMonth = (counts) => months((month) => `New Zealand,Guangzhou,${month},${counts}`);
 
-// Each is an entry over a figure, or the lines of an update. Without a plan, it's of the sample.
+// Each is an entry over a figure, the lines of an update, or neither. Without a plan, it's of the
+// sample.
 const screens = [
+  { shows: "Last year's shape" },
   { lines: ["Hainan,,Feb,,2500"], shows: "12 cells move" },
   { figure: japan, typed: "19000", shows: "44 cells move" },
   { figure: hainan, typed: "25000", shows: "10 figures are in the way" },
@@ -52,6 +54,8 @@ function misfits() {
   const left = panel.getBoundingClientRect().left + panel.clientLeft;
   const right = Math.min(left + panel.clientWidth, document.documentElement.clientWidth);
   if (overflows(panel)) found.push("the panel scrolls sideways");
+  const tops = [...panel.querySelectorAll(".stage-selected .actions button")].map((it) => it.offsetTop);
+  if (new Set(tops).size > 1) found.push("the buttons aren't side by side");
   for (const list of panel.querySelectorAll(".data-table")) {
     const box = list.getBoundingClientRect();
     if (box.left < left || box.right > right) found.push(`"${list.ariaLabel}" is wider than the panel`);
@@ -89,7 +93,7 @@ async function check(tab, url, { plan, lines, figure, typed, shows }) {
   await tab.waitFor("#grid");
   if (lines) {
     await tab.chooseUpdate(["Destination,Branch,Month,Booked,Places", ...lines].join("\n"));
-  } else {
+  } else if (typed) {
     await tab.typeOver(figure, typed);
     await tab.press("Enter");
   }

@@ -72,6 +72,7 @@
   td[aria-selected="true"] { outline: 2px solid var(--muted-foreground); outline-offset: -2px }
   &:focus-within td[aria-selected="true"] { outline-color: var(--jade) }
   &.has-proposal td.typed:not(.rises, .falls) { outline: 2px dashed var(--block); outline-offset: -2px }
+  &.has-proposal td.reshaped { outline: 2px dashed var(--jade); outline-offset: -2px }
 }
 
 #entry {

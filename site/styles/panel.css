@@ -24,6 +24,9 @@
   .stage-selected & { background: var(--surface) }
   h2 { margin: 2px 0 0; font-size: 1.3rem; overflow-wrap: anywhere }
   .actions { --gap: 6px; min-height: 36px }
+
+  /* The two buttons stay side by side when the panel has a scroll bar. */
+  .stage-selected & .actions button { padding-inline: 8px }
 }
 
 .stage {

@@ -41,7 +41,8 @@ pub view GridCell(scope: Scope, now: Figure, detail: Detail, ...td) {
     class.rises={@change > 0}
     class.falls={@change < 0}
     class.blocking={@is_blocking}
-    class.typed={proposal.figure == scope}
+    class.typed={proposal.request?.scope == scope}
+    class.reshaped={proposal.reshaped == scope}
     style.--strength="{strength(now.travelers, @change)}%"
     on.click={click()}
     ...

@@ -54,7 +54,8 @@ test "the preview says that it's last year's shape, and lists every cell that wo
   press_for(tab, "South Korea", "Q3")
   expect summary(tab)
     == "Preview | South Korea · Shanghai · Q3 | 1,022 | Last year's shape, at the same total"
-  expect is_marked(tab, "South Korea", "Q3", "typed") and not tab.is_visible(role(:button, button))
+  expect is_marked(tab, "South Korea", "Q3", "reshaped")
+    and not tab.is_visible(role(:button, button))
 
   [july, august, september] =
     ["Jul", "Aug", "Sep"].map(it => figure_at(tab, "South Korea", it)) else panic("there are three")
