@@ -40,6 +40,7 @@ const eastAsia = "#figure-3-5-0-4-0-12";
 const slider = "[type=range]";
 const accept = ".actions .primary";
 const acceptAndLock = ".actions .primary + button";
+const lastYearsShape = ".stage-selected .actions button + button";
 const rightArrow = { type: "keyDown", key: "ArrowRight", windowsVirtualKeyCode: 39 };
 
 const call = (tab, selector, method) => tab.run(`document.querySelector("${selector}").${method}()`);
@@ -77,6 +78,16 @@ const ways = {
   },
   "a suggestion": {
     ends: (tab) => call(tab, ".suggestions button", "click"),
+  },
+  "last year's shape": {
+    ends: (tab) => call(tab, lastYearsShape, "click"),
+  },
+  "a lock on last year's shape": {
+    async begins(tab) {
+      await call(tab, lastYearsShape, "click");
+      await call(tab, "#figure-3-4-0-4-1-2", "click");
+    },
+    ends: (tab) => tab.press("l"),
   },
   "the nearest value": {
     begins: (tab) => preview(tab, japan, "999999"),

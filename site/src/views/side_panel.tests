@@ -161,6 +161,13 @@ test "Accept and lock saves the shape and the lock as one step" {
   expect japan(tab) == [20, 40, 60] and tab.count(css("td.locked")) == 0
 }
 
+test "a double click doesn't also press the button that takes its place" {
+  set_time_limit(120s)
+  tab = open_sample()
+  tab.double_click(button)
+  expect summary(tab).starts_with("Preview")
+}
+
 test "a lock works the shape out again, even if that leaves nothing to move" {
   tab = previewing_japan()
   tab.press("l")
