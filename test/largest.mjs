@@ -1,6 +1,6 @@
 #!/usr/bin/env node
-// Limits how long a spread or an update may take at the largest size, for each Trial and each Week
-// in largest.tests.
+// Limits how long a spread, an update or last year's shape may take at the largest size, for each
+// Trial, Week and Shaping in largest.tests.
 import { execFileSync } from "node:child_process";
 import { withChromium } from "./chromium.mjs";
 
@@ -26,6 +26,15 @@ const weekLimits = {
   edged_week: { work: 2.7, seconds: 3 },
   edged_rush: { work: 3.5, seconds: 3.5 },
   edged_clashes: { work: 6, seconds: 4 },
+};
+
+const shapingLimits = {
+  plain_shape: { work: 1.4, seconds: 2 },
+  borrowed_shape: { work: 0.7, seconds: 1.5 },
+  crossing_shape: { work: 1.6, seconds: 2 },
+  edged_shape: { work: 3.2, seconds: 4 },
+  edged_quarter: { work: 0.9, seconds: 1.5 },
+  edged_borrowing: { work: 2.5, seconds: 3 },
 };
 
 // What `yardstick` took where the limits were set. A slower machine gets longer in proportion.
@@ -62,10 +71,14 @@ async function secondsOf({ send }, steps) {
   return (await spent()) - before;
 }
 
+function selectorOf(scope) {
+  const spans = [scope.destinations, scope.branches, scope.months];
+  return `#figure-${spans.flatMap((span) => [span.from, span.to]).join("-")}`;
+}
+
 // Types over the figure, and times the Enter that brings its preview or its refusal.
 async function timeTyping(tab, url, [draft, scope, typed, fits]) {
-  const spans = [scope.destinations, scope.branches, scope.months];
-  const figure = `#figure-${spans.flatMap((span) => [span.from, span.to]).join("-")}`;
+  const figure = selectorOf(scope);
   await tab.openPlan(url, draft);
   await tab.typeOver(figure, `${typed}`);
 
@@ -88,9 +101,23 @@ async function timeUpdate(tab, url, [draft, file, fits]) {
   });
 }
 
+// Selects the figure, and times all from the press of the button to the drawing of its preview.
+async function timeShaping(tab, url, [draft, scope]) {
+  await tab.openPlan(url, draft);
+  await tab.run(`document.querySelector("${selectorOf(scope)}[aria-selected=false]")?.click()`);
+  await tab.waitForDrawing();
+
+  return secondsOf(tab, async () => {
+    await tab.run(`document.querySelector(".actions button + button").click()`);
+    await tab.waitFor(`.app:has(${selectorOf(scope)}.reshaped) .changes .link`);
+    await tab.waitForDrawing();
+  });
+}
+
 const kinds = [
   { table: "Trial", limits: trialLimits, timeOnPage: timeTyping },
   { table: "Week", limits: weekLimits, timeOnPage: timeUpdate },
+  { table: "Shaping", limits: shapingLimits, timeOnPage: timeShaping },
 ];
 
 for (const kind of kinds) {

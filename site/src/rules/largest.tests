@@ -1,12 +1,15 @@
-// Spreads and updates at the largest size that a plan can have.
+// Spreads, updates and last year's shape, at the largest size that a plan can have.
 import json
 import random
 import ./catalog { Catalog, Region, max_branches, max_destinations, month_names }
-import ./evenness { expect_like_cells_scaled_alike, expect_update_scaled_alike }
+import ./evenness {
+  expect_like_cells_scaled_alike, expect_reshaped_alike, expect_update_scaled_alike,
+}
 import ./helpers { checked }
 import ./plan { Draft, Plan }
 import ./refusal { blockers_of, explain }
 import ./request { Request, Total }
+import ./reshape { reshape }
 import ./scope { Count, Dimension, Scope, total }
 import ./spread { spread }
 import ./spreadsheet { read_update }
@@ -181,4 +184,43 @@ test "at the largest size, an update is placed with like cells scaled alike, unl
   outcome = week.outcome()
   expect (outcome is none) == (week.clashes > 0)
   if outcome is some(after) { expect_update_scaled_alike(week.plan(), after) }
+}
+
+// test/largest.mjs limits how long each of these may take too. `history` is the percentage of cells
+// that have a last year.
+table Shaping     | locking: Locking | figure: Str | booked_percent: Int | history: Int {
+  plain_shape     | :unlocked        | ""          | 0                   | 100
+  borrowed_shape  | :unlocked        | ""          | 50                  | 10
+  crossing_shape  | :crossing        | ""          | 50                  | 100
+  edged_shape     | :every_edge      | ""          | 50                  | 100
+  edged_quarter   | :every_edge      | "//Q1"      | 50                  | 100
+  edged_borrowing | :every_edge      | ""          | 50                  | 10
+}
+
+fn Shaping.plan(self, seed: u32 = 0) -> Plan {
+  var draft = largest_draft(seed, 8, 300, @booked_percent), rng = random.new(seed + 1)
+  for edit last_year in draft.last_year {
+    if rng.below(100) >= @history { last_year = 0 }
+  }
+
+  with_locks(draft, @locking.depths)
+}
+
+fn Shaping.scope(self, plan: Plan) -> Scope { asking(plan, @figure, 0).scope }
+
+fn Shaping.run(self, seed: u32 = 0) -> Bool {
+  plan = @plan(seed: seed)
+  reshape(plan, @scope(plan)) is :placed(_)
+}
+
+fn Shaping.as_json(self) -> Text {
+  plan = @plan()
+  json.encode((plan.draft(), @scope(plan)))
+}
+
+test "at the largest size, last year's shape is found, with like cells scaled alike" {
+  set_time_limit(120s)
+  shaping = each(Shaping.all)
+  plan = shaping.plan()
+  expect_reshaped_alike(plan, shaping.scope(plan))
 }
