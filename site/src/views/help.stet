@@ -44,6 +44,12 @@ pub view Help(on.close) {
         "when you type into it, or when its neighbors are full."
       </li>
       <li>
+        <strong>"“Last year's shape” mends a figure whose shape has been spoiled. "</strong>
+        "The total stays, and so does each destination's part, which is shared out again among its "
+        "branches and months as if they were empty. Locks, bookings and places hold, and nothing "
+        "outside the figure moves. You see a preview first."
+      </li>
+      <li>
         <strong>"If a change can't be placed, nothing moves, "</strong>
         "and you see what's in the way."
       </li>

@@ -211,3 +211,9 @@ test "the shape follows another tab's change, and keeps the total that it leaves
   tab.click("Accept")
   expect japan(other) == [50, 50, 50]
 }
+
+test "Help explains the button" {
+  tab = open_plan()
+  tab.click("Help")
+  expect tab.has_text(css(".help"), "“{button}” mends a figure")
+}
