@@ -5,7 +5,7 @@ import ../rules/changes { Change, changes_between }
 import ../rules/plan { Plan }
 import ../rules/refusal { Blocker, Refusal, blockers_of, explain }
 import ../rules/request { Request }
-import ../rules/reshape { reshape }
+import ../rules/reshape { only_reshapes, reshape }
 import ../rules/scope { Scope, sum_beneath }
 import ../rules/spread { Outcome, spread }
 import ../rules/update { Overbooking, Update, fit }
@@ -236,6 +236,35 @@ fn accept_request(pressed_at: F64, and_lock: Bool) {
 }
 
 fn accept_shape(pressed_at: F64, and_lock: Bool) {
+  // What's saved is the preview, and it had been drawn by then.
+  claim before planner.save(next, _) {
+    old @drawn is some(drawing)
+      and old @preview == drawing.preview
+      and drawing.time <= pressed_at
+      and next.targets == drawing.preview.targets
+  }
+
+  // It has the totals of the plan as it is now, and moves nothing outside the figure.
+  claim before planner.save(next, _) {
+    old @reshaped is some(scope) and only_reshapes(old planner.plan, scope, next.targets)
+  }
+
+  // It keeps the present locks and limits, and adds no lock but the one that was asked for.
+  claim before planner.save(next, _) {
+    next.locks.starts_with(old planner.plan.locks)
+      and next.booked == old planner.plan.booked
+      and next.ceilings == old planner.plan.ceilings
+      and every lock in next.locks {
+        (old planner.plan).locks.has(lock) or (and_lock and lock.scope == old @reshaped)
+      }
+  }
+
+  // The shape never goes to another plan's figure that happens to be in the same position.
+  claim before planner.save(next, _) { next.catalog == old @asked_under }
+
+  // It's one step for Undo.
+  claim planner.save.calls.size <= 1
+
   scope = @reshaped else return
   var after = copy @preview else return
   if not was_drawn_by(pressed_at) { return }
