@@ -29,7 +29,6 @@ function check(isRight, complaint) {
 async function open(tab, url) {
   await tab.send("Page.navigate", { url });
   await tab.waitFor("#grid td");
-  return tab;
 }
 
 async function accept(tab, figure, text) {
@@ -39,6 +38,18 @@ async function accept(tab, figure, text) {
   await tab.waitForDrawing();
   await tab.press("Enter");
   await tab.waitFor("body", ` is now ${Number(text).toLocaleString("en")}.`);
+}
+
+async function expectFigures(tabs, url, figures, after) {
+  for (const when of [`After ${after}`, `After ${after} and a reload`]) {
+    for (const tab of tabs) {
+      if (when.endsWith("reload")) await open(tab, url);
+      for (const [figure, expected] of Object.entries(figures)) {
+        const shown = await textOf(tab, `${figure} b`);
+        check(shown === expected, `${when}, a tab shows ${shown}, and not ${expected}`);
+      }
+    }
+  }
 }
 
 // Each step of the slider is a spread, so the keys that follow wait for many seconds.
@@ -67,16 +78,90 @@ async function lockAfterHoldingTheSlider(first, second, url) {
   const isLocked = await first.run(`document.querySelector("${grandTotal}.locked") !== null`);
   const wasRefused = (await textOf(first, "body")).includes(`${notSaved} locking Grand total`);
   check(isLocked !== wasRefused, `The grand total is locked: ${isLocked}. The first tab says not: ${wasRefused}.`);
-  for (const when of ["Once the first tab has caught up", "After a reload"]) {
-    for (const tab of [first, second]) {
-      if (when === "After a reload") await open(tab, url);
-      const shown = `${await textOf(tab, `${d3} b`)} of ${await textOf(tab, `${grandTotal} b`)}`;
-      check(shown === "15,000 of 581,323", `${when}, D3 is ${shown}, and not 15,000 of 581,323`);
-    }
-  }
+  await expectFigures([first, second], url, { [d3]: "15,000", [grandTotal]: "581,323" }, "holding the slider");
+}
+
+const egypt = "#figure-9-10-0-4-0-12";
+const egyptInJune = "#figure-9-10-0-4-5-6";
+const japan = "#figure-3-4-0-4-0-12";
+
+// These are run in the page, so that they can follow its being busy in the same task.
+const click = (selector) => `document.querySelector("${selector}").click()`;
+const enter = (selector, text) => `{
+  const field = document.querySelector("${selector}");
+  field.value = "${text}";
+  field.dispatchEvent(new Event("change", { bubbles: true }));
+}`;
+
+// Every way to change the sample, short of replacing it. It `begins` with all but the step that saves.
+const changes = {
+  "locking Egypt · Jun": { ends: click(".lock-button") },
+  "unlocking Egypt · Jun": {
+    begins: (tab) => tab.press("l"),
+    ends: click(".lock-button"),
+  },
+  "setting Egypt to 4,000": {
+    async begins(tab) {
+      await tab.typeOver(egypt, "4000");
+      await tab.press("Enter");
+    },
+    ends: click(".actions .primary"),
+  },
+  "giving Egypt last year's shape": {
+    async begins(tab) {
+      await tab.run(click(egypt));
+      await tab.run(click(".actions button + button"));
+    },
+    ends: click(".actions .primary"),
+  },
+  "the update from week.csv": {
+    async begins(tab) {
+      await tab.chooseUpdate("Destination,Branch,Month,Booked\nEgypt,Beijing,Jun,50");
+      await tab.waitFor(".stage", "Preview");
+    },
+    ends: click(".actions .primary"),
+  },
+  "setting the places of Egypt · Jun to 900": { ends: enter(".limits input", "900") },
+  "setting the bookings of Egypt · Beijing · Jun to 20": { ends: enter(".limits label + label input", "20") },
+  "the undo": {
+    begins: (tab) => tab.press("l"),
+    ends: click("[aria-label=Undo]"),
+  },
+  "the redo": {
+    async begins(tab) {
+      await tab.press("l");
+      await tab.run(click("[aria-label=Undo]"));
+    },
+    ends: click("[aria-label=Redo]"),
+  },
+};
+
+// The first tab is kept busy until the second has saved, which it learns from a cookie.
+async function changeWhileBusy(first, second, url, change) {
+  for (const tab of [first, second]) await open(tab, url);
+  await first.run(click(egyptInJune));
+  await changes[change].begins?.(first);
+  for (const tab of [first, second]) await tab.waitForDrawing();
+  await sleep(200);
+
+  const busy = first.run(`document.cookie = "turn=second"; while (document.cookie.includes("turn=second")); ${changes[change].ends}`);
+  while (!(await second.run("document.cookie")).includes("turn=second")) await sleep(10);
+  await accept(second, japan, "19000");
+  await second.run(`document.cookie = "turn=first"`);
+  await busy;
+  await sleep(500);
+
+  const notices = await first.run(`[...document.querySelectorAll(".toast > span")].map((it) => it.textContent)`);
+  check(notices[0] === `${notSaved} ${change} wasn't saved.`, `After ${change}, the notices are ${JSON.stringify(notices)}`);
+  await expectFigures([first, second], url, { [japan]: "19,000" }, change);
 }
 
 await withChromium(async (url, openTab) => {
-  const [first, second] = [await openTab({ isPrivate: false }), await openTab({ isPrivate: false })];
-  await lockAfterHoldingTheSlider(first, second, url);
+  const openTwo = async () => {
+    const first = await openTab();
+    return [first, await openTab({ beside: first })];
+  };
+
+  await lockAfterHoldingTheSlider(...(await openTwo()), url);
+  for (const change of Object.keys(changes)) await changeWhileBusy(...(await openTwo()), url, change);
 });

@@ -39,11 +39,12 @@ function connect(browser) {
   };
 }
 
-// Opens a tab, with storage of its own if it `isPrivate`, and otherwise the profile's on disk.
-// `send` gives it a command, and `run` some JavaScript.
-async function openTab(sendToBrowser, { isPrivate = true } = {}) {
-  const context = isPrivate ? await sendToBrowser("Target.createBrowserContext") : {};
-  const blank = { url: "about:blank", ...context };
+// Opens a tab, with storage of its own if it `isPrivate`, and otherwise the profile's on disk. One
+// that's `beside` another shares that one's, in a second window so that both are drawn. `send` gives
+// it a command, and `run` some JavaScript.
+async function openTab(sendToBrowser, { isPrivate = true, beside } = {}) {
+  const context = beside?.context ?? (isPrivate ? await sendToBrowser("Target.createBrowserContext") : {});
+  const blank = { url: "about:blank", ...context, ...(beside && { newWindow: true }) };
   const { targetId } = await sendToBrowser("Target.createTarget", blank);
   const { sessionId } = await sendToBrowser("Target.attachToTarget", { targetId, flatten: true });
   const send = (method, params) => sendToBrowser(method, params, sessionId);
@@ -53,7 +54,7 @@ async function openTab(sendToBrowser, { isPrivate = true } = {}) {
   await send("Emulation.setDeviceMetricsOverride", {
     width: 1440, height: 1200, deviceScaleFactor: 1, mobile: false,
   });
-  return { send, run, ...stepsOf(send, run) };
+  return { context, send, run, ...stepsOf(send, run) };
 }
 
 function stepsOf(send, run) {
