@@ -156,6 +156,17 @@ async function changeWhileBusy(first, second, url, change) {
   await expectFigures([first, second], url, { [japan]: "19,000" }, change);
 }
 
+// A crash can take the count of saves in storage, and leave the one in the cookie.
+async function saveAfterLosingTheCount(tab, url) {
+  await open(tab, url);
+  await accept(tab, japan, "19000");
+  await tab.run(`localStorage.clear()`);
+  await open(tab, url);
+  await accept(tab, egypt, "4000");
+  await accept(tab, japan, "19500");
+  await expectFigures([tab], url, { [egypt]: "4,000", [japan]: "19,500" }, "losing the count");
+}
+
 await withChromium(async (url, openTab) => {
   const openTwo = async () => {
     const first = await openTab();
@@ -164,4 +175,5 @@ await withChromium(async (url, openTab) => {
 
   await lockAfterHoldingTheSlider(...(await openTwo()), url);
   for (const change of Object.keys(changes)) await changeWhileBusy(...(await openTwo()), url, change);
+  await saveAfterLosingTheCount(await openTab(), url);
 });

@@ -17,7 +17,8 @@ import ./views/top_bar { TopBar }
 // These cover every handler, so nothing else on the page can change the saved plan. Each function
 // that may call `save` has a claim of its own about what it saves.
 claim never uses Storage.set except [planner.go_to]
-claim never uses planner.go_to except [planner.save, planner.undo, planner.redo]
+claim never uses planner.go_to except [planner.overwrite, planner.undo, planner.redo]
+claim never uses planner.overwrite except [planner.save, files.replace_plan]
 
 claim never uses planner.save except [
   proposal.accept_request,
@@ -26,8 +27,12 @@ claim never uses planner.save except [
   planner.toggle_lock,
   limits.set_booked,
   limits.set_places,
-  files.replace_plan,
 ]
+
+// Short of replacing the whole plan, nothing is saved without a look for another tab's save.
+claim before planner.go_to(_) {
+  last planner.may_save returned true or dialog.confirm returned true
+}
 
 // Only the Accept buttons, and Enter in the grid or on the slider, accept a preview.
 claim never uses proposal.accept except [

@@ -102,8 +102,8 @@ fn offer(plan: Plan, name: Str) {
 }
 
 fn replace_plan(plan: Plan, name: Str) {
-  claim before planner.save(next, _) { next == plan }
+  claim before planner.overwrite(next, _) { next == plan }
 
   proposal.discard()
-  planner.save(plan, "opening {name}")
+  planner.overwrite(plan, "opening {name}")
 }

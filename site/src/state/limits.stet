@@ -27,7 +27,7 @@ pub fn set_booked(at: Size, text: Str) {
     return refuse("{name} has a target of {next.targets[at].with_commas()}, so raise that first.")
   }
 
-  planner.save(next, "setting the bookings of {name} to {booked.with_commas()}")
+  _ = planner.save(next, "setting the bookings of {name} to {booked.with_commas()}")
 }
 
 // `at` is the ceiling's position in the plan.
@@ -42,5 +42,5 @@ pub fn set_places(at: Size, text: Str) {
     return refuse("{name} has a target of {next.total(pool).with_commas()}, so lower that first.")
   }
 
-  planner.save(next, "setting the places of {name} to {places.with_commas()}")
+  _ = planner.save(next, "setting the places of {name} to {places.with_commas()}")
 }

@@ -6,6 +6,8 @@ import widgets/toasts
 import ../rules/plan { Draft, Plan }
 import ../rules/sample { sample_plan }
 import ../rules/scope { Scope }
+import ./notice { show_notice }
+import ./other_tabs
 
 // Earlier versions of the page saved the plan in `:local`. That one is used until the next change.
 var earlier_text: Text? = if Storage.get(:unsent, "plan") is none {
@@ -51,11 +53,38 @@ fn version() -> Version { Version { draft: @saved.value, change: @last_change } 
 
 fn go_to(version: Version) {
   @saved.set(version.draft)
+  other_tabs.announce_save()
   @last_change = version.change
 }
 
-// Every change to the plan goes through here. `change` describes it, as in "locking Japan".
-pub fn save(next: Plan, change: Str) {
+// Whether the plan here is the newest. If it isn't, this says that the change wasn't saved.
+fn may_save(change: Str) -> Bool {
+  seen = copy @saved.value
+  @saved.read_again()
+  is_newest = @saved.value == seen and not other_tabs.are_ahead()
+  if is_newest { say_not_saved.stop_for(change) } else { say_not_saved(change) }
+  is_newest
+}
+
+action say_not_saved(change: Text) {
+  skip if running for change
+
+  await show_notice("Another tab changed the plan first, so {change} wasn't saved.", kind: :warning)
+}
+
+// Saves a plan that was made from this tab's, or returns false if another tab has changed that.
+// `change` describes it, as in "locking Japan".
+pub fn save(next: Plan, change: Str) -> Bool {
+  claim before overwrite(saved, _) { saved == next }
+  claim result == overwrite called
+
+  if not may_save(change) { return false }
+  overwrite(next, change)
+  true
+}
+
+// Saves the plan in place of whatever is there.
+pub fn overwrite(next: Plan, change: Str) {
   claim before go_to(version) { version.draft == next.draft() }
   claim next == old @plan or go_to called
 
@@ -65,6 +94,7 @@ pub fn save(next: Plan, change: Str) {
 }
 
 pub fn undo() {
+  if not @can_undo or not may_save("the undo") { return }
   var target = version()
   if not @history.undo(edit target) { return }
   toasts.show("Undid {@last_change}.")
@@ -72,6 +102,7 @@ pub fn undo() {
 }
 
 pub fn redo() {
+  if not @can_redo or not may_save("the redo") { return }
   var target = version()
   if not @history.redo(edit target) { return }
   go_to(target)
@@ -85,5 +116,5 @@ pub fn toggle_lock(scope: Scope) {
   var next = copy @plan
   was_locked = next.is_locked(scope)
   if was_locked { next.unlock(scope) } else { next.lock(scope) }
-  save(next, "{if was_locked { "unlocking" } else { "locking" }} {name(scope)}")
+  _ = save(next, "{if was_locked { "unlocking" } else { "locking" }} {name(scope)}")
 }

@@ -102,4 +102,14 @@ test "when the browser won't save, the work goes on and the planner is told" {
   tab.set_storage_full(true)
   tab.click("Lock")
   expect tab.count(css("td.locked")) == 1 and tab.screen().contains("saved")
+
+  // The plan that's still in storage isn't taken for another tab's.
+  select(tab, "Italy", "May")
+  tab.click("Lock")
+  expect tab.count(css("td.locked")) == 2
+  tab.set_storage_full(false)
+  select(tab, "Italy", "Jun")
+  tab.click("Lock")
+  tab.reload()
+  expect tab.count(css("td.locked")) == 3
 }

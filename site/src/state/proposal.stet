@@ -230,8 +230,8 @@ fn accept_request(pressed_at: F64, and_lock: Bool) {
   if and_lock { after.lock(scope) }
 
   name = planner.name(scope)
+  if not planner.save(after, "setting {name} to {travelers.with_commas()}") { return }
   discard()
-  planner.save(after, "setting {name} to {travelers.with_commas()}")
   toasts.show("{name} is now {travelers.with_commas()}.", kind: :success, duration: 3s)
 }
 
@@ -271,8 +271,8 @@ fn accept_shape(pressed_at: F64, and_lock: Bool) {
   if and_lock { after.lock(scope) }
 
   name = planner.name(scope)
+  if not planner.save(after, "giving {name} last year's shape") { return }
   discard()
-  planner.save(after, "giving {name} last year's shape")
   toasts.show("{name} is now in last year's shape.", kind: :success, duration: 3s)
 }
 
@@ -300,7 +300,7 @@ fn accept_update(pressed_at: F64) {
   after = copy @preview else return
   if not was_drawn_by(pressed_at) { return }
 
+  if not planner.save(after, "the update from {name}") { return }
   discard()
-  planner.save(after, "the update from {name}")
   toasts.show("The plan is now up to date with {name}.", kind: :success, duration: 3s)
 }
