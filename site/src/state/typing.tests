@@ -1,5 +1,5 @@
 import random
-import test_tabs { BrowserTab, css, wait }
+import test_tabs { BrowserTab, css, open_tab, wait }
 import ../page_helpers {
   cell_at, choose_update, figure_at, japan, notices, open_plan, open_sample, select, selection,
   summary, type_over, use_a_button,
@@ -299,4 +299,89 @@ test "Enter accepts a suggestion, or the slider's value, after typing was turned
 
   expect notices(tab).is_empty()
   expect_enter(tab, true)
+}
+
+fn accept_years(tab: BrowserTab, targets: [(Str, Str)]) {
+  for (destination, target) in targets {
+    type_over(tab, destination, "Year", target)
+    tab.press("enter")
+  }
+}
+
+// Japan's, Italy's and Egypt's targets for the year, as they're shown.
+fn years(tab: BrowserTab) -> List<Int> {
+  ["Japan", "Italy", "Egypt"].map(destination => figure_at(tab, destination, "Year"))
+}
+
+// Types a number and presses Enter, wherever the focus is.
+fn type_on(tab: BrowserTab, text: Str) {
+  for key in text.chars { tab.press("{key}") }
+  tab.press("enter")
+}
+
+test "typing after a click on Undo goes to the selected figure" {
+  set_time_limit(120s)
+  tab = open_sample()
+  accept_years(tab, [("Japan", "19000"), ("Italy", "5600"), ("Egypt", "4100")])
+  tab.click("Undo")
+  type_on(tab, "4000")
+  expect summary(tab).starts_with("Preview | Egypt | 4,000")
+  tab.press("enter")
+  tab.reload()
+  expect years(tab) == [19_000, 5600, 4000] and grand_total(tab) == 120_306
+}
+
+test "typing over a locked figure after a click on Undo says so, and undoes no more" {
+  set_time_limit(120s)
+  tab = open_sample()
+  accept_years(tab, [("Japan", "19000"), ("Egypt", "4100")])
+  select(tab, "Hainan", "Q1")
+  tab.click("Undo")
+  type_on(tab, "7000")
+  tab.press("enter")
+  expect tab.is_visible("Hainan · Q1 is locked. Unlock it to type over it.")
+  expect figure_at(tab, "Hainan", "Q1") == 6434
+  expect years(tab) == [19_000, 5489, 3875] and grand_total(tab) == 120_070
+}
+
+test "Enter presses a button that was tabbed to, but not Redo after typing" {
+  set_time_limit(120s)
+  tab = open_sample()
+  accept_years(tab, [("Japan", "19000"), ("Egypt", "4100")])
+  for _ in 0..30 {
+    if not tab.is_focused("Undo") { tab.press("shift+tab") }
+  }
+
+  for _ in 0..2 { tab.press("enter") }
+  expect years(tab) == [18_823, 5489, 3875]
+
+  select(tab, "Italy", "Year")
+  tab.click("Redo")
+  type_on(tab, "5600")
+  tab.press("enter")
+  tab.reload()
+  expect years(tab) == [19_000, 5600, 3875]
+}
+
+test "typing after dragging the slider previews the typed number" {
+  set_time_limit(120s)
+  tab = open_sample()
+  select(tab, "Egypt", "Year")
+  tab.type("Target", "4440")
+  expect tab.is_focused("Target")
+  type_on(tab, "4400")
+  expect summary(tab).starts_with("Preview | Egypt | 4,400")
+  expect figure_at(open_tab("/"), "Egypt", "Year") == 3875
+  tab.press("enter")
+  tab.reload()
+  expect figure_at(tab, "Egypt", "Year") == 4400 and grand_total(tab) == 120_418
+}
+
+test "without typing, the arrows move the slider, and Enter there accepts" {
+  tab = open_plan()
+  select(tab, "Japan", "Q1")
+  tab.focus("Target")
+  for key in ["right", "right", "left", "right", "enter"] { tab.press(key) }
+  tab.reload()
+  expect figure_at(tab, "Japan", "Q1") == 122
 }
