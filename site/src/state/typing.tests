@@ -385,3 +385,37 @@ test "without typing, the arrows move the slider, and Enter there accepts" {
   tab.reload()
   expect figure_at(tab, "Japan", "Q1") == 122
 }
+
+test "each key that types in the grid types the same from a button, and no other key does" {
+  tab = open_plan()
+  for key in typing_keys + ["ctrl+1", "meta+-", "k", "right"] {
+    var entries_seen = List<Text?>()
+    for control in [css("#grid"), "Export"] {
+      tab.press_in(control, key)
+      entries_seen.push(if has_entry(tab) { tab.value("New target") } else { none })
+      tab.press("escape")
+    }
+
+    expect entries_seen[0] == entries_seen[1]
+      and (entries_seen[0] is not none) == typing_keys.has(key)
+  }
+}
+
+test "a text field, a drop-down and a dialog keep their own typing" {
+  tab = open_plan()
+  select(tab, "Japan", "Mar")
+  for field in ["Booked by Beijing", "Rows"] {
+    for key in ["7", "backspace"] { tab.press_in(field, key) }
+    expect tab.is_focused(field) and not has_entry(tab)
+  }
+
+  for button in ["Help", "Start over"] {
+    tab.click(button)
+    tab.press("7")
+    expect tab.count(css("dialog[open]")) == 1 and not has_entry(tab)
+    tab.press("escape")
+  }
+
+  tab.press("7")
+  expect tab.value("New target") == "7"
+}
