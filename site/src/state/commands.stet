@@ -1,9 +1,10 @@
-// The shortcuts that work anywhere on the page.
+// The keys that work anywhere on the page, which are typing and the shortcuts.
 import widgets/shortcuts { Command }
 import widgets/toasts
 import ./cursor
 import ./planner
 import ./proposal
+import ./typing
 
 pub type Action = lock | discard | undo | redo | help
 
@@ -20,10 +21,26 @@ pub var shows_help = false
 var listener = shortcuts.Listener()
 
 pub fn press(event: KeyEvent) {
+  if typed_by(event) is some(typed) {
+    event.prevent_default()
+    return typing.begin_by_key(typed)
+  }
+
   action = @listener.press(event, commands) else return
 
   // Holding L down mustn't unlock what it has just locked.
   if action != :lock or not event.repeat { run(action) }
+}
+
+// What the key begins an entry with, if it's typing. A dialog's keys never come here.
+fn typed_by(event: KeyEvent) -> Text? {
+  if event.in_text_field { return none }
+  match event.key {
+    "F2" => ""
+    "Delete" | "Backspace" => "0"
+    _ if event.ctrl or event.meta => none
+    key => if key.size == 1 and "0123456789+-=.".contains(key) { key } else { none }
+  }
 }
 
 pub fn run(action: Action) {

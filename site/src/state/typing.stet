@@ -27,11 +27,15 @@ fn read(typed: Str, current: Int) -> Reading {
 // Opens an empty entry, for a click or for Enter.
 pub fn begin() { _ = try_to_begin("") }
 
-// Opens an entry for a key that types. Enter usually follows, whether or not the key was taken.
+// Opens an entry for a key that types. Enter usually follows, whether or not the key was taken, so
+// the focus can't be left on a button or the slider.
 pub fn begin_by_key(typed: Str) {
   claim @text == typed or proposal.needs_button
+  claim @text == typed or Window.focus(id: "grid") called
 
-  if not try_to_begin(typed) { proposal.insist_on_button() }
+  if try_to_begin(typed) { return }
+  proposal.insist_on_button()
+  Window.focus("grid")
 }
 
 fn try_to_begin(typed: Str) -> Bool {

@@ -54,7 +54,7 @@ pub view Grid(detail: Detail) {
   </div>
 }
 
-// Returns whether the key meant something to the grid.
+// Returns whether the key meant something to the grid. Typing is left to `commands.press`.
 fn press(event: KeyEvent) -> Bool {
   is_jump = event.ctrl or event.meta
   if cells.move_for(event.key, is_jump, false) is some(step) {
@@ -68,12 +68,7 @@ fn press(event: KeyEvent) -> Bool {
     "Enter" if proposal.preview is none => typing.begin()
     "Enter" if proposal.needs_button => typing.remind()
     "Enter" => proposal.accept_in_grid(event.time_stamp)
-    "F2" => typing.begin_by_key("")
-    "Delete" | "Backspace" => typing.begin_by_key("0")
-    else => {
-      if is_jump or event.key.size != 1 or not "0123456789+-=.".contains(event.key) { return false }
-      typing.begin_by_key(event.key)
-    }
+    else => return false
   }
 
   true
