@@ -180,3 +180,41 @@ test "another plan's Export gives that plan's bookings and places" (seed: u32, o
 test "no text makes an update panic" (cells: List<Text>) {
   _ = read_update(update_header + cells.join(","), small_catalog) catch _ { return }
 }
+
+const spaces: List<Str> = [
+  " ",
+  "\t",
+  "\u{a0}",
+  "\u{2003}",
+  "\u{202f}",
+  "\u{3000}",
+  "\u{feff}",
+  "\u{3000} \u{a0}",
+]
+
+// The file with this space on both sides of one cell.
+fn padded(file: Str, line: Size, column: Size, space: Str) -> Text {
+  var rows = file.lines().map(it => it.split(',').list().map(cell => Text(cell)))
+  rows[line][column] = "{space}{rows[line][column]}{space}"
+  rows.map(row => row.join(",")).join("\n")
+}
+
+test "Update ignores the spaces around any heading that it ignores around a destination" {
+  file = update_header + "Egypt,Beijing,Jun,50,150"
+  (line, column) = each((1, 0), (0, 0), (0, 1), (0, 2), (0, 3), (0, 4))
+  expect given(padded(file, line, column, each(spaces)))
+    == "Egypt · Beijing · Jun booked 50, Egypt · Jun places 150"
+}
+
+test "Import ignores the spaces around any heading that it ignores around a destination" {
+  (file, space) = (header + "North,Harbin,Beijing,Jan,20,5,10,30", each(spaces))
+  expect read_csv(padded(file, 1, 1, space)) == read_csv(file)
+  expect read_csv(padded(file, 0, each(0..8), space)) == read_csv(file)
+}
+
+test "a heading that's there again with a space after it is there twice" {
+  again = ",Booked{each(spaces)}\n"
+  twice = "The first line has more than one column called Booked."
+  expect given(update_header.replace("\n", again) + "Egypt,Beijing,Jun,50,150,60") == twice
+  expect complaint(header.replace("\n", again) + "North,Harbin,Beijing,Jan,20,5,10,30,6") == twice
+}

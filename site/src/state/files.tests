@@ -162,3 +162,12 @@ test "a notice of a refusal outlasts other work, until it's closed" {
   make_choice(tab, choice, "mine.csv")
   expect refusals(tab).size == 1
 }
+
+test "a plan whose heading ends in a wide space is imported with that column" {
+  tab = open_plan()
+  headings = "Region,Destination,Branch,Month,Target,Booked\u{3000},Last year,Places"
+  choose(tab, "{headings}\nNorth,Harbin,Beijing,Jan,20,5,10,30".bytes)
+  tab.click("Replace")
+  expect summary(tab).starts_with("Selected figure | Grand total | 20 |")
+  expect tab.texts(css(".slider .floor")) == ["Floor 5"]
+}

@@ -183,3 +183,16 @@ test "a file with one bad line is refused whole" {
     "Nothing was updated from old.csv. Save it as \"CSV UTF-8\", and try again."
   )
 }
+
+test "an update takes a column whose heading ends in a wide or a non-breaking space" {
+  set_time_limit(120s)
+  tab = open_sample()
+  headings = each("Booked\u{3000},Places", "Booked,Places\u{a0}")
+  file = "Destination,Branch,Month,{headings}\nEgypt,Beijing,Jun,50,150"
+  choose_file(tab, "Update", "week.csv", file.bytes)
+  expect moved(tab) == ["Egypt · Beijing · Jun 23 50 +27"]
+  expect new_limits(tab) == ["Egypt · Beijing · Jun Booked 4 50", "Egypt · Jun Places 140 150"]
+  tab.click("Accept")
+  expect figure_at(tab, "Egypt", "Jun") == 94
+    and figure_at(tab, "All destinations", "Year") == 119_920
+}
