@@ -86,9 +86,20 @@ fn Row.get(self, column: Str) -> Str {
   if @names.find_where(name => name == column) is some(at) { @cells[at] } else { "" }
 }
 
+fn column_name(heading: Str) -> Text { unicode.trim(heading).lower_ascii() }
+
+fn check_once_each(names: [Text], known: [Text]) {
+  for column in known {
+    if names.count(name => name == column.lower_ascii()) > 1 {
+      fail Unusable { reason: "The first line has more than one column called {column}." }
+    }
+  }
+}
+
 fn read_lines(text: Str) -> List<Line> {
   var reader = csv.named_reader(text, csv.guess_separator(text))
-  reader.rename_columns(name => name.trim().lower_ascii())
+  check_once_each(reader.names.map(heading => column_name(heading)), columns)
+  reader.rename_columns(heading => column_name(heading))
   if columns.first_where(it => not reader.names.has(it.lower_ascii())) is some(missing) {
     fail no_column(missing)
   }
@@ -206,7 +217,7 @@ pub fn read_update(text: Str, catalog: Catalog) -> Update fails Unusable {
 fn read_update_lines(text: Str, catalog: Catalog) -> Update {
   // A reader that knew the names would refuse two other columns that have the same one.
   var reader = csv.reader(text, csv.guess_separator(text))
-  names = if reader.next() { reader.row.map(name => name.trim().lower_ascii()) } else { [] }
+  names = if reader.next() { reader.row.map(heading => column_name(heading)) } else { [] }
   check_update_columns(names)
 
   destinations = catalog.destinations()
@@ -249,11 +260,7 @@ fn check_update_columns(names: [Text]) {
   }
 
   if not names.has("booked") and not names.has("places") { fail no_column("Booked or Places") }
-  for column in ["Destination", "Branch", "Month", "Booked", "Places"] {
-    if names.count(name => name == column.lower_ascii()) > 1 {
-      fail Unusable { reason: "The first line has more than one column called {column}." }
-    }
-  }
+  check_once_each(names, ["Destination", "Branch", "Month", "Booked", "Places"])
 }
 
 fn read_position(row: Row, column: Str, known: [Text]) -> u16 {
