@@ -1,5 +1,5 @@
 import test_tabs { BrowserTab, css }
-import ../page_helpers { japan, open_plan, select, selection, type_over }
+import ../page_helpers { japan, open_plan, open_sample, select, selection, summary, type_over }
 
 with test_tabs
 
@@ -67,4 +67,25 @@ test "a lock in another slice is listed, and can be visited or undone from there
   expect selection(tab) == ["Q1", "Japan"] and tab.count(css("td.locked")) == 1
   tab.click("Unlock Japan · Shanghai · Q1")
   expect tab.count(css("td.locked, .locks li")) == 0
+}
+
+const places = "Places, for all branches"
+
+test "Escape puts a saved limit back, and only a second Escape discards the refusal" {
+  set_time_limit(120s)
+  tab = open_sample()
+  type_over(tab, "Egypt", "Jun", "500")
+  tab.type(places, "900")
+  tab.press("escape")
+  expect tab.value(places) == "140" and summary(tab).starts_with("Can't be placed")
+  tab.press("escape")
+  expect summary(tab).starts_with("Selected figure | Egypt · Jun")
+
+  tab.type("Booked by Beijing", "20")
+  tab.press("escape")
+  select(tab, "Japan", "Year")
+  expect tab.is_disabled("Undo")
+  tab.reload()
+  select(tab, "Egypt", "Jun")
+  expect [tab.value(places), tab.value("Booked by Beijing")] == ["140", "4"]
 }
