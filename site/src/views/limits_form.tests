@@ -1,5 +1,7 @@
 import test_tabs { BrowserTab, css }
-import ../page_helpers { japan, open_plan, open_sample, select, selection, summary, type_over }
+import ../page_helpers {
+  japan, notices, number, open_plan, open_sample, select, selection, summary, type_over,
+}
 
 with test_tabs
 
@@ -88,4 +90,50 @@ test "Escape puts a saved limit back, and only a second Escape discards the refu
   tab.reload()
   select(tab, "Egypt", "Jun")
   expect [tab.value(places), tab.value("Booked by Beijing")] == ["140", "4"]
+}
+
+// Each way that a field's edit can end.
+type Ending = enter | tab | click
+
+fn end_edit(tab: BrowserTab, ending: Ending) {
+  if ending == :click { select(tab, "Italy", "Year") } else { tab.press(ending.name) }
+}
+
+test "whatever is typed in a field, and however it's left, it's saved unless Escape cancels it" {
+  set_time_limit(120s)
+  (field, ending) = (each(places, "Booked by Beijing", "Booked by Shanghai"), each(Ending.all))
+  tab = open_plan()
+  for text in ["+2", "lots", ""] {
+    select(tab, "Japan", "Mar")
+    (shown, saved) = (tab.value(field), tab.stored(:unsent, "plan"))
+    tab.type(field, text)
+    tab.press("escape")
+    expect tab.value(field) == shown and tab.is_focused(field)
+    end_edit(tab, ending)
+    expect tab.stored(:unsent, "plan") == saved and notices(tab).is_empty()
+    select(tab, "Italy", "Dec")
+  }
+
+  // An Escape is only about what was typed before it.
+  select(tab, "Japan", "Mar")
+  before = number(tab.value(field))
+  tab.type(field, "+2")
+  tab.press("escape")
+  tab.type(field, "+2")
+  end_edit(tab, ending)
+  tab.reload()
+  select(tab, "Japan", "Mar")
+  expect number(tab.value(field)) == before + 2
+}
+
+test "Escape in a field discards a refusal only if the field shows its saved number" {
+  (text, is_saved) = each(("1,200", true), ("1200", true), ("1201", false), ("", false))
+  tab = open_plan()
+  select(tab, "Japan", "Mar")
+  enter(tab, places, "1200")
+  type_over(tab, "Japan", "Mar", "5000")
+  tab.type(places, text)
+  tab.press("escape")
+  expect tab.value(places) == "1,200"
+  expect summary(tab).starts_with(if is_saved { "Selected figure" } else { "Can't be placed" })
 }
