@@ -1,4 +1,6 @@
 // The places and bookings of one destination in one month.
+import browser
+import ../rules/entry { read_value }
 import ../rules/scope { Scope }
 import ../state/limits
 import ../state/planner
@@ -36,6 +38,16 @@ view CountField(label: Str, count: Int, on.enter: Text) {
       autocomplete="off"
       value={count.with_commas()}
       on.change={on.enter(value)}
+      on.keydown.escape={cancel_edit(event, count)}
     />
   </label>
+}
+
+// Puts the saved count back. The page's own Escape only gets the key if the field already had it.
+fn cancel_edit(event: KeyEvent, saved: Int) {
+  field =
+    browser.event_of(event.handle)?.target?.as<HTMLInputElement>() else panic("it's a field's key")
+  is_saved = (read_value(field.value) == saved) catch _ { false }
+  field.value = saved.with_commas()
+  if not is_saved { event.stop_propagation() }
 }
