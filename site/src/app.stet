@@ -15,7 +15,8 @@ import ./views/toolbar { Detail, Toolbar }
 import ./views/top_bar { TopBar }
 
 // These cover every handler, so nothing else on the page can change the saved plan. Each function
-// that may call `save` has a claim of its own about what it saves.
+// that may call `save` has a claim of its own about what it saves. `save`, `undo` and `redo` also
+// claim to look for another tab's save first, so only replacing the whole plan skips that.
 claim never uses Storage.set except [planner.go_to]
 claim never uses planner.go_to except [planner.overwrite, planner.undo, planner.redo]
 claim never uses planner.overwrite except [planner.save, files.replace_plan]
@@ -28,11 +29,6 @@ claim never uses planner.save except [
   limits.set_booked,
   limits.set_places,
 ]
-
-// Short of replacing the whole plan, nothing is saved without a look for another tab's save.
-claim before planner.go_to(_) {
-  last planner.may_save returned true or dialog.confirm returned true
-}
 
 // Only the Accept buttons, and Enter in the grid or on the slider, accept a preview.
 claim never uses proposal.accept except [

@@ -88,6 +88,22 @@ test "no change erases a save that this tab hasn't heard of, and each can be mad
   }
 }
 
+test "changes that are turned away share a notice, and each leaves it when it's made again" {
+  tab = open_plan()
+  for month in ["Feb", "Mar", "Mar"] {
+    select(tab, "Japan", month)
+    _ = save_unheard(tab)
+    tab.press("l")
+    tab.press("left")
+  }
+
+  start = "Another tab changed the plan first, so locking Japan · Feb"
+  expect notices(tab) == ["{start} and locking Japan · Mar weren't saved."]
+  select(tab, "Japan", "Mar")
+  tab.press("l")
+  expect notices(tab) == ["{start} wasn't saved."]
+}
+
 test "the whole plan can be replaced, whatever another tab has saved" {
   tab = open_plan()
   tab.click("Start over")

@@ -10,11 +10,7 @@ import ./notice { show_notice }
 import ./other_tabs
 
 // Earlier versions of the page saved the plan in `:local`. That one is used until the next change.
-var earlier_text: Text? = if Storage.get(:unsent, "plan") is none {
-  Storage.get(:local, "plan")
-} else {
-  none
-}
+var earlier_text: Text? = if stored_text() is none { Storage.get(:local, "plan") } else { none }
 
 live earlier: Draft? = if @earlier_text is some(text) { read_draft(text) } else { none }
 
@@ -24,8 +20,18 @@ live saved = storage.slot(
   @earlier else sample_plan().draft(),
   from_text: read_draft,
   area: :unsent,
-  on.outside_change: @history.clear(),
+  on.outside_change: note_outside_change(),
 )
+
+fn stored_text() -> Text? { Storage.get(:unsent, "plan") }
+
+// What storage held when this tab last saved, or heard of another's save.
+var known_text = stored_text()
+
+fn note_outside_change() {
+  @history.clear()
+  @known_text = stored_text()
+}
 
 pub live plan = Plan.of(@saved.value) else panic("only a draft that makes a plan is read or saved")
 
@@ -54,28 +60,49 @@ fn version() -> Version { Version { draft: @saved.value, change: @last_change } 
 fn go_to(version: Version) {
   @saved.set(version.draft)
   other_tabs.announce_save()
+  @known_text = stored_text()
   @last_change = version.change
 }
 
-// Whether the plan here is the newest. If it isn't, this says that the change wasn't saved.
+var is_behind = false
+
+// The changes that were turned away, until each is made again or their notice is closed.
+var turned_away = List<Text>()
+
+// Whether the plan here is the newest. If it isn't, the change is turned away.
 fn may_save(change: Str) -> Bool {
-  seen = copy @saved.value
-  @saved.read_again()
-  is_newest = @saved.value == seen and not other_tabs.are_ahead()
-  if is_newest { say_not_saved.stop_for(change) } else { say_not_saved(change) }
-  is_newest
+  @is_behind = stored_text() != @known_text or other_tabs.are_ahead()
+  @turned_away.retain(it => it != change)
+  if @is_behind { @turned_away.push(change) }
+  not @is_behind
 }
 
-action say_not_saved(change: Text) {
-  skip if running for change
+// A tab that was frozen is never told of the saves that it missed.
+task catch_up {
+  run while @is_behind
 
-  await show_notice("Another tab changed the plan first, so {change} wasn't saved.", kind: :warning)
+  @saved.read_again()
+  @known_text = stored_text()
+  @is_behind = false
+}
+
+task say_not_saved {
+  run while not @turned_away.is_empty()
+  restart on @turned_away
+
+  (changes, verb) =
+    (@turned_away.join(" and "), if @turned_away.size == 1 { "wasn't" } else { "weren't" })
+  await show_notice(
+    "Another tab changed the plan first, so {changes} {verb} saved.",
+    kind: :warning,
+  )
+  @turned_away.clear()
 }
 
 // Saves a plan that was made from this tab's, or returns false if another tab has changed that.
 // `change` describes it, as in "locking Japan".
 pub fn save(next: Plan, change: Str) -> Bool {
-  claim before overwrite(saved, _) { saved == next }
+  claim before overwrite(saved, _) { saved == next and last may_save returned true }
   claim result == overwrite called
 
   if not may_save(change) { return false }
@@ -94,6 +121,8 @@ pub fn overwrite(next: Plan, change: Str) {
 }
 
 pub fn undo() {
+  claim before go_to(_) { last may_save returned true }
+
   if not @can_undo or not may_save("the undo") { return }
   var target = version()
   if not @history.undo(edit target) { return }
@@ -102,6 +131,8 @@ pub fn undo() {
 }
 
 pub fn redo() {
+  claim before go_to(_) { last may_save returned true }
+
   if not @can_redo or not may_save("the redo") { return }
   var target = version()
   if not @history.redo(edit target) { return }

@@ -34,8 +34,8 @@ pub fn begin_by_key(typed: Str) {
   claim @text == typed or Window.focus(id: "grid") called
 
   if try_to_begin(typed) { return }
-  proposal.insist_on_button()
   Window.focus("grid")
+  proposal.insist_on_button()
 }
 
 fn try_to_begin(typed: Str) -> Bool {
