@@ -156,6 +156,28 @@ async function changeWhileBusy(first, second, url, change) {
   await expectFigures([first, second], url, { [japan]: "19,000" }, change);
 }
 
+// Hearing of a save can itself keep a tab busy, while it still shows the figure as unlocked. An L
+// that's pressed meanwhile is only handled once the figure is locked.
+async function lockInBoth(first, second, url) {
+  const isLocked = (tab) => tab.run(`document.querySelector("${egyptInJune}.locked") !== null`);
+  for (const tab of [first, second]) {
+    await open(tab, url);
+    await tab.run(click(egyptInJune));
+  }
+
+  const timestamp = Date.now() / 1000;
+  await second.press("l");
+  await first.waitFor(`${egyptInJune}.locked`);
+  await first.send("Input.dispatchKeyEvent", { type: "keyDown", key: "l", timestamp });
+  await first.waitForDrawing();
+  check(await isLocked(first), "An L from before the other tab's lock was shown has lifted it");
+  check((await textOf(first, "body")).includes(notSaved), "That L wasn't turned away with a notice");
+
+  await first.press("l");
+  await first.waitForDrawing();
+  check(!(await isLocked(first)), "An L from after the other tab's lock was shown hasn't lifted it");
+}
+
 // A crash can take the count of saves in storage, and leave the one in the cookie.
 async function saveAfterLosingTheCount(tab, url) {
   await open(tab, url);
@@ -175,5 +197,6 @@ await withChromium(async (url, openTab) => {
 
   await lockAfterHoldingTheSlider(...(await openTwo()), url);
   for (const change of Object.keys(changes)) await changeWhileBusy(...(await openTwo()), url, change);
+  await lockInBoth(...(await openTwo()), url);
   await saveAfterLosingTheCount(await openTab(), url);
 });
