@@ -29,7 +29,7 @@ pub fn press(event: KeyEvent) {
   action = @listener.press(event, commands) else return
 
   // Holding L down mustn't unlock what it has just locked.
-  if action != :lock or not event.repeat { run(action) }
+  if action != :lock or not event.repeat { run(action, event.time_stamp) }
 }
 
 // What the key begins an entry with, if it's typing. A dialog's keys never come here.
@@ -43,14 +43,14 @@ fn typed_by(event: KeyEvent) -> Text? {
   }
 }
 
-pub fn run(action: Action) {
+pub fn run(action: Action, pressed_at: F64) {
   // Neither way of dropping a preview or a refusal touches the plan.
   claim before planner.go_to(_) {
     action != :discard and (action != :undo or not old proposal.is_open)
   }
 
   match action {
-    :lock => toggle_lock()
+    :lock => toggle_lock(pressed_at)
     :discard => proposal.discard()
     // A preview is the latest thing that she did, so it's the first to be undone.
     :undo => if proposal.is_open { proposal.discard() } else { planner.undo() }
@@ -59,8 +59,16 @@ pub fn run(action: Action) {
   }
 }
 
-// A lock holds the plan's value. On the figure that was just typed, that's never what was meant.
-fn toggle_lock() {
+fn toggle_lock(pressed_at: F64) {
+  // A press that was meant to lock would lift a lock that another tab has set meanwhile.
+  if not planner.was_shown_by(
+    pressed_at,
+    "the change to the lock on {planner.name(cursor.selected)}",
+  ) {
+    return
+  }
+
+  // A lock holds the plan's value. On the figure that was just typed, that's never what was meant.
   if proposal.preview is not none and proposal.request?.scope == cursor.selected {
     return toasts.show("To hold the new value, choose “Accept and lock”.")
   }

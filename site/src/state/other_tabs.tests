@@ -1,5 +1,5 @@
 import json
-import test_tabs { BrowserTab, wait }
+import test_tabs { BrowserTab, css, open_tab, wait }
 import ../page_helpers { choose_update, figure_at, notices, open_plan, select, type_over }
 
 import ../rules/plan { Draft }
@@ -102,6 +102,16 @@ test "changes that are turned away share a notice, and each leaves it when it's 
   select(tab, "Japan", "Mar")
   tab.press("l")
   expect notices(tab) == ["{start} wasn't saved."]
+}
+
+test "two tabs that take turns each build on the other's change" {
+  tabs = [open_plan(), open_tab("/")]
+  for turn, month in ["Jan", "Feb", "Mar", "Apr"] {
+    tab = tabs[turn % 2]
+    select(tab, "Japan", month)
+    if turn < 2 { tab.press("l") } else { tab.click("Lock") }
+    expect notices(tab).is_empty() and tabs.all(it => it.count(css("td.locked")) == turn + 1)
+  }
 }
 
 test "the whole plan can be replaced, whatever another tab has saved" {

@@ -1,4 +1,5 @@
 // The plan, which is saved in the browser, and its history.
+import browser
 import json
 import storage
 import extra/undo
@@ -31,6 +32,17 @@ var known_text = stored_text()
 fn note_outside_change() {
   @history.clear()
   @known_text = stored_text()
+  note_showing()
+}
+
+// When the page had worked out another tab's last save, on the clock of an event's `time_stamp`.
+var shown_at = 0.0
+
+action note_showing() {
+  restart if running
+
+  await next_draw()
+  @shown_at = window.performance.now()
 }
 
 pub live plan = Plan.of(@saved.value) else panic("only a draft that makes a plan is read or saved")
@@ -72,9 +84,18 @@ var turned_away = List<Text>()
 // Whether the plan here is the newest. If it isn't, the change is turned away.
 fn may_save(change: Str) -> Bool {
   @is_behind = stored_text() != @known_text or other_tabs.are_ahead()
+  allow_if(not @is_behind, change)
+}
+
+// Whether another tab's last save had been shown by then. If not, the change is turned away.
+pub fn was_shown_by(pressed_at: F64, change: Str) -> Bool {
+  allow_if(@shown_at <= pressed_at, change)
+}
+
+fn allow_if(is_allowed: Bool, change: Str) -> Bool {
   @turned_away.retain(it => it != change)
-  if @is_behind { @turned_away.push(change) }
-  not @is_behind
+  if not is_allowed { @turned_away.push(change) }
+  is_allowed
 }
 
 // A tab that was frozen is never told of the saves that it missed.

@@ -76,7 +76,7 @@ view LockButton() {
     data-tip="{if @is_locked { "Let go of" } else { "Hold" }} {planner.name(cursor.selected)}"
     data-tip-keys="L"
     on.click={
-      commands.run(:lock)
+      commands.run(:lock, event.time_stamp)
       Window.focus("grid")
     }
   >

@@ -16,13 +16,13 @@ pub view TopBar() {
         label="Undo"
         icon={icons.undo_2}
         disabled={not planner.can_undo and not proposal.is_open}
-        on.click={commands.run(:undo)}
+        on.click={commands.run(:undo, event.time_stamp)}
       />
       <Tool
         label="Redo"
         icon={icons.redo_2}
         disabled={not planner.can_redo}
-        on.click={commands.run(:redo)}
+        on.click={commands.run(:redo, event.time_stamp)}
       />
       <FileTool
         label="Import"
@@ -48,7 +48,11 @@ pub view TopBar() {
         data-tip="Go back to the sample"
         on.click={files.restore_sample()}
       />
-      <Tool label="Help" icon={icons.circle_question_mark} on.click={commands.run(:help)}/>
+      <Tool
+        label="Help"
+        icon={icons.circle_question_mark}
+        on.click={commands.run(:help, event.time_stamp)}
+      />
     </div>
   </header>
 }
