@@ -45,7 +45,13 @@ async function expectFigures(tabs, url, figures, after) {
     for (const tab of tabs) {
       if (when.endsWith("reload")) await open(tab, url);
       for (const [figure, expected] of Object.entries(figures)) {
-        const shown = await textOf(tab, `${figure} b`);
+        // On a slow machine, the save may still be on its way to this tab.
+        let shown = await textOf(tab, `${figure} b`);
+        for (let tries = 0; shown !== expected && tries < 100; tries++) {
+          await sleep(100);
+          shown = await textOf(tab, `${figure} b`);
+        }
+
         check(shown === expected, `${when}, a tab shows ${shown}, and not ${expected}`);
       }
     }
