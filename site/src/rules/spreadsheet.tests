@@ -218,3 +218,43 @@ test "a heading that's there again with a space after it is there twice" {
   expect given(update_header.replace("\n", again) + "Egypt,Beijing,Jun,50,150,60") == twice
   expect complaint(header.replace("\n", again) + "North,Harbin,Beijing,Jan,20,5,10,30,6") == twice
 }
+
+test "a count is refused if it has a non-breaking space beside it" {
+  count = each("5\u{a0}", "\u{a0}5")
+  reason = "Line 2 needs a whole number from 0 to 9,999,999 for booked."
+  expect complaint(header + "North,Harbin,Beijing,Jan,20,{count},10,30") == reason
+  expect given(update_header + "Egypt,Beijing,Jun,{count},") == reason
+}
+
+// What Import and Update each say to a file of one cell, with these headings after the usual ones.
+fn with_extra_columns(headings: Str) -> (Text, Text) {
+  file = header.replace("\n", ",{headings}\n") + "Within China,Yunnan,Beijing,Jan,20,5,10,2000,x,y"
+  (complaint(file), given(file))
+}
+
+test "Import refuses two extra columns with the same heading, unless it's blank, and Update doesn't" {
+  taken = "Yunnan · Beijing · Jan booked 5, Yunnan · Jan places 2000"
+  expect with_extra_columns(each("Note,Note", "Note, note"))
+    == ("Line 1 isn't valid CSV, or has the wrong number of columns.", taken)
+  expect with_extra_columns(each("Note,Source", ",")) == ("none", taken)
+}
+
+test "Import calls the first line malformed if a heading of its own is repeated to the letter" {
+  expect with_extra_columns("Booked,Note")
+    == (
+      "Line 1 isn't valid CSV, or has the wrong number of columns.",
+      "The first line has more than one column called Booked.",
+    )
+}
+
+test "a blank line with too few columns is refused by Import, and skipped by Update" {
+  file = header + ",,\nWithin China,Yunnan,Beijing,Jan,20,5,10,"
+  expect complaint(file) == "Line 2 isn't valid CSV, or has the wrong number of columns."
+  expect given(file) == "Yunnan · Beijing · Jan booked 5"
+}
+
+test "of two faulty lines, the first is the one that's named" {
+  file = header + "Within China,Yunnan,Beijing,13,20,5,10,30\nWithin China,Yunnan"
+  reason = "Line 2 needs a month from Jan to Dec, or from 1 to 12."
+  expect complaint(file) == reason and given(file) == reason
+}

@@ -122,3 +122,16 @@ test "the whole plan can be replaced, whatever another tab has saved" {
   tab.reload()
   expect figure_at(tab, "All destinations", "Year") == 119_893
 }
+
+test "if storage is emptied but the cookie isn't, changes are turned away until a reload" {
+  tab = open_plan()
+  tab.click("Lock")
+  tab.store(:unsent, "plan", none)
+  tab.store(:local, "saves", none)
+  for _ in 0..2 { tab.click("Lock") }
+  expect notices(tab)
+    == ["Another tab changed the plan first, so locking Grand total wasn't saved."]
+  tab.reload()
+  tab.click("Lock")
+  expect notices(tab).is_empty() and tab.stored(:unsent, "plan") is not none
+}
