@@ -1,8 +1,11 @@
-// A plan that's small enough to work out by hand.
+// What the tests of the rules share, starting with a plan that's small enough to work out by hand.
 import random
 import ./catalog { Catalog, Region }
 import ./plan { Draft, Plan }
+import ./request { Request, Total }
+import ./sample { sample_catalog }
 import ./scope { Count, Dimension, Scope }
+import ./spread { spread }
 import ./update { Update }
 
 pub const small_catalog = Catalog {
@@ -14,10 +17,12 @@ pub const small_catalog = Catalog {
 }
 
 // Reads a name such as "Japan//Q1", which has the destination, the branch and the month.
-pub fn figure(name: Str) -> Scope {
+pub fn figure(name: Str, catalog: Catalog = small_catalog) -> Scope {
   parts = "{name}//".split('/').list()
-  small_catalog.find(parts[0], parts[1], parts[2]) else panic("there's no figure {name}")
+  catalog.find(parts[0], parts[1], parts[2]) else panic("there's no figure {name}")
 }
+
+pub fn sample_figure(name: Str) -> Scope { figure(name, catalog: sample_catalog()) }
 
 // Gives each cell beneath a named figure that count. Later names win, and the rest get 0.
 fn counts(settings: [(Str, Count)]) -> List<Count> {
@@ -66,7 +71,28 @@ pub fn ringed_draft() -> Draft {
 
 pub fn checked(draft: Draft) -> Plan { Plan.of(draft) else panic("the draft breaks a rule") }
 
-pub fn totals(plan: Plan, names: [Str]) -> List<Int> { names.map(name => plan.total(figure(name))) }
+pub fn total_of(plan: Plan, name: Str) -> Int { plan.total(figure(name, catalog: plan.catalog)) }
+
+pub fn totals(plan: Plan, names: [Str]) -> List<Int> { names.map(name => total_of(plan, name)) }
+
+pub fn by_branch(plan: Plan, destination: Str, month: Str) -> List<Int> {
+  plan.catalog.branches.map(branch => total_of(plan, "{destination}/{branch}/{month}"))
+}
+
+pub fn request_for(plan: Plan, name: Str, travelers: Total) -> Request {
+  Request { scope: figure(name, catalog: plan.catalog), travelers }
+}
+
+pub fn after_typing(plan: Plan, name: Str, travelers: Total) -> Plan {
+  :placed(after) =
+    spread(plan, request_for(plan, name, travelers)) else panic("{name} wasn't placed")
+  after
+}
+
+// Whether each count is its share, rounded up or down.
+pub fn is_rounded_from(counts: [Int], shares: [F64]) -> Bool {
+  List.filled_by(shares.size, at => (F64(counts[at]) - shares[at]).abs()).all(gap => gap < 1.0)
+}
 
 // Generated plans. Few figures are on offer, so that they often overlap.
 

@@ -5,10 +5,10 @@ import ./catalog { Catalog, Region, max_branches, max_destinations, month_names 
 import ./evenness {
   expect_like_cells_scaled_alike, expect_reshaped_alike, expect_update_scaled_alike,
 }
-import ./helpers { checked }
+import ./helpers { checked, figure, request_for }
 import ./plan { Draft, Plan }
 import ./refusal { blockers_of, explain }
-import ./request { Request, Total }
+import ./request { Total }
 import ./reshape { reshape }
 import ./scope { Count, Dimension, Scope, total }
 import ./spread { spread }
@@ -53,13 +53,6 @@ fn with_locks(draft: Draft, depths: [(Dimension, Int)]) -> Plan {
   checked(Draft { ..draft, locks })
 }
 
-// Reads a name such as "Region 0//Q1".
-fn asking(plan: Plan, name: Str, travelers: Total) -> Request {
-  parts = "{name}//".split('/').list()
-  scope = plan.catalog.find(parts[0], parts[1], parts[2]) else panic("there's no figure {name}")
-  Request { scope, travelers }
-}
-
 table Locking | depths: List<(Dimension, Int)> {
   unlocked    | []
   crossing    | [(:destination, 1), (:branch, 1)]
@@ -85,7 +78,7 @@ fn Trial.plan(self) -> Plan { with_locks(largest_draft(0, 8, 300, 0), @locking.d
 // Does all that the page waits for, and returns the value that it would preview or offer.
 fn Trial.run(self) -> Int? {
   plan = @plan()
-  request = asking(plan, @figure, @typed)
+  request = request_for(plan, @figure, @typed)
   match spread(plan, request) {
     :placed(after) => after.total(request.scope)
     else => explain(plan, request).nearest
@@ -95,7 +88,7 @@ fn Trial.run(self) -> Int? {
 // What the script needs, to try the same thing on the built page.
 fn Trial.as_json(self) -> Text {
   plan = @plan()
-  scope = asking(plan, @figure, @typed).scope
+  scope = figure(@figure, catalog: plan.catalog)
   json.encode((plan.draft(), scope, Int(@typed), Int(@fits)))
 }
 
@@ -107,19 +100,19 @@ test "at the largest size, each trial is placed, or is offered the nearest value
 test "at the largest size, like cells are scaled alike" {
   trial = each(Trial.all.filter(it => it.typed == it.fits))
   plan = trial.plan()
-  request = asking(plan, trial.figure, trial.typed)
+  request = request_for(plan, trial.figure, trial.typed)
   :placed(after) = spread(plan, request) else panic("it fits")
   expect_like_cells_scaled_alike(plan, request.scope, after)
 }
 
 test "a change that fits is placed, though the first search for whole travelers runs out" {
   plan = with_locks(largest_draft(5, 4, 3000, 25), [(:destination, 1), (:branch, 1), (:month, 1)])
-  expect spread(plan, asking(plan, "Place 0.1", 40_198)) is :placed(_)
+  expect spread(plan, request_for(plan, "Place 0.1", 40_198)) is :placed(_)
 }
 
 test "with every destination, branch and month locked, a figure with no bookings can be emptied" {
   plan = with_locks(largest_draft(0, 4, 300, 0), Locking.every_edge.depths)
-  expect spread(plan, asking(plan, "Region 1/Branch 2", 0)) is :placed(_)
+  expect spread(plan, request_for(plan, "Region 1/Branch 2", 0)) is :placed(_)
 }
 
 // test/largest.mjs limits how long each of these may take too. `sold_out` is the percentage of
@@ -206,7 +199,7 @@ fn Shaping.plan(self, seed: u32 = 0) -> Plan {
   with_locks(draft, @locking.depths)
 }
 
-fn Shaping.scope(self, plan: Plan) -> Scope { asking(plan, @figure, 0).scope }
+fn Shaping.scope(self, plan: Plan) -> Scope { figure(@figure, catalog: plan.catalog) }
 
 fn Shaping.run(self, seed: u32 = 0) -> Bool {
   plan = @plan(seed: seed)

@@ -1,53 +1,43 @@
 import random
 import ./changes { changes_between }
-import ./helpers { Pick, checked, figure, random_draft, small_draft, totals }
-import ./sample { sample_catalog, sample_plan }
+import ./helpers {
+  Pick, after_typing, checked, figure, random_draft, sample_figure, small_draft, total_of, totals,
+}
+import ./sample { sample_plan }
 import ./scope { Count }
-import ./spread { open_months, sizes_of, spread }
+import ./spread { open_months, sizes_of }
 
 pub fn reshaped(plan: Plan, scope: Scope) -> Plan {
   :placed(after) = reshape(plan, scope) else panic("the present targets are one way")
   after
 }
 
-// Reads a name such as "Italy//Sep".
-fn in_sample(name: Str) -> Scope {
-  parts = "{name}//".split('/').list()
-  sample_catalog().find(parts[0], parts[1], parts[2]) else panic("there's no figure {name}")
-}
-
-fn amount(plan: Plan, name: Str) -> Int { plan.total(in_sample(name)) }
-
 test "a row that one typed cell has spoiled gets last year's shape back" {
-  var plan = sample_plan()
-  for (name, travelers) in [("Iceland/Beijing/Mar", 2), ("Iceland", 300)] {
-    :placed(next) =
-      spread(plan, Request { scope: in_sample(name), travelers }) else panic("it fits")
-    plan = next
-  }
-
-  expect amount(plan, "Iceland/Beijing/Mar") == 120 and amount(plan, "Iceland/Shanghai/Mar") == 0
-  after = reshaped(plan, in_sample("Iceland"))
-  expect amount(after, "Iceland") == 300 and amount(after, "") == 120_193
-  expect amount(after, "Iceland/Beijing/Mar") is 6 | 7
-  expect amount(after, "Iceland/Shanghai/Mar") is 7 | 8
-  expect amount(after, "Iceland/Shanghai/Jul") is 17 | 18
+  plan = after_typing(after_typing(sample_plan(), "Iceland/Beijing/Mar", 2), "Iceland", 300)
+  expect total_of(plan, "Iceland/Beijing/Mar") == 120
+    and total_of(plan, "Iceland/Shanghai/Mar") == 0
+  after = reshaped(plan, sample_figure("Iceland"))
+  expect total_of(after, "Iceland") == 300 and total_of(after, "") == 120_193
+  expect total_of(after, "Iceland/Beijing/Mar") is 6 | 7
+  expect total_of(after, "Iceland/Shanghai/Mar") is 7 | 8
+  expect total_of(after, "Iceland/Shanghai/Jul") is 17 | 18
 }
 
 test "in a region's month, each destination keeps its part, even if that's nothing" {
   plan = sample_plan()
-  after = reshaped(plan, in_sample("Long haul//Sep"))
-  expect ["Italy", "Egypt", "New Zealand", "Iceland"].map(it => amount(after, "{it}//Sep"))
+  after = reshaped(plan, sample_figure("Long haul//Sep"))
+  expect ["Italy", "Egypt", "New Zealand", "Iceland"].map(it => total_of(after, "{it}//Sep"))
     == [550, 200, 144, 0]
-  expect amount(plan, "Italy/Beijing/Sep") == 205
-    and amount(after, "Italy/Beijing/Sep") is 192 | 193
-  expect amount(plan, "Italy/Shanghai/Sep") == 198
-    and amount(after, "Italy/Shanghai/Sep") is 207 | 208
-  expect changes_between(plan, after).all(change => in_sample("Long haul//Sep").has(change.cell))
+  expect total_of(plan, "Italy/Beijing/Sep") == 205
+    and total_of(after, "Italy/Beijing/Sep") is 192 | 193
+  expect total_of(plan, "Italy/Shanghai/Sep") == 198
+    and total_of(after, "Italy/Shanghai/Sep") is 207 | 208
+  expect changes_between(plan, after)
+    .all(change => sample_figure("Long haul//Sep").has(change.cell))
 }
 
 test "nothing moves where each destination's part is one cell, or is empty" {
-  scope = in_sample(each("Japan/Beijing/Mar", "East Asia/Beijing/Mar", "Iceland"))
+  scope = sample_figure(each("Japan/Beijing/Mar", "East Asia/Beijing/Mar", "Iceland"))
   expect reshape(sample_plan(), scope) == :placed(sample_plan())
 }
 

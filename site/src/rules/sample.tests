@@ -1,28 +1,28 @@
+import ./helpers {
+  after_typing, by_branch, figure, is_rounded_from, sample_figure, total_of, totals,
+}
 import ./refusal { explain }
 import ./request { Request, Total }
 import ./spread { spread }
 import ./spreadsheet { read_csv, write_csv }
 
-fn figure(destination: Str = "", branch: Str = "", month: Str = "") -> Scope {
-  sample_catalog().find(destination, branch, month) else panic("it's in the sample")
-}
-
 test "the sample has an empty row, a full month and two locks" {
   plan = sample_plan()
   expect plan.cells.size == 576 and plan.locks.size == 2
-  expect plan.total(figure("Iceland")) == 0
-  april = figure("Japan", month: "Apr")
+  expect total_of(plan, "Iceland") == 0
+  april = sample_figure("Japan//Apr")
   expect plan.ceilings.any(it => it.scope == april and it.places == plan.total(april))
 }
 
 test "at full size, a small change reaches every destination and month in proportion" {
   var plan = sample_plan()
-  plan.unlock(figure("Hainan", month: "Q1"))
-  plan.unlock(figure("Singapore", month: "Jul"))
-  before = plan.total(figure())
-  :placed(after) =
-    spread(plan, Request { scope: figure(), travelers: before - 100 }) else panic("it fits")
-  for scope in Tour.all.map(it => figure(it.label)) + branches.map(it => figure(branch: it)) {
+  plan.unlock(sample_figure("Hainan//Q1"))
+  plan.unlock(sample_figure("Singapore//Jul"))
+  before = total_of(plan, "")
+  :placed(after) = spread(plan, Request { scope: sample_figure(""), travelers: before - 100 })
+    else panic("it fits")
+  for scope in Tour.all.map(it => sample_figure(it.label))
+      + branches.map(it => sample_figure("/{it}")) {
     moved = plan.total(scope) - after.total(scope)
     expect (moved * before - plan.total(scope) * 100).abs() < before
   }
@@ -30,65 +30,51 @@ test "at full size, a small change reaches every destination and month in propor
 
 test "at full size, a figure goes as far as it can with every edge of the cube locked" {
   var plan = sample_plan()
-  for tour in Tour.all { plan.lock(figure(tour.label)) }
-  for branch in branches { plan.lock(figure(branch: branch)) }
-  for quarter in 1..=4 { plan.lock(figure(month: "Q{quarter}")) }
-  scope = figure("East Asia", "Shanghai", "Q3")
+  for tour in Tour.all { plan.lock(sample_figure(tour.label)) }
+  for branch in branches { plan.lock(sample_figure("/{branch}")) }
+  for quarter in 1..=4 { plan.lock(sample_figure("//Q{quarter}")) }
+  scope = sample_figure("East Asia/Shanghai/Q3")
   nearest = explain(plan, Request { scope, travelers: 999_999 }).nearest else 0
   expect nearest > plan.total(scope)
   expect spread(plan, Request { scope, travelers: nearest }) is :placed(_)
   expect spread(plan, Request { scope, travelers: nearest + 1 }) is :impossible
 }
 
-fn after_typing(plan: Plan, scope: Scope, travelers: Total) -> Plan {
-  :placed(after) = spread(plan, Request { scope, travelers }) else panic("it fits")
-  after
-}
-
-fn iceland_by_branch(plan: Plan, month: Str) -> List<Int> {
-  branches.map(branch => plan.total(figure("Iceland", branch, month)))
-}
-
-fn rounds(counts: [Int], shares: [F64]) -> Bool {
-  List.filled_by(shares.size, at => F64(counts[at]) - shares[at]).all(gap => gap.abs() < 1.0)
-}
-
 test "an empty month goes by last year's branches, up to and including its last place" {
-  july = figure("Iceland", month: "Jul")
-  expect iceland_by_branch(after_typing(sample_plan(), july, 259), "Jul") == [97, 106, 37, 19]
-  full = after_typing(sample_plan(), july, 260)
-  expect rounds(iceland_by_branch(full, "Jul"), [97.01, 106.07, 37.51, 19.40])
+  expect by_branch(after_typing(sample_plan(), "Iceland//Jul", 259), "Iceland", "Jul")
+    == [97, 106, 37, 19]
+  full = after_typing(sample_plan(), "Iceland//Jul", 260)
+  expect is_rounded_from(by_branch(full, "Iceland", "Jul"), [97.01, 106.07, 37.51, 19.40])
 }
 
 test "an empty quarter that's filled to its places goes by last year's branches" {
-  after = after_typing(sample_plan(), figure("Iceland", month: "Q3"), 620)
-  expect ["Jul", "Aug", "Sep"].map(month => after.total(figure("Iceland", month: month)))
-    == [260, 220, 140]
-  expect rounds(iceland_by_branch(after, "Aug"), [80.93, 90.05, 31.92, 17.10])
+  after = after_typing(sample_plan(), "Iceland//Q3", 620)
+  expect totals(after, ["Iceland//Jul", "Iceland//Aug", "Iceland//Sep"]) == [260, 220, 140]
+  expect is_rounded_from(by_branch(after, "Iceland", "Aug"), [80.93, 90.05, 31.92, 17.10])
 }
 
 test "a branch that's locked at nothing leaves a full month to the others, by their last year" {
   var plan = sample_plan()
-  plan.lock(figure("Iceland", "Beijing", "Jul"))
-  after = after_typing(plan, figure("Iceland", month: "Jul"), 260)
-  expect rounds(iceland_by_branch(after, "Jul"), [0.0, 169.21, 59.84, 30.95])
+  plan.lock(sample_figure("Iceland/Beijing/Jul"))
+  after = after_typing(plan, "Iceland//Jul", 260)
+  expect is_rounded_from(by_branch(after, "Iceland", "Jul"), [0.0, 169.21, 59.84, 30.95])
 }
 
 test "an empty row is filled the same way through its region, with the other destinations locked" {
   var plan = sample_plan()
-  for name in ["Italy", "Egypt", "New Zealand"] { plan.lock(figure(name)) }
-  after = after_typing(plan, figure("Long haul"), 14_767)
-  expect rounds(iceland_by_branch(after, ""), [661.004, 765.98, 255.18, 137.84])
-  expect after.targets == after_typing(plan, figure("Iceland"), 1820).targets
+  for name in ["Italy", "Egypt", "New Zealand"] { plan.lock(sample_figure(name)) }
+  after = after_typing(plan, "Long haul", 14_767)
+  expect is_rounded_from(by_branch(after, "Iceland", ""), [661.004, 765.98, 255.18, 137.84])
+  expect after.targets == after_typing(plan, "Iceland", 1820).targets
 }
 
 test "an empty row is filled the same way when it makes up for a cut under locked quarters" {
   var plan = sample_plan()
-  for name in ["Egypt", "New Zealand"] { plan.lock(figure(name)) }
-  for quarter in 1..=4 { plan.lock(figure("Long haul", month: "Q{quarter}")) }
-  after = after_typing(plan, figure("Italy"), plan.total(figure("Italy")) - 1820)
-  expect rounds(iceland_by_branch(after, ""), [661.004, 765.98, 255.18, 137.84])
-  expect rounds(iceland_by_branch(after, "Jul"), [97.01, 106.07, 37.51, 19.40])
+  for name in ["Egypt", "New Zealand"] { plan.lock(sample_figure(name)) }
+  for quarter in 1..=4 { plan.lock(sample_figure("Long haul//Q{quarter}")) }
+  after = after_typing(plan, "Italy", total_of(plan, "Italy") - 1820)
+  expect is_rounded_from(by_branch(after, "Iceland", ""), [661.004, 765.98, 255.18, 137.84])
+  expect is_rounded_from(by_branch(after, "Iceland", "Jul"), [97.01, 106.07, 37.51, 19.40])
 }
 
 // The sample's file, with a fifth branch that has no targets and no last year but for these lines.
@@ -97,10 +83,9 @@ pub fn xian_file(lines: [Text] = []) -> Text {
 }
 
 // Types over a destination's branch, and returns those of its months that are in the period.
-fn months_after_typing(file: Str, names: [Str; 3], travelers: Total) -> List<Int> {
+fn months_after_typing(file: Str, name: Str, travelers: Total) -> List<Int> {
   plan = read_csv(file)
-  scope = plan.catalog.find(names[0], names[1], names[2]) else panic("it's in the file")
-  after = after_typing(plan, scope, travelers)
+  (scope, after) = (figure(name, catalog: plan.catalog), after_typing(plan, name, travelers))
   plan.cells.filter(cell => scope.has(cell)).map(cell => after.total(Scope.only(cell)))
 }
 
@@ -110,17 +95,17 @@ test "a new branch borrows its destination's season, whatever it sold elsewhere 
     "Within China,Hainan,Xi'an,Feb,0,0,400,",
   ]
   file = if each(false, true) { xian_file(winter) } else { xian_file() }
-  expect rounds(months_after_typing(file, ["Xinjiang", "Xi'an", ""], 936), [
+  expect is_rounded_from(months_after_typing(file, "Xinjiang/Xi'an", 936), [
     21.3, 26.0, 11.7, 37.0, 72.4, 125.7, 175.5, 178.1, 143.2, 110.7, 15.9, 18.5,
   ])
 }
 
 test "a borrowed season stops at the places" {
-  expect months_after_typing(xian_file(), ["Xinjiang", "Xi'an", "Q3"], 700) == [252, 240, 208]
+  expect months_after_typing(xian_file(), "Xinjiang/Xi'an/Q3", 700) == [252, 240, 208]
 }
 
 test "a new destination borrows its region's season, for its branch or else for them all" {
   file = xian_file(List.filled_by(12, at => "Within China,Tibet,Xi'an,{at + 1},0,0,0,1000"))
-  expect rounds(months_after_typing(file, ["Tibet", "Beijing", "Q1"], 300), [99.05, 126.92, 74.03])
-  expect rounds(months_after_typing(file, ["Tibet", "Xi'an", "Q1"], 300), [96.07, 130.46, 73.47])
+  expect is_rounded_from(months_after_typing(file, "Tibet/Beijing/Q1", 300), [99.05, 126.92, 74.03])
+  expect is_rounded_from(months_after_typing(file, "Tibet/Xi'an/Q1", 300), [96.07, 130.46, 73.47])
 }

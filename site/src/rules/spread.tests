@@ -1,108 +1,110 @@
 import random
 import ./helpers {
-  Percent, Pick, checked, figure, random_draft, small_catalog, small_draft, tangled_draft, totals,
+  Percent, Pick, after_typing, checked, figure, random_draft, request_for, small_catalog,
+  small_draft, tangled_draft, totals,
 }
 import ./plan { Draft }
 import ./refusal { explain }
 import ./request { Total }
 
-fn try_typing(draft: Draft, name: Str, travelers: Total) -> Outcome {
-  spread(checked(draft), Request { scope: figure(name), travelers })
-}
-
-fn after_typing(draft: Draft, name: Str, travelers: Total) -> Plan {
-  :placed(after) = try_typing(draft, name, travelers) else panic("{name} wasn't placed")
-  after
+fn try_typing(plan: Plan, name: Str, travelers: Total) -> Outcome {
+  spread(plan, request_for(plan, name, travelers))
 }
 
 const first_quarter: List<Text> = ["Japan//Jan", "Japan//Feb", "Japan//Mar"]
 const rising: [(Str, Count)] = [("", 5), ("Japan//Jan", 10), ("Japan//Feb", 20), ("Japan//Mar", 30)]
 
 test "a quarter spreads over its months in proportion, and nothing else moves" {
-  after = after_typing(small_draft(rising), "Japan//Q1", 180)
+  after = after_typing(checked(small_draft(rising)), "Japan//Q1", 180)
   expect totals(after, first_quarter) == [30, 60, 90]
   expect totals(after, ["Japan/Beijing/Jan", "Japan//Q2", "Thailand"]) == [15, 30, 120]
 }
 
 test "a destination's months are rounded to the nearest, before their branches are" {
   // The months' shares are 26.67, 53.33 and 80. By the branch, they'd round to 13 + 13 and 27 + 27.
-  expect totals(after_typing(small_draft(rising), "Japan//Q1", 160), first_quarter) == [27, 53, 80]
+  expect totals(after_typing(checked(small_draft(rising)), "Japan//Q1", 160), first_quarter)
+    == [27, 53, 80]
 }
 
 test "a locked cell holds, and the others take all of the change" {
-  after = after_typing(small_draft(rising, locks: ["Japan//Feb"]), "Japan//Q1", 200)
+  after = after_typing(checked(small_draft(rising, locks: ["Japan//Feb"])), "Japan//Q1", 200)
   expect totals(after, first_quarter) == [40, 40, 120]
 }
 
 test "a cut stops at confirmed bookings" {
-  after = after_typing(small_draft(rising, booked: [("Japan//Mar", 24)]), "Japan//Q1", 60)
+  after = after_typing(checked(small_draft(rising, booked: [("Japan//Mar", 24)])), "Japan//Q1", 60)
   expect totals(after, first_quarter) == [4, 8, 48]
 }
 
 test "a rise stops at the places, which the branches share" {
-  draft = small_draft(rising, places: [("Japan//Mar", 66)])
-  expect totals(after_typing(draft, "Japan//Q1", 186), first_quarter) == [40, 80, 66]
-  expect totals(after_typing(draft, "Japan/Beijing/Q1", 96), first_quarter) == [30, 60, 66]
-  expect try_typing(draft, "Japan/Beijing/Mar", 37) is :impossible
+  plan = checked(small_draft(rising, places: [("Japan//Mar", 66)]))
+  expect totals(after_typing(plan, "Japan//Q1", 186), first_quarter) == [40, 80, 66]
+  expect totals(after_typing(plan, "Japan/Beijing/Q1", 96), first_quarter) == [30, 60, 66]
+  expect try_typing(plan, "Japan/Beijing/Mar", 37) is :impossible
 }
 
 test "a change beneath a locked total is made up by the rest of it" {
-  after = after_typing(small_draft(rising, locks: ["Japan//Q1"]), "Japan//Jan", 70)
+  after = after_typing(checked(small_draft(rising, locks: ["Japan//Q1"])), "Japan//Jan", 70)
   expect totals(after, first_quarter) == [70, 20, 30]
 }
 
 test "a locked total that crosses the typed one holds too" {
-  after = after_typing(small_draft([("", 10)], locks: ["//Jan"]), "Asia//Q1", 160)
+  after = after_typing(checked(small_draft([("", 10)], locks: ["//Jan"])), "Asia//Q1", 160)
   expect totals(after, ["//Jan", "Asia//Q1", "Europe//Feb", "//Q2"]) == [80, 160, 40, 240]
   expect totals(after, ["Asia//Jan", "Europe//Jan"]) == [47, 33]
 }
 
 test "a lock that has nothing to do with the change isn't raided for places" {
-  draft = small_draft([("", 10)], places: [("Japan//Jan", 20)], locks: ["/Shanghai"])
-  expect try_typing(draft, "Japan/Beijing/Jan", 11) is :impossible
+  plan = checked(small_draft([("", 10)], places: [("Japan//Jan", 20)], locks: ["/Shanghai"]))
+  expect try_typing(plan, "Japan/Beijing/Jan", 11) is :impossible
 }
 
 test "a locked figure can't be typed over" {
-  expect try_typing(small_draft(rising, locks: ["Asia"]), "Asia", 500) is :impossible
+  expect try_typing(checked(small_draft(rising, locks: ["Asia"])), "Asia", 500) is :impossible
 }
 
 const summer: [(Str, Count)] = [("Iceland//Jun", 10), ("Iceland//Jul", 30), ("Italy//May", 8)]
 
 test "an empty row borrows last year's shape" {
-  after = after_typing(small_draft([("Italy", 9)], last_year: summer), "Iceland", 200)
+  after = after_typing(checked(small_draft([("Italy", 9)], last_year: summer)), "Iceland", 200)
   expect totals(after, ["Iceland//Jun", "Iceland//Jul", "Iceland/Beijing"]) == [50, 150, 100]
 }
 
 test "an empty row with no history borrows its region's, or failing that is spread evenly" {
-  draft = small_draft([], last_year: [("Italy//May", 1), ("Italy//Oct", 3)])
-  expect totals(after_typing(draft, "Iceland", 80), ["Iceland//May", "Iceland//Oct"]) == [20, 60]
-  expect totals(after_typing(draft, "Japan//Q1", 60), first_quarter) == [20, 20, 20]
+  plan = checked(small_draft([], last_year: [("Italy//May", 1), ("Italy//Oct", 3)]))
+  expect totals(after_typing(plan, "Iceland", 80), ["Iceland//May", "Iceland//Oct"]) == [20, 60]
+  expect totals(after_typing(plan, "Japan//Q1", 60), first_quarter) == [20, 20, 20]
 }
 
 test "an empty row stays empty until its neighbors are full" {
-  draft = small_draft([("Italy", 10)], last_year: summer, places: [("Italy", 30)])
-  expect totals(after_typing(draft, "Europe", 360), ["Italy", "Iceland"]) == [360, 0]
-  expect totals(after_typing(draft, "Europe", 440), ["Iceland//Jun", "Iceland//Jul"]) == [20, 60]
+  plan = checked(small_draft([("Italy", 10)], last_year: summer, places: [("Italy", 30)]))
+  expect totals(after_typing(plan, "Europe", 360), ["Italy", "Iceland"]) == [360, 0]
+  expect totals(after_typing(plan, "Europe", 440), ["Iceland//Jun", "Iceland//Jul"]) == [20, 60]
 }
 
 test "an empty row that has to make up for crossing locks still goes by last year's shape" {
   quarters: List<Str> = ["Europe//Q1", "Europe//Q2", "Europe//Q3", "Europe//Q4"]
-  after =
-    after_typing(small_draft([("Italy", 100)], last_year: summer, locks: quarters), "Italy", 2392)
+  after = after_typing(
+    checked(small_draft([("Italy", 100)], last_year: summer, locks: quarters)),
+    "Italy",
+    2392,
+  )
   expect totals(after, ["Iceland//Jun", "Iceland//Jul"]) == [2, 6]
 }
 
 test "a plan of the largest counts is spread exactly" {
-  draft = small_draft([("", 3_000_000), ("Japan", 1)], places: [("", 9_999_999)], locks: ["//Q1"])
-  after = after_typing(draft, "Europe", 200_000_001)
+  plan = checked(small_draft([("", 3_000_000), ("Japan", 1)], places: [("", 9_999_999)], locks: [
+    "//Q1",
+  ]))
+  after = after_typing(plan, "Europe", 200_000_001)
   expect totals(after, ["Europe", "//Q1", "Japan//Q2"]) == [200_000_001, 54_000_006, 6]
-  expect try_typing(draft, "", 9_999_999_999) is :impossible
+  expect try_typing(plan, "", 9_999_999_999) is :impossible
 }
 
 test "locks that leave only halves of travelers place nothing" {
-  draft = tangled_draft()
-  expect try_typing(draft, "Asia//Jan", 41) is :unsolved
-  expect totals(after_typing(draft, "Asia//Jan", 42), ["Japan/Shanghai/Jan"]) == [11]
+  plan = checked(tangled_draft())
+  expect try_typing(plan, "Asia//Jan", 41) is :unsolved
+  expect totals(after_typing(plan, "Asia//Jan", 42), ["Japan/Shanghai/Jan"]) == [11]
 }
 
 fn added_up(plan: Plan, scope: Scope) -> Int {

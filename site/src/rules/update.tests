@@ -1,5 +1,8 @@
 import ./changes { changes_between }
-import ./helpers { checked, figure, random_draft, random_update, small_draft, small_update, totals }
+import ./helpers {
+  by_branch, checked, is_rounded_from, random_draft, random_update, sample_figure, small_draft,
+  small_update, total_of, totals,
+}
 import ./sample { sample_catalog, sample_plan }
 import ./spreadsheet { read_update }
 
@@ -14,18 +17,6 @@ pub fn file_of(lines: [Str]) -> Update {
   read_update(text, sample_catalog()) catch unusable { panic("{unusable.reason}") }
 }
 
-fn named(destination: Str = "", branch: Str = "", month: Str = "") -> Scope {
-  sample_catalog().find(destination, branch, month) else panic("it's in the sample")
-}
-
-fn by_branch(plan: Plan, destination: Str, month: Str) -> List<Int> {
-  plan.catalog.branches.map(branch => plan.total(named(destination, branch, month)))
-}
-
-fn is_rounded_from(targets: [Int], shares: [F64]) -> Bool {
-  List.filled_by(shares.size, at => (F64(targets[at]) - shares[at]).abs()).all(gap => gap < 1.0)
-}
-
 fn moves_only(after: Plan, scope: Scope) -> Bool {
   changes_between(sample_plan(), after).all(change => scope.has(change.cell))
 }
@@ -35,19 +26,19 @@ test "numbers that still fit move no target" {
   after =
     placed(plan, file_of(["Japan,Beijing,Mar,300,", "Egypt,Chengdu,1月,60,", "Italy,,10,,900"]))
   expect after.targets == plan.targets and after.locks == plan.locks
-  expect total(after.cells, after.booked, named()) == 39_957
+  expect total(after.cells, after.booked, sample_figure("")) == 39_957
 }
 
 test "a cell rises to its bookings, even an empty one" {
   after = placed(sample_plan(), file_of(["Japan,Shanghai,Mar,760,", "Iceland,Beijing,Mar,2,"]))
   expect changes_between(sample_plan(), after).map(it => "{it.from} to {it.to}")
     == ["705 to 760", "0 to 2"]
-  expect after.total(named()) == 119_950
+  expect total_of(after, "") == 119_950
 }
 
 test "in a full month, one branch's bookings take the others' unbooked places" {
   after = placed(sample_plan(), file_of(["Japan,Shanghai,Apr,1200,"]))
-  april = named("Japan", month: "Apr")
+  april = sample_figure("Japan//Apr")
   expect is_rounded_from(by_branch(after, "Japan", "Apr"), [662.75, 1200.0, 337.45, 260.8])
   expect after.total(april) == 2461 and moves_only(after, april)
 }
@@ -57,22 +48,21 @@ test "a month comes down to its places, and under a locked grand total the rest 
   update = file_of(["Thailand,,Feb,,1970"])
   after = placed(plan, update)
   expect by_branch(after, "Thailand", "Feb") == [364, 505, 597, 504]
-  expect after.total(named()) == 119_549
+  expect total_of(after, "") == 119_549
 
-  plan.lock(named())
+  plan.lock(sample_figure(""))
   held = placed(plan, update)
   expect by_branch(held, "Thailand", "Feb") == [364, 505, 597, 504]
-  expect [named(), named("Iceland"), named("Japan", month: "Apr")].map(it => held.total(it))
-    == [119_893, 0, 2461]
+  expect totals(held, ["", "Iceland", "Japan//Apr"]) == [119_893, 0, 2461]
 }
 
 test "a locked quarter's other months make up for the places that one loses" {
   after = placed(sample_plan(), file_of(["Hainan,,Feb,,2500"]))
-  quarter = named("Hainan", month: "Q1")
+  quarter = sample_figure("Hainan//Q1")
   expect is_rounded_from(by_branch(after, "Hainan", "Jan"), [944.38, 574.18, 301.12, 507.26])
   expect is_rounded_from(by_branch(after, "Hainan", "Feb"), [893.69, 616.71, 369.31, 620.29])
   expect is_rounded_from(by_branch(after, "Hainan", "Mar"), [641.1, 388.54, 233.13, 344.29])
-  expect after.total(named("Hainan", month: "Feb")) == 2500
+  expect total_of(after, "Hainan//Feb") == 2500
   expect after.total(quarter) == 6434 and moves_only(after, quarter)
 }
 
@@ -81,18 +71,18 @@ test "a month that's locked above its new places can't be placed until it's unlo
   update = file_of(["Singapore,,Jul,,1200", "Japan,Beijing,Mar,300,"])
   expect fit(plan, update) is :impossible and update.overbookings(plan).is_empty()
 
-  plan.unlock(named("Singapore", month: "Jul"))
+  plan.unlock(sample_figure("Singapore//Jul"))
   after = placed(plan, update)
   expect is_rounded_from(by_branch(after, "Singapore", "Jul"), [261.85, 355.76, 426.19, 156.21])
-  expect after.total(named()) == 119_764
+  expect total_of(after, "") == 119_764
 }
 
 test "every month that would have more bookings than places is found" {
   (plan, update) = (sample_plan(), file_of(["Italy,Beijing,Oct,750,", "Egypt,,Jan,,390"]))
   expect fit(plan, update) is :impossible
   expect update.overbookings(plan) == [
-    Overbooking { pool: named("Italy", month: "Oct"), booked: 803, places: 793 },
-    Overbooking { pool: named("Egypt", month: "Jan"), booked: 400, places: 390 },
+    Overbooking { pool: sample_figure("Italy//Oct"), booked: 803, places: 793 },
+    Overbooking { pool: sample_figure("Egypt//Jan"), booked: 400, places: 390 },
   ]
 }
 
@@ -120,9 +110,9 @@ test "a cell that rises to its bookings also takes its share for a lock, by its 
 
 test "a cell that helps to keep a locked quarter can end above its new bookings" {
   after = placed(sample_plan(), file_of(["Hainan,,Feb,,2500", "Hainan,Beijing,Jan,880,"]))
-  cell = named("Hainan", "Beijing", "Jan")
+  cell = sample_figure("Hainan/Beijing/Jan")
   expect sample_plan().total(cell) == 875 and after.total(cell) is 944 | 945
-  expect after.total(named("Hainan", month: "Q1")) == 6434
+  expect total_of(after, "Hainan//Q1") == 6434
 }
 
 test "an empty row makes up for a lock only when its neighbors are full, and by last year" {
@@ -148,7 +138,8 @@ test "a branch's lock takes no unbooked places from another branch in a month th
   expect fit(plan, small_update(places: [("Japan//Jan", 7)])) is :impossible
 }
 
-// The ticket's first two rules, one after the other, for one destination's month.
+// A plain model of one destination's month, where nothing is locked. Each cell rises to its
+// bookings, and then the month comes down to its places.
 fn shares_in(plan: Plan, update: Update, pool: Ceiling) -> List<(Size, F64)> {
   cells =
     List.filled_by(plan.cells.size, at => Size(at)).filter(at => pool.scope.has(plan.cells[at]))
@@ -172,7 +163,7 @@ fn shares_in(plan: Plan, update: Update, pool: Ceiling) -> List<(Size, F64)> {
   shares
 }
 
-test "with no locks, each cell is what the first two rules give it, rounded up or down" (
+test "with no locks, each cell is its share of its month, or its bookings, rounded up or down" (
   seed: u32,
   update_seed: u32,
 ) {

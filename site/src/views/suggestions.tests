@@ -1,5 +1,6 @@
 import test_tabs { BrowserTab, css, open_tab }
 import ../page_helpers { figure_at, figures, is_marked, open_plan, select, summary, type_over }
+import ../rules/helpers { sample_figure }
 import ../rules/sample { sample_plan }
 
 with test_tabs
@@ -148,11 +149,10 @@ test "another value in place of the suggestion's is a new preview, without its l
 // Only Italy can give way, and it has too few travelers who haven't booked.
 fn open_refused_trade() -> BrowserTab {
   var plan = sample_plan()
-  for name in ["Within China", "Southeast Asia", "Egypt", "New Zealand"] {
-    plan.lock(plan.catalog.find(name) else panic("the sample has {name}"))
+  for name in ["Within China", "Southeast Asia", "Egypt", "New Zealand", "Italy//Q3"] {
+    plan.lock(sample_figure(name))
   }
 
-  plan.lock(plan.catalog.find("Italy", month: "Q3") else panic("the sample has Italy"))
   tab = open_plan(plan.draft())
   tab.click(trade)
   expect summary(tab).starts_with("Can't be placed | East Asia") and shows_total_locked(tab)
