@@ -1,6 +1,6 @@
 import test_tabs { BrowserTab, becomes_true, css, open_blank_tab, open_tab }
 import ./page_helpers {
-  cell_at, column_names, figure_at, figures, open_plan, row_names, select, selection,
+  cell_at, column_names, figure_at, figures, open_plan, open_sample, row_names, select, selection,
   small_print_at, type_over, usual_draft,
 }
 
@@ -171,8 +171,7 @@ test "no clicking, typing or reloading at random makes it panic" {
 }
 
 test "a preview of the whole sample adds up too, and its list scrolls to the last cell" {
-  tab = open_tab("/")
-  tab.resize(1440, 900)
+  tab = open_sample()
   type_over(tab, "All destinations", "Year", "88888")
   expect figures(tab)[0][0] == 88_888 and every_total_adds_up(tab)
 

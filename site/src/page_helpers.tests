@@ -1,4 +1,4 @@
-// Ways to read the page back, for its tests.
+// Ways to work the page and read it back, for its tests.
 import json
 import test_tabs { BrowserTab, css, open_tab }
 import ./rules/helpers { small_draft }
@@ -16,17 +16,16 @@ pub fn usual_draft() -> Draft {
   )
 }
 
-pub fn open_plan(draft: Draft = usual_draft()) -> BrowserTab {
-  tab = open_tab("/")
-  tab.resize(1440, 900)
-  tab.store(:unsent, "plan", json.encode(draft))
-  tab.reload()
-  tab
-}
-
 pub fn open_sample() -> BrowserTab {
   tab = open_tab("/")
   tab.resize(1440, 900)
+  tab
+}
+
+pub fn open_plan(draft: Draft = usual_draft()) -> BrowserTab {
+  tab = open_sample()
+  tab.store(:unsent, "plan", json.encode(draft))
+  tab.reload()
   tab
 }
 
@@ -55,6 +54,8 @@ pub fn figure_at(tab: BrowserTab, row: Str, column: Str) -> Int {
   number(tab.texts(css("{cell_at(tab, row, column)} b"))[0])
 }
 
+pub fn grand_total(tab: BrowserTab) -> Int { figure_at(tab, "All destinations", "Year") }
+
 pub fn small_print_at(tab: BrowserTab, row: Str, column: Str) -> Text {
   tab.texts(css("{cell_at(tab, row, column)} small")).join("")
 }
@@ -74,6 +75,12 @@ pub fn type_over(tab: BrowserTab, row: Str, column: Str, text: Str) {
   tab.focus(css("#grid"))
   for key in text.chars { tab.press("{key}") }
   tab.press("enter")
+}
+
+// Fills in a field of bookings or places, and presses Enter.
+pub fn enter(tab: BrowserTab, field: Str, text: Str) {
+  tab.type(field, text)
+  tab.press_in(field, "enter")
 }
 
 // Japan's January, February and March, as they're shown.
@@ -102,6 +109,16 @@ pub fn choose_update(tab: BrowserTab, lines: [Str]) {
 pub fn rows_of(tab: BrowserTab, list: Str, columns: Size) -> List<Text> {
   tab.texts(css("{list} tbody td")).chunks(columns).map(row => row.join(" "))
 }
+
+// The rows of the panel's lists of cells that move, and of bookings and places that change.
+pub fn moved(tab: BrowserTab) -> List<Text> { rows_of(tab, ".changes", 4) }
+
+pub fn new_limits(tab: BrowserTab) -> List<Text> { rows_of(tab, ".new-limits", 4) }
+
+// The names in the panel's list of locks.
+pub fn locks(tab: BrowserTab) -> List<Text> { tab.texts(css(".locks .link")) }
+
+pub const sample_locks: List<Text> = ["Hainan · Q1", "Singapore · Jul"]
 
 // The text of each toast that's up, from the newest.
 pub fn notices(tab: BrowserTab) -> List<Text> { tab.texts(css(".toast > span")) }

@@ -1,7 +1,6 @@
 import json
 import test_tabs { BrowserTab, css, open_tab, wait }
-import ../page_helpers { choose_update, figure_at, notices, open_plan, select, type_over }
-
+import ../page_helpers { choose_update, enter, figure_at, notices, open_plan, select, type_over }
 import ../rules/plan { Draft }
 
 with test_tabs
@@ -31,11 +30,6 @@ fn prepare(tab: BrowserTab, change: Change) {
     :update => choose_update(tab, ["Japan,Beijing,Mar,35,"])
     :redo => for key in ["l", "ctrl+z"] { tab.press(key) }
   }
-}
-
-fn enter(tab: BrowserTab, field: Str, text: Str) {
-  tab.type(field, text)
-  tab.press_in(field, "enter")
 }
 
 fn finish(tab: BrowserTab, change: Change) {

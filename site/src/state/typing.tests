@@ -1,8 +1,8 @@
 import random
 import test_tabs { BrowserTab, css, open_tab, wait }
 import ../page_helpers {
-  cell_at, choose_update, figure_at, japan, notices, open_plan, open_sample, select, selection,
-  summary, type_over, use_a_button,
+  cell_at, choose_update, figure_at, grand_total, japan, notices, open_plan, open_sample, select,
+  selection, summary, type_over, use_a_button,
 }
 
 with test_tabs
@@ -69,8 +69,6 @@ test "a locked figure says so when it's typed over" {
   expect tab.is_visible("Grand total is locked. Unlock it to type over it.")
   expect tab.is_disabled("Target") and tab.is_disabled("Type a new target")
 }
-
-fn grand_total(tab: BrowserTab) -> Int { figure_at(tab, "All destinations", "Year") }
 
 fn is_previewing(tab: BrowserTab, total: Int) -> Bool {
   summary(tab).starts_with("Preview") and grand_total(tab) == total

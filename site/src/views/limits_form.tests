@@ -1,14 +1,9 @@
 import test_tabs { BrowserTab, css }
 import ../page_helpers {
-  japan, notices, number, open_plan, open_sample, select, selection, summary, type_over,
+  enter, japan, notices, number, open_plan, open_sample, select, summary, type_over,
 }
 
 with test_tabs
-
-fn enter(tab: BrowserTab, field: Str, text: Str) {
-  tab.type(field, text)
-  tab.press_in(field, "enter")
-}
 
 test "new bookings and places are the next spread's floor and ceiling" {
   tab = open_plan()
@@ -55,20 +50,6 @@ test "finding more places lets a blocked change through" {
   tab.click("Japan · Feb")
   enter(tab, "Places, for all branches", "80")
   expect japan(tab) == [100, 80, 100]
-}
-
-test "a lock in another slice is listed, and can be visited or undone from there" {
-  tab = open_plan()
-  tab.type("Showing", "Shanghai")
-  select(tab, "Japan", "Q1")
-  tab.click("Lock")
-  tab.type("Showing", "All branches")
-  select(tab, "Italy", "Year")
-  expect tab.texts(css(".locks :is(.link, b)")) == ["Japan · Shanghai · Q1", "60"]
-  tab.click("Japan · Shanghai · Q1")
-  expect selection(tab) == ["Q1", "Japan"] and tab.count(css("td.locked")) == 1
-  tab.click("Unlock Japan · Shanghai · Q1")
-  expect tab.count(css("td.locked, .locks li")) == 0
 }
 
 const places = "Places, for all branches"

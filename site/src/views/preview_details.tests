@@ -1,16 +1,12 @@
 import test_tabs { BrowserTab, css, open_tab }
 import ../page_helpers {
-  choose_file, figure_at, open_plan, select, selection, small_print_at, type_over,
+  choose_file, figure_at, moved, open_plan, select, selection, small_print_at, type_over,
 }
 import ../rules/helpers { small_draft }
 import ../rules/sample { xian_file }
 import ../rules/scope { Count }
 
 with test_tabs
-
-fn listed(tab: BrowserTab) -> List<Text> {
-  tab.texts(css(".changes tbody td")).chunks(4).map(row => row.join(" "))
-}
 
 fn remarks(tab: BrowserTab) -> List<Text> { tab.texts(css(".remarks li")) }
 
@@ -20,7 +16,7 @@ test "every cell that would move is listed, and no other" {
   select(tab, "Japan", "Feb")
   tab.click("Lock")
   type_over(tab, "Japan", "Q1", "-22")
-  expect listed(tab) == ["Japan · Beijing · Jan 10 3 −7", "Japan · Beijing · Mar 30 15 −15"]
+  expect moved(tab) == ["Japan · Beijing · Jan 10 3 −7", "Japan · Beijing · Mar 30 15 −15"]
   expect tab.is_visible("2 cells move") and remarks(tab) == ["1 cell stops at confirmed bookings."]
 }
 
@@ -30,7 +26,7 @@ test "cells that move out of sight are listed too, and a click goes to one" {
   tab.click("Lock")
   tab.type("Showing", "Beijing")
   type_over(tab, "Japan", "Jan", "14")
-  expect listed(tab) == ["Japan · Beijing · Jan 10 14 +4", "Japan · Shanghai · Jan 10 6 −4"]
+  expect moved(tab) == ["Japan · Beijing · Jan 10 14 +4", "Japan · Shanghai · Jan 10 6 −4"]
   expect remarks(tab) == ["1 other cell moves to keep a locked total."]
   tab.type("Showing", "All branches")
   expect [small_print_at(tab, "Japan", "Jan"), small_print_at(tab, "Japan", "Feb")] == ["±0", ""]
@@ -103,7 +99,7 @@ test "last year's shape says which cells borrowed theirs, whether or not they we
   tab.click("Replace")
   tab.click("Last year's shape")
   expect remarks(tab) == ["2 cells borrow the region's shape from last year."]
-  expect listed(tab) == [
+  expect moved(tab) == [
     "Harbin · Beijing · Jan 50 150 +100",
     "Harbin · Beijing · Feb 110 50 −60",
     "Harbin · Shanghai · Jan 40 0 −40",

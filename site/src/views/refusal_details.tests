@@ -1,7 +1,7 @@
-import test_tabs { BrowserTab, css, open_tab }
+import test_tabs { BrowserTab, css }
 import ../page_helpers {
-  choose_update, figure_at, is_marked, japan, open_plan, open_sample, rows_of, small_print_at,
-  select, selection, summary, type_over,
+  choose_update, figure_at, is_marked, japan, open_plan, open_sample, rows_of, select, selection,
+  small_print_at, summary, type_over,
 }
 import ../rules/helpers { figure, ringed_draft, tangled_draft }
 
@@ -34,8 +34,7 @@ test "too many moves nothing, shows what blocks it, and offers the most that fit
 }
 
 test "the most that fits in an empty row keeps last year's shape across the branches" {
-  tab = open_tab("/")
-  tab.resize(1440, 900)
+  tab = open_sample()
   type_over(tab, "Iceland", "Year", "2000")
   tab.click("Preview 1,820 instead")
   expect tab.is_visible("12 destinations' months fill up.")

@@ -1,13 +1,15 @@
-import test_tabs { BrowserTab, css, open_tab }
-import ../page_helpers { figure_at, figures, is_marked, open_plan, select, summary, type_over }
+import test_tabs { BrowserTab, css }
+import ../page_helpers {
+  figure_at, figures, is_marked, locks, open_plan, open_sample, sample_locks, select, summary,
+  type_over,
+}
 import ../rules/helpers { sample_figure }
 import ../rules/sample { sample_plan }
 
 with test_tabs
 
 test "each suggestion does what it says" {
-  tab = open_tab("/")
-  tab.resize(1440, 900)
+  tab = open_sample()
   tab.type("Rows", "Branch")
   tab.click("“Give me 6% more overall.”")
   expect summary(tab) == "Preview | Grand total | 127,087 | +7,194 (+6.0%) from 119,893"
@@ -30,16 +32,6 @@ test "each suggestion does what it says" {
 test "another plan has no suggestions" { expect open_plan().count(css(".suggestions")) == 0 }
 
 const trade = "“12% more East Asia, same total.”"
-
-fn open_sample() -> BrowserTab {
-  tab = open_tab("/")
-  tab.resize(1440, 900)
-  tab
-}
-
-fn locks(tab: BrowserTab) -> List<Text> { tab.texts(css(".locks .link")) }
-
-const sample_locks: List<Text> = ["Hainan · Q1", "Singapore · Jul"]
 
 test "a discarded suggestion takes its lock with it" {
   set_time_limit(120s)

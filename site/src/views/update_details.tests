@@ -1,15 +1,12 @@
 import json
 import test_tabs { BrowserTab, css, open_tab }
 import ../page_helpers {
-  choose_file, choose_update, figure_at, is_marked, japan, open_plan, open_sample, rows_of, select,
-  selection, small_print_at, summary, type_over, use_a_button, usual_draft,
+  choose_file, choose_update, figure_at, is_marked, japan, locks, moved, new_limits, open_plan,
+  open_sample, sample_locks, select, selection, small_print_at, summary, type_over, use_a_button,
+  usual_draft,
 }
 
 with test_tabs
-
-fn moved(tab: BrowserTab) -> List<Text> { rows_of(tab, ".changes", 4) }
-
-fn new_limits(tab: BrowserTab) -> List<Text> { rows_of(tab, ".new-limits", 4) }
 
 fn saved(tab: BrowserTab) -> Text? { tab.stored(:unsent, "plan") }
 
@@ -31,7 +28,7 @@ test "an update that moves no target is previewed, and saved as one step with th
 
   tab.click("Accept")
   expect floor(tab) == "Floor 39,957"
-  expect tab.texts(css(".locks .link")) == ["Hainan · Q1", "Singapore · Jul"]
+  expect locks(tab) == sample_locks
   choose_update(tab, lines)
   expect tab.is_visible("week.csv changes nothing. The plan already has its numbers.")
   expect summary(tab).starts_with("Selected figure")

@@ -1,7 +1,7 @@
 // The button that gives a figure last year's shape.
 import test_tabs { BrowserTab, css, open_tab, role }
 import ../page_helpers {
-  figure_at, figures, is_marked, japan, notices, open_plan, open_sample, rows_of, select, selection,
+  figure_at, figures, is_marked, japan, moved, notices, open_plan, open_sample, select, selection,
   summary, type_over, use_a_button,
 }
 
@@ -61,7 +61,7 @@ test "the preview says that it's last year's shape, and lists every cell that wo
     ["Jul", "Aug", "Sep"].map(it => figure_at(tab, "South Korea", it)) else panic("there are three")
   expect july is 383 | 384 and august is 414 | 415 and september is 223 | 224
   expect july + august + september == 1022
-  expect rows_of(tab, ".changes", 4) == [
+  expect moved(tab) == [
     "South Korea · Shanghai · Jul 372 {july} +{july - 372}",
     "South Korea · Shanghai · Aug 431 {august} −{431 - august}",
     "South Korea · Shanghai · Sep 219 {september} +{september - 219}",
