@@ -1,7 +1,7 @@
 import test_tabs { BrowserTab, css, wait }
 import ../page_helpers {
-  choose_file, choose_update, figure_at, japan, notices, open_plan, open_sample, row_names, summary,
-  type_over,
+  choose_file, choose_update, figure_at, japan, new_limits, notices, open_plan, open_sample,
+  row_names, summary, type_over,
 }
 
 with test_tabs
@@ -170,4 +170,26 @@ test "a plan whose heading ends in a wide space is imported with that column" {
   tab.click("Replace")
   expect summary(tab).starts_with("Selected figure | Grand total | 20 |")
   expect tab.texts(css(".slider .floor")) == ["Floor 5"]
+}
+
+test "Import refuses two extra columns with one heading, and Update takes the same file" {
+  set_time_limit(120s)
+  tab = open_sample()
+  (headings, notes) = each(("Note,Note", "x,y"), ("Note", "x"), (",", "x,y"))
+  file = """
+    Region,Destination,Branch,Month,Target,Booked,Last year,Places,{headings}
+    Within China,Yunnan,Beijing,Jan,20,5,10,2000,{notes}
+    """
+  choose(tab, file.bytes)
+  if headings == "Note,Note" {
+    expect notices(tab)
+      == ["mine.csv wasn't imported. Line 1 isn't valid CSV, or has the wrong number of columns."]
+  } else {
+    expect tab.is_visible("Replace the plan with mine.csv?")
+    tab.click("Cancel")
+  }
+
+  choose_file(tab, "Update", "week.csv", file.bytes)
+  expect new_limits(tab)
+    == ["Yunnan · Beijing · Jan Booked 229 5", "Yunnan · Jan Places 1,540 2,000"]
 }

@@ -1,6 +1,8 @@
 import json
 import test_tabs { css, open_tab }
-import ../page_helpers { figure_at, is_marked, open_plan, select, type_over, usual_draft }
+import ../page_helpers {
+  figure_at, grand_total, is_marked, open_plan, open_sample, select, type_over, usual_draft,
+}
 
 with test_tabs
 
@@ -51,6 +53,20 @@ test "undo and redo go a step at a time, and say what they did" {
   tab.click("Redo")
   expect tab.is_visible("Redid locking Grand total.")
   expect is_marked(tab, "All destinations", "Year", "locked")
+}
+
+test "undo keeps 200 steps" {
+  set_time_limit(240s)
+  tab = open_sample()
+  type_over(tab, "Egypt", "Year", "4000")
+  tab.click("Accept")
+  select(tab, "Japan", "Year")
+  for _ in 0..200 { tab.press("l") }
+  for _ in 0..199 { tab.press("ctrl+z") }
+  expect is_marked(tab, "Japan", "Year", "locked") and tab.is_enabled("Undo")
+  tab.press("ctrl+z")
+  expect not is_marked(tab, "Japan", "Year", "locked") and tab.is_disabled("Undo")
+  expect figure_at(tab, "Egypt", "Year") == 4000 and grand_total(tab) == 120_018
 }
 
 test "another tab's change shows here, and can't be erased by undo" {

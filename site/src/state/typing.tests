@@ -34,6 +34,16 @@ test "clicking elsewhere previews the entry for the figure that it was typed ove
   expect japan(tab) == [10, 20, 30] and selection(tab) == ["Dec", "Italy"]
 }
 
+test "Tab previews an entry and hands the keys to the grid, where Enter accepts" {
+  set_time_limit(120s)
+  tab = open_sample()
+  select(tab, "Egypt", "Year")
+  for key in ["4", "0", "0", "0", "tab"] { tab.press(key) }
+  expect summary(tab).starts_with("Preview | Egypt | 4,000") and tab.is_focused(css("#grid"))
+  tab.press("enter")
+  expect summary(tab).starts_with("Selected figure") and grand_total(tab) == 120_018
+}
+
 test "a second figure can't be typed over until the preview has an answer" {
   tab = open_plan()
   type_over(tab, "Japan", "Q1", "60")

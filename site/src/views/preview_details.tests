@@ -1,6 +1,7 @@
 import test_tabs { BrowserTab, css, open_tab }
 import ../page_helpers {
-  choose_file, figure_at, moved, open_plan, select, selection, small_print_at, type_over,
+  choose_file, figure_at, moved, open_plan, open_sample, select, selection, small_print_at, summary,
+  type_over,
 }
 import ../rules/helpers { small_draft }
 import ../rules/sample { xian_file }
@@ -34,6 +35,22 @@ test "cells that move out of sight are listed too, and a click goes to one" {
   tab.click("Q1")
   tab.click("Japan · Shanghai · Jan")
   expect selection(tab) == ["Jan", "Japan"] and figure_at(tab, "Japan", "Jan") == 6
+}
+
+test "under a lock, a branch can pass its Ceiling, since the other branches give way" {
+  set_time_limit(120s)
+  tab = open_sample()
+  select(tab, "Japan", "Apr")
+  tab.press("l")
+  tab.type("Showing", "Beijing")
+  expect summary(tab).starts_with("Selected figure | Japan · Beijing · Apr | 709")
+  expect tab.texts(css(".slider .ceiling")) == ["Ceiling 709"]
+  type_over(tab, "Japan", "Apr", "+100")
+  expect remarks(tab) == ["3 other cells move to keep a locked total."]
+  tab.type("Columns", "Branch")
+  tab.type("Showing", "Apr")
+  expect ["Beijing", "Shanghai", "Guangzhou", "Chengdu"].map(it => figure_at(tab, "Japan", it))
+    == [809, 1049, 340, 263]
 }
 
 test "the preview says where an empty row's shape came from" {

@@ -1,7 +1,7 @@
 import test_tabs { BrowserTab, css }
 import ../page_helpers {
-  figure_at, figures, is_marked, locks, open_plan, open_sample, sample_locks, select, summary,
-  type_over,
+  choose_file, figure_at, figures, grand_total, is_marked, locks, open_plan, open_sample,
+  sample_locks, select, summary, type_over,
 }
 import ../rules/helpers { sample_figure }
 import ../rules/sample { sample_plan }
@@ -136,6 +136,31 @@ test "another value in place of the suggestion's is a new preview, without its l
   expect not shows_total_locked(tab)
   tab.click("Accept")
   expect locks(tab) == sample_locks and figures(tab)[0][0] == 120_893
+}
+
+test "an update that takes the suggestion's place doesn't bring its lock" {
+  set_time_limit(120s)
+  tab = open_sample()
+  tab.click(trade)
+  choose_file(
+    tab,
+    "Update",
+    "week.csv",
+    "Destination,Branch,Month,Places\nThailand,,Feb,1970".bytes,
+  )
+  expect summary(tab).starts_with("Preview | Update from week.csv | 119,549")
+  expect figure_at(tab, "East Asia", "Year") == 28_669
+  tab.click("Accept")
+  expect grand_total(tab) == 119_549 and locks(tab) == sample_locks
+}
+
+test "last year's shape after a discarded suggestion doesn't bring its lock" {
+  set_time_limit(120s)
+  tab = open_sample()
+  for button in [trade, "Discard"] { tab.click(button) }
+  select(tab, "Egypt", "Year")
+  for button in ["Last year's shape", "Accept"] { tab.click(button) }
+  expect tab.is_visible("Egypt is now in last year's shape.") and locks(tab) == sample_locks
 }
 
 // Only Italy can give way, and it has too few travelers who haven't booked.

@@ -193,3 +193,11 @@ test "an update takes a column whose heading ends in a wide or a non-breaking sp
   expect figure_at(tab, "Egypt", "Jun") == 94
     and figure_at(tab, "All destinations", "Year") == 119_920
 }
+
+test "a file may have tabs, a column called Bookings is ignored, and a point is a decimal point" {
+  set_time_limit(120s)
+  tab = open_sample()
+  file = "Destination,Branch,Month,Bookings,Places\nIceland,Beijing,Jul,50,1.000"
+  choose_file(tab, "Update", "week.tsv", file.replace(",", "\t").bytes)
+  expect tab.is_visible("No target moves") and new_limits(tab) == ["Iceland · Jul Places 260 1"]
+}
