@@ -1,5 +1,5 @@
 // Explains a change that can't be placed: how far it could have gone, and what stops it there.
-import ../solver/problem { Limit, Problem, weight_of_cell }
+import ../solver/problem { Constraint, Problem, weight_of_cell }
 import ../solver/simplex
 import ./plan { Ceiling, Plan }
 import ./request { Request, Total, grants, problem_for, reach_of, stays_within }
@@ -94,9 +94,9 @@ pub fn explain(plan: Plan, request: Request) -> Refusal {
   }
 }
 
-// The solver's weights name the limits that rule the request out, and say by how much. Asking for
-// that much less may leave only halves of travelers, so this goes on until something can be placed.
-// It returns that value and the last weights.
+// The solver's weights name the constraints that rule the request out, and say by how much. Asking
+// for that much less may leave only halves of travelers, so this goes on until something can be
+// placed. It returns that value and the last weights.
 fn back_off(
   plan: Plan,
   request: Request,
@@ -142,8 +142,8 @@ pub fn blockers_of(plan: Plan, update: Update) -> List<Blocker> {
   for _ in plan.locks {
     invariant every it in blockers { it.is_in(plan, floors, ceilings) }
 
-    limits = whole.limits.filter(it => it.is_ceiling or not blockers.has(blocker_for(it)))
-    problem = Problem { cells: copy whole.cells, ranges: copy whole.ranges, limits }
+    constraints = whole.constraints.filter(it => it.is_ceiling or not blockers.has(blocker_for(it)))
+    problem = Problem { cells: copy whole.cells, ranges: copy whole.ranges, constraints }
     weights = simplex.evidence_against(problem, plan.targets.map(it => Int(it))) else break
     named = blockers_named_by(problem, weights, 0)
     prove every it in named { it.is_in(plan, floors, ceilings) }
@@ -153,21 +153,21 @@ pub fn blockers_of(plan: Plan, update: Update) -> List<Blocker> {
   if blockers.is_empty() { locks_in(plan, movable) } else { blockers.keys() }
 }
 
-// The limits before `first` are what was asked for, so they aren't in the way.
+// The constraints before `first` are what was asked for, so they aren't in the way.
 fn blockers_named_by(problem: Problem, weights: [Int], first: Size) -> List<Blocker> {
-  require weights.size == problem.limits.size
+  require weights.size == problem.constraints.size
 
-  // Each is one of the problem's limits or floors.
+  // Each is one of the problem's constraints or floors.
   claim every it in result {
-    (any at in first..problem.limits.size { it == blocker_for(problem.limits[at]) })
+    (any at in first..problem.constraints.size { it == blocker_for(problem.constraints[at]) })
       or any at, range in problem.ranges {
         range.least != range.most and it.is_floor(problem.cells[at], range.least)
       }
   }
 
-  // No limit or floor that the weights lean on is left out.
-  claim every at in first..problem.limits.size {
-    weights[at] == 0 or result.has(blocker_for(problem.limits[at]))
+  // No constraint or floor that the weights lean on is left out.
+  claim every at in first..problem.constraints.size {
+    weights[at] == 0 or result.has(blocker_for(problem.constraints[at]))
   }
 
   claim every at, range in problem.ranges {
@@ -177,8 +177,8 @@ fn blockers_named_by(problem: Problem, weights: [Int], first: Size) -> List<Bloc
   }
 
   var blockers = List<Blocker>()
-  for at, limit in problem.limits {
-    if at >= first and weights[at] != 0 { blockers.push(blocker_for(limit)) }
+  for at, constraint in problem.constraints {
+    if at >= first and weights[at] != 0 { blockers.push(blocker_for(constraint)) }
   }
 
   // A cell with no bookings stops at zero too, but nobody needs to be told that.
@@ -200,7 +200,7 @@ fn locks_in(plan: Plan, reach: [Scope]) -> List<Blocker> {
     .map(lock => Blocker { scope: lock.scope, reason: :locked, travelers: lock.travelers })
 }
 
-fn blocker_for(limit: Limit) -> Blocker {
-  reason = if limit.is_ceiling { Reason.places } else { Reason.locked }
-  Blocker { scope: limit.scope, reason, travelers: limit.range.most }
+fn blocker_for(constraint: Constraint) -> Blocker {
+  reason = if constraint.is_ceiling { Reason.places } else { Reason.locked }
+  Blocker { scope: constraint.scope, reason, travelers: constraint.range.most }
 }

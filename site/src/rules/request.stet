@@ -1,5 +1,5 @@
 // What it means to type a number over a figure, and which cells that may move.
-import ../solver/problem { Limit, Problem, Range }
+import ../solver/problem { Constraint, Problem, Range }
 import ./plan { Ceiling, Plan }
 import ./scope { Cell, Count, Scope, max_count, sum_beneath }
 
@@ -61,21 +61,28 @@ pub spec fn stays_within(plan: Plan, reach: [Scope], targets: [Count]) -> Bool {
   }
 }
 
-// Whether the limit is one of the plan's locks or ceilings.
-pub spec fn is_limit_of(plan: Plan, limit: Limit) -> Bool {
-  if limit.is_ceiling {
+// Whether the constraint is one of the plan's locks or ceilings.
+pub spec fn is_constraint_of(plan: Plan, constraint: Constraint) -> Bool {
+  if constraint.is_ceiling {
     plan.ceilings.any(
-      it => it.scope == limit.scope and limit.range.least == 0 and limit.range.most == it.places
+      it => it.scope == constraint.scope
+        and constraint.range.least == 0
+        and constraint.range.most == it.places
     )
   } else {
-    plan.locks.any(it => it.scope == limit.scope and limit.range == Range.only(it.travelers))
+    plan.locks.any(
+      it => it.scope == constraint.scope and constraint.range == Range.only(it.travelers)
+    )
   }
 }
 
-// Whether the problem has the plan's cells, floors, ceilings and locks, apart from its first limit.
+// Whether the problem has the plan's cells, floors, ceilings and locks, apart from its first
+// constraint.
 pub spec fn is_drawn_from(problem: Problem, plan: Plan, reach: [Scope]) -> Bool {
   problem.cells == plan.cells
-    and (every at in 1..problem.limits.size { is_limit_of(plan, problem.limits[at]) })
+    and (every at in 1..problem.constraints.size {
+      is_constraint_of(plan, problem.constraints[at])
+    })
     and every at, range in problem.ranges {
       if is_within(reach, plan.cells[at]) {
         range.least == plan.booked[at] and range.most > max_count
@@ -85,19 +92,19 @@ pub spec fn is_drawn_from(problem: Problem, plan: Plan, reach: [Scope]) -> Bool 
     }
 }
 
-// States a request for the solver. The first limit is the typed figure.
+// States a request for the solver. The first constraint is the typed figure.
 pub fn problem_for(plan: Plan, request: Request, reach: [Scope]) -> Problem {
   claim every targets: List<Count> {
     if grants(plan, request, reach, targets) { result.is_solved_by(targets) }
   }
 
-  claim result.limits.first()
-    == Limit { scope: request.scope, range: Range.only(request.travelers) }
+  claim result.constraints.first()
+    == Constraint { scope: request.scope, range: Range.only(request.travelers) }
   claim is_drawn_from(result, plan, reach)
 
   problem = problem_within(plan, reach, plan.booked, plan.ceilings)
-  typed = Limit { scope: request.scope, range: Range.only(request.travelers) }
-  Problem { ..problem, limits: [typed] + problem.limits }
+  typed = Constraint { scope: request.scope, range: Range.only(request.travelers) }
+  Problem { ..problem, constraints: [typed] + problem.constraints }
 }
 
 // Asks the solver to keep the plan's locks, and these floors and ceilings, by moving what's in
@@ -112,13 +119,15 @@ pub fn problem_within(plan: Plan, reach: [Scope], floors: [Count], ceilings: [Ce
     Range.only(plan.targets[at])
   })
 
-  locks = plan.locks.map(lock => Limit { scope: lock.scope, range: Range.only(lock.travelers) })
-  places = ceilings.map(it => Limit {
+  locks =
+    plan.locks.map(lock => Constraint { scope: lock.scope, range: Range.only(lock.travelers) })
+  places = ceilings.map(it => Constraint {
     scope: it.scope,
     range: Range { least: 0, most: it.places },
     is_ceiling: true,
   })
 
-  limits = (locks + places).filter(limit => reach.any(scope => scope.overlaps(limit.scope)))
-  Problem { cells: plan.cells, ranges, limits }
+  constraints =
+    (locks + places).filter(constraint => reach.any(scope => scope.overlaps(constraint.scope)))
+  Problem { cells: plan.cells, ranges, constraints }
 }

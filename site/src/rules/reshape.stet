@@ -1,5 +1,5 @@
 // Gives a figure last year's shape again. As in a spread, proved checks decide.
-import ../solver/problem { Limit, Problem, Range }
+import ../solver/problem { Constraint, Problem, Range }
 import ./plan { Plan }
 import ./request { Request, problem_within }
 import ./scope { Count, Scope, Span, sum_beneath }
@@ -30,9 +30,10 @@ pub fn reshape(plan: Plan, scope: Scope) -> Outcome {
   // The present targets are always one way.
   claim result is not :impossible
 
-  parts = parts_of(scope).map(part => Limit { scope: part, range: Range.only(plan.total(part)) })
+  parts =
+    parts_of(scope).map(part => Constraint { scope: part, range: Range.only(plan.total(part)) })
   within = problem_within(plan, [scope], plan.booked, plan.ceilings)
-  problem = Problem { ..within, limits: parts + within.limits }
+  problem = Problem { ..within, constraints: parts + within.constraints }
   :solved(counts) = fair_answer(plan, problem, [scope], guide: :history) else return :unsolved
 
   same_total = Request { scope, travelers: plan.total(scope) }

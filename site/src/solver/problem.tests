@@ -6,9 +6,9 @@ fn asking(thailand: Int) -> Problem {
   Problem {
     cells,
     ranges: List.filled(cells.size, Range { least: 2, most: 50 }),
-    limits: [
-      Limit { scope: figure("Thailand"), range: Range.only(thailand) },
-      Limit { scope: figure("Asia"), range: Range.only(200) },
+    constraints: [
+      Constraint { scope: figure("Thailand"), range: Range.only(thailand) },
+      Constraint { scope: figure("Asia"), range: Range.only(200) },
     ],
   }
 }

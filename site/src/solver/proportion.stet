@@ -4,7 +4,7 @@
 // scaled together until it's met, then those beneath the next, and so on round until all agree. A
 // cell that would fall below its floor stays there, and a pool that would overflow is scaled back.
 import ./linear
-import ./problem { Limit, Problem }
+import ./problem { Constraint, Problem }
 
 // Most spreads are met in a few rounds. Newton's steps cost more, and are for those that aren't.
 const max_rounds = 10
@@ -41,10 +41,10 @@ pub type Fitting {
 }
 
 // Every weight has to be positive, and every cell that can move has to be beneath a ceiling. If the
-// limits can't all be met, the answer is wherever the fitting had got to.
+// constraints can't all be met, the answer is wherever the fitting had got to.
 pub fn fit(problem: Problem, weights: [F64]) -> Fitting {
   floors = problem.ranges.map(range => F64(range.least))
-  pools = problem.limits.filter(it => it.is_ceiling).map(it => group_of(problem, it))
+  pools = problem.constraints.filter(it => it.is_ceiling).map(it => group_of(problem, it))
   goals = goals_of(problem, pools)
   log_weights = weights.map(weight => weight.ln())
   var fitting = Fitting { log_weights, floors, pools, goals, amounts: floors }
@@ -62,7 +62,7 @@ pub fn Fitting.has_stopped_short(self) -> Bool { @error() > 10.0 * tolerance }
 
 // Crossing totals can need far more rounds than `fit` has, as when they fill an empty row's last
 // places. This carries on by Newton's method, and returns the amounts that came closest. It's only
-// worth its time for limits that can all be met.
+// worth its time for constraints that can all be met.
 pub fn Fitting.settled_amounts(self) -> List<F64> {
   var fitting = copy self, closest = copy @amounts, least_error = @error()
   for step in 0..max_steps {
@@ -79,10 +79,10 @@ pub fn Fitting.settled_amounts(self) -> List<F64> {
   closest
 }
 
-fn group_of(problem: Problem, limit: Limit) -> Group {
-  var members = List<Size>(), amount = limit.range.most
+fn group_of(problem: Problem, constraint: Constraint) -> Group {
+  var members = List<Size>(), amount = constraint.range.most
   for at, cell in problem.cells {
-    if not limit.scope.has(cell) { continue }
+    if not constraint.scope.has(cell) { continue }
     range = problem.ranges[at]
     if range.is_fixed() { amount -= range.least } else { members.push(at) }
   }
@@ -93,7 +93,7 @@ fn group_of(problem: Problem, limit: Limit) -> Group {
 // Where one total lies inside another, the outer one keeps only the cells that are left over. That
 // asks for the same thing, but the two no longer undo each other's work round after round.
 fn goals_of(problem: Problem, pools: [Group]) -> List<Goal> {
-  groups = problem.limits.filter(it => not it.is_ceiling).map(it => group_of(problem, it))
+  groups = problem.constraints.filter(it => not it.is_ceiling).map(it => group_of(problem, it))
   var goals = List<Goal>()
   for group in groups.sorted_by(it => it.members.size) {
     var members = Set.of(group.members), amount = group.amount

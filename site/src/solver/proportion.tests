@@ -21,7 +21,7 @@ fn fitted(
   places: Int = 1000,
   weights: [F64] = [10.0, 30.0, 20.0, 40.0],
 ) -> Text {
-  ceilings = [0, 1].map(at => Limit {
+  ceilings = [0, 1].map(at => Constraint {
     scope: month(u16(at)),
     range: Range { least: 0, most: places },
     is_ceiling: true,
@@ -30,7 +30,8 @@ fn fitted(
   problem = Problem {
     cells,
     ranges: floors.map(least => Range { least, most: 9999 }),
-    limits: goals.map(((scope, total)) => Limit { scope, range: Range.only(total) }) + ceilings,
+    constraints: goals.map(((scope, total)) => Constraint { scope, range: Range.only(total) })
+      + ceilings,
   }
 
   fit(problem, weights).amounts.map(amount => amount.to_fixed(2)).join(" ")

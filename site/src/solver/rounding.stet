@@ -1,6 +1,6 @@
-// Turns fractional shares into whole travelers that still meet every limit.
+// Turns fractional shares into whole travelers that still meet every constraint.
 import ../rules/scope { Cell, Scope, max_count }
-import ./problem { Limit, Problem, Range }
+import ./problem { Constraint, Problem, Range }
 import ./simplex
 
 // A share that's this close to a whole number is taken to be that number.
@@ -10,13 +10,17 @@ const snap = 0.0001
 // share. Crossing locks can rule that out, and then it asks for less and less. Every cell that can
 // move has to be beneath a ceiling.
 pub fn round(problem: Problem, shares: [F64], subtotals: [Scope]) -> List<Int>? {
-  pools = problem.limits.filter(limit => limit.is_ceiling).map(limit => limit.scope)
+  pools = problem.constraints.filter(it => it.is_ceiling).map(it => it.scope)
   if rounded_pools(problem, shares, subtotals, pools) is some(totals) {
     // A subtotal that's made of whole pools has been settled along with them.
     unsettled =
       subtotals.filter(it => pools.any(pool => it.overlaps(pool) and not it.contains(pool)))
     strict = strictly(problem, shares, unsettled)
-    pinned = Problem { ..strict, limits: totals + strict.limits.filter(it => not it.is_ceiling) }
+    pinned = Problem {
+      ..strict,
+      constraints: totals + strict.constraints.filter(it => not it.is_ceiling),
+    }
+
     if nearest_counts(pinned, shares) is some(counts) { return counts }
   }
 
@@ -40,7 +44,7 @@ fn rounded_pools(
   shares: [F64],
   subtotals: [Scope],
   pools: [Scope],
-) -> List<Limit>? {
+) -> List<Constraint>? {
   cells = pools.map(pool => Cell {
     destination: pool.destinations.from,
     branch: 0,
@@ -49,16 +53,19 @@ fn rounded_pools(
 
   ranges = List.filled(pools.size, Range { least: 0, most: max_count })
   pool_shares = pools.map(pool => share_beneath(problem, shares, pool))
-  goals = problem.limits.filter(limit => not limit.is_ceiling).map(limit => limit.scope)
-  coarse = strictly(Problem { cells, ranges, limits: [] }, pool_shares, subtotals + goals)
+  goals = problem.constraints.filter(it => not it.is_ceiling).map(it => it.scope)
+  coarse = strictly(Problem { cells, ranges, constraints: [] }, pool_shares, subtotals + goals)
   totals = try nearest_counts(coarse, pool_shares)
-  List.filled_by(pools.size, at => Limit { scope: pools[at], range: Range.only(totals[at]) })
+  List.filled_by(pools.size, at => Constraint { scope: pools[at], range: Range.only(totals[at]) })
 }
 
 fn strictly(problem: Problem, shares: [F64], subtotals: [Scope]) -> Problem {
   var strict = narrowed(problem, shares, 0)
   for scope in subtotals {
-    strict.limits.push(Limit { scope, range: around(share_beneath(problem, shares, scope), 0) })
+    strict.constraints.push(Constraint {
+      scope,
+      range: around(share_beneath(problem, shares, scope), 0),
+    })
   }
 
   strict

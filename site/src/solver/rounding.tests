@@ -7,7 +7,7 @@ fn months(from: u16, to: u16) -> Scope {
 }
 
 fn adding_up_to(total: Int) -> Problem {
-  ceilings = cells.map(cell => Limit {
+  ceilings = cells.map(cell => Constraint {
     scope: Scope.only(cell),
     range: Range { least: 0, most: 99 },
     is_ceiling: true,
@@ -16,7 +16,7 @@ fn adding_up_to(total: Int) -> Problem {
   Problem {
     cells,
     ranges: List.filled(6, Range { least: 0, most: 99 }),
-    limits: [Limit { scope: months(0, 6), range: Range.only(total) }] + ceilings,
+    constraints: [Constraint { scope: months(0, 6), range: Range.only(total) }] + ceilings,
   }
 }
 

@@ -1,8 +1,9 @@
 // Finds whole numbers that solve a problem, or the weights that show that none do.
 //
 // Locked totals can cross in three directions, so handing travelers down a tree isn't enough. This
-// is the first phase of the simplex method. It starts from a guess, and mends one broken limit at a
-// time without breaking another. Nothing here is proved, since the caller checks either answer.
+// is the first phase of the simplex method. It starts from a guess, and mends one broken constraint
+// at a time without breaking another. Nothing here is proved, since the caller checks either
+// answer.
 import ./equation { Equation }
 import ./problem { Problem, Range }
 import ./terms { Term }
@@ -17,7 +18,7 @@ const max_coefficient = 10_000
 pub type Answer = solved(counts: List<Int>) | impossible(weights: List<Int>) | unknown
 
 // The variables are the cells, in the order in which they're asked to move, and then the totals of
-// the limits. `values` is only kept for those that aren't the subject of an equation.
+// the constraints. `values` is only kept for those that aren't the subject of an equation.
 type Tableau { ranges: List<Range>, values: List<Int>, equations: List<Equation> }
 
 type Budget { steps: Int = max_steps, splits: Int = max_splits }
@@ -41,8 +42,8 @@ pub fn solve(problem: Problem, guess: [Int], order: [Size]) -> Answer {
 }
 
 // Returns the weights that show that a problem has no answer, if it has none even in fractions.
-// No limit that the guess meets is broken on the way. So if it meets all but one, the weights show
-// just how far that one can go.
+// No constraint that the guess meets is broken on the way. So if it meets all but one, the weights
+// show just how far that one can go.
 pub fn evidence_against(problem: Problem, guess: [Int]) -> List<Int>? {
   order = List.filled_by(guess.size, at => Size(at))
   var tableau = Tableau.start(problem, guess, order), budget = Budget {}
@@ -51,7 +52,7 @@ pub fn evidence_against(problem: Problem, guess: [Int]) -> List<Int>? {
 }
 
 fn weights_in(problem: Problem, stuck: Equation, needs_more: Bool) -> List<Int> {
-  List.filled_by(problem.limits.size, at => {
+  List.filled_by(problem.constraints.size, at => {
     coefficient = stuck.terms.get(problem.cells.size + at) else 0
     if needs_more { -coefficient } else { coefficient }
   })
@@ -62,16 +63,20 @@ fn Tableau.start(problem: Problem, guess: [Int], order: [Size]) -> Tableau {
   var values = List.filled_by(order.size, at => nearest_in(ranges[at], guess[order[at]]))
   var equations = List<Equation>()
   cells = order.map(cell => problem.cells[cell])
-  for limit in problem.limits {
-    // A cell that can't move is left out of the equation, and taken off the limit's range.
+  for constraint in problem.constraints {
+    // A cell that can't move is left out of the equation, and taken off the constraint's range.
     var free = List<Size>(), fixed = 0
     for variable, cell in cells {
-      if not limit.scope.has(cell) { continue }
+      if not constraint.scope.has(cell) { continue }
       if ranges[variable].is_fixed() { fixed += values[variable] } else { free.push(variable) }
     }
 
     equations.push(Equation.sum(ranges.size, free, values))
-    ranges.push(Range { least: limit.range.least - fixed, most: limit.range.most - fixed })
+    ranges.push(Range {
+      least: constraint.range.least - fixed,
+      most: constraint.range.most - fixed,
+    })
+
     values.push(0)
   }
 

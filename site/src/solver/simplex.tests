@@ -1,5 +1,5 @@
 import ../rules/scope { Cell, Scope, Span }
-import ./problem { Limit }
+import ./problem { Constraint }
 
 // These tests use a cube of two by two by two, where every answer can be tried.
 const cube = List.filled_by(8, at => Cell {
@@ -28,7 +28,9 @@ fn sum_in(scope: Scope, counts: [Int]) -> Int {
 
 fn fits(problem: Problem, counts: [Int]) -> Bool {
   in_order.all(at => problem.ranges[at].has(counts[at]))
-    and problem.limits.all(limit => limit.range.has(sum_in(limit.scope, counts)))
+    and problem.constraints.all(
+      constraint => constraint.range.has(sum_in(constraint.scope, counts))
+    )
 }
 
 fn has_answer(problem: Problem) -> Bool {
@@ -49,16 +51,16 @@ test "it solves whatever can be solved, and its weights show when nothing can" (
   nudge: Small,
   fixed: Small,
 ) {
-  var limits = boxes.map(((a, b, c)) => Limit {
+  var constraints = boxes.map(((a, b, c)) => Constraint {
     scope: box(a, b, c),
     range: Range.only(sum_in(box(a, b, c), near)),
   })
 
-  limits[0].range = Range.only(limits[0].range.most + nudge)
-  limits[1].range.least = 0
+  constraints[0].range = Range.only(constraints[0].range.most + nudge)
+  constraints[1].range.least = 0
   ranges =
     in_order.map(at => if at < fixed { Range.only(near[at]) } else { Range { least: 0, most: 2 } })
-  problem = Problem { cells: cube, ranges, limits }
+  problem = Problem { cells: cube, ranges, constraints }
   answer = solve(problem, guess.map(it => Int(it)), in_order)
   expect (answer is :solved(_)) == has_answer(problem)
   if answer is :solved(counts) { expect fits(problem, counts) }
@@ -69,7 +71,7 @@ test "the cells that come first in the order are the ones that move" {
   problem = Problem {
     cells: cube,
     ranges: List.filled(8, Range { least: 0, most: 1 }),
-    limits: [Limit { scope: box(:both, :both, :both), range: Range.only(3) }],
+    constraints: [Constraint { scope: box(:both, :both, :both), range: Range.only(3) }],
   }
 
   expect solve(problem, [0; 8], [6, 1, 4, 0, 2, 3, 5, 7]) == :solved([0, 1, 0, 0, 1, 0, 1, 0])
@@ -80,9 +82,9 @@ fn triangle(sum: Int) -> Problem {
   Problem {
     cells: cube,
     ranges: in_order.map(at => Range { least: 0, most: if at is 1 | 2 | 4 { 2 } else { 0 } }),
-    limits: [box(:first, :both, :both), box(:both, :first, :both), box(:both, :both, :first)].map(
-      scope => Limit { scope, range: Range.only(sum) }
-    ),
+    constraints: [
+      box(:first, :both, :both), box(:both, :first, :both), box(:both, :both, :first),
+    ].map(scope => Constraint { scope, range: Range.only(sum) }),
   }
 }
 
@@ -90,7 +92,7 @@ test "half a traveler is never an answer" {
   expect solve(triangle(2), [0; 8], in_order) == :solved([0, 1, 1, 0, 1, 0, 0, 0])
   expect solve(triangle(1), [0; 8], in_order) == :unknown
 
-  // With a fourth cell, which is beneath all three limits, there's a whole answer beside the
+  // With a fourth cell, which is beneath all three constraints, there's a whole answer beside the
   // halves.
   var roomier = triangle(1)
   roomier.ranges[0].most = 2
