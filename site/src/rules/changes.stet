@@ -2,7 +2,7 @@
 import ./plan { Lock, Plan }
 import ./request { is_within }
 import ./scope { Cell, Count, Scope }
-import ./shape { Basis, Guide, shape_of }
+import ./weight { Basis, Guide, source_of }
 
 pub data Change { cell: Cell, from: Count, to: Count }
 
@@ -115,7 +115,7 @@ pub fn remarks_on(before: Plan, after: Plan, changed: [Scope], guide: Guide) -> 
   // has only its bookings has borrowed nothing.
   bases = moved
     .filter(at => after.targets[at] > after.booked[at])
-    .map(at => shape_of(before, at, guide: guide).basis)
+    .map(at => source_of(before, at, guide: guide).basis)
     .map(basis => if basis == :region_for_branch { Basis.region } else { basis })
   own = if guide == :targets { Basis.target } else { Basis.last_year }
   for basis in Basis.all {

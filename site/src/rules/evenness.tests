@@ -10,9 +10,9 @@ import ./refusal { explain }
 import ./request { Request, Total, is_within, reach_of }
 import ./reshape { reshaped }
 import ./scope { Count, Dimension, Scope, Span }
-import ./shape { Guide, shape_of }
 import ./spread { spread }
 import ./update { Update, fit }
+import ./weight { Guide, source_of }
 
 fn positions(plan: Plan, scope: Scope) -> List<Size> {
   List.filled_by(plan.cells.size, at => Size(at)).filter(at => scope.has(plan.cells[at]))
@@ -298,7 +298,7 @@ fn expect_scaled_alike(
     }
   }
 
-  weights = List.filled_by(plan.cells.size, at => shape_of(plan, at, guide: guide).weight())
+  weights = List.filled_by(plan.cells.size, at => source_of(plan, at, guide: guide).weight())
   for _, cells in alike {
     most_scale = cells.map(at => F64(after.targets[at] + 2) / weights[at]).min() else continue
     for at in cells {

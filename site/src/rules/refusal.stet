@@ -4,7 +4,7 @@ import ../solver/simplex
 import ./plan { Ceiling, Plan }
 import ./request { Request, Total, grants, problem_for, reach_of, stays_within }
 import ./scope { Cell, Count, Scope, sum_beneath }
-import ./spread { accepted, search }
+import ./spread { granted, search }
 import ./update { Update }
 
 const max_attempts = 40
@@ -113,7 +113,7 @@ fn back_off(
   for _ in 0..max_attempts {
     problem = problem_for(plan, asked, reach)
     step = match search(plan, problem).0 {
-      :solved(counts) if accepted(plan, asked, reach, counts) is not none =>
+      :solved(counts) if granted(plan, asked, reach, counts) is not none =>
         return (asked.travelers, evidence)
       :impossible(weights) => {
         evidence = weights

@@ -3,7 +3,7 @@ import ../solver/problem { Constraint, Problem, Range }
 import ./plan { Plan }
 import ./request { Request, problem_within }
 import ./scope { Count, Scope, Span, sum_beneath }
-import ./spread { Outcome, accepted, fair_answer }
+import ./spread { Outcome, granted, fair_answer }
 
 // Whether the figure and each destination's part of it have the plan's totals, and every cell
 // outside it has the plan's target.
@@ -37,7 +37,7 @@ pub fn reshape(plan: Plan, scope: Scope) -> Outcome {
   :solved(counts) = fair_answer(plan, problem, [scope], guide: :history) else return :unsolved
 
   same_total = Request { scope, travelers: plan.total(scope) }
-  after = accepted(plan, same_total, [scope], counts) else return :unsolved
+  after = granted(plan, same_total, [scope], counts) else return :unsolved
   if parts.all(part => part.range.has(after.total(part.scope))) {
     :placed(after)
   } else {

@@ -6,7 +6,7 @@ import ../solver/simplex
 import ./plan { Plan }
 import ./request { Request, grants, is_within, problem_for, reach_of }
 import ./scope { Count, Dimension, Scope }
-import ./shape { Guide, shape_of }
+import ./weight { Guide, source_of }
 
 pub type Outcome =
   | placed(after: Plan)
@@ -48,7 +48,7 @@ pub fn spread(plan: Plan, request: Request) -> Outcome {
   problem = problem_for(plan, request, movable)
   match fair_answer(plan, problem, movable) {
     :impossible(weights) if problem.shortfall(weights) > 0 => :impossible
-    :solved(counts) if accepted(plan, request, movable, counts) is some(after) => :placed(after)
+    :solved(counts) if granted(plan, request, movable, counts) is some(after) => :placed(after)
     else => :unsolved
   }
 }
@@ -71,7 +71,7 @@ fn fitting_for(plan: Plan, problem: Problem, guide: Guide) -> Fitting {
   weights = List.filled_by(plan.cells.size, at => if problem.ranges[at].is_fixed() {
     1.0
   } else {
-    shape_of(plan, at, guide: guide).weight()
+    source_of(plan, at, guide: guide).weight()
   })
 
   proportion.fit(problem, weights)
@@ -110,7 +110,7 @@ fn subtotals(plan: Plan, reach: [Scope]) -> List<Scope> {
 }
 
 // Returns the plan with the solver's counts, if they really do grant the request.
-pub fn accepted(plan: Plan, request: Request, reach: [Scope], counts: [Int]) -> Plan? {
+pub fn granted(plan: Plan, request: Request, reach: [Scope], counts: [Int]) -> Plan? {
   claim if result is some(after) {
     grants(plan, request, reach, after.targets) and after.differs_only_in_targets(plan)
   }

@@ -7,7 +7,7 @@ import ../rules/catalog { month_names }
 import ../rules/changes { Change, Remark, remarks_on }
 import ../rules/plan { Plan }
 import ../rules/scope { Scope }
-import ../rules/shape { Guide }
+import ../rules/weight { Guide }
 import ../state/cursor
 import ../state/planner
 import ../state/proposal

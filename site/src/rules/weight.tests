@@ -5,16 +5,16 @@ test "a cell goes by the first source that isn't zero in its month" {
     ("Asia", 100), ("Italy//Q1", 7), ("Italy/Shanghai/Q1", 9), ("Italy/Shanghai/Apr", 4),
     ("Iceland/Shanghai/Mar", 2),
   ]))
-  shapes = [
+  sources = [
     "Italy/Beijing/Jan", "Italy/Beijing/Feb", "Iceland/Beijing/Mar", "Iceland/Beijing/Feb",
     "Iceland/Beijing/Apr", "Iceland/Beijing/May",
-  ].map(name => shape_of(plan, plan.cells.find_where(it => figure(name).has(it)) else 0))
-  expect shapes == [
-    Shape { basis: :target, size: 5 },
-    Shape { basis: :last_year, size: 7 },
-    Shape { basis: :destination, size: 2 },
-    Shape { basis: :region_for_branch, size: 7 },
-    Shape { basis: :region, size: 4 },
-    Shape { basis: :even, size: 1 },
+  ].map(name => source_of(plan, plan.cells.find_where(it => figure(name).has(it)) else 0))
+  expect sources == [
+    Source { basis: :target, size: 5 },
+    Source { basis: :last_year, size: 7 },
+    Source { basis: :destination, size: 2 },
+    Source { basis: :region_for_branch, size: 7 },
+    Source { basis: :region, size: 4 },
+    Source { basis: :even, size: 1 },
   ]
 }

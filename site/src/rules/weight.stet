@@ -1,4 +1,4 @@
-// Decides what a spread is in proportion to.
+// Each cell's weight, which is what a change is spread in proportion to.
 import ./catalog { month_count }
 import ./plan { Plan }
 import ./scope { Span }
@@ -19,19 +19,22 @@ table strength(basis: Basis) -> F64 {
   :even              => 1e-120
 }
 
-pub data Shape { basis: Basis, size: Int }
+// The number that a cell goes by, and what kind of number it is.
+pub data Source { basis: Basis, size: Int }
 
-pub fn Shape.weight(self) -> F64 { F64(@size) * strength(@basis) }
+pub fn Source.weight(self) -> F64 { F64(@size) * strength(@basis) }
 
 // What a change goes by. With `history`, every cell is taken to be empty.
 pub type Guide = targets | history
 
-pub fn shape_of(plan: Plan, at: Size, guide: Guide = :targets) -> Shape {
+pub fn source_of(plan: Plan, at: Size, guide: Guide = :targets) -> Source {
   if guide == :targets and plan.targets[at] > 0 {
-    return Shape { basis: :target, size: plan.targets[at] }
+    return Source { basis: :target, size: plan.targets[at] }
   }
 
-  if plan.last_year[at] > 0 { return Shape { basis: :last_year, size: plan.last_year[at] } }
+  if plan.last_year[at] > 0 {
+    return Source { basis: :last_year, size: plan.last_year[at] }
+  }
 
   cell = plan.cells[at]
   (region, all_branches) =
@@ -43,10 +46,10 @@ pub fn shape_of(plan: Plan, at: Size, guide: Guide = :targets) -> Shape {
   ]
   for (basis, destinations, branches) in lenders {
     size = last_year_in(plan, destinations, branches, cell.month)
-    if size > 0 { return Shape { basis, size } }
+    if size > 0 { return Source { basis, size } }
   }
 
-  Shape { basis: :even, size: 1 }
+  Source { basis: :even, size: 1 }
 }
 
 // Every empty cell may ask for three of these, so it goes straight to the cells by their positions.
