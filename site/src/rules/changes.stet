@@ -1,6 +1,6 @@
 // What a spread or an update would change, for the preview.
 import ./plan { Lock, Plan }
-import ./request { is_within }
+import ./reach { is_within }
 import ./scope { Cell, Count, Scope }
 import ./weight { Basis, Guide, source_of }
 

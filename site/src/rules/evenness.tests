@@ -6,8 +6,9 @@ import ./helpers {
   small_draft, totals,
 }
 import ./plan { Ceiling, Plan }
+import ./reach { is_within, reach_of }
 import ./refusal { explain }
-import ./request { Request, Total, is_within, reach_of }
+import ./request { Request, Total }
 import ./reshape { reshaped }
 import ./scope { Count, Dimension, Scope, Span }
 import ./spread { spread }

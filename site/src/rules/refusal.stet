@@ -1,10 +1,11 @@
 // Explains a change that can't be placed: how far it could have gone, and what stops it there.
 import ../solver/problem { Constraint, Problem, weight_of_cell }
 import ../solver/simplex
+import ./placing { search }
 import ./plan { Ceiling, Plan }
-import ./request { Request, Total, grants, problem_for, reach_of, stays_within }
+import ./reach { reach_of, stays_within }
+import ./request { Request, Total, granted, grants, problem_for }
 import ./scope { Cell, Count, Scope, sum_beneath }
-import ./spread { granted, search }
 import ./update { Update }
 
 const max_attempts = 40

@@ -3,7 +3,8 @@ import ./helpers {
   small_catalog, small_draft, small_update, tangled_draft,
 }
 import ./plan { Draft }
-import ./request { is_within, max_total }
+import ./reach { is_within }
+import ./request { max_total }
 import ./spread { spread }
 import ./update { fit }
 

@@ -1,9 +1,9 @@
 // Gives a figure last year's shape again. As in a spread, proved checks decide.
 import ../solver/problem { Constraint, Problem, Range }
+import ./placing { Outcome, fair_answer, problem_within }
 import ./plan { Plan }
-import ./request { Request, problem_within }
+import ./request { Request, granted }
 import ./scope { Count, Scope, Span, sum_beneath }
-import ./spread { Outcome, granted, fair_answer }
 
 // Whether the figure and each destination's part of it have the plan's totals, and every cell
 // outside it has the plan's target.

@@ -6,6 +6,7 @@ import ./helpers {
 import ./plan { Draft }
 import ./refusal { explain }
 import ./request { Total }
+import ./scope { Scope }
 
 fn try_typing(plan: Plan, name: Str, travelers: Total) -> Outcome {
   spread(plan, request_for(plan, name, travelers))
@@ -338,19 +339,4 @@ test "under any locks, a total that some plan has is placed, and the locks hold"
   }
 
   expect spread(after, Request { scope, travelers: before }) is :placed(_)
-}
-
-test "a lock that only touches the typed figure gives nothing up, and one that's chained to it may" {
-  draft = small_draft([("", 10)], locks: ["Thailand", "Japan//Q2", "Europe//Q2", "Italy", "//Feb"])
-  expect reach_of(checked(draft), [figure("Japan//Jan")]) == [figure("Japan//Jan")]
-  expect reach_of(checked(draft), [figure("Japan//Q1")])
-    == ["Japan//Q1", "//Feb", "Thailand", "Italy", "Europe//Q2"].map(name => figure(name))
-}
-
-test "several changed figures reach the locks that any of them is tied to" {
-  draft = small_draft([("", 10)], locks: ["Thailand", "Japan//Q1", "Europe//Q2", "Italy"])
-  changed = [figure("Japan//Jan"), figure("Iceland/Beijing/May")]
-  expect reach_of(checked(draft), changed)[2..]
-    == ["Japan//Q1", "Europe//Q2", "Italy"].map(name => figure(name))
-  expect reach_of(checked(draft), []).is_empty()
 }

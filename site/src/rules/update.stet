@@ -1,9 +1,9 @@
 // Fits the targets to the week's bookings and places. As in a spread, proved checks decide.
 import ../solver/problem { Problem }
+import ./placing { Outcome, fair_answer, problem_within }
 import ./plan { Ceiling, Draft, Plan }
-import ./request { is_within, problem_within, reach_of, stays_within }
+import ./reach { is_within, reach_of, stays_within }
 import ./scope { Cell, Count, Scope, sum_beneath, total }
-import ./spread { Outcome, fair_answer }
 
 // The numbers that a file gave. `places` is by pool. The rest stay as the plan has them.
 pub data Update { booked: Map<Cell, Count> = Map(), places: Map<Scope, Count> = Map() }

@@ -2,12 +2,13 @@
 import browser
 import widgets/toasts
 import ../rules/changes { Change, changes_between }
+import ../rules/placing { Outcome }
 import ../rules/plan { Plan }
 import ../rules/refusal { Blocker, Refusal, blockers_of, explain }
 import ../rules/request { Request }
 import ../rules/reshape { only_reshapes, reshape }
 import ../rules/scope { Scope, sum_beneath }
-import ../rules/spread { Outcome, spread }
+import ../rules/spread { spread }
 import ../rules/update { Overbooking, Update, fit }
 import ./notice { show_notice }
 import ./planner
