@@ -54,6 +54,7 @@ pub fn Catalog.cells(self) -> List<Cell> {
   claim never panics
   claim every cell: Cell { result.has(cell) == @has_cell(cell) }
   claim result.all_distinct(cell => cell)
+  claim every at, cell in result { @position_of(cell) == at }
 
   all = @everything()
   var cells = List<Cell>()
@@ -61,6 +62,8 @@ pub fn Catalog.cells(self) -> List<Cell> {
     for branch in 0..all.branches.to {
       for month in 0..month_count {
         invariant are_cells_before(cells, all, destination, branch, month)
+        invariant cells.size == @position_of(Cell { destination, branch, month })
+        invariant every at, cell in cells { @position_of(cell) == at }
 
         cells.push(Cell { destination, branch, month })
       }
@@ -68,6 +71,11 @@ pub fn Catalog.cells(self) -> List<Cell> {
   }
 
   cells
+}
+
+// Where a cell is in `cells`, and so in each of a plan's lists of counts.
+pub fn Catalog.position_of(self, cell: Cell) -> Int {
+  (cell.destination * @branches.size + cell.branch) * month_count + cell.month
 }
 
 // Whether the list has just those cells of `all` that come before this one, once each.

@@ -4,7 +4,7 @@ import unicode
 import ./catalog { Catalog, Region, max_branches, max_destinations, month_names }
 import ./entry { read_value }
 import ./plan { Draft, Plan }
-import ./scope { Cell, Count, max_count, total }
+import ./scope { Cell, Count, Scope, max_count, total }
 import ./update { Update }
 
 const columns: List<Text> = [
@@ -44,7 +44,7 @@ data Line {
   region: Text,
   destination: Text,
   branch: Text,
-  month: Size,
+  month: u16,
   target: Count,
   booked: Count,
   last_year: Count,
@@ -130,12 +130,13 @@ fn read_name(row: Row, column: Str) -> Text {
   name
 }
 
-fn read_month(row: Row) -> Size {
+fn read_month(row: Row) -> u16 {
   text = read_name(row, "month")
   digits = text.strip_suffix("月") else text
-  if digits.to_int() is some(number) and 1 <= number <= 12 { return number - 1 }
-  month_names.find_where(name => name.equals_no_case_ascii(text))
+  if digits.to_int() is some(number) and 1 <= number <= 12 { return u16(number - 1) }
+  at = month_names.find_where(name => name.equals_no_case_ascii(text))
     else fail at_line(row.number, "needs a month from Jan to Dec, or from 1 to 12")
+  u16(at)
 }
 
 fn read_count(row: Row, column: Str) -> Count? {
@@ -180,14 +181,15 @@ fn catalog_of(lines: [Line]) -> Catalog {
 }
 
 fn draft_of(catalog: Catalog, lines: [Line]) -> Draft {
-  (destinations, months) = (catalog.destinations(), month_names.size)
+  destinations = catalog.destinations()
   zeros = List.filled(catalog.cells().size, Count(0))
   var targets = copy zeros, booked = copy zeros, last_year = copy zeros
-  var places = Map<Size, Count>(), seen = Set<Size>()
+  var places = Map<Scope, Count>(), seen = Set<Int>()
   for line in lines {
     destination = destinations.find(line.destination) else panic("the catalog came from the lines")
     branch = catalog.branches.find(line.branch) else panic("the catalog came from the lines")
-    at = (destination * catalog.branches.size + branch) * months + line.month
+    cell = Cell { destination: u16(destination), branch: u16(branch), month: line.month }
+    at = catalog.position_of(cell)
     if seen.has(at) { fail at_line(line.number, repeats_cell) }
 
     if line.booked > line.target { fail at_line(line.number, "has more booked than its target") }
@@ -195,7 +197,7 @@ fn draft_of(catalog: Catalog, lines: [Line]) -> Draft {
     (targets[at], booked[at], last_year[at]) = (line.target, line.booked, line.last_year)
 
     given = line.places else continue
-    if places.get_or_insert(destination * months + line.month, given) != given {
+    if places.get_or_insert(catalog.pool_of(cell), given) != given {
       fail at_line(line.number, "disagrees with another branch about the places that they share")
     }
   }
@@ -205,7 +207,7 @@ fn draft_of(catalog: Catalog, lines: [Line]) -> Draft {
     targets,
     booked,
     last_year,
-    places: List.filled_by(destinations.size * months, at => places.get(at) else 0),
+    places: catalog.pools().map(pool => places.get(pool) else 0),
   }
 }
 
@@ -232,7 +234,7 @@ fn read_update_lines(text: Str, catalog: Catalog) -> Update {
     cell = Cell {
       destination: read_position(row, "destination", destinations),
       branch: if has_branch { read_position(row, "branch", catalog.branches) } else { 0 },
-      month: u16(read_month(row)),
+      month: read_month(row),
     }
 
     if has_branch {

@@ -2,7 +2,6 @@ import ./entry { read_entry }
 import ./figure { Figure }
 import ./helpers { checked, random_draft, small_catalog }
 import ./sample { sample_catalog, sample_plan }
-import ./scope { Scope }
 
 const header = "Region,Destination,Branch,Month,Target,Booked,Last year,Places\n"
 

@@ -1,7 +1,6 @@
 // Each cell's weight, which is what a change is spread in proportion to.
-import ./catalog { month_count }
 import ./plan { Plan }
-import ./scope { Span }
+import ./scope { Cell, Span }
 
 // Where a cell's weight comes from. The first of these that isn't zero is used. The destination's
 // and the region's are last year's too, in the cell's month.
@@ -57,9 +56,7 @@ fn last_year_in(plan: Plan, destinations: Span, branches: Span, month: u16) -> I
   var sum = 0
   for destination in destinations.from..destinations.to {
     for branch in branches.from..branches.to {
-      sum += plan.last_year[
-        (destination * plan.catalog.branches.size + branch) * month_count + month
-      ]
+      sum += plan.last_year[plan.catalog.position_of(Cell { destination, branch, month })]
     }
   }
 
