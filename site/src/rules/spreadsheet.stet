@@ -88,6 +88,12 @@ fn Row.get(self, column: Str) -> Str {
 
 fn column_name(heading: Str) -> Text { unicode.trim(heading).lower_ascii() }
 
+fn check_present(names: [Text], needed: [Text]) {
+  for column in needed {
+    if not names.has(column.lower_ascii()) { fail no_column(column) }
+  }
+}
+
 fn check_once_each(names: [Text], known: [Text]) {
   for column in known {
     if names.count(name => name == column.lower_ascii()) > 1 {
@@ -96,18 +102,49 @@ fn check_once_each(names: [Text], known: [Text]) {
   }
 }
 
-fn read_lines(text: Str) -> List<Line> {
+// A file whose first line has been read and checked, and the names of its columns in lower case.
+data Sheet { reader: csv.Reader, names: List<Text> }
+
+// Import's reader is the strict one. It refuses any heading that's there twice, and even a blank
+// line that has the wrong number of columns.
+fn plan_sheet(text: Str) -> Sheet {
   var reader = csv.named_reader(text, csv.guess_separator(text))
   check_once_each(reader.names.map(heading => column_name(heading)), columns)
   reader.rename_columns(heading => column_name(heading))
-  if columns.first_where(it => not reader.names.has(it.lower_ascii())) is some(missing) {
-    fail no_column(missing)
+  check_present(reader.names, columns)
+  Sheet { names: reader.names, reader }
+}
+
+// Update ignores the columns that it doesn't know, even two that have the same heading.
+fn update_sheet(text: Str) -> Sheet {
+  var reader = csv.reader(text, csv.guess_separator(text))
+  names = if reader.next() { reader.row.map(heading => column_name(heading)) } else { [] }
+  check_present(names, ["Destination", "Branch", "Month"])
+  if not names.has("booked") and not names.has("places") { fail no_column("Booked or Places") }
+  check_once_each(names, ["Destination", "Branch", "Month", "Booked", "Places"])
+  Sheet { reader, names }
+}
+
+// Moves to the next line that isn't blank, or returns false at the end. Reading no further than
+// that means that a file is refused for its first faulty line.
+fn Sheet.advance(edit self) -> Bool {
+  while @reader.next() {
+    if @reader.row.all(cell => cell.is_blank()) { continue }
+    if @reader.row.size != @names.size { fail malformed(@reader.line) }
+    return true
   }
 
-  var lines = List<Line>()
-  while reader.next() {
-    if reader.row.all(cell => cell.is_blank()) { continue }
-    row = Row { number: reader.line, names: reader.names, cells: reader.row }
+  false
+}
+
+fn Sheet.row(self) -> Row {
+  Row { number: @reader.line, names: @names, cells: @reader.row }
+}
+
+fn read_lines(text: Str) -> List<Line> {
+  var sheet = plan_sheet(text), lines = List<Line>()
+  while sheet.advance() {
+    row = sheet.row()
     lines.push(Line {
       number: row.number,
       region: read_name(row, "region"),
@@ -217,17 +254,10 @@ pub fn read_update(text: Str, catalog: Catalog) -> Update fails Unusable {
 }
 
 fn read_update_lines(text: Str, catalog: Catalog) -> Update {
-  // A reader that knew the names would refuse two other columns that have the same one.
-  var reader = csv.reader(text, csv.guess_separator(text))
-  names = if reader.next() { reader.row.map(heading => column_name(heading)) } else { [] }
-  check_update_columns(names)
-
   destinations = catalog.destinations()
-  var update = Update {}, seen = Set<Cell>()
-  while reader.next() {
-    if reader.row.all(cell => cell.is_blank()) { continue }
-    if reader.row.size != names.size { fail malformed(reader.line) }
-    row = Row { number: reader.line, names, cells: reader.row }
+  var sheet = update_sheet(text), update = Update {}, seen = Set<Cell>()
+  while sheet.advance() {
+    row = sheet.row()
     has_branch = not unicode.trim(row.get("branch")).is_empty()
 
     // With no branch, this cell only stands for its pool.
@@ -254,15 +284,6 @@ fn read_update_lines(text: Str, catalog: Catalog) -> Update {
   }
 
   update
-}
-
-fn check_update_columns(names: [Text]) {
-  for column in ["Destination", "Branch", "Month"] {
-    if not names.has(column.lower_ascii()) { fail no_column(column) }
-  }
-
-  if not names.has("booked") and not names.has("places") { fail no_column("Booked or Places") }
-  check_once_each(names, ["Destination", "Branch", "Month", "Booked", "Places"])
 }
 
 fn read_position(row: Row, column: Str, known: [Text]) -> u16 {
