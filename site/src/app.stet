@@ -6,6 +6,7 @@ import ./state/files
 import ./state/limits
 import ./state/planner
 import ./state/proposal
+import ./state/saved_plan
 import ./views/grid { Grid }
 import ./views/help { Help, Legend }
 import ./views/lock_list
@@ -60,7 +61,7 @@ view Page() {
   <div class="app" on.keydown={commands.press(event)}>
     <TopBar/>
     <main>
-      if planner.is_unreadable {
+      if saved_plan.is_unreadable {
         <p class="alert warning" role="alert">
           "The plan that was saved here can't be read, so this is the sample."
         </p>

@@ -2,6 +2,7 @@
 import widgets/shortcuts { Command }
 import widgets/toasts
 import ./cursor
+import ./other_tabs
 import ./planner
 import ./proposal
 import ./typing
@@ -61,12 +62,8 @@ pub fn run(action: Action, pressed_at: F64) {
 
 fn toggle_lock(pressed_at: F64) {
   // A press that was meant to lock would lift a lock that another tab has set meanwhile.
-  if not planner.was_shown_by(
-    pressed_at,
-    "the change to the lock on {planner.name(cursor.selected)}",
-  ) {
-    return
-  }
+  change = "the change to the lock on {planner.name(cursor.selected)}"
+  if not other_tabs.admit_press(pressed_at, change) { return }
 
   // A lock holds the plan's value. On the figure that was just typed, that's never what was meant.
   if proposal.preview is not none and proposal.request?.scope == cursor.selected {
