@@ -23,9 +23,7 @@ claim never uses planner.go_to except [planner.overwrite, planner.undo, planner.
 claim never uses planner.overwrite except [planner.save, files.replace_plan]
 
 claim never uses planner.save except [
-  proposal.accept_request,
-  proposal.accept_shape,
-  proposal.accept_update,
+  proposal.accept,
   planner.toggle_lock,
   limits.set_booked,
   limits.set_places,
@@ -39,9 +37,6 @@ claim never uses proposal.accept except [
 ]
 
 claim never uses proposal.accept_in_grid except [grid.press]
-claim never uses proposal.accept_request except [proposal.accept]
-claim never uses proposal.accept_shape except [proposal.accept]
-claim never uses proposal.accept_update except [proposal.accept]
 
 // Short of accepting a preview, a lock is only saved or lifted by the controls that say so.
 claim never uses planner.toggle_lock except [proposal.toggle_lock]

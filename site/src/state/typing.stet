@@ -63,7 +63,7 @@ action say_locked(name: Text) {
 // How to answer the change that's holding up the keys.
 live reminder: Str? = if proposal.preview is not none and proposal.needs_button {
   "Accept or discard the preview first. Use its Accept or Discard button, as Enter won't accept it now."
-} else if proposal.preview is none and proposal.update is not none {
+} else if proposal.preview is none and proposal.is_update {
   "Discard the update first."
 } else {
   none

@@ -56,7 +56,7 @@ pub view GridCell(scope: Scope, now: Figure, detail: Detail, ...td) {
         "blocks"
       } else if proposal.preview is none {
         {detail_text(now, detail)}
-      } else if proposal.update is not none and detail != :last_year {
+      } else if proposal.is_update and detail != :last_year {
         {detail_text(@shown, detail)}
       } else if @change != 0 {
         {signed(@change)}

@@ -1,6 +1,7 @@
 // The panel beside the grid. It's about the change that's being considered, or else the selection.
 import icons { Icon }
 import ../rules/figure { Figure }
+import ../rules/plan { Plan }
 import ../rules/request { Request }
 import ../rules/scope { Scope }
 import ../state/cursor
@@ -35,14 +36,14 @@ pub view SidePanel() {
     <div class="summary">
       <div role="status">
         <p class="stage">{@stage.title}</p>
-        if proposal.file_name is some(name) {
+        if proposal.asked is :update(_, name) {
           <UpdateSummary file_name={name}/>
         } else {
           <h2>{planner.name(@scope)}</h2>
           <Amount figure={@figure}/>
         }
       </div>
-      if proposal.update is none { <Slider scope={@scope} figure={@figure}/> }
+      if not proposal.is_update { <Slider scope={@scope} figure={@figure}/> }
       // The buttons are away during typing, so that one click can't both end an entry and accept
       // it.
       <div class="row actions">
@@ -51,19 +52,9 @@ pub view SidePanel() {
         }
       </div>
     </div>
-    if @stage != :blocked and proposal.update is none { <SeasonChart scope={@scope}/> }
-    if proposal.preview is some(after) {
-      if proposal.update is some(update) {
-        <UpdateDetails after={after} update={update}/>
-      } else {
-        <PreviewDetails after={after} changed={[@scope]}/>
-      }
-    }
-    if proposal.refusal is some(refusal) and proposal.request is some(request) {
-      <RefusalDetails refusal={refusal} request={request}/>
-    }
-    if @stage == :blocked and proposal.reshaped is not none { <ShapeRefusal/> }
-    if @stage == :blocked and proposal.update is not none { <UpdateRefusal/> }
+    if @stage != :blocked and not proposal.is_update { <SeasonChart scope={@scope}/> }
+    if proposal.preview is some(after) { <Details after={after} scope={@scope}/> }
+    if @stage == :blocked { <Obstacles/> }
     if @stage != :preview { <LimitsForm scope={cursor.selected}/> }
     if @stage == :selected {
       <Suggestions/>
@@ -72,28 +63,40 @@ pub view SidePanel() {
   </aside>
 }
 
+view Details(after: Plan, scope: Scope) {
+  match proposal.asked {
+    :nothing => {}
+    :typed(_, _) | :shape(_) => <PreviewDetails after={after} changed={[scope]}/>
+    :update(update, _) => <UpdateDetails after={after} update={update}/>
+  }
+}
+
+view Obstacles() {
+  match proposal.asked {
+    :nothing => {}
+    :typed(request, _) => if proposal.refusal is some(refusal) {
+      <RefusalDetails refusal={refusal} request={request}/>
+    }
+    :shape(_) => <ShapeRefusal/>
+    :update(_, _) => <UpdateRefusal/>
+  }
+}
+
 view Amount(figure: Figure) {
   <p class="amount">
-    if proposal.request is some(request) {
-      <b>{request.travelers.with_commas()}</b>
-      change = request.travelers - figure.travelers
-      <span>
-        {signed(change)}
-        if figure.travelers > 0 { " ({percent_change(figure.travelers, request.travelers)})" }
-        " from {figure.travelers.with_commas()}"
-      </span>
-    } else {
-      <b>{figure.travelers.with_commas()}</b>
-      <span>
-        if proposal.reshaped is not none {
-          "Last year's shape, at the same total"
-        } else if figure.last_year == 0 {
-          "None last year"
-        } else {
-          "{percent_change(figure.last_year, figure.travelers)} on last year's {figure.last_year.with_commas()}"
+    <b>{(proposal.request?.travelers else figure.travelers).with_commas()}</b>
+    <span>
+      match proposal.asked {
+        :typed(request, _) => {
+          {signed(request.travelers - figure.travelers)}
+          if figure.travelers > 0 { " ({percent_change(figure.travelers, request.travelers)})" }
+          " from {figure.travelers.with_commas()}"
         }
-      </span>
-    }
+        :shape(_) => "Last year's shape, at the same total"
+        _ if figure.last_year == 0 => "None last year"
+        else => "{percent_change(figure.last_year, figure.travelers)} on last year's {figure.last_year.with_commas()}"
+      }
+    </span>
   </p>
 }
 
@@ -148,7 +151,7 @@ view Actions(stage: Stage, scope: Scope, figure: Figure) {
         data-tip="Accept"
         data-tip-keys={if proposal.needs_button { none } else { "Enter" }}
       />
-      if proposal.update is none { <AcceptButton and_lock={true}/> }
+      if not proposal.is_update { <AcceptButton and_lock={true}/> }
     }
     :blocked => if proposal.refusal?.nearest is some(nearest) and nearest != figure.travelers {
       <button
