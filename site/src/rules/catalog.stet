@@ -170,6 +170,23 @@ pub fn Catalog.name(self, scope: Scope) -> Text {
     .join(" · ")
 }
 
+// Names for the lists of changes. Unlike `name`, they always give the destination, and a cell's
+// branch, even if the plan has only one. They also build no headings, which would be slow for
+// thousands of rows.
+pub type FullNames { destinations: List<Text>, branches: List<Text> }
+
+pub fn Catalog.full_names(self) -> FullNames {
+  FullNames { destinations: @destinations(), branches: @branches }
+}
+
+pub fn FullNames.of_cell(self, cell: Cell) -> Text {
+  "{@destinations[cell.destination]} · {@branches[cell.branch]} · {month_names[cell.month]}"
+}
+
+pub fn FullNames.of_pool(self, pool: Scope) -> Text {
+  "{@destinations[pool.destinations.from]} · {month_names[pool.months.from]}"
+}
+
 // Returns the figure that has these headings, and takes the other dimensions whole.
 pub fn Catalog.find(self, destination: Str = "", branch: Str = "", month: Str = "") -> Scope? {
   Scope {

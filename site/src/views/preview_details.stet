@@ -2,16 +2,13 @@
 // moves.
 import fields
 import icons { Icon }
-import extra/data_table
-import ../rules/catalog { month_names }
 import ../rules/changes { Change, Remark, remarks_on }
 import ../rules/plan { Plan }
 import ../rules/scope { Scope }
 import ../rules/weight { Guide }
-import ../state/cursor
 import ../state/planner
 import ../state/proposal
-import ./listing { width_for }
+import ./listing { Listing, Row, number_column, sortable_column }
 import ./words { signed }
 
 pub view PreviewDetails(after: Plan, changed: [Scope]) {
@@ -65,49 +62,41 @@ fn sentence(remark: Remark, guide: Guide) -> Text {
   }
 }
 
-data Row { name: Text, from: Int, to: Int, change: Int, at: Int }
-Row is fields.Fields
-
-fn columns_for(rows: [Row]) -> List<data_table.Column> {
-  count = width_for(rows.map(row => max(row.from, row.to).with_commas()), 8)
-  change = width_for(rows.map(row => signed(row.change)), 16, heading: "By")
-  [
-    data_table.column("name", "Cell", cell_class: "wrap"),
-    data_table.column("from", "From", sortable: false, width: count),
-    data_table.column("to", "To", sortable: false, width: count),
-    data_table.column("change", "By", width: change),
-  ]
-}
+data Move { from: Int, to: Int, change: Int }
+Move is fields.Fields
 
 view ChangeList(changes: [Change]) {
-  live rows = rows_for(planner.plan, changes)
-  live columns = columns_for(@rows)
-  live table = data_table.table(@rows, row => "{row.at}", @columns, is_paged: false)
-
-  <section class="listing changes">
-    <h3>"{changes.size.with_noun("cell moves", "cells move")}"</h3>
-    <data_table.Table table={@table} label="Cells that move" cards={false}>
-      view cell(row, field) {
-        match field {
-          "name" => <button class="link" on.click={cursor.show(Scope.only(changes[row.at].cell))}>
-            {row.name}
-          </button>
-          "from" => "{row.from.with_commas()}"
-          "to" => "{row.to.with_commas()}"
-          else => <b class={if row.change > 0 { "rises" } else { "falls" }}>
-            {signed(row.change)}
-          </b>
-        }
-      }
-    </data_table.Table>
-  </section>
-}
-
-fn rows_for(plan: Plan, changes: [Change]) -> List<Row> {
-  (destinations, branches) = (plan.catalog.destinations(), plan.catalog.branches)
-  List.filled_by(changes.size, at => {
+  live names = planner.plan.catalog.full_names()
+  live rows = List.filled_by(changes.size, at => {
     Change { cell, from, to } = changes[at]
-    name = "{destinations[cell.destination]} · {branches[cell.branch]} · {month_names[cell.month]}"
-    Row { name, from, to, change: to - from, at }
+    facts = Move { from, to, change: to - from }
+    Row { at, figure: Scope.only(cell), name: @names.of_cell(cell), facts }
   })
+
+  live counts = changes.map(it => max(it.from, it.to).with_commas())
+  live columns = [
+    number_column("from", "From", @counts),
+    number_column("to", "To", @counts),
+    sortable_column("change", "By", changes.map(it => signed(it.to - it.from))),
+  ]
+
+  <Listing
+    class="changes"
+    title={changes.size.with_noun("cell moves", "cells move")}
+    label="Cells that move"
+    names="Cell"
+    rows={@rows}
+    columns={@columns}
+  >
+    view cell(row, field) {
+      Move { from, to, change } = row.facts
+      match field {
+        "from" => "{from.with_commas()}"
+        "to" => "{to.with_commas()}"
+        else => <b class={if change > 0 { "rises" } else { "falls" }}>
+          {signed(change)}
+        </b>
+      }
+    }
+  </Listing>
 }

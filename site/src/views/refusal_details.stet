@@ -1,14 +1,12 @@
 // What the side panel says about a change that can't be placed.
 import fields
 import icons { Icon }
-import extra/data_table
 import ../rules/refusal { Blocker, Refusal }
 import ../rules/request { Request }
 import ../rules/update { Overbooking }
-import ../state/cursor
 import ../state/planner
 import ../state/proposal
-import ./listing { width_for }
+import ./listing { Listing, Row, reason_column, sortable_column }
 
 const no_way = "No way was found to fit this between the locked totals in whole travelers."
 
@@ -62,76 +60,74 @@ pub view UpdateRefusal() {
   }
 }
 
-data MonthRow { name: Text, booked: Int, places: Int, at: Int }
-MonthRow is fields.Fields
-
-fn month_columns_for(rows: [MonthRow]) -> List<data_table.Column> {
-  count = width_for(rows.map(row => row.booked.with_commas()), 16, heading: "Booked")
-  [
-    data_table.column("name", "Month", cell_class: "wrap"),
-    data_table.column("booked", "Booked", width: count),
-    data_table.column("places", "Places", width: count),
-  ]
-}
+data Excess { booked: Int, places: Int }
+Excess is fields.Fields
 
 view OverbookingList(months: [Overbooking]) {
   live rows = List.filled_by(months.size, at => {
     Overbooking { pool, booked, places } = months[at]
-    MonthRow { name: planner.name(pool), booked, places, at }
+    Row { at, figure: pool, name: planner.name(pool), facts: Excess { booked, places } }
   })
 
-  live columns = month_columns_for(@rows)
-  live table = data_table.table(@rows, row => "{row.at}", @columns, is_paged: false)
-
-  <section class="listing overbooked">
-    <h3>"{months.size.with_noun("month", "months")} would be overbooked"</h3>
-    <data_table.Table table={@table} label="Overbooked months" cards={false}>
-      view cell(row, field) {
-        month = months.get(row.at) else return
-        match field {
-          "name" => <button class="link" on.click={cursor.show(month.pool)}>{row.name}</button>
-          "booked" => "{row.booked.with_commas()}"
-          else => "{row.places.with_commas()}"
-        }
-      }
-    </data_table.Table>
-  </section>
-}
-
-data Row { name: Text, reason: Text, travelers: Int, at: Int }
-Row is fields.Fields
-
-fn columns_for(rows: [Row]) -> List<data_table.Column> {
-  (reason, at) = (88, width_for(rows.map(row => row.travelers.with_commas()), 16, heading: "At"))
-  [
-    data_table.column("name", "Figure", cell_class: "wrap"),
-    data_table.column("reason", "Why", width: reason),
-    data_table.column("travelers", "At", width: at),
+  // The bookings are the longer numbers, so they set both widths.
+  live counts = months.map(it => it.booked.with_commas())
+  live columns = [
+    sortable_column("booked", "Booked", @counts),
+    sortable_column("places", "Places", @counts),
   ]
+
+  <Listing
+    class="overbooked"
+    title="{months.size.with_noun("month", "months")} would be overbooked"
+    label="Overbooked months"
+    names="Month"
+    rows={@rows}
+    columns={@columns}
+  >
+    view cell(row, field) {
+      match field {
+        "booked" => "{row.facts.booked.with_commas()}"
+        else => "{row.facts.places.with_commas()}"
+      }
+    }
+  </Listing>
 }
+
+data Block { reason: Text, travelers: Int }
+Block is fields.Fields
 
 view BlockerList(blockers: [Blocker]) {
   live rows = List.filled_by(blockers.size, at => {
     Blocker { scope, reason, travelers } = blockers[at]
-    Row { name: planner.name(scope), reason: reason.label, travelers, at }
+    Row {
+      at,
+      figure: scope,
+      name: planner.name(scope),
+      facts: Block { reason: reason.label, travelers },
+    }
   })
 
-  live columns = columns_for(@rows)
-  live table = data_table.table(@rows, row => "{row.at}", @columns, is_paged: false)
+  live columns = [
+    reason_column("reason", "Why", has_buttons: true),
+    sortable_column("travelers", "At", blockers.map(it => it.travelers.with_commas())),
+  ]
 
-  <section class="listing blockers">
-    <h3>"{blockers.size.with_noun("figure is", "figures are")} in the way"</h3>
-    <data_table.Table table={@table} label="Figures in the way" cards={false}>
-      view cell(row, field) {
-        blocker = blockers.get(row.at) else return
-        match field {
-          "name" => <button class="link" on.click={cursor.show(blocker.scope)}>{row.name}</button>
-          "reason" => <Why blocker={blocker} name={row.name}/>
-          else => "{row.travelers.with_commas()}"
-        }
+  <Listing
+    class="blockers"
+    title="{blockers.size.with_noun("figure is", "figures are")} in the way"
+    label="Figures in the way"
+    names="Figure"
+    rows={@rows}
+    columns={@columns}
+  >
+    view cell(row, field) {
+      blocker = blockers.get(row.at) else return
+      match field {
+        "reason" => <Why blocker={blocker} name={row.name}/>
+        else => "{row.facts.travelers.with_commas()}"
       }
-    </data_table.Table>
-  </section>
+    }
+  </Listing>
 }
 
 view Why(blocker: Blocker, name: Str) {
