@@ -2,7 +2,7 @@
 // Rests the pointer on every button of the built site, in light and dark mode, and checks that it
 // can be read. It drives Chromium itself, since a page test can't ask what color something is.
 import { setTimeout as sleep } from "node:timers/promises";
-import { withChromium } from "./chromium.mjs";
+import { check, withTabs } from "./page.mjs";
 
 // Each screen is reached from the one before, by pressing a button or by a line of an update, and has
 // the button it `shows`.
@@ -75,19 +75,19 @@ function addProbes() {
   };
 }
 
-async function checkMode({ send, run, waitForDrawing, chooseUpdate }, url, mode) {
+async function checkMode({ send, run, open, waitForDrawing, chooseUpdate }, mode) {
   await send("Emulation.setEmulatedMedia", {
     features: [
       { name: "prefers-color-scheme", value: mode },
       { name: "prefers-reduced-motion", value: "reduce" },
     ],
   });
-  await send("Page.navigate", { url });
+  await open();
   await run(`(${addProbes})()`);
 
   for (const { press, update, shows } of screens) {
     if (press) await run(`probes.press(${JSON.stringify(press)})`);
-    if (update) await chooseUpdate(`Destination,Branch,Month,Booked,Places\n${update}`);
+    if (update) await chooseUpdate(update);
     for (let tries = 0; !(await run("probes.names()")).includes(shows); tries++) {
       if (tries === 300) throw Error(`${shows} never appeared`);
       await sleep(100);
@@ -98,14 +98,13 @@ async function checkMode({ send, run, waitForDrawing, chooseUpdate }, url, mode)
       const point = await run(`probes.aim(${index})`);
       await send("Input.dispatchMouseEvent", { type: "mouseMoved", ...point });
       for (const [kind, contrast] of await run("probes.contrasts()")) {
-        if (contrast >= leastContrast[kind]) continue;
-        console.error(`${name}, in ${mode} mode: ${kind} at a contrast of ${contrast.toFixed(2)}`);
-        process.exitCode = 1;
+        const complaint = `${name}, in ${mode} mode: ${kind} at a contrast of ${contrast.toFixed(2)}`;
+        check(contrast >= leastContrast[kind], complaint);
       }
     }
   }
 }
 
-await withChromium(async (url, openTab) => {
-  for (const mode of ["light", "dark"]) await checkMode(await openTab(), url, mode);
+await withTabs(async (openTab) => {
+  for (const mode of ["light", "dark"]) await checkMode(await openTab(), mode);
 });

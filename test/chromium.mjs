@@ -1,4 +1,4 @@
-// Drives Chromium on the built site, for the scripts beside this file.
+// Serves the built site, and drives Chromium. page.mjs has the steps for working the page.
 import { spawn } from "node:child_process";
 import { once } from "node:events";
 import { mkdtempSync, rmSync } from "node:fs";
@@ -6,7 +6,6 @@ import { readFile } from "node:fs/promises";
 import { createServer } from "node:http";
 import { tmpdir } from "node:os";
 import { extname, join } from "node:path";
-import { setTimeout as sleep } from "node:timers/promises";
 
 // Returns the site's address.
 async function serveSite() {
@@ -54,53 +53,7 @@ async function openTab(sendToBrowser, { isPrivate = true, beside } = {}) {
   await send("Emulation.setDeviceMetricsOverride", {
     width: 1440, height: 1200, deviceScaleFactor: 1, mobile: false,
   });
-  return { context, send, run, ...stepsOf(send, run) };
-}
-
-function stepsOf(send, run) {
-  async function waitFor(selector, text = "") {
-    const question = `document.querySelector("${selector}")?.textContent.includes("${text}")`;
-    for (let tries = 0; !(await run(question)); tries++) {
-      if (tries === 600) throw Error(`${selector} never showed "${text}"`);
-      await sleep(100);
-    }
-  }
-
-  // Returns once the page has drawn what it has, and the frame after that has begun.
-  async function waitForDrawing() {
-    const frame = { expression: "new Promise(requestAnimationFrame)", awaitPromise: true };
-    await send("Runtime.evaluate", frame);
-    await send("Runtime.evaluate", frame);
-  }
-
-  // It puts the plan where earlier versions of the page did, since that needs nothing of Stet's.
-  async function openPlan(url, draft) {
-    const source = `localStorage.setItem("plan", ${JSON.stringify(JSON.stringify(draft))})`;
-    await send("Page.enable");
-    await send("Page.addScriptToEvaluateOnNewDocument", { source });
-    await send("Page.navigate", { url });
-    await waitFor("#grid", draft.catalog.regions.at(-1).destinations.at(-1));
-  }
-
-  async function typeOver(figure, text) {
-    await run(`document.querySelector("${figure}[aria-selected=false]")?.click()`);
-    await waitFor(`${figure}[aria-selected=true]`);
-    await run(`document.querySelector("${figure}").click()`);
-    await waitFor("#entry:focus");
-    await send("Input.insertText", { text });
-  }
-
-  // Gives Import or Update a file with this text, as its chooser would.
-  const chooseFile = (button, name, text) => run(`{
-    const input = document.querySelector("[aria-label=${button}] + input"), chosen = new DataTransfer();
-    chosen.items.add(new File([${JSON.stringify(text)}], "${name}"));
-    input.files = chosen.files;
-    input.dispatchEvent(new Event("change", { bubbles: true }));
-  }`);
-
-  const chooseUpdate = (text) => chooseFile("Update", "week.csv", text);
-  const press = (key) => send("Input.dispatchKeyEvent", { type: "keyDown", key });
-  return { waitFor, waitForDrawing, openPlan, typeOver, chooseFile, chooseUpdate, press };
+  return { context, send, run };
 }
 
 function launch(profile) {

@@ -2,7 +2,7 @@
 // Limits how long a spread, an update or last year's shape may take at the largest size, for each
 // Trial, Week and Shaping in largest.tests.
 import { execFileSync } from "node:child_process";
-import { withChromium } from "./chromium.mjs";
+import { check, controls, selectorOf, withTabs } from "./page.mjs";
 
 // `work` is in billions of Stet's units. That count is the same on every machine, so its limit is
 // only half as much again as it was when this was written. But it can't see slow memory or slow
@@ -56,9 +56,9 @@ function evaluate({ table, limits }, method, ...flags) {
   return cases;
 }
 
-function check(trial, measure, amount, limit) {
+function checkLimit(trial, measure, amount, limit) {
   console.log(`${trial}: ${measure} ${amount.toFixed(2)}, of ${limit.toFixed(2)}`);
-  if (!(amount <= limit)) process.exitCode = 1;
+  check(amount <= limit, `${trial} is over its limit of ${measure}`);
 }
 
 // The time that the page's thread spends working, which other programs' load hardly changes.
@@ -71,15 +71,10 @@ async function secondsOf({ send }, steps) {
   return (await spent()) - before;
 }
 
-function selectorOf(scope) {
-  const spans = [scope.destinations, scope.branches, scope.months];
-  return `#figure-${spans.flatMap((span) => [span.from, span.to]).join("-")}`;
-}
-
 // Types over the figure, and times the Enter that brings its preview or its refusal.
-async function timeTyping(tab, url, [draft, scope, typed, fits]) {
+async function timeTyping(tab, [draft, scope, typed, fits]) {
   const figure = selectorOf(scope);
-  await tab.openPlan(url, draft);
+  await tab.openPlan(draft);
   await tab.typeOver(figure, `${typed}`);
 
   return secondsOf(tab, async () => {
@@ -90,25 +85,25 @@ async function timeTyping(tab, url, [draft, scope, typed, fits]) {
 }
 
 // Times all from the choice of the file to the drawing of its preview or its refusal.
-async function timeUpdate(tab, url, [draft, file, fits]) {
-  await tab.openPlan(url, draft);
+async function timeUpdate(tab, [draft, file, fits]) {
+  await tab.openPlan(draft);
   await tab.waitForDrawing();
 
   return secondsOf(tab, async () => {
-    await tab.chooseUpdate(file);
+    await tab.chooseFile("Update", "week.csv", file);
     await tab.waitFor(fits ? ".new-limits .link" : ".blockers .link");
     await tab.waitForDrawing();
   });
 }
 
 // Selects the figure, and times all from the press of the button to the drawing of its preview.
-async function timeShaping(tab, url, [draft, scope]) {
-  await tab.openPlan(url, draft);
-  await tab.run(`document.querySelector("${selectorOf(scope)}[aria-selected=false]")?.click()`);
+async function timeShaping(tab, [draft, scope]) {
+  await tab.openPlan(draft);
+  await tab.select(selectorOf(scope));
   await tab.waitForDrawing();
 
   return secondsOf(tab, async () => {
-    await tab.run(`document.querySelector(".actions button + button").click()`);
+    await tab.click(controls.lastYearsShape);
     await tab.waitFor(`.app:has(${selectorOf(scope)}.reshaped) .changes .link`);
     await tab.waitForDrawing();
   });
@@ -122,12 +117,12 @@ const kinds = [
 
 for (const kind of kinds) {
   for (const { choices: [trial], work } of evaluate(kind, "run", "--cost")) {
-    check(trial, "work", work / 1e9, kind.limits[trial].work);
+    checkLimit(trial, "work", work / 1e9, kind.limits[trial].work);
   }
 }
 
 const trials = kinds.flatMap((kind) => evaluate(kind, "as_json").map((it) => ({ ...it, kind })));
-await withChromium(async (url, openTab) => {
+await withTabs(async (openTab) => {
   const blank = await openTab();
   const measured = await secondsOf(blank, () => blank.run(`(${yardstick})()`));
   console.log(`The yardstick took ${measured.toFixed(2)} s.`);
@@ -136,7 +131,7 @@ await withChromium(async (url, openTab) => {
   for (const { choices: [trial], results: [printed], kind } of trials) {
     // Stet prints text as a literal, which is JSON but for its escaped braces.
     const details = JSON.parse(JSON.parse(printed.replace(/\\([{}])/g, "$1")));
-    const seconds = await kind.timeOnPage(await openTab(), url, details);
-    check(trial, "seconds", seconds, kind.limits[trial].seconds * slowness);
+    const seconds = await kind.timeOnPage(await openTab(), details);
+    checkLimit(trial, "seconds", seconds, kind.limits[trial].seconds * slowness);
   }
 });

@@ -1,9 +1,7 @@
 #!/usr/bin/env node
 // Checks that the panel's lists and buttons fit, in a Chromium whose scroll bars take up room.
-import { withChromium } from "./chromium.mjs";
+import { fail, figure, withTabs } from "./page.mjs";
 
-const japan = "#figure-3-4-0-4-0-12";
-const hainan = "#figure-1-2-0-4-0-12";
 const months = (line) => Array.from({ length: 12 }, (_, at) => line(at + 1));
 
 const longNumbers = {
@@ -14,7 +12,6 @@ const longNumbers = {
   places: months(() => 9_999_999),
   locks: [],
 };
-const year = "#figure-0-1-0-1-0-12";
 const everyMonth = (counts) => months((month) => `New Zealand,Guangzhou,${month},${counts}`);
 
 // Each is an entry over a figure, the lines of an update, or neither. Without a plan, it's of the
@@ -22,14 +19,14 @@ const everyMonth = (counts) => months((month) => `New Zealand,Guangzhou,${month}
 const screens = [
   { shows: "Last year's shape" },
   { lines: ["Hainan,,Feb,,2500"], shows: "12 cells move" },
-  { figure: japan, typed: "19000", shows: "44 cells move" },
-  { figure: hainan, typed: "25000", shows: "10 figures are in the way" },
+  { over: "Japan", typed: "19000", shows: "44 cells move" },
+  { over: "Hainan", typed: "25000", shows: "10 figures are in the way" },
   { lines: ["Iceland,Beijing,Mar,2,"], shows: "1 cell moves" },
   { lines: ["Singapore,,Jul,,1200"], shows: "2 figures are in the way" },
   { lines: months((month) => `Japan,,${month},,1`), shows: "12 months would be overbooked" },
   { plan: longNumbers, lines: everyMonth("8888888,8888888"), shows: "24 changes to bookings" },
   { plan: longNumbers, lines: everyMonth("9999999,8888888"), shows: "12 months would be overbooked" },
-  { plan: longNumbers, figure: year, typed: "+200%", shows: "12 figures are in the way" },
+  { plan: longNumbers, over: "New Zealand", typed: "+200%", shows: "12 figures are in the way" },
 ];
 
 // In a low window the panel has a scroll bar too, and in a narrow one it's under the grid.
@@ -82,28 +79,21 @@ async function checkInEachWindow(tab, where) {
     await tab.send("Emulation.setDeviceMetricsOverride", { width, height, deviceScaleFactor: 1, mobile: false });
     await tab.waitForDrawing();
     for (const misfit of await tab.run(`(${misfits})()`)) {
-      console.error(`${where}, at ${width} by ${height}: ${misfit}`);
-      process.exitCode = 1;
+      fail(`${where}, at ${width} by ${height}: ${misfit}`);
     }
   }
 }
 
-async function check(tab, url, { plan, lines, figure, typed, shows }) {
-  await (plan ? tab.openPlan(url, plan) : tab.send("Page.navigate", { url }));
-  await tab.waitFor("#grid");
-  if (lines) {
-    await tab.chooseUpdate(["Destination,Branch,Month,Booked,Places", ...lines].join("\n"));
-  } else if (typed) {
-    await tab.typeOver(figure, typed);
-    await tab.press("Enter");
-  }
-
+async function checkScreen(tab, { plan, lines, over, typed, shows }) {
+  await (plan ? tab.openPlan(plan) : tab.open());
+  if (lines) await tab.chooseUpdate(...lines);
+  if (typed) await tab.preview(figure(over, plan?.catalog), typed);
   await tab.waitFor("aside", shows);
   await checkInEachWindow(tab, shows);
   await tab.run(`(${widenScrollBars})(); (${sortByLastColumn})()`);
   await checkInEachWindow(tab, `${shows}, sorted and with wide scroll bars`);
 }
 
-await withChromium(async (url, openTab) => {
-  for (const screen of screens) await check(await openTab(), url, screen);
+await withTabs(async (openTab) => {
+  for (const screen of screens) await checkScreen(await openTab(), screen);
 });

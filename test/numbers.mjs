@@ -1,33 +1,31 @@
 #!/usr/bin/env node
 // Checks that no number on the built site is broken across lines, or spills out of its cell or the
 // panel, with the longest numbers that a plan can have. A page test can't ask where text is drawn.
-import { withChromium } from "./chromium.mjs";
+import { fail, figure, numbered, scopeOf, withTabs } from "./page.mjs";
 
-const destinations = Array.from({ length: 40 }, (_, at) => `Place ${at}`);
+const destinations = numbered("Place ", 40);
+const catalog = { regions: [{ name: "World", destinations }], branches: ["Guangzhou"] };
 const filled = (count) => Array(destinations.length * 12).fill(count);
-const span = (from, to) => ({ from, to });
 const draft = {
-  catalog: { regions: [{ name: "World", destinations }], branches: ["Guangzhou"] },
+  catalog,
   targets: filled(4_444_444),
   booked: filled(1_111_111),
   last_year: filled(3_333_333),
   places: filled(9_999_999),
-  locks: [{ destinations: span(0, 40), branches: span(0, 1), months: span(0, 3) }],
+  locks: [scopeOf("//Q1", catalog)],
 };
 
-// An update that gives every cell these bookings and places.
+// The lines of an update that gives every cell these bookings and places.
 const everywhere = (counts) =>
-  ["Destination,Branch,Month,Booked,Places"]
-    .concat(filled(0).map((_, at) => `Place ${at % 40},Guangzhou,${1 + Math.floor(at / 40)},${counts(at)}`))
-    .join("\n");
+  filled(0).map((_, at) => `Place ${at % 40},Guangzhou,${1 + Math.floor(at / 40)},${counts(at)}`);
 
-// Each is typed over the grand total, or is a file for Update. The first 120 lines are the locked Q1.
+// Each is typed over the grand total, or is an update. The first 120 lines are the locked Q1.
 const screens = [
   { typed: "", shows: ".locks .link" },
   { typed: "+90%", shows: ".changes .link" },
   { typed: "+200%", shows: ".blockers .link" },
-  { file: everywhere((at) => (at < 120 ? "," : "8888888,8888888")), shows: ".new-limits .link" },
-  { file: everywhere(() => "9999999,8888888"), shows: ".overbooked .link" },
+  { lines: everywhere((at) => (at < 120 ? "," : "8888888,8888888")), shows: ".new-limits .link" },
+  { lines: everywhere(() => "9999999,8888888"), shows: ".overbooked .link" },
 ];
 
 // This runs in the page.
@@ -51,20 +49,15 @@ function unreadableNumbers() {
   return [...found];
 }
 
-await withChromium(async (url, openTab) => {
+await withTabs(async (openTab) => {
   const tab = await openTab();
-  await tab.openPlan(url, draft);
-  for (const { typed, file, shows } of screens) {
-    if (typed) {
-      await tab.typeOver("#figure-0-40-0-1-0-12", typed);
-      await tab.press("Enter");
-    }
-
-    if (file) await tab.chooseUpdate(file);
+  await tab.openPlan(draft);
+  for (const { typed, lines, shows } of screens) {
+    if (typed) await tab.preview(figure("", catalog), typed);
+    if (lines) await tab.chooseUpdate(...lines);
     await tab.waitFor(shows);
     for (const number of await tab.run(`(${unreadableNumbers})()`)) {
-      console.error(`${number} can't be read, where the page shows ${shows}`);
-      process.exitCode = 1;
+      fail(`${number} can't be read, where the page shows ${shows}`);
     }
   }
 });

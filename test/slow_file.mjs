@@ -1,10 +1,9 @@
 #!/usr/bin/env node
 // Checks what's done while a file is still being read, as one on a network drive may be. A page
 // test can't, since its browser has read the file before the next step.
-import { withChromium } from "./chromium.mjs";
+import { check, figure, withTabs } from "./page.mjs";
 
-const japan = "#figure-3-4-0-4-0-12";
-const update = (line) => `Destination,Branch,Month,Booked,Places\n${line}`;
+const japan = figure("Japan");
 
 // This runs in the page. The next file to be read isn't ready until `finishReading` is called.
 function holdNextFile() {
@@ -22,9 +21,8 @@ function holdNextFile() {
   }
 }
 
-async function open(tab, url) {
-  await tab.send("Page.navigate", { url });
-  await tab.waitFor(japan);
+async function openWithSlowFile(tab) {
+  await tab.open();
   await tab.run(`(${holdNextFile})()`);
 }
 
@@ -33,45 +31,40 @@ async function finishReading(tab) {
   await tab.waitForDrawing();
 }
 
-async function expectTexts(tab, selector, texts, when) {
-  const shown = await tab.run(`[...document.querySelectorAll("${selector}")].map((it) => it.textContent)`);
-  if (JSON.stringify(shown) === JSON.stringify(texts)) return;
-  console.error(`${when}, the page shows ${JSON.stringify(shown)}, and not ${JSON.stringify(texts)}`);
-  process.exitCode = 1;
+function expectTexts(shown, expected, when) {
+  const [left, right] = [shown, expected].map((texts) => JSON.stringify(texts));
+  check(left === right, `${when}, the page shows ${left}, and not ${right}`);
 }
 
 // Each is done while an update is being read, and leaves an Enter to come.
 const typings = {
   "an entry": (tab) => tab.typeOver(japan, "20000"),
-  async "an entry and its first Enter"(tab) {
-    await tab.typeOver(japan, "20000");
-    await tab.press("Enter");
-  },
+  "an entry and its first Enter": (tab) => tab.preview(japan, "20000"),
   async "typing over a locked figure"(tab) {
-    await tab.run(`document.querySelector(".locks .link").click()`);
+    await tab.click(".locks .link");
     await tab.press("7");
   },
   async "a second file and an entry"(tab) {
-    await tab.chooseUpdate(update("Thailand,,Feb,,1970"));
+    await tab.chooseUpdate("Thailand,,Feb,,1970");
     await tab.typeOver(japan, "20000");
   },
 };
 
-async function typeMeanwhile(tab, url, typing) {
-  await open(tab, url);
-  await tab.chooseUpdate(update("Thailand,,Feb,,1970"));
+async function typeMeanwhile(tab, typing) {
+  await openWithSlowFile(tab);
+  await tab.chooseUpdate("Thailand,,Feb,,1970");
   await typings[typing](tab);
   await finishReading(tab);
   await tab.waitFor(".summary h2", "Update from week.csv");
   await tab.waitForDrawing();
   await tab.press("Enter");
   await tab.waitForDrawing();
-  await expectTexts(tab, ".stage", ["Preview"], `After ${typing}, the update and Enter`);
+  expectTexts(await tab.textsOf(".stage"), ["Preview"], `After ${typing}, the update and Enter`);
 }
 
 // The first file is only refused after the last has been chosen, which is refused too.
-async function chooseMeanwhile(tab, url, firstButton, lastButton) {
-  await open(tab, url);
+async function chooseMeanwhile(tab, firstButton, lastButton) {
+  await openWithSlowFile(tab);
   await tab.chooseFile(firstButton, "first.csv", "Region");
   await tab.chooseFile(lastButton, "last.csv", "Region");
   await tab.waitForDrawing();
@@ -79,12 +72,12 @@ async function chooseMeanwhile(tab, url, firstButton, lastButton) {
   await tab.waitFor("body", "last.csv");
   const start = lastButton === "Import" ? "last.csv wasn't imported" : "Nothing was updated from last.csv";
   const notice = `${start}. The first line has no column called Destination.`;
-  await expectTexts(tab, ".toast > span", [notice], `After a slow ${firstButton} and then ${lastButton}`);
+  expectTexts(await tab.notices(), [notice], `After a slow ${firstButton} and then ${lastButton}`);
 }
 
-await withChromium(async (url, openTab) => {
-  for (const typing of Object.keys(typings)) await typeMeanwhile(await openTab(), url, typing);
+await withTabs(async (openTab) => {
+  for (const typing of Object.keys(typings)) await typeMeanwhile(await openTab(), typing);
   for (const first of ["Import", "Update"]) {
-    for (const last of ["Import", "Update"]) await chooseMeanwhile(await openTab(), url, first, last);
+    for (const last of ["Import", "Update"]) await chooseMeanwhile(await openTab(), first, last);
   }
 });

@@ -2,43 +2,34 @@
 // Checks that a number and Enter do the same wherever the focus is, and never change the plan. It
 // finds the controls on the page, so a new one is tried too. The keys come in one burst, as they do
 // to a busy page, which a page test can't send.
-import { withChromium } from "./chromium.mjs";
+import { controls, fail, figure, withTabs } from "./page.mjs";
 
-const egypt = "#figure-9-10-0-4-5-6";
-const japan = "#figure-3-4-0-4-0-12";
+const egyptInJune = figure("Egypt//Jun");
 const useAButton = "Accept or discard the preview first. Use its Accept or Discard button, as Enter won't accept it now.";
-
-const click = (tab, selector) => tab.run(`document.querySelector("${selector}")?.click()`);
-const select = (tab, figure) => click(tab, `${figure}[aria-selected=false]`);
-
-async function preview(tab, figure, text) {
-  await tab.typeOver(figure, text);
-  await tab.press("Enter");
-}
 
 // Each way that the page may be when 90 is typed, and what its panel and its notices then say.
 const taken = "Preview | Egypt · Jun | 90";
 const screens = {
-  "nothing open": { begins: (tab) => select(tab, egypt), ends: taken },
-  "the figure's own preview": { begins: (tab) => preview(tab, egypt, "100"), ends: taken },
-  "a refusal": { begins: (tab) => preview(tab, egypt, "500"), ends: taken },
+  "nothing open": { begins: (tab) => tab.select(egyptInJune), ends: taken },
+  "the figure's own preview": { begins: (tab) => tab.preview(egyptInJune, "100"), ends: taken },
+  "a refusal": { begins: (tab) => tab.preview(egyptInJune, "500"), ends: taken },
   "a locked figure": {
-    begins: (tab) => select(tab, "#figure-1-2-0-4-0-3"),
+    begins: (tab) => tab.select(figure("Hainan//Q1")),
     ends: "Selected figure | Hainan · Q1 | 6,434",
     notice: "Hainan · Q1 is locked. Unlock it to type over it.",
   },
   "another figure's preview": {
     async begins(tab) {
-      await preview(tab, egypt, "100");
-      await select(tab, japan);
+      await tab.preview(egyptInJune, "100");
+      await tab.select(figure("Japan"));
     },
     ends: "Preview | Egypt · Jun | 100",
     notice: useAButton,
   },
   "an update": {
     async begins(tab) {
-      await select(tab, egypt);
-      await tab.chooseUpdate("Destination,Branch,Month,Booked\nEgypt,Beijing,Jun,50");
+      await tab.select(egyptInJune);
+      await tab.chooseUpdate("Egypt,Beijing,Jun,50,");
       await tab.waitFor(".new-limits .link");
     },
     ends: "Preview | Update from week.csv | 119,920",
@@ -50,9 +41,9 @@ const screens = {
 // It returns that one's name, or null after the last.
 function focusControl(turn) {
   const kindOf = (it) => `${it.tagName} ${it.className} in ${it.parentElement.className || it.parentElement.tagName}`;
-  const controls = [...document.querySelectorAll("button, a, [tabindex], [type=range]")]
+  const focusable = [...document.querySelectorAll("button, a, [tabindex], [type=range]")]
     .filter((it) => !it.disabled && it.checkVisibility());
-  const kinds = new Map(controls.map((it) => [it.closest("header, .actions") ? it.textContent : kindOf(it), it]));
+  const kinds = new Map(focusable.map((it) => [it.closest("header, .actions") ? it.textContent : kindOf(it), it]));
   document.activeElement.blur();
   const [name, control] = [["nothing"], ...kinds][turn] ?? [null];
   control?.focus();
@@ -70,19 +61,18 @@ function look() {
   };
 }
 
-async function typeEverywhere(tab, url, screen) {
+async function typeEverywhere(tab, screen) {
   const { begins, ends, notice } = screens[screen];
-  await tab.send("Page.navigate", { url });
-  await tab.waitFor(japan);
+  await tab.open();
 
   // These leave something for both Undo and Redo to do.
-  await select(tab, "#figure-4-5-0-4-0-1");
-  for (const step of [".lock-button", ".lock-button", "[aria-label=Undo]"]) await click(tab, step);
+  await tab.select(figure("South Korea//Jan"));
+  for (const step of [controls.lock, controls.lock, controls.undo]) await tab.click(step);
   const { saved } = await tab.run(`(${look})()`);
 
   for (let turn = 0; ; turn++) {
     await tab.run(`document.querySelectorAll(".toast [aria-label=Dismiss]").forEach((it) => it.click())`);
-    await click(tab, ".actions .ghost");
+    if (await tab.has(controls.discard)) await tab.click(controls.discard);
     await begins(tab);
     await tab.waitForDrawing();
     const control = await tab.run(`(${focusControl})(${turn})`);
@@ -97,12 +87,11 @@ async function typeEverywhere(tab, url, screen) {
     if (wrong.length === 0) continue;
 
     const faults = wrong.map((it) => (it === "saved" ? "the plan has changed" : `${it}: ${JSON.stringify(seen[it])}`));
-    console.error(`With ${screen}, and the focus on ${control}: ${faults.join(", ")}`);
-    process.exitCode = 1;
+    fail(`With ${screen}, and the focus on ${control}: ${faults.join(", ")}`);
     return;
   }
 }
 
-await withChromium(async (url, openTab) => {
-  for (const screen of Object.keys(screens)) await typeEverywhere(await openTab(), url, screen);
+await withTabs(async (openTab) => {
+  for (const screen of Object.keys(screens)) await typeEverywhere(await openTab(), screen);
 });
