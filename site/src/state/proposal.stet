@@ -21,6 +21,8 @@ data Proposal {
   needs_button: Bool = false,
 }
 
+// It's only ever replaced whole. Editing one field makes Stet watch for edits to maps like an
+// update's, which the solver has too, and that slowed a large refusal by a tenth.
 var latest = Proposal { asked: :nothing, catalog: planner.plan.catalog }
 
 // Each change starts afresh, so nothing lingers from the one before.
@@ -124,7 +126,7 @@ pub fn propose_update(update: Update, file_name: Str) {
   ask(:update(update, file_name))
 }
 
-pub fn insist_on_button() { @latest.needs_button = true }
+pub fn insist_on_button() { @latest = Proposal { ..@latest, needs_button: true } }
 
 pub fn discard() {
   claim never uses planner.go_to
@@ -143,7 +145,7 @@ pub fn toggle_lock(scope: Scope) {
 
   is_only_proposed = @starting_plan.is_locked(scope) and not planner.plan.is_locked(scope)
   if scope == planner.plan.catalog.everything() and @latest.asked is :typed(typed, true) {
-    @latest.asked = :typed(typed, false)
+    @latest = Proposal { ..@latest, asked: :typed(typed, false) }
   }
 
   if not is_only_proposed { planner.toggle_lock(scope) }
