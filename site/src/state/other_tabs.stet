@@ -113,7 +113,7 @@ fn set_turned_away(change: Str, is_turned_away: Bool) {
 task catch_up {
   run while @is_behind
 
-  saved_plan.read_again()
+  saved_plan.slot.read_again()
   @known_text = saved_plan.stored_text()
   @is_behind = false
 }

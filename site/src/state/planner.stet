@@ -7,7 +7,7 @@ import ./other_tabs
 import ./saved_plan
 
 pub live plan =
-  Plan.of(saved_plan.draft) else panic("only a draft that makes a plan is read or saved")
+  Plan.of(saved_plan.slot.value) else panic("only a draft that makes a plan is read or saved")
 
 // A plan as it once was, and the change that led to it.
 data Version { draft: Draft, change: Text }
@@ -20,10 +20,12 @@ pub live can_redo = @history.can_redo()
 
 pub fn name(scope: Scope) -> Text { @plan.catalog.name(scope) }
 
-fn version() -> Version { Version { draft: saved_plan.draft, change: @last_change } }
+fn version() -> Version {
+  Version { draft: saved_plan.slot.value, change: @last_change }
+}
 
 fn go_to(version: Version) {
-  saved_plan.write(version.draft)
+  saved_plan.slot.set(version.draft)
   other_tabs.announce_save()
   @last_change = version.change
 }

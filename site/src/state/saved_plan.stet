@@ -10,8 +10,8 @@ var earlier_text: Text? = if stored_text() is none { Storage.get(:local, "plan")
 
 live earlier: Draft? = if @earlier_text is some(text) { read_draft(text) } else { none }
 
-// The area `:unsent` is the one that outlasts a crash of the browser.
-live slot = storage.slot(
+// The plan as this tab has it. The area `:unsent` is the one that outlasts a crash of the browser.
+pub live slot = storage.slot(
   "plan",
   @earlier else sample_plan().draft(),
   from_text: read_draft,
@@ -19,21 +19,14 @@ live slot = storage.slot(
   on.outside_change: planner.note_outside_change(),
 )
 
-// The plan as this tab has it.
-pub live draft = @slot.value
-
 // Whether what's saved can't be used, so that the sample is standing in for it.
 pub live is_unreadable =
   @slot.is_unreadable or (@slot.found is none and @earlier_text is not none and @earlier is none)
 
-// What's in storage now, which `draft` may not have caught up with.
+// What's in storage now, which the slot may not have caught up with.
 pub fn stored_text() -> Text? { Storage.get(:unsent, "plan") }
 
-pub fn write(next: Draft) { @slot.set(next) }
-
-pub fn read_again() { @slot.read_again() }
-
 fn read_draft(text: Str) -> Draft? {
-  found = try json.try_decode<Draft>(text)
-  if Plan.of(found) is none { none } else { found }
+  draft = try json.try_decode<Draft>(text)
+  if Plan.of(draft) is none { none } else { draft }
 }

@@ -5,18 +5,19 @@ import ../rules/scope { Scope }
 import ../state/cursor
 
 // `at` is the row's place before any sorting.
-pub data Row<T> { at: Int, figure: Scope, name: Text, facts: T }
+pub data Row<T> { at: Int, name: Text, facts: T }
 pub Row<T: fields.Fields> is fields.Fields
 
 const facts_prefix = "facts."
 
-// `names` is the heading over the links. `cell` draws one of a row's facts, given that field's
-// name.
+// `names` is the heading over the links, and `figure_at` says where each one leads, given its row's
+// `at`. `cell` draws one of a row's facts, given that field's name.
 pub view Listing<T: fields.Fields + Owned + Copy>(
   title: Str,
   label: Str,
   names: Str,
   rows: List<Row<T>>,
+  figure_at: fn(Int) -> Scope,
   columns: [Column],
   cell: view(Row<T>, Str),
   ...section,
@@ -32,7 +33,7 @@ pub view Listing<T: fields.Fields + Owned + Copy>(
         if field.strip_prefix(facts_prefix) is some(fact) {
           cell(row, fact)
         } else {
-          <button class="link" on.click={cursor.show(row.figure)}>{row.name}</button>
+          <button class="link" on.click={cursor.show(figure_at(row.at))}>{row.name}</button>
         }
       }
     </data_table.Table>

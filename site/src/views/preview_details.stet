@@ -2,6 +2,8 @@
 // moves.
 import fields
 import icons { Icon }
+import extra/data_table { Column }
+import ../rules/catalog { FullNames }
 import ../rules/changes { Change, Remark, remarks_on }
 import ../rules/plan { Plan }
 import ../rules/scope { Scope }
@@ -65,20 +67,25 @@ fn sentence(remark: Remark, guide: Guide) -> Text {
 data Move { from: Int, to: Int, change: Int }
 Move is fields.Fields
 
-view ChangeList(changes: [Change]) {
-  live names = planner.plan.catalog.full_names()
-  live rows = List.filled_by(changes.size, at => {
+fn rows_for(names: FullNames, changes: [Change]) -> List<Row<Move>> {
+  List.filled_by(changes.size, at => {
     Change { cell, from, to } = changes[at]
-    facts = Move { from, to, change: to - from }
-    Row { at, figure: Scope.only(cell), name: @names.of_cell(cell), facts }
+    Row { at, name: names.of_cell(cell), facts: Move { from, to, change: to - from } }
   })
+}
 
-  live counts = changes.map(it => max(it.from, it.to).with_commas())
-  live columns = [
-    number_column("from", "From", @counts),
-    number_column("to", "To", @counts),
+fn columns_for(changes: [Change]) -> List<Column> {
+  longest = [(changes.map(it => max(it.from, it.to)).max() else 0).with_commas()]
+  [
+    number_column("from", "From", longest),
+    number_column("to", "To", longest),
     sortable_column("change", "By", changes.map(it => signed(it.to - it.from))),
   ]
+}
+
+view ChangeList(changes: [Change]) {
+  live rows = rows_for(planner.plan.catalog.full_names(), changes)
+  live columns = columns_for(changes)
 
   <Listing
     class="changes"
@@ -86,6 +93,7 @@ view ChangeList(changes: [Change]) {
     label="Cells that move"
     names="Cell"
     rows={@rows}
+    figure_at={at => Scope.only(changes[at].cell)}
     columns={@columns}
   >
     view cell(row, field) {

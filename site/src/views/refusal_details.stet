@@ -66,7 +66,7 @@ Excess is fields.Fields
 view OverbookingList(months: [Overbooking]) {
   live rows = List.filled_by(months.size, at => {
     Overbooking { pool, booked, places } = months[at]
-    Row { at, figure: pool, name: planner.name(pool), facts: Excess { booked, places } }
+    Row { at, name: planner.name(pool), facts: Excess { booked, places } }
   })
 
   // The bookings are the longer numbers, so they set both widths.
@@ -82,6 +82,7 @@ view OverbookingList(months: [Overbooking]) {
     label="Overbooked months"
     names="Month"
     rows={@rows}
+    figure_at={at => months[at].pool}
     columns={@columns}
   >
     view cell(row, field) {
@@ -99,12 +100,7 @@ Block is fields.Fields
 view BlockerList(blockers: [Blocker]) {
   live rows = List.filled_by(blockers.size, at => {
     Blocker { scope, reason, travelers } = blockers[at]
-    Row {
-      at,
-      figure: scope,
-      name: planner.name(scope),
-      facts: Block { reason: reason.label, travelers },
-    }
+    Row { at, name: planner.name(scope), facts: Block { reason: reason.label, travelers } }
   })
 
   live columns = [
@@ -118,6 +114,7 @@ view BlockerList(blockers: [Blocker]) {
     label="Figures in the way"
     names="Figure"
     rows={@rows}
+    figure_at={at => blockers[at].scope}
     columns={@columns}
   >
     view cell(row, field) {

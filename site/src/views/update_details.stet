@@ -1,5 +1,6 @@
 // What the side panel says about an update.
 import fields
+import ../rules/catalog { FullNames }
 import ../rules/changes { LimitChange, limit_changes_between }
 import ../rules/plan { Plan }
 import ../rules/scope { Scope }
@@ -36,18 +37,20 @@ pub view UpdateDetails(after: Plan, update: Update) {
 data NewLimit { kind: Text, from: Int, to: Int }
 NewLimit is fields.Fields
 
-view LimitList(changes: [LimitChange]) {
-  live names = planner.plan.catalog.full_names()
-  live rows = List.filled_by(changes.size, at => {
+fn rows_for(names: FullNames, changes: [LimitChange]) -> List<Row<NewLimit>> {
+  List.filled_by(changes.size, at => {
     LimitChange { limit, from, to } = changes[at]
-    (figure, name, kind) = match limit {
-      :booked(cell) => (Scope.only(cell), @names.of_cell(cell), "Booked")
-      :places(pool) => (pool, @names.of_pool(pool), "Places")
+    (name, kind) = match limit {
+      :booked(cell) => (names.of_cell(cell), "Booked")
+      :places(pool) => (names.of_pool(pool), "Places")
     }
 
-    Row { at, figure, name, facts: NewLimit { kind, from, to } }
+    Row { at, name, facts: NewLimit { kind, from, to } }
   })
+}
 
+view LimitList(changes: [LimitChange]) {
+  live rows = rows_for(planner.plan.catalog.full_names(), changes)
   live columns = [
     reason_column("kind", "What"),
     number_column("from", "From", changes.map(it => it.from.with_commas())),
@@ -60,6 +63,7 @@ view LimitList(changes: [LimitChange]) {
     label="Bookings and places that change"
     names="Figure"
     rows={@rows}
+    figure_at={at => figure_of(changes[at])}
     columns={@columns}
   >
     view cell(row, field) {
@@ -73,4 +77,11 @@ view LimitList(changes: [LimitChange]) {
       }
     }
   </Listing>
+}
+
+fn figure_of(change: LimitChange) -> Scope {
+  match change.limit {
+    :booked(cell) => Scope.only(cell)
+    :places(pool) => pool
+  }
 }
