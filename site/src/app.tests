@@ -1,7 +1,7 @@
 import test_tabs { BrowserTab, becomes_true, css, open_blank_tab, open_tab }
 import ./page_helpers {
-  cell_at, column_names, figure_at, figures, open_plan, open_sample, row_names, select, selection,
-  small_print_at, type_over, usual_draft,
+  cell_at, column_names, figure_at, figures, grand_total, moved, notices, open_plan, open_sample,
+  row_names, select, selection, small_print_at, summary, type_over, usual_draft,
 }
 
 with test_tabs
@@ -35,6 +35,22 @@ fn every_total_adds_up(tab: BrowserTab) -> Bool {
   (rows, columns, grid) = (row_names(tab), column_names(tab), figures(tab))
   grid.all(row => adds_up(columns, row))
     and List.filled_by(columns.size, at => grid.map(row => row[at])).all(it => adds_up(rows, it))
+}
+
+test "the README's example runs as shown" {
+  set_time_limit(120s)
+  tab = open_sample()
+  expect grand_total(tab) == 119_893 and figure_at(tab, "Egypt", "Year") == 3875
+  type_over(tab, "Egypt", "Year", "4000")
+  expect summary(tab) == "Preview | Egypt | 4,000 | +125 (+3.2%) from 3,875"
+  expect (figure_at(tab, "Egypt", "Feb"), small_print_at(tab, "Egypt", "Feb")) == (693, "+22")
+  expect tab.is_visible("43 cells move") and moved(tab)[0] == "Egypt · Beijing · Jan 139 143 +4"
+  tab.press("enter")
+  expect notices(tab) == ["Egypt is now 4,000."] and grand_total(tab) == 120_018
+
+  type_over(tab, "Hainan", "Year", "25000")
+  expect summary(tab).starts_with("Can't be placed") and tab.is_visible("10 figures are in the way")
+  expect tab.has_text(css(".verdict"), "The most it can be is 18,274,")
 }
 
 test "every total is the sum of its parts, whichever way the grid is turned" {

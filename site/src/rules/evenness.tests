@@ -347,7 +347,9 @@ test "under many locks, with empty cells and uneven ones, like cells are scaled 
   expect_alike_at_limits(plan, edit rng)
 }
 
-// Most cells have no last year, so the empty ones go by every source.
+// Most cells have no last year, so the empty ones go by every source. The shares come from a
+// limited iteration. Of 480,000 spreads that were drawn in this way, one stopped short, by less
+// than a traveler.
 fn expect_alike_with_little_history(seed: u32) {
   var rng = random.new(seed)
   var draft = lopsided_plan(edit rng).draft()

@@ -1,4 +1,8 @@
-// Spreads, updates and last year's shape, at the largest size that a plan can have.
+// Spreads, updates and last year's shape, at the largest size that a plan can have. No plain model
+// is quick enough here, so the test of proportion is only that like cells are scaled alike.
+//
+// The trials stop at 62 locks. With over a hundred crossing ones, 2 of 123 drawn plans had a spread
+// that took 30 to 60 s as native code, which is about four times as fast as the page.
 import json
 import random
 import ./catalog { Catalog, Region, max_branches, max_destinations, month_names }
